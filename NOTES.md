@@ -1,0 +1,42 @@
+# Notes
+
+## Open questions
+- **Should the app suggest an order that's worse than the current one?** "Most needed per minute first" is a rule of thumb, and can keep people longer in all. The app always suggests that order, as the brief says, and warns when it would cost time.
+- **Who may see whose marks?** The brief doesn't say. Everyone in a meeting sees everyone's leaving times, and which items each person needs or hasn't marked. "Nice to hear" and "useless" are shown only as counts. That's tact and not anonymity, since a count can give someone away, and the page says so.
+- **Does "nice to hear" count as not needed?** Here it does. It keeps nobody in the room, and its minutes are in the totals, where they're also shown apart from the useless ones.
+- **Does the chair have to stay to the end?** Here the chair marks items like anyone else. One who has to stay marks them all as needed.
+- **Who takes over if a chair's account is disabled?** Nobody can, so a chair should hand over first.
+
+## Rules that always hold
+Who may see and do what:
+- A visitor can only sign in, create an account or reset a password.
+- Anyone who is signed in can set up a meeting, and is then its chair.
+- Someone who has a meeting's invitation link sees its name, time, chair and size, and can join it.
+- An attendee sees the meeting's agenda, attendees, totals and leaving times. They mark items for themselves, and can leave the meeting.
+- The chair is an attendee who also edits the meeting and its agenda, sees and renews its link, removes attendees, hands over the chair, and deletes the meeting.
+- Staff and admins look after accounts. That gives them no way into a meeting.
+
+What's never broken:
+1. Only you can change your marks, and only while you attend the meeting. Not even the chair can.
+2. Your leaving time never comes before the end of an item that you need, in either order.
+3. An item that you haven't marked is treated as one that you need.
+4. You aren't kept past the last item that you need.
+5. The suggested order has every item once, with the most needed per minute first.
+6. Only the chair can change a meeting or its agenda.
+7. Nobody is put in a meeting by someone else, and only the chair can remove another person.
+8. A meeting's chair always attends it.
+9. Someone who was removed can't get back in with the link that they had.
+10. Nobody outside a meeting sees its agenda, its attendees or their marks.
+11. A deleted meeting leaves no attendees or marks behind.
+
+## Other rules
+- Marks stand from week to week, until their owner changes them. Pressing a chosen mark again clears it.
+- Items that are equally needed per minute keep their current order.
+- Someone who needs nothing is told that they can skip the meeting.
+- Totals are in person-minutes a week: ten minutes that three people don't need count as thirty.
+- A mark stays when its item is renamed, and its owner is asked to check it. A mark that's sent for a name that the item no longer has is refused.
+- The marks of someone who leaves or is removed stop counting, and count again if they rejoin.
+- Removing someone renews the invitation link, so the old one stops working for everyone.
+- The chair can adopt only the suggestion that they were shown. If it has changed since, they're told.
+- Times are on the meeting's own clock, and aren't converted between time zones. One that's past midnight says so.
+- An agenda has up to 50 items, each of 1 to 240 minutes. Names of meetings and items have up to 80 characters, and no two items in a meeting share one.
