@@ -1,0 +1,44 @@
+import test_tabs { BrowserTab, css, open_tab }
+import server/scenarios
+import ./account { join_by_form, joined }
+import ./main { play }
+
+fn create_by_form(tab: BrowserTab, title: Str, weekday: Str, starts: Str) {
+  tab.visit("/")
+  tab.click("New meeting")
+  tab.type("Meeting name", title)
+  tab.type("Every", weekday)
+  tab.type("Starts at", starts)
+  tab.click("Create meeting")
+}
+
+test "meetings are listed in the order of the week" with scenarios, test_tabs {
+  play(() => {
+    tab = joined("Ann").open_tab("/")
+    expect tab.is_visible("No meetings yet")
+    create_by_form(tab, "Demo", "Friday", "09:00")
+    create_by_form(tab, "Planning", "Monday", "14:00")
+    create_by_form(tab, "Sync", "Monday", "10:00")
+    tab.visit("/")
+    expect tab.texts(css(".meeting h2")) == ["Sync", "Planning", "Demo"]
+  })
+}
+
+test "a meeting needs a name" with scenarios, test_tabs {
+  play(() => {
+    tab = joined("Ann").open_tab("/")
+    create_by_form(tab, " ", "Friday", "09:00")
+    expect tab.is_visible("Enter a name of up to 80 characters.")
+  })
+}
+
+test "signing out clears every tab" with scenarios, test_tabs {
+  play(() => {
+    tab = open_tab("/")
+    join_by_form(tab, "ann")
+    create_by_form(tab, "Demo", "Friday", "09:00")
+    expect tab.is_visible("Demo")
+    open_tab("/").click("Sign out")
+    expect tab.is_visible("Sign in") and not tab.is_visible("Demo")
+  })
+}
