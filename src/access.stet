@@ -1,8 +1,56 @@
 // Who may see and do what. Queries and mutations get their rows from these functions, and don't
 // test the user themselves.
+import calls
 import server/backend { User }
-import ./state { Meeting, State }
+import ./state { Meeting, Seat, State }
 
-pub fn meetings_of(db: State, user: User) -> List<(Text, Meeting)> {
-  db.meetings.all().to_list().filter(((_, meeting)) => meeting.chair_id == user.id)
+// A user, in a meeting that they attend. Only this module can make one.
+pub check Viewer {
+  pub readonly id: Text,
+  pub readonly meeting_id: Text,
+  pub readonly meeting: Meeting,
+}
+
+// A stranger gets the same answer as for a meeting that doesn't exist.
+pub fn attendee(db: State, user: User, meeting_id: Str) -> Viewer {
+  claim succeeds == (db.meetings.has(meeting_id) and db.attendees.has((meeting_id, user.id)))
+
+  if db.meetings.get(meeting_id) is some(meeting) and db.attendees.has((meeting_id, user.id)) {
+    return Viewer { id: user.id, meeting_id, meeting }
+  }
+
+  fail calls.not_found("That meeting has been deleted, or you aren't in it.")
+}
+
+pub fn chair(db: State, user: User, meeting_id: Str) -> Viewer {
+  viewer = attendee(db, user, meeting_id)
+  if not viewer.is_chair() {
+    fail calls.forbidden("Only the meeting's chair can do that.")
+  }
+
+  viewer
+}
+
+pub fn in_each_meeting(db: State, user: User) -> List<Viewer> {
+  seats = db.attendees.all_with_key(it => it.person, user.id).keys()
+  seats.map(seat => attendee(db, user, seat.0))
+}
+
+pub fn Viewer.is_chair(self) -> Bool { @meeting.chair_id == @id }
+
+pub fn Viewer.seat(self) -> Seat { (@meeting_id, @id) }
+
+pub fn Viewer.attendee_ids(self, db: State) -> List<Text> {
+  db.attendees.all().under(@meeting_id).keys().map(seat => seat.1)
+}
+
+// Only the chair decides who gets the link.
+pub fn Viewer.invitation_code(self) -> Text? {
+  if @is_chair() { @meeting.invitation } else { none }
+}
+
+// Returns the meeting that a link leads to, and its id.
+pub fn invited_to(db: State, code: Str) -> (Text, Meeting) {
+  db.meetings.find(it => it.invitation, code)
+    else fail calls.not_found("That invitation link no longer works. Ask the chair for a new one.")
 }

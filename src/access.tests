@@ -2,8 +2,10 @@ import server/access_test { Customer }
 import server/scenarios { anonymous }
 import server/two_worlds
 import ./account { joined, signed_in }
+import ./helpers { admitted, code_of, create_meeting, id_of }
 import ./main { play }
 import ./people { invited }
+import ./attendees
 
 // This fails if a user can see or change what's another's, or use what's only for staff. It finds
 // each export by itself.
@@ -12,6 +14,9 @@ test "each route keeps users apart" with scenarios {
   access_test.run(play, set_up_users, [
     :shared("/_calls/account/join"),
     :shared("/_calls/reset/*"),
+    // An invitation works for whoever has it.
+    :shared_input("POST /_calls/attendees/invitation", "code"),
+    :shared_input("POST /_calls/attendees/join", "code"),
   ])
 }
 
@@ -43,11 +48,26 @@ fn set_up_users(name: Str) -> Customer {
   expect signed_out.post("/_calls/sign_out", "").status() == 204
   ((clerk, _), (leaver, leaver_id)) =
     (invited("clerk-{name}", :staff), invited("left-{name}", :staff))
+  meeting_id = create_meeting(user, "{name} sync")
+  (attendee, removed, successor) = (
+    admitted(user, meeting_id, "attendee-{name}"),
+    admitted(user, meeting_id, "removed-{name}"),
+    admitted(user, meeting_id, "successor-{name}"),
+  )
+
+  user.send(Server.attendees.hand_over(meeting_id, id_of(user, meeting_id, "successor-{name}")))
+  successor.send(Server.attendees.hand_over(meeting_id, id_of(user, meeting_id, name)))
+  _ = leaver.send(Server.attendees.join(code_of(user, meeting_id)))
+  removal =
+    user.new_call(Server.attendees.remove(meeting_id, id_of(user, meeting_id, "removed-{name}")))
   Customer {
-    people: [user],
+    people: [user, attendee],
     staff: [copy admin, copy clerk],  // They may see every user's data.
     staff_only: ["/_calls/people/*"],
     refused: [(signed_out, "/_calls/account/my_name"), (clerk, only_for_admins)],
-    leavers: [(leaver, admin.new_call(Server.people.set_disabled(leaver_id, true)))],
+    leavers: [
+      (leaver, admin.new_call(Server.people.set_disabled(leaver_id, true))),
+      (removed, removal),
+    ],
   }
 }

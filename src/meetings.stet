@@ -2,19 +2,20 @@
 import server/backend { Tx, User }
 import ../share/details { Details }
 import ./access
-import ./state { Meeting, State }
+import ./state { Attendance, Meeting, State }
 
 pub data ListedMeeting { key id: Text, details: Details }
 
 // Gives the user's meetings in the order of the week.
 export query mine(user: User, db: State) -> List<ListedMeeting> {
-  access.meetings_of(db, user)
-    .map(((id, meeting)) => ListedMeeting { id, details: meeting.details })
+  access.in_each_meeting(db, user)
+    .map(viewer => ListedMeeting { id: viewer.meeting_id, details: viewer.meeting.details })
     .sorted_by(it => (Int(it.details.weekday), it.details.starts))
 }
 
 export mutation create(edit db: State, edit tx: Tx, details: Details) -> Text {
-  id = tx.new_id()
-  db.meetings.insert(id, Meeting { details, chair_id: tx.user_id })
+  (id, invitation) = (tx.new_id(), tx.new_id())
+  db.meetings.insert(id, Meeting { details, chair_id: tx.user_id, invitation })
+  db.attendees.insert((id, tx.user_id), Attendance { joined: tx.now })
   id
 }

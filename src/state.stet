@@ -10,12 +10,31 @@ import ./roles { Role }
 pub type UserName = Text
   where not it.is_blank() and it.char_count() <= 100, "Enter a name of up to 100 characters."
 
-pub data Meeting { details: Details, chair_id: Text }
+// Whoever has the `invitation` code can join.
+pub data Meeting { details: Details, chair_id: Text, invitation: Text }
+
+pub data MeetingIndexes { invitation: store.Index<Text> }
+
+pub MeetingIndexes is store.Indexes<Text, Meeting> {
+  fn add_keys(edit self, _id: Text, meeting: Meeting) { @invitation.add_unique(meeting.invitation) }
+}
+
+// One person's place in one meeting: the meeting's id, and then theirs.
+pub type Seat = (Text, Text)
+
+pub data Attendance { joined: Moment }
+
+pub data AttendanceIndexes { person: store.Index<Text> }
+
+pub AttendanceIndexes is store.Indexes<Seat, Attendance> {
+  fn add_keys(edit self, seat: Seat, _attendance: Attendance) { @person.add(seat.1) }
+}
 
 pub type State {
   // By user id. Show these to others, and not email addresses.
   pub names: store.Table<Text, UserName> = store.Table(),
-  pub meetings: store.Table<Text, Meeting> = store.Table(),  // by id
+  pub meetings: store.Table<Text, Meeting, store.InMemory, MeetingIndexes> = store.Table(),
+  pub attendees: store.Table<Seat, Attendance, store.InMemory, AttendanceIndexes> = store.Table(),
 }
 
 pub State is store.Tables
@@ -41,7 +60,7 @@ pub State is saved_state.Stored {
   // This runs after every change, whichever mutation, job or sign-up made it. If a rule is broken,
   // nothing is saved. Each `proved require` shows that no mutation can break its rule.
   fn rules(before: State, after: State, edit tx: saved_state.Tx) {
-    State { names, meetings } = after
+    State { names, meetings, attendees } = after
 
     only_own_name = names.all_changes(before.names, (member_id, _, _) => member_id == tx.user_id)
     tx.guard_rule(
@@ -56,5 +75,48 @@ pub State is saved_state.Stored {
 
     kept_by_chair = tx.keeps_rule("only its chair can change a meeting", by_chair)
     proved require kept_by_chair
+
+    by_choice = attendees.all_changes(before.attendees, (seat, _, attendance) => {
+      seat.1 == tx.user_id
+        or (attendance is none and before.meetings.get(seat.0)?.chair_id == tx.user_id)
+    })
+
+    kept_by_choice =
+      tx.keeps_rule("people join by themselves, and only the chair removes them", by_choice)
+    proved require kept_by_choice
+
+    link_is_renewed = attendees.all_changes(before.attendees, (seat, _, _) => {
+      seat.1 == tx.user_id
+        or meetings.get(seat.0)?.invitation != before.meetings.get(seat.0)?.invitation
+    })
+
+    tx.guard_rule("removing someone ends the link that they had", link_is_renewed)
   }
+
+  // These run after every change too, and on the rows that a new release starts with.
+  fn invariants(before: State, after: State, edit checks: saved_state.Checks) {
+    State { meetings, attendees, .. } = after
+
+    chair_attends = meetings.all_changes(before.meetings, (id, _, _) => after.has_its_chair(id))
+      and attendees.all_changes(
+        before.attendees,
+        (seat, _, now) => now is not none or meetings.get(seat.0)?.chair_id != seat.1,
+      )
+    checks.guard_rule("a meeting's chair attends it", chair_attends)
+
+    nothing_is_left = meetings.all_changes(
+      before.meetings,
+      (id, _, meeting) => meeting is not none or attendees.count_under(id) == 0,
+    )
+      and attendees.all_changes(
+        before.attendees,
+        (seat, _, now) => now is none or meetings.has(seat.0),
+      )
+    checks.guard_rule("nothing outlasts its meeting", nothing_is_left)
+  }
+}
+
+fn State.has_its_chair(self, meeting_id: Str) -> Bool {
+  meeting = @meetings.get(meeting_id) else return true
+  @attendees.has((meeting_id, meeting.chair_id))
 }

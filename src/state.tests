@@ -4,13 +4,24 @@ import time
 
 fn chaired_by(chair_id: Str) -> Meeting {
   starts = time.TimeOfDay.from_ms_since_midnight(0)
-  Meeting { details: Details { title: "Sync", weekday: :monday, starts }, chair_id }
+  Meeting {
+    details: Details { title: "Sync", weekday: :monday, starts },
+    chair_id,
+    invitation: "link-of-{chair_id}",
+  }
 }
 
-// Ann chairs the meeting "sync".
+fn seat(edit db: State, person_id: Str, meeting_id: Str = "sync") {
+  db.attendees.put((meeting_id, person_id), Attendance { joined: Moment.epoch() })
+}
+
+fn unseat(edit db: State, person_id: Str) { db.attendees.remove(("sync", person_id)) }
+
+// Ann chairs the meeting "sync", and Bo and Cy attend it.
 fn sample_state() -> State {
   var sample = State {}
   sample.meetings.insert("sync", chaired_by("ann"))
+  for person_id in ["ann", "bo", "cy"] { seat(edit sample, person_id) }
   sample
 }
 
@@ -33,6 +44,37 @@ test "only its chair can change a meeting" {
   rule = "only its chair can change a meeting"
   expect broken_rule("ann", db => db.meetings.put("sync", chaired_by("bo"))) is none
   expect broken_rule("bo", db => db.meetings.put("sync", chaired_by("bo"))) == rule
-  expect broken_rule("bo", db => db.meetings.put("other", chaired_by("ann"))) == rule
+  expect broken_rule("bo", db => db.meetings.put("other", chaired_by("cy"))) == rule
   expect broken_rule("bo", Role.admin.rank(), db => db.meetings.remove("sync")) == rule
+}
+
+test "people join by themselves, and only the chair removes them" {
+  rule = "people join by themselves, and only the chair removes them"
+  expect broken_rule("di", db => seat(edit db, "di")) is none
+  expect broken_rule("bo", db => unseat(edit db, "bo")) is none
+  expect broken_rule("ann", db => seat(edit db, "di")) == rule
+  expect broken_rule("cy", db => unseat(edit db, "bo")) == rule
+}
+
+test "removing someone ends the link that they had" {
+  expect broken_rule("ann", db => unseat(edit db, "bo"))
+    == "removing someone ends the link that they had"
+  with_new_link = broken_rule("ann", db => {
+    unseat(edit db, "bo")
+    db.meetings.put("sync", Meeting { ..chaired_by("ann"), invitation: "new" })
+  })
+
+  expect with_new_link is none
+}
+
+test "a meeting's chair attends it" {
+  rule = "a meeting's chair attends it"
+  expect broken_rule("ann", db => unseat(edit db, "ann")) == rule
+  expect broken_rule("ann", db => db.meetings.put("sync", chaired_by("di"))) == rule
+}
+
+test "nothing outlasts its meeting" {
+  rule = "nothing outlasts its meeting"
+  expect broken_rule("ann", db => db.meetings.remove("sync")) == rule
+  expect broken_rule("bo", db => seat(edit db, "bo", meeting_id: "gone")) == rule
 }

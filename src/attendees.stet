@@ -1,0 +1,90 @@
+// Who is in a meeting: joining by its link, leaving, being removed, and handing over the chair.
+import calls
+import unicode
+import server/backend { Tx, User }
+import ../share/details { Details }
+import ./access { Viewer }
+import ./account
+import ./state { Attendance, Meeting, State }
+
+pub data Attendee { key id: Text, name: Text, is_you: Bool, is_chair: Bool }
+
+// Only the chair gets the `invitation_code`.
+pub data Roster { attendees: List<Attendee>, invitation_code: Text? }
+
+// All that someone sees of a meeting before they join it.
+pub data Invitation { details: Details, chair: Text, attendee_count: Int, has_joined: Bool }
+
+// Gives the chair, and then the others by name.
+export query roster(user: User, db: State, meeting_id: Text) -> Roster {
+  viewer = access.attendee(db, user, meeting_id)
+  everyone = viewer.attendee_ids(db).map(id => Attendee {
+    id,
+    name: account.name_of(db, id),
+    is_you: id == viewer.id,
+    is_chair: id == viewer.meeting.chair_id,
+  })
+
+  Roster {
+    attendees: everyone.sorted_by(it => (not it.is_chair, unicode.lower(it.name))),
+    invitation_code: viewer.invitation_code(),
+  }
+}
+
+export query invitation(user: User, db: State, code: Text) -> Invitation {
+  (meeting_id, meeting) = access.invited_to(db, code)
+  Invitation {
+    details: meeting.details,
+    chair: account.name_of(db, meeting.chair_id),
+    attendee_count: db.attendees.count_under(meeting_id),
+    has_joined: db.attendees.has((meeting_id, user.id)),
+  }
+}
+
+// Returns the meeting's id.
+export mutation join(edit db: State, edit tx: Tx, code: Text) -> Text {
+  (meeting_id, _) = access.invited_to(db, code)
+  if not db.attendees.has((meeting_id, tx.user_id)) {
+    db.attendees.insert((meeting_id, tx.user_id), Attendance { joined: tx.now })
+  }
+
+  meeting_id
+}
+
+export mutation leave(user: User, edit db: State, meeting_id: Text) {
+  viewer = access.attendee(db, user, meeting_id)
+  unseat(edit db, viewer, viewer.id)
+}
+
+// The link is renewed too, or they could walk straight back in.
+export mutation remove(user: User, edit db: State, edit tx: Tx, meeting_id: Text, person_id: Text) {
+  viewer = access.chair(db, user, meeting_id)
+  check_attends(db, meeting_id, person_id)
+  unseat(edit db, viewer, person_id)
+  db.meetings.put(meeting_id, Meeting { ..viewer.meeting, invitation: tx.new_id() })
+}
+
+export mutation renew_link(user: User, edit db: State, edit tx: Tx, meeting_id: Text) {
+  viewer = access.chair(db, user, meeting_id)
+  db.meetings.put(meeting_id, Meeting { ..viewer.meeting, invitation: tx.new_id() })
+}
+
+export mutation hand_over(user: User, edit db: State, meeting_id: Text, person_id: Text) {
+  viewer = access.chair(db, user, meeting_id)
+  check_attends(db, meeting_id, person_id)
+  db.meetings.put(meeting_id, Meeting { ..viewer.meeting, chair_id: person_id })
+}
+
+fn check_attends(db: State, meeting_id: Str, person_id: Str) {
+  if not db.attendees.has((meeting_id, person_id)) {
+    fail calls.not_found("That person is no longer in this meeting.")
+  }
+}
+
+fn unseat(edit db: State, viewer: Viewer, person_id: Str) {
+  if person_id == viewer.meeting.chair_id {
+    fail calls.invalid("A meeting needs its chair. Hand over to someone else first.")
+  }
+
+  db.attendees.remove((viewer.meeting_id, person_id))
+}

@@ -1,0 +1,68 @@
+import tasks
+import server/scenarios { TestClient }
+import ./account { joined }
+import ./helpers { admitted, code_of, create_meeting, id_of }
+import ./main { play }
+import ./meetings
+
+with scenarios
+
+fn names_in(asker: TestClient, meeting_id: Str) -> List<Text> {
+  asker.send(Server.attendees.roster(meeting_id)).attendees.map(it => it.name)
+}
+
+test "a link lets someone in once, and only the chair is given it" {
+  play(() => {
+    zoe = joined("Zoe")
+    id = create_meeting(zoe)
+    bo = admitted(zoe, id, "Bo")
+    expect bo.send(Server.attendees.join(code_of(zoe, id))) == id
+    expect names_in(bo, id) == ["Zoe", "Bo"]
+    expect bo.send(Server.attendees.roster(id)).invitation_code is none
+  })
+}
+
+test "someone who was removed can't come back by the link that they had" {
+  play(() => {
+    ann = joined("Ann")
+    id = create_meeting(ann)
+    (bo, old_code) = (admitted(ann, id, "Bo"), code_of(ann, id))
+    ann.send(Server.attendees.remove(id, id_of(ann, id, "Bo")))
+    expect bo.send(Server.attendees.join(old_code)) fails e
+      and e.message.contains("no longer works")
+    expect bo.send(Server.meetings.mine()).is_empty()
+    expect bo.send(Server.attendees.join(code_of(ann, id))) == id
+  })
+}
+
+test "the chair can leave only after handing over" {
+  play(() => {
+    ann = joined("Ann")
+    id = create_meeting(ann)
+    bo = admitted(ann, id, "Bo")
+    for going in [Server.attendees.leave(id), Server.attendees.remove(id, id_of(ann, id, "Ann"))] {
+      expect ann.send(going) fails e and e.message.contains("Hand over to someone else first")
+    }
+
+    ann.send(Server.attendees.hand_over(id, id_of(ann, id, "Bo")))
+    expect ann.send(Server.attendees.renew_link(id)) fails e and e.kind is :forbidden
+    ann.send(Server.attendees.leave(id))
+    expect names_in(bo, id) == ["Bo"]
+  })
+}
+
+test "if someone leaves just as they're made chair, only one of the two happens" {
+  play(() => {
+    ann = joined("Ann")
+    id = create_meeting(ann)
+    people = [copy ann, admitted(ann, id, "Bo")]
+    moves = [Server.attendees.hand_over(id, id_of(ann, id, "Bo")), Server.attendees.leave(id)]
+    simulate(only: [], () => {
+      replies = tasks.map_index(2, i => people[i].post_call(moves[i]))
+      expect replies.count(reply => reply.status() == 200) == 1
+      expect replies.all(reply => reply.status() < 500)
+    })
+
+    expect ann.send(Server.attendees.roster(id)).attendees.count(it => it.is_chair) == 1
+  })
+}

@@ -1,0 +1,31 @@
+// Steps that many scenes share.
+import time
+import server/scenarios { TestClient }
+import ../share/details { Details, Title }
+import ./account { joined }
+import ./attendees
+import ./meetings
+
+pub fn mondays_at_ten(title: Title) -> Details {
+  Details { title, weekday: :monday, starts: time.TimeOfDay.of(10, 0, 0) else never }
+}
+
+pub fn create_meeting(chair: TestClient, title: Title = "Sync") -> Text {
+  chair.send(Server.meetings.create(mondays_at_ten(title)))
+}
+
+pub fn code_of(chair: TestClient, meeting_id: Str) -> Text {
+  chair.send(Server.attendees.roster(meeting_id)).invitation_code else panic("not the chair")
+}
+
+// Creates an account, which joins the meeting by its link.
+pub fn admitted(chair: TestClient, meeting_id: Str, name: Str) -> TestClient {
+  newcomer = joined(name)
+  _ = newcomer.send(Server.attendees.join(code_of(chair, meeting_id)))
+  newcomer
+}
+
+pub fn id_of(asker: TestClient, meeting_id: Str, name: Str) -> Text {
+  everyone = asker.send(Server.attendees.roster(meeting_id)).attendees
+  everyone.first_where(it => it.name == name)?.id else panic("not in the meeting")
+}
