@@ -13,3 +13,13 @@ fieldset[name=code] { display: contents }
 
 .field-pair { display: grid; grid-template-columns: 1fr 1fr; gap: 1rem; align-items: start }
 .meetings { display: grid; grid-template-columns: repeat(auto-fill, minmax(min(21rem, 100%), 1fr)); gap: 1rem }
+.invitation { width: 100%; max-width: 30rem; margin-inline: auto }
+
+/* Names are whatever people type, so a long one has to wrap. */
+h1, h2, h3, hgroup p, .attendee-name { overflow-wrap: anywhere }
+
+.panel { display: grid; grid-template-columns: minmax(0, 1fr); gap: 2rem }
+.with-aside { display: grid; grid-template-columns: minmax(0, 1fr); gap: 2rem; align-items: start }
+@media (min-width: 60rem) {
+  .with-aside { grid-template-columns: minmax(0, 1fr) 21rem; gap: 2.5rem }
+}

@@ -1,6 +1,7 @@
 import tasks
-import server/scenarios { TestClient }
-import ./account { joined }
+import test_tabs { css, open_tab }
+import server/scenarios { TestClient, becomes_true }
+import ./account { join_by_form, joined }
 import ./helpers { admitted, code_of, create_meeting, id_of }
 import ./main { play }
 import ./meetings
@@ -64,5 +65,48 @@ test "if someone leaves just as they're made chair, only one of the two happens"
     })
 
     expect ann.send(Server.attendees.roster(id)).attendees.count(it => it.is_chair) == 1
+  })
+}
+
+// ## Through the page
+
+test "a newcomer follows the chair's link, makes an account and joins" with test_tabs {
+  play(() => {
+    ann = joined("Ann")
+    id = create_meeting(ann)
+    office = ann.open_tab("/meetings/{id}?section=attendees")
+    office.click("Copy link")
+    path = "/join/{code_of(ann, id)}"
+    expect office.copied() is some(link) and link.starts_with("http") and link.ends_with(path)
+
+    tab = open_tab(path, browser: "phone")
+    join_by_form(tab, "Bo")
+    expect tab.is_visible("Mondays at 10:00 AM · Chaired by Ann · 1 attendee")
+    tab.click("Join this meeting")
+    expect tab.address() == "/meetings/{id}"
+    expect becomes_true(2s, () => office.texts(css(".attendee-name")) == ["Ann (you)", "Bo"])
+  })
+}
+
+test "the chair renews the link, removes someone and hands over" with test_tabs {
+  play(() => {
+    ann = joined("Ann")
+    id = create_meeting(ann)
+    (bo, cy, old_code) = (admitted(ann, id, "Bo"), admitted(ann, id, "Cy"), code_of(ann, id))
+    tab = ann.open_tab("/meetings/{id}?section=attendees")
+    tab.click("Renew link")
+    tab.click("Renew")
+    expect cy.open_tab("/join/{old_code}").has_text(css("h1"), "no longer works")
+
+    tab.click("Remove Cy")
+    tab.click("Remove them")
+    tab.click("Make Bo the chair")
+    tab.click("Hand over")
+    expect tab.texts(css(".attendee-name")) == ["Bo", "Ann (you)"]
+    expect not tab.is_visible("Copy link") and not tab.is_visible("Remove Bo")
+
+    tab.click("Leave this meeting")
+    tab.click("Leave")
+    expect tab.is_visible("No meetings yet") and names_in(bo, id) == ["Bo"]
   })
 }

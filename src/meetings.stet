@@ -2,15 +2,28 @@
 import server/backend { Tx, User }
 import ../share/details { Details }
 import ./access
+import ./account
 import ./state { Attendance, Meeting, State }
 
 pub data ListedMeeting { key id: Text, details: Details }
+
+pub data Overview { id: Text, details: Details, chair: Text, is_chair: Bool }
 
 // Gives the user's meetings in the order of the week.
 export query mine(user: User, db: State) -> List<ListedMeeting> {
   access.in_each_meeting(db, user)
     .map(viewer => ListedMeeting { id: viewer.meeting_id, details: viewer.meeting.details })
     .sorted_by(it => (Int(it.details.weekday), it.details.starts))
+}
+
+export query overview(user: User, db: State, id: Text) -> Overview {
+  viewer = access.attendee(db, user, id)
+  Overview {
+    id,
+    details: viewer.meeting.details,
+    chair: account.name_of(db, viewer.meeting.chair_id),
+    is_chair: viewer.is_chair(),
+  }
 }
 
 export mutation create(edit db: State, edit tx: Tx, details: Details) -> Text {

@@ -1,9 +1,9 @@
 // The first screen: the user's meetings, in the order of the week.
 import icons { Icon }
-import locale
 import ../../src/meetings { ListedMeeting }
 import ./layout { Shell }
 import ./meeting_forms { NewMeetingDialog }
+import ./wording
 
 view HomeScreen() at "/" in Shell {
   live my_meetings = await Server.meetings.mine()
@@ -32,7 +32,7 @@ view HomeScreen() at "/" in Shell {
 
 view MeetingCard(meeting: ListedMeeting) {
   <article class="meeting card stack">
-    <h2>{meeting.details.title}</h2>
-    <p>"{meeting.details.weekday.label}s, {locale.time(meeting.details.starts)}"</p>
+    <h2><a href="/meetings/{meeting.id}">{meeting.details.title}</a></h2>
+    <p>{wording.schedule(meeting.details)}</p>
   </article>
 }

@@ -1,5 +1,6 @@
 // The forms for a meeting's name and time.
 import editing { Draft }
+import router
 import widgets/dialog
 import ../../share/details { Details, Weekday }
 import ../../src/meetings
@@ -13,8 +14,8 @@ pub view NewMeetingDialog(on.close) {
       edits={edit @draft}
       key={1}
       on.submit={
-        _ = await Server.meetings.create(form)
-        on.close()
+        id = await Server.meetings.create(form)
+        router.push("/meetings/{id}")
       }
     >
       <h2>"Set up a weekly meeting"</h2>
