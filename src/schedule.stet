@@ -1,0 +1,101 @@
+// The arithmetic of an agenda: when someone can leave, and which order to suggest. Times are in
+// minutes from the start of the meeting.
+import ../share/items { Item, Mark, length }
+
+// A mark remembers what its item was called, so that its owner can be told of a new name.
+pub data Marking { mark: Mark, item_title: Text }
+
+// One person's marks in one meeting, by item id.
+pub type Marks = Map<Text, Marking>
+
+// The person has said that they can do without the item. The claims go by this, and the code by
+// `needs`, so that a slip in one doesn't change the other.
+pub spec fn is_waived(item: Item, marks: Marks) -> Bool {
+  marks.get(item.id) is some(marking) and (marking.mark is :nice or marking.mark is :useless)
+}
+
+pub spec fn end_of(order: [Item], position: Int) -> Int {
+  order[..position + 1].sum(item => item.minutes)
+}
+
+// Someone who leaves at this minute hears the whole of every item that they haven't waived.
+pub spec fn misses_nothing(order: [Item], marks: Marks, minute: Int) -> Bool {
+  every i in 0..order.size { is_waived(order[i], marks) or end_of(order, i) <= minute }
+}
+
+// An item that hasn't been marked is needed.
+pub fn needs(marks: Marks, item: Item) -> Bool {
+  claim result == not is_waived(item, marks)
+
+  (marks.get(item.id)?.mark else :needed) is :needed
+}
+
+pub fn leaving_minute(order: [Item], marks: Marks) -> Int {
+  claim misses_nothing(order, marks, result)
+
+  // Nobody is kept past the last item that they need.
+  claim result == 0 or any i in 0..order.size {
+    not is_waived(order[i], marks) and end_of(order, i) == result
+  }
+
+  var elapsed = 0, leaving = 0
+  for item in order {
+    elapsed += item.minutes
+    if needs(marks, item) { leaving = elapsed }
+  }
+
+  leaving
+}
+
+// How long someone has to stay, and how much of that goes on items that they don't need.
+pub data Stay { leaves_at: Int, unneeded: Int }
+
+pub fn stay(order: [Item], marks: Marks) -> Stay {
+  leaves_at = leaving_minute(order, marks)
+  Stay { leaves_at, unneeded: leaves_at - length(order.filter(item => needs(marks, item))) }
+}
+
+// An item, and how many people need it.
+data Demand { item: Item, people: Size }
+
+// This multiplies across, since dividing would round two different rates to the same one.
+fn Demand.outranks(self, other: Demand) -> Bool {
+  i128(@people) * other.item.minutes > i128(other.people) * @item.minutes
+}
+
+// Sorting needs to know that ranks can't go round in a circle.
+proof fn ranks_agree(a: Demand, b: Demand, c: Demand) {
+  claim if a.outranks(c) { a.outranks(b) or b.outranks(c) }
+}
+
+pub spec fn is_most_needed_first(order: [Item], everyone: [Marks]) -> Bool {
+  every i in 1..order.size {
+    everyone.count(marks => not is_waived(order[i - 1], marks)) * order[i].minutes
+      >= everyone.count(marks => not is_waived(order[i], marks)) * order[i - 1].minutes
+  }
+}
+
+// Items that tie keep their order, so that nothing is moved for no reason.
+pub fn suggested_order(order: [Item], everyone: [Marks]) -> List<Item> {
+  claim is_permutation(result, order)
+  claim is_most_needed_first(result, everyone)
+
+  var demands =
+    order.map(item => Demand { item, people: everyone.count(marks => needs(marks, item)) })
+  prove every a in demands {
+    every b in demands {
+      every c in demands { not a.outranks(c) or a.outranks(b) or b.outranks(c) }
+    }
+  } by {
+    ranks_agree(a, b, c)
+  }
+
+  prove is_strict_weak_order(demands, (a, b) => a.outranks(b))
+  demands.sort_with((a, b) => a.outranks(b))
+  prove every demand in demands {
+    demand.people == everyone.count(marks => not is_waived(demand.item, marks))
+  }
+
+  prove every i in 1..demands.size { not demands[i].outranks(demands[i - 1]) }
+  demands.map(demand => demand.item)
+}

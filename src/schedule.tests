@@ -1,0 +1,63 @@
+import ../share/items { Minutes }
+
+// Makes items whose ids are their positions.
+fn agenda(lengths: [Minutes]) -> List<Item> {
+  List.filled_by(lengths.size, i => Item { id: "{i}", title: "Item", minutes: lengths[i] })
+}
+
+fn marked(choices: [Mark?]) -> Marks {
+  var marks = Marks()
+  for i, choice in choices {
+    if choice is some(mark) { marks["{i}"] = Marking { mark, item_title: "Item" } }
+  }
+
+  marks
+}
+
+fn suggested_ids(lengths: [Minutes], everyone: [Marks]) -> Text {
+  suggested_order(agenda(lengths), everyone).map(item => item.id).join(" ")
+}
+
+test "someone stays to the end of their last needed item, through any that come before it" {
+  found = stay(agenda([5, 10, 20, 40]), marked([:needed, :useless, :needed, :nice]))
+  expect found == Stay { leaves_at: 35, unneeded: 10 }
+}
+
+test "an item that isn't marked keeps them there" {
+  expect stay(agenda([5, 10]), marked([:nice, none])) == Stay { leaves_at: 15, unneeded: 5 }
+}
+
+test "someone who needs nothing needn't come" {
+  expect stay(agenda([5, 10]), marked([:nice, :useless])) == Stay { leaves_at: 0, unneeded: 0 }
+  expect stay([], marked([:needed])) == Stay { leaves_at: 0, unneeded: 0 }
+}
+
+test "a short item that one person needs comes before a long one that two need" {
+  expect suggested_ids([30, 10], [marked([]), marked([:needed, :nice])]) == "1 0"
+}
+
+test "items that tie keep their order, and those that nobody needs go last" {
+  everyone = [marked([:useless, :nice, :needed, :needed]), marked([:useless, :nice, none, :nice])]
+  expect suggested_ids([9, 1, 20, 10], everyone) == "2 3 0 1"
+  expect suggested_ids([9, 1], []) == "0 1" and suggested_ids([], everyone) == ""
+}
+
+test "once a suggestion is adopted, it's suggested again" (
+  lengths: List<Minutes>,
+  choices: List<List<Mark?>>,
+) {
+  everyone = choices.map(it => marked(it))
+  adopted = suggested_order(agenda(lengths), everyone)
+  expect suggested_order(adopted, everyone) == adopted
+}
+
+test "a stay agrees with going through the meeting a minute at a time" (
+  rows: List<(Minutes, Mark?)>,
+) {
+  var is_needed = List<Bool>()
+  for (minutes, mark) in rows { is_needed.grow_by(minutes, mark is none or mark == :needed) }
+  while is_needed.last() == false { _ = is_needed.pop() }
+
+  found = stay(agenda(rows.map(row => row.0)), marked(rows.map(row => row.1)))
+  expect found == Stay { leaves_at: is_needed.size, unneeded: is_needed.count(it => not it) }
+}
