@@ -23,3 +23,8 @@ h1, h2, h3, hgroup p, .attendee-name { overflow-wrap: anywhere }
 @media (min-width: 60rem) {
   .with-aside { grid-template-columns: minmax(0, 1fr) 21rem; gap: 2.5rem }
 }
+
+.agenda-item { display: flex; flex: 1; align-items: center; gap: 0.5rem; min-width: 0 }
+.agenda-item strong { flex: 1; overflow-wrap: anywhere }
+.new-item { display: grid; grid-template-columns: minmax(0, 1fr) 5.5rem auto; gap: 0.75rem; align-items: start }
+.new-item > button { margin-top: 1.6rem }

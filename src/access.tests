@@ -1,11 +1,13 @@
+import calls { Edit }
 import server/access_test { Customer }
 import server/scenarios { anonymous }
 import server/two_worlds
 import ./account { joined, signed_in }
-import ./helpers { admitted, code_of, create_meeting, id_of }
+import ./helpers { add_item, items_of, admitted, code_of, create_meeting, id_of }
 import ./main { play }
 import ./people { invited }
 import ./attendees
+import ./agenda { Topic }
 
 // This fails if a user can see or change what's another's, or use what's only for staff. It finds
 // each export by itself.
@@ -49,6 +51,15 @@ fn set_up_users(name: Str) -> Customer {
   ((clerk, _), (leaver, leaver_id)) =
     (invited("clerk-{name}", :staff), invited("left-{name}", :staff))
   meeting_id = create_meeting(user, "{name} sync")
+  for topic in ["budget", "hiring"] { add_item(user, meeting_id, "{name} {topic}", 10) }
+  order = items_of(user, meeting_id).map(item => item.id)
+  user.send(Server.agenda.reorder(meeting_id, order, order))
+  topic = Topic { title: "{name} budget", minutes: 10 }
+  _ = user.send(Server.agenda.update(meeting_id, order[0], Edit.of(topic, Topic {
+    ..topic,
+    minutes: 15,
+  })))
+
   (attendee, removed, successor) = (
     admitted(user, meeting_id, "attendee-{name}"),
     admitted(user, meeting_id, "removed-{name}"),

@@ -2,7 +2,9 @@
 import time
 import server/scenarios { TestClient }
 import ../share/details { Details, Title }
+import ../share/items { Item, Minutes }
 import ./account { joined }
+import ./agenda { Topic }
 import ./attendees
 import ./meetings
 
@@ -28,4 +30,12 @@ pub fn admitted(chair: TestClient, meeting_id: Str, name: Str) -> TestClient {
 pub fn id_of(asker: TestClient, meeting_id: Str, name: Str) -> Text {
   everyone = asker.send(Server.attendees.roster(meeting_id)).attendees
   everyone.first_where(it => it.name == name)?.id else panic("not in the meeting")
+}
+
+pub fn add_item(chair: TestClient, meeting_id: Str, title: Title, minutes: Minutes) {
+  chair.send(Server.agenda.add(meeting_id, Topic { title, minutes }))
+}
+
+pub fn items_of(asker: TestClient, meeting_id: Str) -> List<Item> {
+  asker.send(Server.meetings.overview(meeting_id)).items
 }

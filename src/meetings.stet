@@ -1,13 +1,15 @@
-// Setting up meetings, and listing them.
+// Listing meetings, setting them up, changing them and deleting them.
+import calls { Edit, Seen }
 import server/backend { Tx, User }
 import ../share/details { Details }
+import ../share/items { Item }
 import ./access
 import ./account
 import ./state { Attendance, Meeting, State }
 
 pub data ListedMeeting { key id: Text, details: Details }
 
-pub data Overview { id: Text, details: Details, chair: Text, is_chair: Bool }
+pub data Overview { id: Text, details: Details, chair: Text, is_chair: Bool, items: List<Item> }
 
 // Gives the user's meetings in the order of the week.
 export query mine(user: User, db: State) -> List<ListedMeeting> {
@@ -23,6 +25,7 @@ export query overview(user: User, db: State, id: Text) -> Overview {
     details: viewer.meeting.details,
     chair: account.name_of(db, viewer.meeting.chair_id),
     is_chair: viewer.is_chair(),
+    items: viewer.meeting.items,
   }
 }
 
@@ -31,4 +34,17 @@ export mutation create(edit db: State, edit tx: Tx, details: Details) -> Text {
   db.meetings.insert(id, Meeting { details, chair_id: tx.user_id, invitation })
   db.attendees.insert((id, tx.user_id), Attendance { joined: tx.now })
   id
+}
+
+export mutation update(user: User, edit db: State, id: Text, change: Edit<Details>) -> Details {
+  viewer = access.chair(db, user, id)
+  details = change.over(viewer.meeting.details)
+  db.meetings.put(id, Meeting { ..viewer.meeting, details })
+  details
+}
+
+export mutation delete(user: User, edit db: State, id: Text, seen: Seen<Details>) {
+  seen.check_unchanged(access.chair(db, user, id).meeting.details)
+  db.meetings.remove(id)
+  for seat in db.attendees.all().under(id).keys() { db.attendees.remove(seat) }
 }

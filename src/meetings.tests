@@ -1,6 +1,7 @@
 import test_tabs { BrowserTab, css, open_tab }
 import server/scenarios
 import ./account { join_by_form, joined }
+import ./helpers { admitted, create_meeting }
 import ./main { play }
 
 fn create_by_form(tab: BrowserTab, title: Str, weekday: Str, starts: Str) {
@@ -40,5 +41,24 @@ test "signing out clears every tab" with scenarios, test_tabs {
     expect tab.is_visible("Demo")
     open_tab("/").click("Sign out")
     expect tab.is_visible("Sign in") and not tab.is_visible("Demo")
+  })
+}
+
+test "the chair moves a meeting and then deletes it, while an attendee has it open"
+    with scenarios, test_tabs {
+  play(() => {
+    ann = joined("Ann")
+    id = create_meeting(ann)
+    watcher = admitted(ann, id, "Bo").open_tab("/meetings/{id}")
+    tab = ann.open_tab("/meetings/{id}?section=agenda")
+    tab.type("Every", "Thursday")
+    tab.type("Starts at", "14:30")
+    tab.click("Save meeting")
+    expect scenarios.becomes_true(2s, () => watcher.has_text(css("main"), "Thursdays at 2:30 PM"))
+
+    tab.click("Delete this meeting")
+    tab.click("Delete")
+    expect tab.is_visible("No meetings yet")
+    expect scenarios.becomes_true(2s, () => watcher.has_text(css("h1"), "has been deleted"))
   })
 }

@@ -4,14 +4,15 @@ import server/members
 import server/saved_state
 import server/store
 import ../share/details { Details }
+import ../share/items { Item }
 import ./roles { Role }
 
 // A form shows the message that follows each `where`.
 pub type UserName = Text
   where not it.is_blank() and it.char_count() <= 100, "Enter a name of up to 100 characters."
 
-// Whoever has the `invitation` code can join.
-pub data Meeting { details: Details, chair_id: Text, invitation: Text }
+// Whoever has the `invitation` code can join. The `items` are in their current order.
+pub data Meeting { details: Details, chair_id: Text, invitation: Text, items: List<Item> = [] }
 
 pub data MeetingIndexes { invitation: store.Index<Text> }
 

@@ -76,8 +76,11 @@ view AttendeeRow(meeting: Overview, attendee: Attendee) {
 }
 
 view InvitationCard(meeting_id: Text, code: Text) {
-  var origin = window.origin
+  var origin = ""
   live link = "{@origin}/join/{code}"
+
+  // This view is first drawn on the server, which has no window.
+  task find_origin { @origin = window.origin }
 
   action renew() {
     skip if running

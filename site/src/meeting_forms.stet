@@ -1,9 +1,11 @@
 // The forms for a meeting's name and time.
+import calls
 import editing { Draft }
 import router
 import widgets/dialog
+import widgets/toasts
 import ../../share/details { Details, Weekday }
-import ../../src/meetings
+import ../../src/meetings { Overview }
 import ./layout { Field }
 
 pub view NewMeetingDialog(on.close) {
@@ -15,7 +17,7 @@ pub view NewMeetingDialog(on.close) {
       key={1}
       on.submit={
         id = await Server.meetings.create(form)
-        router.push("/meetings/{id}")
+        router.push("/meetings/{id}?section=agenda")
       }
     >
       <h2>"Set up a weekly meeting"</h2>
@@ -28,8 +30,48 @@ pub view NewMeetingDialog(on.close) {
   </dialog.Dialog>
 }
 
+pub view MeetingSettings(meeting: Overview) {
+  var draft = Draft.of(meeting.details)
+
+  <form
+    class="card"
+    edits={edit @draft}
+    key={meeting.id}
+    on.submit={
+      await Server.meetings.update(meeting.id, form)
+      toasts.show("The meeting has been saved.", kind: :success)
+    }
+  >
+    <h2>"Name and time"</h2>
+    <DetailsFields details={edit @draft}/>
+    <button>"Save meeting"</button>
+  </form>
+}
+
+pub view DeleteMeetingButton(meeting: Overview) {
+  live decision = calls.deciding_on(meeting.details)
+
+  <button
+    class="ghost danger"
+    on.click={
+      detail = "Its agenda and everyone's marks will be gone for good."
+      if await dialog.confirm(
+        "Delete {meeting.details.title}?",
+        detail: detail,
+        accept: "Delete",
+        is_destructive: true,
+      ) {
+        await Server.meetings.delete(meeting.id, @decision.seen)
+        router.replace("/")
+      }
+    }
+  >
+    "Delete this meeting"
+  </button>
+}
+
 view DetailsFields(edit details: Draft<Details>) {
-  <Field label="Meeting name" value={edit @details.title} required autofocus/>
+  <Field label="Meeting name" value={edit @details.title} required/>
   <div class="field-pair">
     <label>
       "Every"

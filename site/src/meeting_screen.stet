@@ -2,17 +2,21 @@
 import widgets/tabs
 import ../../src/attendees
 import ../../src/meetings
+import ./agenda_panel { AgendaPanel }
 import ./attendees_panel { AttendeesPanel }
 import ./layout { Shell }
 import ./wording
 
 table Section | label: Str {
+  agenda      | "Edit agenda"
   attendees   | "Attendees"
 }
 
 view MeetingScreen(id: Text, edit section: Section = :attendees) at "/meetings/{id}" in Shell {
   live meeting = await Server.meetings.overview(id)
   live roster = await Server.attendees.roster(id)
+  live offered = Section.all.filter(it => it is not :agenda or @meeting.is_chair)
+  live shown = if @offered.has(@section) { @section } else { @offered[0] }
 
   <title>{@meeting.details.title}</title>
   <header>
@@ -24,14 +28,15 @@ view MeetingScreen(id: Text, edit section: Section = :attendees) at "/meetings/{
   <tabs.Tabs
     id="sections"
     aria-label="This meeting"
-    items={Section.all}
-    selected={@section}
+    items={@offered}
+    selected={@shown}
     on.select={@section = value}
   >
-    view label(offered) { {offered.label} }
+    view label(choice) { {choice.label} }
   </tabs.Tabs>
   <tabs.Panel id="sections" class="panel">
-    match @section {
+    match @shown {
+      :agenda => <AgendaPanel meeting={@meeting}/>
       :attendees => <AttendeesPanel meeting={@meeting} roster={@roster}/>
     }
   </tabs.Panel>

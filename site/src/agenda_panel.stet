@@ -1,0 +1,93 @@
+// Where the chair lists a meeting's items and puts them in order.
+import calls
+import icons { Icon }
+import extra/sortable { Sortable }
+import widgets/dialog
+import ../../share/items { Item, length }
+import ../../src/agenda
+import ../../src/meetings { Overview }
+import ./item_forms { ItemEditor, NewItemForm }
+import ./meeting_forms { DeleteMeetingButton, MeetingSettings }
+import ./wording
+
+pub view AgendaPanel(meeting: Overview) {
+  live total = length(meeting.items)
+
+  <div class="with-aside">
+    <section class="stack">
+      <hgroup>
+        <h2>"Standing items"</h2>
+        <p>
+          if meeting.items.is_empty() {
+            "List what this meeting covers each week, and how long each item takes."
+          } else {
+            "{wording.minutes(@total)} in all, ending at {wording.clock(meeting.details.starts, @total)}."
+          }
+        </p>
+      </hgroup>
+      if not meeting.items.is_empty() { <SortableItems meeting={meeting}/> }
+      <NewItemForm meeting_id={meeting.id}/>
+    </section>
+    <aside class="stack">
+      <MeetingSettings meeting={meeting}/>
+      <DeleteMeetingButton meeting={meeting}/>
+    </aside>
+  </div>
+}
+
+// A move shows at once, and goes back if the server refuses it.
+view SortableItems(meeting: Overview) {
+  live order =
+    Server.agenda.reorder.pending_for(meeting.id)?.order else meeting.items.map(item => item.id)
+  live shown = meeting.items.sorted_by(item => @order.find(item.id) else @order.size)
+
+  fn move_item(move: sortable.Move<Text>) {
+    var moved = copy @order
+    move.apply(edit moved, id => id)
+    Server.agenda.reorder(meeting.id, @order, moved)
+  }
+
+  <Sortable
+    items={@shown}
+    id={item => item.id}
+    name={item => item.title}
+    label="Standing items"
+    by_handle_only
+    on.move={move_item(value)}
+  >
+    view row(item) { <ItemRow meeting_id={meeting.id} item={item}/> }
+  </Sortable>
+}
+
+view ItemRow(meeting_id: Text, item: Item) {
+  live decision = calls.deciding_on(item)
+  var is_editing = false
+
+  <div class="agenda-item">
+    <strong>{item.title}</strong>
+    <span class="muted number">{wording.minutes(item.minutes)}</span>
+    <button class="ghost icon" aria-label="Edit {item.title}" on.click={@is_editing = true}>
+      <Icon name={icons.pencil}/>
+    </button>
+    <button
+      class="ghost icon"
+      aria-label="Remove {item.title}"
+      on.click={
+        detail = "If you add it again, everyone will have to mark it afresh."
+        if await dialog.confirm(
+          "Remove {item.title}?",
+          detail: detail,
+          accept: "Remove it",
+          is_destructive: true,
+        ) {
+          await Server.agenda.remove(meeting_id, @decision.seen)
+        }
+      }
+    >
+      <Icon name={icons.trash_2}/>
+    </button>
+  </div>
+  if @is_editing {
+    <ItemEditor meeting_id={meeting_id} item={item} on.close={@is_editing = false}/>
+  }
+}

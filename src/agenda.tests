@@ -1,0 +1,118 @@
+import test_tabs { BrowserTab, css }
+import server/scenarios { TestClient, wait }
+import ./account { joined }
+import ./helpers { add_item, create_meeting, items_of }
+import ./main { play }
+
+with scenarios
+
+// Returns the chair of a meeting with three items, and its id.
+fn three_items() -> (TestClient, Text) {
+  ann = joined("Ann")
+  id = create_meeting(ann)
+  for (title, minutes) in [("Budget", 20), ("Hiring", 10), ("Release", 5)] {
+    add_item(ann, id, title, minutes)
+  }
+
+  (ann, id)
+}
+
+fn titles(chair: TestClient, id: Str) -> Text {
+  items_of(chair, id).map(it => Text(it.title)).join(" ")
+}
+
+fn add_by_form(tab: BrowserTab, title: Str, minutes: Str) {
+  tab.type("New item", title)
+  tab.type("Minutes", minutes)
+  tab.click("Add item")
+}
+
+test "the chair adds, edits, moves and removes items" with test_tabs {
+  play(() => {
+    (ann, id) = three_items()
+    tab = ann.open_tab("/meetings/{id}?section=agenda")
+    add_by_form(tab, "Demos", "40")
+    expect tab.is_visible("75 min in all, ending at 11:15 AM.")
+
+    tab.click("Edit Hiring")
+    tab.type("Item name", "People")
+    tab.type("Length in minutes", "12")
+    tab.click("Save item")
+    tab.click("Remove Release")
+    tab.click("Remove it")
+    tab.focus(css("li:first-child > button"))
+    for key in ["space", "down", "space"] { tab.press(key) }
+    expect tab.texts(css(".agenda-item strong")) == ["People", "Budget", "Demos"]
+    expect tab.texts(css(".agenda-item .number")) == ["12 min", "20 min", "40 min"]
+    expect titles(ann, id) == "People Budget Demos"
+  })
+}
+
+test "a mistake in an item is explained, and nothing is saved" with test_tabs {
+  play(() => {
+    (ann, id) = three_items()
+    tab = ann.open_tab("/meetings/{id}?section=agenda")
+    add_by_form(tab, "Demos", each("0", "241"))
+    expect tab.is_visible("Enter from 1 to 240 minutes.")
+    add_by_form(tab, " budget", "5")
+    expect tab.is_visible("There's already an item with that name.")
+    tab.click("Edit Hiring")
+    tab.type("Item name", "Release")
+    tab.click("Save item")
+    expect tab.has_text(css("dialog"), "There's already an item with that name.")
+    expect titles(ann, id) == "Budget Hiring Release"
+  })
+}
+
+test "an item is added once, whatever the network does" with test_tabs {
+  play(() => {
+    (ann, id) = three_items()
+    tab = ann.open_tab("/meetings/{id}?section=agenda")
+    tab.set_network(each(:lost_request(1), :lost_reply(1), :repeat(5s)))
+    add_by_form(tab, "Demos", "5")
+    wait(45s)
+    expect titles(ann, id) == "Budget Hiring Release Demos" and tab.value("New item") == ""
+  })
+}
+
+test "a screen that's out of date can't edit, remove or reorder" {
+  play(() => {
+    (ann, id) = three_items()
+    seen = items_of(ann, id)
+    order = seen.map(item => item.id)
+    lengthening =
+      Edit.of(Topic { title: "Budget", minutes: 20 }, Topic { title: "Budget", minutes: 30 })
+    renaming =
+      Edit.of(Topic { title: "Budget", minutes: 20 }, Topic { title: "Costs", minutes: 20 })
+    _ = ann.send(Server.agenda.update(id, order[0], renaming))
+    ann.send(Server.agenda.reorder(id, order, order.reversed()))
+
+    expect ann.send(Server.agenda.update(id, order[0], lengthening)) fails e
+      and e.code == "changed_elsewhere"
+    expect ann.send(Server.agenda.remove(id, Seen.of(seen[0]))) fails e
+      and e.code == "changed_elsewhere"
+    expect ann.send(Server.agenda.reorder(id, order, order)) fails e
+      and e.message.contains("has changed")
+    expect titles(ann, id) == "Release Hiring Costs"
+  })
+}
+
+test "a new order can't drop an item or repeat one" {
+  play(() => {
+    (ann, id) = three_items()
+    seen = items_of(ann, id).map(item => item.id)
+    bad_orders: List<List<Text>> = [seen[..2], seen + seen[..1], seen[..2] + seen[..1]]
+    for order in bad_orders {
+      expect ann.send(Server.agenda.reorder(id, seen, order)) fails e
+        and e.message == "An order has to have every item once."
+    }
+  })
+}
+
+test "an agenda has room for 50 items" {
+  play(() => {
+    (ann, id) = three_items()
+    for number in 4..=50 { add_item(ann, id, "Item {number}", 240) }
+    expect add_item(ann, id, "One more", 1) fails e and e.message.contains("up to 50 items")
+  })
+}
