@@ -28,3 +28,19 @@ h1, h2, h3, hgroup p, .attendee-name { overflow-wrap: anywhere }
 .agenda-item strong { flex: 1; overflow-wrap: anywhere }
 .new-item { display: grid; grid-template-columns: minmax(0, 1fr) 5.5rem auto; gap: 0.75rem; align-items: start }
 .new-item > button { margin-top: 1.6rem }
+
+/* Each mark has one color, wherever it's drawn. */
+.mark-needed { --mark: light-dark(#4549b8, #9da2ff); --on-mark: light-dark(#fff, #14153a) }
+.mark-nice { --mark: light-dark(#f3c969, #d9b25a); --on-mark: #3b2a00 }
+.mark-useless { --mark: light-dark(#c2462f, #f08c78); --on-mark: light-dark(#fff, #3a0f06) }
+.marks > [aria-pressed=true] { background: var(--mark); color: var(--on-mark) }
+
+.running-order { margin: 0; padding: 0; list-style: none }
+.slot { display: flex; flex-wrap: wrap; align-items: center; gap: 0.5rem 1rem; margin: 0; padding-block: 0.75rem }
+.slot + .slot { border-top: 1px solid var(--border) }
+.slot time { width: 4.5rem; color: var(--muted-foreground); font-variant-numeric: tabular-nums }
+.slot time + div { display: grid; flex: 1 1 9rem; overflow-wrap: anywhere }
+@media (max-width: 40rem) {
+  .marks { display: flex; width: 100% }
+  .marks > button { flex: 1 }
+}

@@ -2,6 +2,8 @@
 // test the user themselves.
 import calls
 import server/backend { User }
+import server/private_rows { Reader }
+import ./schedule { Marks }
 import ./state { Meeting, Seat, State }
 
 // A user, in a meeting that they attend. Only this module can make one.
@@ -9,14 +11,16 @@ pub check Viewer {
   pub readonly id: Text,
   pub readonly meeting_id: Text,
   pub readonly meeting: Meeting,
+  reader: Reader,
 }
 
 // A stranger gets the same answer as for a meeting that doesn't exist.
 pub fn attendee(db: State, user: User, meeting_id: Str) -> Viewer {
   claim succeeds == (db.meetings.has(meeting_id) and db.attendees.has((meeting_id, user.id)))
+  claim if succeeds { result.id == user.id and result.reader.owner == meeting_id }
 
   if db.meetings.get(meeting_id) is some(meeting) and db.attendees.has((meeting_id, user.id)) {
-    return Viewer { id: user.id, meeting_id, meeting }
+    return Viewer { id: user.id, meeting_id, meeting, reader: private_rows.read_as(meeting_id) }
   }
 
   fail calls.not_found("That meeting has been deleted, or you aren't in it.")
@@ -42,6 +46,13 @@ pub fn Viewer.seat(self) -> Seat { (@meeting_id, @id) }
 
 pub fn Viewer.attendee_ids(self, db: State) -> List<Text> {
   db.attendees.all().under(@meeting_id).keys().map(seat => seat.1)
+}
+
+pub fn Viewer.own_marks(self, db: State) -> Marks { @marks_of(db, @id) }
+
+fn Viewer.marks_of(self, db: State, person_id: Str) -> Marks {
+  stored = db.marks.get((@meeting_id, person_id)) else return Marks()
+  stored.read(@reader) else panic("marks are owned by the meeting that they're saved under")
 }
 
 // Only the chair decides who gets the link.

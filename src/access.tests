@@ -3,7 +3,7 @@ import server/access_test { Customer }
 import server/scenarios { anonymous }
 import server/two_worlds
 import ./account { joined, signed_in }
-import ./helpers { add_item, items_of, admitted, code_of, create_meeting, id_of }
+import ./helpers { add_item, items_of, admitted, code_of, create_meeting, id_of, mark_all }
 import ./main { play }
 import ./people { invited }
 import ./attendees
@@ -69,6 +69,10 @@ fn set_up_users(name: Str) -> Customer {
   user.send(Server.attendees.hand_over(meeting_id, id_of(user, meeting_id, "successor-{name}")))
   successor.send(Server.attendees.hand_over(meeting_id, id_of(user, meeting_id, name)))
   _ = leaver.send(Server.attendees.join(code_of(user, meeting_id)))
+  for person in [copy user, copy attendee, copy removed] {
+    mark_all(person, meeting_id, [:nice, :needed])
+  }
+
   removal =
     user.new_call(Server.attendees.remove(meeting_id, id_of(user, meeting_id, "removed-{name}")))
   Customer {

@@ -1,11 +1,13 @@
 // Steps that many scenes share.
+import calls { ExportCall }
 import time
 import server/scenarios { TestClient }
 import ../share/details { Details, Title }
-import ../share/items { Item, Minutes }
+import ../share/items { Item, Mark, Minutes }
 import ./account { joined }
 import ./agenda { Topic }
 import ./attendees
+import ./marks
 import ./meetings
 
 pub fn mondays_at_ten(title: Title) -> Details {
@@ -38,4 +40,15 @@ pub fn add_item(chair: TestClient, meeting_id: Str, title: Title, minutes: Minut
 
 pub fn items_of(asker: TestClient, meeting_id: Str) -> List<Item> {
   asker.send(Server.meetings.overview(meeting_id)).items
+}
+
+pub fn marking(meeting_id: Str, item: Item, mark: Mark?) -> ExportCall<()> {
+  Server.marks.set(item.id, meeting_id, item.title, mark)
+}
+
+// Marks the agenda's items in their current order.
+pub fn mark_all(person: TestClient, meeting_id: Str, choices: [Mark?]) {
+  for i, item in items_of(person, meeting_id) {
+    if choices[i] is not none { person.send(marking(meeting_id, item, choices[i])) }
+  }
 }

@@ -47,4 +47,5 @@ export mutation delete(user: User, edit db: State, id: Text, seen: Seen<Details>
   seen.check_unchanged(access.chair(db, user, id).meeting.details)
   db.meetings.remove(id)
   for seat in db.attendees.all().under(id).keys() { db.attendees.remove(seat) }
+  for seat in db.marks.all().under(id).keys() { db.marks.remove(seat) }
 }

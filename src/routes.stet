@@ -5,6 +5,7 @@ import ./account
 import ./account_mail
 import ./agenda
 import ./attendees
+import ./marks
 import ./meetings
 import ./people
 import ./reset
@@ -22,6 +23,7 @@ pub fn add(edit router: backend.Router) {
   account.add_routes(edit router)
   agenda.add_routes(edit router)
   attendees.add_routes(edit router)
+  marks.add_routes(edit router)
   meetings.add_routes(edit router)
   people.add_routes(edit router)
   reset.add_routes(edit router)

@@ -1,11 +1,13 @@
 // What the server saves, and the rules that it follows. Rows are held in memory, and each change is
 // synced to a log on disk before the reply is sent.
 import server/members
+import server/private_rows { Private }
 import server/saved_state
 import server/store
 import ../share/details { Details }
 import ../share/items { Item }
 import ./roles { Role }
+import ./schedule { Marks }
 
 // A form shows the message that follows each `where`.
 pub type UserName = Text
@@ -36,6 +38,10 @@ pub type State {
   pub names: store.Table<Text, UserName> = store.Table(),
   pub meetings: store.Table<Text, Meeting, store.InMemory, MeetingIndexes> = store.Table(),
   pub attendees: store.Table<Seat, Attendance, store.InMemory, AttendanceIndexes> = store.Table(),
+
+  // Their owner is the meeting. They stay when someone leaves it, so that a chair can't wipe
+  // anyone's marks by removing them and inviting them back.
+  pub marks: store.Table<Seat, Private<Marks>> = store.Table(),
 }
 
 pub State is store.Tables
@@ -61,13 +67,21 @@ pub State is saved_state.Stored {
   // This runs after every change, whichever mutation, job or sign-up made it. If a rule is broken,
   // nothing is saved. Each `proved require` shows that no mutation can break its rule.
   fn rules(before: State, after: State, edit tx: saved_state.Tx) {
-    State { names, meetings, attendees } = after
+    State { names, meetings, attendees, marks } = after
 
     only_own_name = names.all_changes(before.names, (member_id, _, _) => member_id == tx.user_id)
     tx.guard_rule(
       "only staff can set someone else's name",
       only_own_name or tx.role >= Role.staff.rank(),
     )
+
+    only_own_marks = marks.all_changes(before.marks, (seat, _, new_marks) => {
+      is_own = seat.1 == tx.user_id and before.attendees.has(seat)
+      is_own or (new_marks is none and not meetings.has(seat.0))
+    })
+
+    kept_own_marks = tx.keeps_rule("only an attendee can change their own marks", only_own_marks)
+    proved require kept_own_marks
 
     by_chair = meetings.all_changes(before.meetings, (_, old_meeting, new_meeting) => {
       if old_meeting is some(meeting) { return meeting.chair_id == tx.user_id }
@@ -96,23 +110,15 @@ pub State is saved_state.Stored {
 
   // These run after every change too, and on the rows that a new release starts with.
   fn invariants(before: State, after: State, edit checks: saved_state.Checks) {
-    State { meetings, attendees, .. } = after
+    State { meetings, attendees, marks, .. } = after
 
     chair_attends = meetings.all_changes(before.meetings, (id, _, _) => after.has_its_chair(id))
-      and attendees.all_changes(
-        before.attendees,
-        (seat, _, now) => now is not none or meetings.get(seat.0)?.chair_id != seat.1,
-      )
+      and attendees.all_changes(before.attendees, (seat, _, _) => after.has_its_chair(seat.0))
     checks.guard_rule("a meeting's chair attends it", chair_attends)
 
-    nothing_is_left = meetings.all_changes(
-      before.meetings,
-      (id, _, meeting) => meeting is not none or attendees.count_under(id) == 0,
-    )
-      and attendees.all_changes(
-        before.attendees,
-        (seat, _, now) => now is none or meetings.has(seat.0),
-      )
+    nothing_is_left = meetings.all_changes(before.meetings, (id, _, _) => after.has_no_strays(id))
+      and attendees.all_changes(before.attendees, (seat, _, _) => after.has_no_strays(seat.0))
+      and marks.all_changes(before.marks, (seat, _, _) => after.has_no_strays(seat.0))
     checks.guard_rule("nothing outlasts its meeting", nothing_is_left)
   }
 }
@@ -120,4 +126,9 @@ pub State is saved_state.Stored {
 fn State.has_its_chair(self, meeting_id: Str) -> Bool {
   meeting = @meetings.get(meeting_id) else return true
   @attendees.has((meeting_id, meeting.chair_id))
+}
+
+fn State.has_no_strays(self, meeting_id: Str) -> Bool {
+  @meetings.has(meeting_id)
+    or (@attendees.count_under(meeting_id) == 0 and @marks.count_under(meeting_id) == 0)
 }

@@ -1,6 +1,8 @@
 // These tests break each rule on purpose. The mutations never do, so nothing else would notice if a
 // rule were weakened or removed.
 import time
+import ../share/items { Mark }
+import ./schedule { Marking }
 
 fn chaired_by(chair_id: Str) -> Meeting {
   starts = time.TimeOfDay.from_ms_since_midnight(0)
@@ -17,11 +19,18 @@ fn seat(edit db: State, person_id: Str, meeting_id: Str = "sync") {
 
 fn unseat(edit db: State, person_id: Str) { db.attendees.remove(("sync", person_id)) }
 
-// Ann chairs the meeting "sync", and Bo and Cy attend it.
+fn mark(edit db: State, person_id: Str, chosen: Mark) {
+  var marks = Marks()
+  marks["budget"] = Marking { mark: chosen, item_title: "Budget" }
+  db.marks.put(("sync", person_id), Private("sync", marks))
+}
+
+// Ann chairs the meeting "sync". Bo and Cy attend it, and Bo has marked an item.
 fn sample_state() -> State {
   var sample = State {}
   sample.meetings.insert("sync", chaired_by("ann"))
   for person_id in ["ann", "bo", "cy"] { seat(edit sample, person_id) }
+  mark(edit sample, "bo", :needed)
   sample
 }
 
@@ -38,6 +47,17 @@ test "only staff can set someone else's name" {
   expect broken_rule("ann", db => db.names.put("ann", "Ann")) is none
   expect broken_rule("bo", db => db.names.put("ann", "Ann")) is not none
   expect broken_rule("bo", Role.staff.rank(), db => db.names.put("ann", "Ann")) is none
+}
+
+test "only an attendee can change their own marks" {
+  rule = "only an attendee can change their own marks"
+  expect broken_rule("bo", db => mark(edit db, "bo", :useless)) is none
+  expect broken_rule("di", db => mark(edit db, "di", :useless)) == rule
+  expect broken_rule("ann", db => mark(edit db, "cy", :useless)) == rule
+
+  (other, role) = (each("ann", "cy", ""), Role.admin.rank())
+  expect broken_rule(other, role, db => mark(edit db, "bo", :useless)) == rule
+  expect broken_rule(other, role, db => db.marks.remove(("sync", "bo"))) == rule
 }
 
 test "only its chair can change a meeting" {
@@ -77,4 +97,11 @@ test "nothing outlasts its meeting" {
   rule = "nothing outlasts its meeting"
   expect broken_rule("ann", db => db.meetings.remove("sync")) == rule
   expect broken_rule("bo", db => seat(edit db, "bo", meeting_id: "gone")) == rule
+
+  with_marks_left = broken_rule("ann", db => {
+    db.meetings.remove("sync")
+    for person_id in ["ann", "bo", "cy"] { unseat(edit db, person_id) }
+  })
+
+  expect with_marks_left == rule
 }

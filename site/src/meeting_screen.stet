@@ -1,22 +1,26 @@
 // One meeting, with a tab for each part of it.
 import widgets/tabs
 import ../../src/attendees
+import ../../src/marks
 import ../../src/meetings
 import ./agenda_panel { AgendaPanel }
 import ./attendees_panel { AttendeesPanel }
 import ./layout { Shell }
+import ./marks_panel { MarksPanel }
 import ./wording
 
 table Section | label: Str {
+  marks       | "Your marks"
   agenda      | "Edit agenda"
   attendees   | "Attendees"
 }
 
-view MeetingScreen(id: Text, edit section: Section = :attendees) at "/meetings/{id}" in Shell {
+view MeetingScreen(id: Text, edit section: Section = :marks) at "/meetings/{id}" in Shell {
   live meeting = await Server.meetings.overview(id)
   live roster = await Server.attendees.roster(id)
+  live my_marks = await Server.marks.mine(id)
   live offered = Section.all.filter(it => it is not :agenda or @meeting.is_chair)
-  live shown = if @offered.has(@section) { @section } else { @offered[0] }
+  live shown = if @offered.has(@section) { @section } else { :marks }
 
   <title>{@meeting.details.title}</title>
   <header>
@@ -36,6 +40,7 @@ view MeetingScreen(id: Text, edit section: Section = :attendees) at "/meetings/{
   </tabs.Tabs>
   <tabs.Panel id="sections" class="panel">
     match @shown {
+      :marks => <MarksPanel meeting={@meeting} my_marks={@my_marks}/>
       :agenda => <AgendaPanel meeting={@meeting}/>
       :attendees => <AttendeesPanel meeting={@meeting} roster={@roster}/>
     }

@@ -1,0 +1,51 @@
+// An attendee's own marks. Neither export takes a person's id, so neither can reach anyone else's.
+import calls
+import server/backend { User }
+import server/private_rows { Private }
+import ../share/items { Item, Mark }
+import ./access
+import ./agenda
+import ./schedule { Marking }
+import ./state { State }
+
+// `former_title` is what the item was called when it was marked, if it has been renamed since.
+pub data OwnMark { item_id: Text, mark: Mark, former_title: Text? }
+
+export query mine(user: User, db: State, meeting_id: Text) -> List<OwnMark> {
+  viewer = access.attendee(db, user, meeting_id)
+  marks = viewer.own_marks(db)
+  viewer.meeting.items.filter_map(item => some(shown(item, try marks.get(item.id))))
+}
+
+fn shown(item: Item, marking: Marking) -> OwnMark {
+  former_title: Text? = if marking.item_title == item.title { none } else { marking.item_title }
+  OwnMark { item_id: item.id, mark: marking.mark, former_title }
+}
+
+// A `mark` of none clears it. `seen_title` keeps someone from waiving an item that has become
+// something else since their screen was drawn.
+export mutation set(
+  user: User,
+  edit db: State,
+  item_id: Text,
+  meeting_id: Text,
+  seen_title: Text,
+  mark: Mark?,
+) {
+  viewer = access.attendee(db, user, meeting_id)
+  items = viewer.meeting.items
+  item = items[agenda.position_of(items, item_id)]
+  if item.title != seen_title {
+    fail calls.invalid("That item is now called “{item.title}”. Please mark it again.")
+  }
+
+  var marks = viewer.own_marks(db)
+
+  // Only their owner can change marks, so this is where those for removed items are dropped.
+  marks.retain((id, _) => id != item_id and items.any(it => it.id == id))
+  if mark is some(chosen) {
+    marks[item_id] = Marking { mark: chosen, item_title: item.title }
+  }
+
+  db.marks.put(viewer.seat(), Private(meeting_id, marks))
+}

@@ -1,0 +1,105 @@
+import calls { Edit }
+import tasks
+import test_tabs { BrowserTab, css }
+import server/scenarios { TestClient, becomes_true, kill, start, wait }
+import ./account { joined, signed_in }
+import ./agenda { Topic }
+import ./helpers { add_item, admitted, create_meeting, items_of, mark_all, marking }
+import ./main { play }
+
+with scenarios
+
+// Returns the chair and an attendee of a meeting with two items, and its id.
+fn two_items() -> (TestClient, TestClient, Text) {
+  ann = joined("Ann")
+  id = create_meeting(ann)
+  for title in ["Budget", "Parking"] { add_item(ann, id, title, 10) }
+  bo = admitted(ann, id, "Bo")
+  (ann, bo, id)
+}
+
+fn rename_parking(chair: TestClient, id: Str) {
+  change = Edit.of(Topic { title: "Parking", minutes: 10 }, Topic { title: "Pay", minutes: 10 })
+  _ = chair.send(Server.agenda.update(id, items_of(chair, id)[1].id, change))
+}
+
+fn saved_marks(person: TestClient, id: Str) -> List<Mark> {
+  person.send(Server.marks.mine(id)).map(it => it.mark)
+}
+
+fn pressed(tab: BrowserTab) -> List<Text> { tab.texts(css(".marks [aria-pressed=true]")) }
+
+test "an attendee marks, changes and clears, and nobody else's marks move" with test_tabs {
+  play(() => {
+    (ann, bo, id) = two_items()
+    tab = bo.open_tab("/meetings/{id}")
+    for choice in ["Needed: Budget", "Useless: Parking", "Nice to hear: Budget"] {
+      tab.click(choice)
+    }
+
+    expect pressed(tab) == ["Nice to hear", "Useless"]
+    tab.click("Useless: Parking")
+    expect pressed(tab) == ["Nice to hear"] and tab.is_visible("10 min · Not marked, so needed")
+    expect saved_marks(bo, id) == [:nice] and saved_marks(ann, id).is_empty()
+  })
+}
+
+test "a mark shows at once, and goes back if it can't be saved" with test_tabs {
+  play(() => {
+    (_, bo, id) = two_items()
+    tab = bo.open_tab("/meetings/{id}")
+    tab.set_network(:offline)
+    tab.click("Useless: Budget")
+    expect pressed(tab) == ["Useless"]
+    wait(1m)
+    expect pressed(tab).is_empty() and tab.has_text(css("body"), "The server can't be reached")
+  })
+}
+
+test "a mark stays when its item is renamed, and its owner is asked to check it" with test_tabs {
+  play(() => {
+    (ann, bo, id) = two_items()
+    mark_all(bo, id, [:needed, :useless])
+    rename_parking(ann, id)
+    tab = bo.open_tab("/meetings/{id}")
+    expect tab.has_text(css("main"), "This was “Parking” when you marked it.")
+    tab.click("Keep my mark for Pay")
+    expect not tab.has_text(css("main"), "Parking") and saved_marks(bo, id) == [:needed, :useless]
+  })
+}
+
+test "a mark that arrives after its item was renamed is refused" with test_tabs {
+  play(() => {
+    (ann, bo, id) = two_items()
+    tab = bo.open_tab("/meetings/{id}")
+    tab.set_network(:late_request(2s))
+    tab.click("Useless: Parking")
+    rename_parking(ann, id)
+    expect becomes_true(5s, () => tab.has_text(css("body"), "That item is now called “Pay”."))
+    expect saved_marks(bo, id).is_empty()
+  })
+}
+
+test "no mark is lost when two people each send two at once" {
+  play(() => {
+    (ann, bo, id) = two_items()
+    (people, items) = ([copy ann, copy bo], items_of(ann, id))
+    choices = [Mark.needed, :nice, :useless, :needed]
+    simulate(only: [], () => {
+      _ = tasks.map_index(4, i => people[i / 2].post_call(marking(id, items[i % 2], choices[i])))
+    })
+
+    expect saved_marks(ann, id) + saved_marks(bo, id) == choices
+  })
+}
+
+test "marks last through a crash, and stand in later weeks" {
+  play(() => {
+    (_, bo, id) = two_items()
+    mark_all(bo, id, [:nice, :useless])
+    kill()
+    wait(24h * 15)
+    start([])
+    expect saved_marks(signed_in("Bo"), id) == [:nice, :useless]
+  })
+}
