@@ -44,3 +44,23 @@ h1, h2, h3, hgroup p, .attendee-name { overflow-wrap: anywhere }
   .marks { display: flex; width: 100% }
   .marks > button { flex: 1 }
 }
+
+:root { --exit: light-dark(#0b7a45, #5fd89b); --exit-tint: light-dark(#e2f5ea, #11301f) }
+.exit-sign { display: flex; align-items: center; gap: 0.6rem; margin: 0; padding: 0.45rem 0.75rem; border-radius: var(--radius); background: var(--exit-tint); color: var(--exit); font-weight: 600; overflow-wrap: anywhere }
+
+.mark-unmarked { --mark: repeating-linear-gradient(135deg, light-dark(#4549b8, #9da2ff) 0 2px, light-dark(#cdcff5, #3b3e7d) 2px 5px) }
+.mark-waiting { --mark: light-dark(#f0a35e, #c9823f) }
+.mark-gone { --mark: light-dark(#e6e7ee, #30313d) }
+
+.bar { display: flex; height: 1.1rem }
+.bar > span { position: relative; flex-basis: 0; margin-inline-end: 2px; border-radius: 3px; background: var(--mark); print-color-adjust: exact }
+.timeline > .last::after { content: ""; position: absolute; z-index: 1; inset-block: -4px; inset-inline-end: -3px; width: 4px; border-radius: 2px; background: var(--exit) }
+
+.key { display: flex; flex-wrap: wrap; gap: 0.25rem 1rem; margin: 0; padding: 0; list-style: none; color: var(--muted-foreground); font-size: 0.8rem }
+.key li { display: flex; align-items: center; gap: 0.35rem; margin: 0 }
+.key li::before { content: ""; width: 0.75rem; height: 0.75rem; border-radius: 3px; background: var(--mark); print-color-adjust: exact }
+
+.your-times { --gap: 1.25rem; position: sticky; top: 5rem }
+.own-stay { display: grid; gap: 0.5rem }
+.own-stay p { display: flex; align-items: baseline; justify-content: space-between; gap: 0.5rem }
+.own-stay strong { color: var(--exit); font-size: 1.6rem; font-variant-numeric: tabular-nums; letter-spacing: -0.02em }

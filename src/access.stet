@@ -3,7 +3,9 @@
 import calls
 import server/backend { User }
 import server/private_rows { Reader }
-import ./schedule { Marks }
+import ./account
+import ./report { Report, Sheet }
+import ./schedule { Marks, misses_nothing }
 import ./state { Meeting, Seat, State }
 
 // A user, in a meeting that they attend. Only this module can make one.
@@ -49,6 +51,26 @@ pub fn Viewer.attendee_ids(self, db: State) -> List<Text> {
 }
 
 pub fn Viewer.own_marks(self, db: State) -> Marks { @marks_of(db, @id) }
+
+// Other people's marks leave this module only as a Report.
+pub fn Viewer.report(self, db: State) -> Report {
+  claim result.current == @meeting.items and is_permutation(result.suggested, @meeting.items)
+
+  // Going by the marks that they saved, nobody is told to leave early, in either order.
+  claim every person in result.people {
+    misses_nothing(result.current, @marks_of(db, person.id), person.current.leaves_at)
+      and misses_nothing(result.suggested, @marks_of(db, person.id), person.suggested.leaves_at)
+  }
+
+  sheets = @attendee_ids(db).map(person_id => Sheet {
+    person_id,
+    name: account.name_of(db, person_id),
+    is_you: person_id == @id,
+    marks: @marks_of(db, person_id),
+  })
+
+  report.build(@meeting.items, sheets)
+}
 
 fn Viewer.marks_of(self, db: State, person_id: Str) -> Marks {
   stored = db.marks.get((@meeting_id, person_id)) else return Marks()

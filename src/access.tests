@@ -1,6 +1,6 @@
 import calls { Edit }
 import server/access_test { Customer }
-import server/scenarios { anonymous }
+import server/scenarios { TestClient, anonymous }
 import server/two_worlds
 import ./account { joined, signed_in }
 import ./helpers { add_item, items_of, admitted, code_of, create_meeting, id_of, mark_all }
@@ -9,20 +9,35 @@ import ./people { invited }
 import ./attendees
 import ./agenda { Topic }
 
-// This fails if a user can see or change what's another's, or use what's only for staff. It finds
-// each export by itself.
-test "each route keeps users apart" with scenarios {
+const meeting_routes =
+  "/_calls/agenda/* /_calls/attendees/* /_calls/feedback/* /_calls/marks/* /_calls/meetings/*"
+
+// These two fail if a user can see or change what's another's, or use what their role may not. They
+// find each export by themselves. They're apart because the first one's staff may disable anyone,
+// including a chair whom the second needs.
+test "each route for accounts keeps users apart" with scenarios {
   set_time_limit(5m)
   access_test.run(play, set_up_users, [
     :shared("/_calls/account/join"),
     :shared("/_calls/reset/*"),
-    // An invitation works for whoever has it.
-    :shared_input("POST /_calls/attendees/invitation", "code"),
-    :shared_input("POST /_calls/attendees/join", "code"),
+    :untested(meeting_routes),
   ])
 }
 
-// The test above lets a `:shared` route send anything. This one plays a scene twice, changing only
+test "each route for meetings keeps them apart" with scenarios {
+  set_time_limit(5m)
+  access_test.run(play, set_up_meeting, [
+    // An invitation works for whoever has it.
+    :shared_input("POST /_calls/attendees/invitation", "code"),
+    :shared_input("POST /_calls/attendees/join", "code"),
+    // The test also makes other meetings, whose links rightly go on working for someone who was
+    // removed from this one. attendees.tests tries the link of the one that they were removed from.
+    :outlives_removal("/_calls/attendees/invitation /_calls/attendees/join"),
+    :untested("/_calls/account/* /_calls/people/* /_calls/reset/*"),
+  ])
+}
+
+// The tests above let a `:shared` route send anything. This one plays a scene twice, changing only
 // a secret, and fails if any route then sends an outsider something different.
 test "only staff can tell what a member's email address is" with scenarios {
   set_time_limit(5m)
@@ -50,39 +65,45 @@ fn set_up_users(name: Str) -> Customer {
   expect signed_out.post("/_calls/sign_out", "").status() == 204
   ((clerk, _), (leaver, leaver_id)) =
     (invited("clerk-{name}", :staff), invited("left-{name}", :staff))
-  meeting_id = create_meeting(user, "{name} sync")
-  for topic in ["budget", "hiring"] { add_item(user, meeting_id, "{name} {topic}", 10) }
-  order = items_of(user, meeting_id).map(item => item.id)
-  user.send(Server.agenda.reorder(meeting_id, order, order))
-  topic = Topic { title: "{name} budget", minutes: 10 }
-  _ = user.send(Server.agenda.update(meeting_id, order[0], Edit.of(topic, Topic {
-    ..topic,
-    minutes: 15,
-  })))
-
-  (attendee, removed, successor) = (
-    admitted(user, meeting_id, "attendee-{name}"),
-    admitted(user, meeting_id, "removed-{name}"),
-    admitted(user, meeting_id, "successor-{name}"),
-  )
-
-  user.send(Server.attendees.hand_over(meeting_id, id_of(user, meeting_id, "successor-{name}")))
-  successor.send(Server.attendees.hand_over(meeting_id, id_of(user, meeting_id, name)))
-  _ = leaver.send(Server.attendees.join(code_of(user, meeting_id)))
-  for person in [copy user, copy attendee, copy removed] {
-    mark_all(person, meeting_id, [:nice, :needed])
-  }
-
-  removal =
-    user.new_call(Server.attendees.remove(meeting_id, id_of(user, meeting_id, "removed-{name}")))
   Customer {
-    people: [user, attendee],
-    staff: [copy admin, copy clerk],  // They may see every user's data.
+    people: [user],
+    staff: [copy admin, copy clerk],  // They may see every user's account.
     staff_only: ["/_calls/people/*"],
     refused: [(signed_out, "/_calls/account/my_name"), (clerk, only_for_admins)],
-    leavers: [
-      (leaver, admin.new_call(Server.people.set_disabled(leaver_id, true))),
-      (removed, removal),
-    ],
+    leavers: [(leaver, admin.new_call(Server.people.set_disabled(leaver_id, true)))],
   }
+}
+
+const only_for_the_chair = """
+  /_calls/agenda/* /_calls/meetings/update /_calls/meetings/delete /_calls/attendees/remove
+  /_calls/attendees/renew_link /_calls/attendees/hand_over
+  """
+
+fn set_up_meeting(name: Str) -> Customer {
+  chair = joined(name)
+  id = create_meeting(chair, "{name} sync")
+  fill_agenda(chair, id, name)
+  (attendee, removed) =
+    (admitted(chair, id, "attendee-{name}"), admitted(chair, id, "removed-{name}"))
+  for person in [copy chair, copy attendee, copy removed] { mark_all(person, id, [:nice, :needed]) }
+
+  deputy = admitted(chair, id, "deputy-{name}")
+  chair.send(Server.attendees.hand_over(id, id_of(chair, id, "deputy-{name}")))
+  deputy.send(Server.attendees.hand_over(id, id_of(chair, id, name)))
+
+  removal = chair.new_call(Server.attendees.remove(id, id_of(chair, id, "removed-{name}")))
+  Customer {
+    people: [chair, copy attendee],
+    refused: [(attendee, only_for_the_chair)],
+    leavers: [(removed, removal)],
+  }
+}
+
+// The test can't make up an edit or an order that would be accepted, so this shows it one of each.
+fn fill_agenda(chair: TestClient, id: Str, name: Str) {
+  for subject in ["budget", "hiring"] { add_item(chair, id, "{name} {subject}", 10) }
+  order = items_of(chair, id).map(item => item.id)
+  chair.send(Server.agenda.reorder(id, order, order))
+  topic = Topic { title: "{name} budget", minutes: 10 }
+  _ = chair.send(Server.agenda.update(id, order[0], Edit.of(topic, Topic { ..topic, minutes: 15 })))
 }

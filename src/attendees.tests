@@ -31,6 +31,7 @@ test "someone who was removed can't come back by the link that they had" {
     ann.send(Server.attendees.remove(id, id_of(ann, id, "Bo")))
     expect bo.send(Server.attendees.join(old_code)) fails e
       and e.message.contains("no longer works")
+    expect bo.send(Server.attendees.invitation(old_code)) fails e and e.kind is :not_found
     expect bo.send(Server.meetings.mine()).is_empty()
     expect bo.send(Server.attendees.join(code_of(ann, id))) == id
   })

@@ -52,3 +52,29 @@ pub fn mark_all(person: TestClient, meeting_id: Str, choices: [Mark?]) {
     if choices[i] is not none { person.send(marking(meeting_id, item, choices[i])) }
   }
 }
+
+pub data Team { id: Text, ann: TestClient, bo: TestClient, cy: TestClient, di: TestClient }
+
+// The meeting that the scenes' figures are worked out from, by hand. Ann chairs it, at 10:00.
+//
+//              min   Ann      Bo       Cy        Di        need it   per minute
+//     Metrics   20   needed   useless  nice      useless   1         0.05
+//     Hiring    15   nice     nice     unmarked  useless   1         0.067
+//     Parking    3   useless  useless  nice      useless   0         0
+//     Release   10   needed   needed   needed    nice      3         0.3
+//
+// So the suggested order is Release, Hiring, Metrics, Parking.
+pub fn marked_team() -> Team {
+  ann = joined("Ann")
+  id = create_meeting(ann)
+  for (title, minutes) in [("Metrics", 20), ("Hiring", 15), ("Parking", 3), ("Release", 10)] {
+    add_item(ann, id, title, minutes)
+  }
+
+  (di, bo, cy) = (admitted(ann, id, "Di"), admitted(ann, id, "Bo"), admitted(ann, id, "Cy"))
+  mark_all(ann, id, [:needed, :nice, :useless, :needed])
+  mark_all(bo, id, [:useless, :nice, :useless, :needed])
+  mark_all(cy, id, [:nice, none, :nice, :needed])
+  mark_all(di, id, [:useless, :useless, :useless, :nice])
+  Team { id, ann, bo, cy, di }
+}

@@ -5,6 +5,7 @@ import ./account
 import ./account_mail
 import ./agenda
 import ./attendees
+import ./feedback
 import ./marks
 import ./meetings
 import ./people
@@ -23,6 +24,7 @@ pub fn add(edit router: backend.Router) {
   account.add_routes(edit router)
   agenda.add_routes(edit router)
   attendees.add_routes(edit router)
+  feedback.add_routes(edit router)
   marks.add_routes(edit router)
   meetings.add_routes(edit router)
   people.add_routes(edit router)

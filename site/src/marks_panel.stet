@@ -1,10 +1,17 @@
-// Where an attendee marks each item.
+// Where an attendee marks each item, and sees when that lets them leave.
+import time
 import ../../share/items { Item, Mark, length }
 import ../../src/marks { OwnMark }
 import ../../src/meetings { Overview }
+import ../../src/report { Person, Report }
+import ../../src/schedule { Stay }
+import ./timeline { ExitSign, Timeline, TimelineKey }
 import ./wording
 
-pub view MarksPanel(meeting: Overview, my_marks: List<OwnMark>) {
+pub view MarksPanel(meeting: Overview, my_marks: List<OwnMark>, report: Report) {
+  me = report.people.first_where(person => person.is_you) else return
+  starts = meeting.details.starts
+
   <div class="with-aside">
     <section class="stack">
       <hgroup>
@@ -16,15 +23,52 @@ pub view MarksPanel(meeting: Overview, my_marks: List<OwnMark>) {
           <MarkRow
             meeting_id={meeting.id}
             item={item}
-            starts={wording.clock(meeting.details.starts, length(meeting.items[..i]))}
+            starts={wording.clock(starts, length(meeting.items[..i]))}
             saved={my_marks.first_where(it => it.item_id == item.id)}
           />
+          if i < meeting.items.size - 1 and length(meeting.items[..i + 1]) == me.current.leaves_at {
+            <ExitSign>"You could leave at {wording.clock(starts, me.current.leaves_at)}"</ExitSign>
+          }
         }
       </ol>
       <small class="muted">
         "Everyone here can see which items you need. “Nice to hear” and “useless” are shown only as counts, though people may be able to work out yours."
       </small>
     </section>
+    <aside class="card stack your-times">
+      <h2>"When you could leave"</h2>
+      <OwnStay
+        label="Current order"
+        starts={starts}
+        order={report.current}
+        me={me}
+        stay={me.current}
+      />
+      <OwnStay
+        label="Suggested order"
+        starts={starts}
+        order={report.suggested}
+        me={me}
+        stay={me.suggested}
+      />
+      <TimelineKey/>
+    </aside>
+  </div>
+}
+
+view OwnStay(label: Str, starts: time.TimeOfDay, order: List<Item>, me: Person, stay: Stay) {
+  <div class="own-stay">
+    <p><span>{label}</span><strong>{wording.leaving(starts, stay.leaves_at)}</strong></p>
+    <Timeline order={order} person={me} leaves_at={stay.leaves_at}/>
+    <small class="muted">
+      if stay.leaves_at == 0 {
+        "You don't need any of the items."
+      } else if stay.unneeded == 0 {
+        "You stay {wording.minutes(stay.leaves_at)}, all for items you need."
+      } else {
+        "You stay {wording.minutes(stay.leaves_at)}, including {stay.unneeded} you don't need."
+      }
+    </small>
   </div>
 }
 

@@ -1,8 +1,10 @@
 // One meeting, with a tab for each part of it.
+import icons { Icon }
 import widgets/tabs
 import ../../src/attendees
+import ../../src/feedback
 import ../../src/marks
-import ../../src/meetings
+import ../../src/meetings { Overview }
 import ./agenda_panel { AgendaPanel }
 import ./attendees_panel { AttendeesPanel }
 import ./layout { Shell }
@@ -19,6 +21,7 @@ view MeetingScreen(id: Text, edit section: Section = :marks) at "/meetings/{id}"
   live meeting = await Server.meetings.overview(id)
   live roster = await Server.attendees.roster(id)
   live my_marks = await Server.marks.mine(id)
+  live report = await Server.feedback.results(id)
   live offered = Section.all.filter(it => it is not :agenda or @meeting.is_chair)
   live shown = if @offered.has(@section) { @section } else { :marks }
 
@@ -40,9 +43,22 @@ view MeetingScreen(id: Text, edit section: Section = :marks) at "/meetings/{id}"
   </tabs.Tabs>
   <tabs.Panel id="sections" class="panel">
     match @shown {
-      :marks => <MarksPanel meeting={@meeting} my_marks={@my_marks}/>
       :agenda => <AgendaPanel meeting={@meeting}/>
       :attendees => <AttendeesPanel meeting={@meeting} roster={@roster}/>
+      _ if @meeting.items.is_empty() => <NoItems meeting={@meeting}/>
+      :marks => <MarksPanel meeting={@meeting} my_marks={@my_marks} report={@report}/>
     }
   </tabs.Panel>
+}
+
+view NoItems(meeting: Overview) {
+  <div class="empty">
+    <Icon name={icons.list_ordered}/>
+    <h2>"Nothing on the agenda yet"</h2>
+    if meeting.is_chair {
+      <a href="/meetings/{meeting.id}?section=agenda">"List the standing items"</a>
+    } else {
+      <p>"You can mark the items once {meeting.chair} has listed them."</p>
+    }
+  </div>
 }

@@ -17,6 +17,10 @@ pub fn clock(starts: time.TimeOfDay, minute: Int) -> Text {
   if days == 0 { shown } else { "{shown} +{days.with_noun("day", "days")}" }
 }
 
+pub fn leaving(starts: time.TimeOfDay, minute: Int) -> Text {
+  if minute == 0 { "Can skip it" } else { clock(starts, minute) }
+}
+
 pub fn minutes(count: Int) -> Text { "{count.with_commas()} min" }
 
 pub fn person(name: Str, is_you: Bool) -> Text {
