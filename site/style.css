@@ -26,7 +26,7 @@ h1, h2, h3, hgroup p, .attendee-name { overflow-wrap: anywhere }
 
 .agenda-item { display: flex; flex: 1; align-items: center; gap: 0.5rem; min-width: 0 }
 .agenda-item strong { flex: 1; overflow-wrap: anywhere }
-.new-item { display: grid; grid-template-columns: minmax(0, 1fr) 5.5rem auto; gap: 0.75rem; align-items: start }
+.new-item { max-width: none; display: grid; grid-template-columns: minmax(0, 1fr) 5.5rem auto; gap: 0.75rem; align-items: start }
 .new-item > button { margin-top: 1.6rem }
 
 /* Each mark has one color, wherever it's drawn. */
@@ -64,3 +64,8 @@ h1, h2, h3, hgroup p, .attendee-name { overflow-wrap: anywhere }
 .own-stay { display: grid; gap: 0.5rem }
 .own-stay p { display: flex; align-items: baseline; justify-content: space-between; gap: 0.5rem }
 .own-stay strong { color: var(--exit); font-size: 1.6rem; font-variant-numeric: tabular-nums; letter-spacing: -0.02em }
+
+.verdict { font-size: 1.4rem; letter-spacing: -0.01em }
+td.drawing { width: 36% }
+.tally { display: grid; gap: 0.25rem; width: 100%; padding-block: 0.35rem; white-space: normal }
+.tally .bar { height: 0.7rem }

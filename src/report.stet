@@ -20,18 +20,32 @@ pub data Person {
 // How many people gave an item each mark.
 pub data Tally { item: Item, needed: Int, unmarked: Int, nice: Int, useless: Int }
 
+// The person-minutes that go on unneeded items each week. `nice` and `useless` are if everyone
+// stays to the end, and `current` and `suggested` are if each leaves as soon as that order lets
+// them.
+pub data Totals { nice: Int, useless: Int, current: Int, suggested: Int }
+
 // The `tallies` are in the current order.
 pub data Report {
   current: List<Item>,
   suggested: List<Item>,
   people: List<Person>,
   tallies: List<Tally>,
+  totals: Totals,
 }
 
 pub fn build(current: [Item], sheets: [Sheet]) -> Report {
   suggested = schedule.suggested_order(current, sheets.map(sheet => sheet.marks))
   people = sheets.map(sheet => person(sheet, current, suggested))
-  Report { current, suggested, people, tallies: current.map(item => tally(item, sheets)) }
+  tallies = current.map(item => tally(item, sheets))
+  totals = Totals {
+    nice: tallies.sum(it => it.nice * it.item.minutes),
+    useless: tallies.sum(it => it.useless * it.item.minutes),
+    current: people.sum(it => it.current.unneeded),
+    suggested: people.sum(it => it.suggested.unneeded),
+  }
+
+  Report { current, suggested, people, tallies, totals }
 }
 
 fn person(sheet: Sheet, current: [Item], suggested: [Item]) -> Person {

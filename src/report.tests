@@ -1,9 +1,12 @@
 // These read the figures back from the page. helpers.tests has the marks that they come from.
+import calls { Seen }
 import test_tabs { BrowserTab, css }
 import server/scenarios { becomes_true }
 import ./account { joined }
-import ./helpers { add_item, admitted, create_meeting, marked_team }
+import ./helpers { Team, add_item, admitted, code_of, create_meeting, id_of, items_of, marked_team }
 import ./main { play }
+import ./attendees
+import ./agenda
 
 with scenarios, test_tabs
 
@@ -65,5 +68,49 @@ test "an empty agenda has no times, and says who will fill it" {
     tab = admitted(ann, id, "Bo").open_tab("/meetings/{id}")
     expect tab.is_visible("You can mark the items once Ann has listed them.")
       and own_times(tab).is_empty()
+  })
+}
+
+fn totals(tab: BrowserTab) -> List<Text> { tab.texts(css(".stats dt + dd")) }
+
+test "the minutes on unneeded items are totaled, for the meeting and for each item" {
+  play(() => {
+    team = marked_team()
+    tab = team.bo.open_tab("/meetings/{team.id}?section=feedback")
+    expect totals(tab) == ["127 min", "79 min", "15 min"]
+    expect tab.texts(css(".stats dd + dd"))
+      == ["63 nice to hear, 64 useless", "About 68 hours a year", "About 13 hours a year"]
+    expect tab.is_visible("66% of people's time here goes on items they don't need")
+    expect tab.has_text(css("main"), " 1 attendee has items still to mark.")
+
+    expect tab.texts(css("tbody strong")) == ["Metrics", "Hiring", "Parking", "Release"]
+    expect tab.texts(css("tbody tr > :last-child")) == ["60 min", "45 min", "12 min", "10 min"]
+    expect tab.texts(css(".tally small")) == [
+      "1 needed · 1 nice to hear · 2 useless",
+      "1 not marked · 2 nice to hear · 1 useless",
+      "1 nice to hear · 3 useless",
+      "3 needed · 1 nice to hear",
+    ]
+    expect blocks(tab, "tr:has(.mark-unmarked) .bar") == ["unmarked 1", "nice 2", "useless 1"]
+  })
+}
+
+test "someone who is removed stops counting, and has the same marks if they rejoin" {
+  play(() => {
+    Team { id, ann, bo, .. } = marked_team()
+    tab = ann.open_tab("/meetings/{id}?section=feedback")
+    ann.send(Server.attendees.remove(id, id_of(ann, id, "Bo")))
+    expect becomes_true(2s, () => totals(tab) == ["89 min", "41 min", "15 min"])
+    _ = bo.send(Server.attendees.join(code_of(ann, id)))
+    expect becomes_true(2s, () => totals(tab) == ["127 min", "79 min", "15 min"])
+  })
+}
+
+test "an item that's removed and added again starts with no marks" {
+  play(() => {
+    Team { id, ann, .. } = marked_team()
+    ann.send(Server.agenda.remove(id, Seen.of(items_of(ann, id)[0])))
+    add_item(ann, id, "Metrics", 20)
+    expect totals(ann.open_tab("/meetings/{id}?section=feedback")) == ["67 min", "67 min", "10 min"]
   })
 }

@@ -7,12 +7,14 @@ import ../../src/marks
 import ../../src/meetings { Overview }
 import ./agenda_panel { AgendaPanel }
 import ./attendees_panel { AttendeesPanel }
+import ./feedback_panel { FeedbackPanel }
 import ./layout { Shell }
 import ./marks_panel { MarksPanel }
 import ./wording
 
 table Section | label: Str {
   marks       | "Your marks"
+  feedback    | "Feedback"
   agenda      | "Edit agenda"
   attendees   | "Attendees"
 }
@@ -47,6 +49,7 @@ view MeetingScreen(id: Text, edit section: Section = :marks) at "/meetings/{id}"
       :attendees => <AttendeesPanel meeting={@meeting} roster={@roster}/>
       _ if @meeting.items.is_empty() => <NoItems meeting={@meeting}/>
       :marks => <MarksPanel meeting={@meeting} my_marks={@my_marks} report={@report}/>
+      :feedback => <FeedbackPanel report={@report}/>
     }
   </tabs.Panel>
 }
