@@ -69,3 +69,8 @@ h1, h2, h3, hgroup p, .attendee-name { overflow-wrap: anywhere }
 td.drawing { width: 36% }
 .tally { display: grid; gap: 0.25rem; width: 100%; padding-block: 0.35rem; white-space: normal }
 .tally .bar { height: 0.7rem }
+
+.who { display: flex; align-items: center; gap: 0.6rem }
+.departure { display: grid; grid-template-columns: minmax(6rem, 1fr) 4.75rem; align-items: center; gap: 0.5rem; width: 100%; padding-block: 4px; text-align: end; white-space: normal; font-weight: 600 }
+.orders { display: grid; grid-template-columns: repeat(auto-fit, minmax(min(22rem, 100%), 1fr)); gap: 1.5rem; align-items: start }
+.orders .slot { flex-wrap: nowrap; padding-block: 0.55rem }

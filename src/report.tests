@@ -114,3 +114,55 @@ test "an item that's removed and added again starts with no marks" {
     expect totals(ann.open_tab("/meetings/{id}?section=feedback")) == ["67 min", "67 min", "10 min"]
   })
 }
+
+test "everyone's leaving times are listed and drawn for both orders" {
+  play(() => {
+    team = marked_team()
+    tab = team.bo.open_tab("/meetings/{team.id}?section=leaving")
+    expect tab.texts(css("tbody strong, .departure > span, tbody .badge")) == [
+      "Di", "Can skip it", "Can skip it", "Same",
+      "Bo (you)", "10:48 AM", "10:10 AM", "38 min sooner",
+      "Cy", "10:48 AM", "10:25 AM", "23 min sooner",
+      "Ann", "10:48 AM", "10:45 AM", "3 min sooner",
+    ]
+
+    cy = "tr:has(.mark-unmarked)"
+    expect blocks(tab, "{cy} > :nth-child(2) .bar")
+      == ["waiting 20", "unmarked 15", "waiting 3", "needed last 10"]
+    expect blocks(tab, "{cy} > :nth-child(3) .bar")
+      == ["needed 10", "unmarked last 15", "gone 20", "gone 3"]
+  })
+}
+
+test "each running order says who can leave after which item, and can be copied" {
+  play(() => {
+    team = marked_team()
+    tab = team.bo.open_tab("/meetings/{team.id}?section=leaving")
+    expect tab.texts(css(".orders > :first-child :is(time, strong, .exit-sign)")) == [
+      "Di can skip it",
+      "10:00 AM",
+      "Metrics",
+      "10:20 AM",
+      "Hiring",
+      "10:35 AM",
+      "Parking",
+      "10:38 AM",
+      "Release",
+      "Ann, Bo, and Cy can leave at 10:48 AM",
+    ]
+
+    tab.click("Copy the suggested order")
+    expect tab.copied() == """
+      Sync, Mondays at 10:00 AM
+        → Di can skip it
+      10:00 AM  Release (10 min)
+        → Bo can leave at 10:10 AM
+      10:10 AM  Hiring (15 min)
+        → Cy can leave at 10:25 AM
+      10:25 AM  Metrics (20 min)
+        → Ann can leave at 10:45 AM
+      10:45 AM  Parking (3 min)
+
+      """
+  })
+}

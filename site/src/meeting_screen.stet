@@ -9,12 +9,14 @@ import ./agenda_panel { AgendaPanel }
 import ./attendees_panel { AttendeesPanel }
 import ./feedback_panel { FeedbackPanel }
 import ./layout { Shell }
+import ./leaving_panel { LeavingPanel }
 import ./marks_panel { MarksPanel }
 import ./wording
 
 table Section | label: Str {
   marks       | "Your marks"
   feedback    | "Feedback"
+  leaving     | "Leaving times"
   agenda      | "Edit agenda"
   attendees   | "Attendees"
 }
@@ -50,6 +52,7 @@ view MeetingScreen(id: Text, edit section: Section = :marks) at "/meetings/{id}"
       _ if @meeting.items.is_empty() => <NoItems meeting={@meeting}/>
       :marks => <MarksPanel meeting={@meeting} my_marks={@my_marks} report={@report}/>
       :feedback => <FeedbackPanel report={@report}/>
+      :leaving => <LeavingPanel meeting={@meeting} report={@report}/>
     }
   </tabs.Panel>
 }

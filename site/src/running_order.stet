@@ -1,0 +1,92 @@
+// An agenda with its times, and who can leave after each item.
+import icons { Icon }
+import locale
+import ../../share/details { Details }
+import ../../share/items { Item }
+import ../../src/report { Person, Report }
+import ./copying
+import ./timeline { ExitSign }
+import ./wording
+
+pub table OrderKind | label: Str {
+  current           | "Current order"
+  suggested         | "Suggested order"
+}
+
+type Line = slot(starts: Text, item: Item) | exit(Text)
+
+pub view RunningOrder(kind: OrderKind, details: Details, report: Report) {
+  live lines = lines_of(kind, details, report)
+
+  <section class="card stack" aria-label={kind.label}>
+    <div class="row">
+      <h2>{kind.label}</h2>
+      <button
+        class="ghost small end"
+        aria-label="Copy the {kind.name} order"
+        on.click={await copying.copy_text(as_text(details, @lines), "agenda")}
+      >
+        <Icon name={icons.clipboard}/>"Copy"
+      </button>
+    </div>
+    <ol class="running-order">
+      for i, line in @lines key i {
+        match line {
+          :slot(starts, item) => <Slot starts={starts} item={item}/>
+          :exit(sentence) => <ExitSign>{sentence}</ExitSign>
+        }
+      }
+    </ol>
+  </section>
+}
+
+view Slot(starts: Text, item: Item) {
+  <li class="slot">
+    <time>{starts}</time>
+    <div><strong>{item.title}</strong></div>
+    <span class="muted number">{wording.minutes(item.minutes)}</span>
+  </li>
+}
+
+fn lines_of(kind: OrderKind, details: Details, report: Report) -> List<Line> {
+  var lines = List<Line>(), minute = 0
+  if leavers(kind, report.people, minute) is some(names) {
+    lines.push(:exit("{names} can skip it"))
+  }
+
+  order = if kind is :current { report.current } else { report.suggested }
+  for item in order {
+    lines.push(:slot(wording.clock(details.starts, minute), item))
+    minute += item.minutes
+    if leavers(kind, report.people, minute) is some(names) {
+      lines.push(:exit("{names} can leave at {wording.clock(details.starts, minute)}"))
+    }
+  }
+
+  lines
+}
+
+// Names the people who can leave at this minute, if there are any.
+fn leavers(kind: OrderKind, people: [Person], minute: Int) -> Text? {
+  var names = List<Text>()
+  for person in people {
+    stay = if kind is :current { person.current } else { person.suggested }
+    if stay.leaves_at == minute { names.push(person.name) }
+  }
+
+  locale.sort_by(edit names, name => name)
+  if names.is_empty() { none } else { locale.list(names) }
+}
+
+// For pasting into a calendar event or a chat.
+fn as_text(details: Details, lines: [Line]) -> Text {
+  var text = "{details.title}, {wording.schedule(details)}\n"
+  for line in lines {
+    text.add(match line {
+      :slot(starts, item) => "{starts}  {item.title} ({wording.minutes(item.minutes)})\n"
+      :exit(sentence) => "  → {sentence}\n"
+    })
+  }
+
+  text
+}
