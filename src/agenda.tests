@@ -1,7 +1,7 @@
 import test_tabs { BrowserTab, css }
 import server/scenarios { TestClient, wait }
 import ./account { joined }
-import ./helpers { add_item, create_meeting, items_of }
+import ./helpers { add_item, create_meeting, items_of, titles }
 import ./main { play }
 
 with scenarios
@@ -15,10 +15,6 @@ fn three_items() -> (TestClient, Text) {
   }
 
   (ann, id)
-}
-
-fn titles(chair: TestClient, id: Str) -> Text {
-  items_of(chair, id).map(it => Text(it.title)).join(" ")
 }
 
 fn add_by_form(tab: BrowserTab, title: Str, minutes: Str) {

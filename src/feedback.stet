@@ -1,9 +1,24 @@
-// What a meeting's marks add up to.
+// What a meeting's marks add up to, and adopting the order that they suggest.
+import calls { Seen }
 import server/backend { User }
+import ../share/items { Item }
 import ./access
 import ./report { Report }
-import ./state { State }
+import ./state { Meeting, State }
 
 export query results(user: User, db: State, meeting_id: Text) -> Report {
   access.attendee(db, user, meeting_id).report(db)
+}
+
+// What the chair is deciding on. `saving` is in person-minutes a week, and can be negative.
+pub data Proposal { current: List<Item>, suggested: List<Item>, saving: Int }
+
+export mutation adopt(user: User, edit db: State, meeting_id: Text, seen: Seen<Proposal>) {
+  viewer = access.chair(db, user, meeting_id)
+  Report { current, suggested, totals, .. } = viewer.report(db)
+  seen.check_unchanged(
+    Proposal { current, suggested, saving: totals.current - totals.suggested },
+    message: "The suggestion has changed since you saw it. Please have another look.",
+  )
+  db.meetings.put(meeting_id, Meeting { ..viewer.meeting, items: suggested })
 }

@@ -42,6 +42,10 @@ pub fn items_of(asker: TestClient, meeting_id: Str) -> List<Item> {
   asker.send(Server.meetings.overview(meeting_id)).items
 }
 
+pub fn titles(asker: TestClient, meeting_id: Str) -> Text {
+  items_of(asker, meeting_id).map(item => Text(item.title)).join(" ")
+}
+
 pub fn marking(meeting_id: Str, item: Item, mark: Mark?) -> ExportCall<()> {
   Server.marks.set(item.id, meeting_id, item.title, mark)
 }

@@ -7,10 +7,12 @@ import ../../share/items { Item }
 import ../../src/meetings { Overview }
 import ../../src/report { Person, Report }
 import ./running_order { RunningOrder }
+import ./suggestion { Suggestion }
 import ./timeline { Timeline, TimelineKey }
 import ./wording
 
 pub view LeavingPanel(meeting: Overview, report: Report) {
+  <Suggestion meeting={meeting} report={report}/>
   <section class="stack">
     <LeavingTable starts={meeting.details.starts} report={report}/>
     <TimelineKey/>
