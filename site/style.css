@@ -13,6 +13,10 @@ fieldset[name=code] { display: contents }
 
 .field-pair { display: grid; grid-template-columns: 1fr 1fr; gap: 1rem; align-items: start }
 .meetings { display: grid; grid-template-columns: repeat(auto-fill, minmax(min(21rem, 100%), 1fr)); gap: 1rem }
+.meeting { position: relative }
+.meeting:hover { border-color: var(--primary) }
+.meeting a { color: inherit; text-decoration: none }
+.meeting a::after { content: ""; position: absolute; z-index: 2; inset: 0 }
 .invitation { width: 100%; max-width: 30rem; margin-inline: auto }
 
 /* Names are whatever people type, so a long one has to wrap. */

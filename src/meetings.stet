@@ -3,25 +3,35 @@ import calls { Edit, Seen }
 import server/backend { Tx, User }
 import ../share/details { Details }
 import ../share/items { Item }
-import ./access
+import ./access { Viewer }
 import ./account
+import ./report { Person }
 import ./state { Attendance, Meeting, State }
 
-pub data ListedMeeting { key id: Text, details: Details }
+// `you` is the user's own row of the meeting's report.
+pub data ListedMeeting { key id: Text, overview: Overview, you: Person }
 
 pub data Overview { id: Text, details: Details, chair: Text, is_chair: Bool, items: List<Item> }
 
 // Gives the user's meetings in the order of the week.
 export query mine(user: User, db: State) -> List<ListedMeeting> {
-  access.in_each_meeting(db, user)
-    .map(viewer => ListedMeeting { id: viewer.meeting_id, details: viewer.meeting.details })
-    .sorted_by(it => (Int(it.details.weekday), it.details.starts))
+  var viewers = access.in_each_meeting(db, user)
+  viewers.sort_by(it => (Int(it.meeting.details.weekday), it.meeting.details.starts))
+  viewers.map(viewer => ListedMeeting {
+    id: viewer.meeting_id,
+    overview: shown(db, viewer),
+    you: viewer.report(db).people.first_where(it => it.is_you)
+      else panic("a viewer is an attendee"),
+  })
 }
 
 export query overview(user: User, db: State, id: Text) -> Overview {
-  viewer = access.attendee(db, user, id)
+  shown(db, access.attendee(db, user, id))
+}
+
+fn shown(db: State, viewer: Viewer) -> Overview {
   Overview {
-    id,
+    id: viewer.meeting_id,
     details: viewer.meeting.details,
     chair: account.name_of(db, viewer.meeting.chair_id),
     is_chair: viewer.is_chair(),

@@ -1,7 +1,7 @@
 import test_tabs { BrowserTab, css, open_tab }
 import server/scenarios
 import ./account { join_by_form, joined }
-import ./helpers { admitted, create_meeting }
+import ./helpers { admitted, create_meeting, marked_team }
 import ./main { play }
 
 fn create_by_form(tab: BrowserTab, title: Str, weekday: Str, starts: Str) {
@@ -22,6 +22,20 @@ test "meetings are listed in the order of the week" with scenarios, test_tabs {
     create_by_form(tab, "Sync", "Monday", "10:00")
     tab.visit("/")
     expect tab.texts(css(".meeting h2")) == ["Sync", "Planning", "Demo"]
+  })
+}
+
+test "each meeting shows the user's own leaving times, and what they have left to mark"
+    with scenarios, test_tabs {
+  play(() => {
+    team = marked_team()
+    expect team.cy.open_tab("/").texts(css(".meeting :is(hgroup p, strong, small, .badge)")) == [
+      "Mondays at 10:00 AM · Chaired by Ann",
+      "10:48 AM",
+      "Suggested order: 10:25 AM",
+      "1 item to mark",
+    ]
+    expect team.di.open_tab("/").texts(css(".meeting :is(strong, .badge)")) == ["Can skip it"]
   })
 }
 

@@ -1,8 +1,10 @@
 // The first screen: the user's meetings, in the order of the week.
 import icons { Icon }
-import ../../src/meetings { ListedMeeting }
+import ../../src/meetings { Overview }
+import ../../src/report { Person }
 import ./layout { Shell }
 import ./meeting_forms { NewMeetingDialog }
+import ./timeline { Timeline }
 import ./wording
 
 view HomeScreen() at "/" in Shell {
@@ -24,15 +26,42 @@ view HomeScreen() at "/" in Shell {
     </div>
   } else {
     <div class="meetings">
-      for meeting in @my_meetings { <MeetingCard meeting={meeting}/> }
+      for listed in @my_meetings {
+        <MeetingCard meeting={listed.overview} you={listed.you}/>
+      }
     </div>
   }
   if @is_creating { <NewMeetingDialog on.close={@is_creating = false}/> }
 }
 
-view MeetingCard(meeting: ListedMeeting) {
+view MeetingCard(meeting: Overview, you: Person) {
+  starts = meeting.details.starts
+
   <article class="meeting card stack">
-    <h2><a href="/meetings/{meeting.id}">{meeting.details.title}</a></h2>
-    <p>{wording.schedule(meeting.details)}</p>
+    <hgroup>
+      <h2><a href="/meetings/{meeting.id}">{meeting.details.title}</a></h2>
+      <p>
+        "{wording.schedule(meeting.details)} · Chaired by {if meeting.is_chair { "you" } else { meeting.chair }}"
+      </p>
+    </hgroup>
+    if meeting.items.is_empty() {
+      <p class="muted">"Nothing on the agenda yet."</p>
+    } else {
+      <div class="own-stay">
+        <p>
+          <span>"Your leaving time"</span>
+          <strong>{wording.leaving(starts, you.current.leaves_at)}</strong>
+        </p>
+        <Timeline order={meeting.items} person={you} leaves_at={you.current.leaves_at}/>
+        <small class="muted">
+          "Suggested order: {wording.leaving(starts, you.suggested.leaves_at)}"
+        </small>
+      </div>
+    }
+    if not you.unmarked.is_empty() {
+      <p>
+        <span class="badge warning">"{you.unmarked.size.with_noun("item", "items")} to mark"</span>
+      </p>
+    }
   </article>
 }
