@@ -11,6 +11,11 @@
 .sign-in-again::backdrop { background: var(--background) }
 fieldset[name=code] { display: contents }
 
+.welcome { display: grid; grid-template-columns: repeat(auto-fit, minmax(min(20rem, 100%), 1fr)); gap: 2rem 4rem; place-content: center; align-items: center; max-width: 62rem; min-height: 90dvh; margin-inline: auto; padding: 1.5rem }
+.welcome .exit-sign { width: fit-content }
+.welcome h1 { font-size: clamp(1.9rem, 4vw, 2.9rem); line-height: 1.1 }
+.welcome ol { color: var(--muted-foreground); font-size: 1.05rem }
+
 .field-pair { display: grid; grid-template-columns: 1fr 1fr; gap: 1rem; align-items: start }
 .meetings { display: grid; grid-template-columns: repeat(auto-fill, minmax(min(21rem, 100%), 1fr)); gap: 1rem }
 .meeting { position: relative }
