@@ -14,7 +14,7 @@ fieldset[name=code] { display: contents }
 .welcome { display: grid; grid-template-columns: repeat(auto-fit, minmax(min(20rem, 100%), 1fr)); gap: 2rem 4rem; place-content: center; align-items: center; max-width: 62rem; min-height: 90dvh; margin-inline: auto; padding: 1.5rem }
 .welcome .exit-sign { width: fit-content }
 .welcome h1 { font-size: clamp(1.9rem, 4vw, 2.9rem); line-height: 1.1 }
-.welcome ol { color: var(--muted-foreground); font-size: 1.05rem }
+.welcome ol { display: grid; gap: 0.5rem; color: var(--muted-foreground); font-size: 1.05rem }
 
 .field-pair { display: grid; grid-template-columns: 1fr 1fr; gap: 1rem; align-items: start }
 .meetings { display: grid; grid-template-columns: repeat(auto-fill, minmax(min(21rem, 100%), 1fr)); gap: 1rem }
@@ -26,6 +26,9 @@ fieldset[name=code] { display: contents }
 
 /* Names are whatever people type, so a long one has to wrap. */
 h1, h2, h3, hgroup p, .attendee-name { overflow-wrap: anywhere }
+
+.attendee { display: flex; align-items: center; gap: 0.6rem; padding-block: 0.5rem }
+.attendee > div { flex: 1 }
 
 .panel { display: grid; grid-template-columns: minmax(0, 1fr); gap: 2rem }
 .with-aside { display: grid; grid-template-columns: minmax(0, 1fr); gap: 2rem; align-items: start }
@@ -52,6 +55,10 @@ h1, h2, h3, hgroup p, .attendee-name { overflow-wrap: anywhere }
 @media (max-width: 40rem) {
   .marks { display: flex; width: 100% }
   .marks > button { flex: 1 }
+
+  /* A tab that had scrolled out of sight would never be found. */
+  [role=tablist] { justify-content: space-between; gap: 0.5rem }
+  [role=tab] { flex: 0 1 min-content; height: auto; padding-block: 0.4rem; line-height: 1.2; white-space: normal }
 }
 
 :root { --exit: light-dark(#0b7a45, #5fd89b); --exit-tint: light-dark(#e2f5ea, #11301f) }
@@ -75,7 +82,8 @@ h1, h2, h3, hgroup p, .attendee-name { overflow-wrap: anywhere }
 .own-stay strong { color: var(--exit); font-size: 1.6rem; font-variant-numeric: tabular-nums; letter-spacing: -0.02em }
 
 .verdict { font-size: 1.4rem; letter-spacing: -0.01em }
-td.drawing { width: 36% }
+.verdict + p { max-width: none }
+.suggestion { display: flex; flex-wrap: wrap; align-items: center; justify-content: space-between; gap: 1rem }
 .tally { display: grid; gap: 0.25rem; width: 100%; padding-block: 0.35rem; white-space: normal }
 .tally .bar { height: 0.7rem }
 
@@ -83,3 +91,10 @@ td.drawing { width: 36% }
 .departure { display: grid; grid-template-columns: minmax(6rem, 1fr) 4.75rem; align-items: center; gap: 0.5rem; width: 100%; padding-block: 4px; text-align: end; white-space: normal; font-weight: 600 }
 .orders { display: grid; grid-template-columns: repeat(auto-fit, minmax(min(22rem, 100%), 1fr)); gap: 1.5rem; align-items: start }
 .orders .slot { flex-wrap: nowrap; padding-block: 0.55rem }
+.orders .exit-sign { padding-block: 0.2rem; font-size: 0.82rem; font-weight: 400 }
+
+/* The drawings get the most room. These are shares and not pixels, so that a tablet fits them too. */
+.leaving-table :is(col, thead th):is(:nth-child(2), :nth-child(3)) { width: 31% }
+.leaving-table :is(col, thead th):first-child { width: 22% }
+.tally-table :is(col, thead th):is(:nth-child(1), :nth-child(4)) { width: 29% }
+tbody strong { overflow-wrap: anywhere }

@@ -75,7 +75,8 @@ test "a newcomer follows the chair's link, makes an account and joins" with test
   play(() => {
     ann = joined("Ann")
     id = create_meeting(ann)
-    office = ann.open_tab("/meetings/{id}?section=attendees")
+    office = ann.open_tab("/meetings/{id}")
+    office.click("Invite the others")
     office.click("Copy link")
     path = "/join/{code_of(ann, id)}"
     expect office.copied() is some(link) and link.starts_with("http") and link.ends_with(path)

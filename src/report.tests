@@ -139,7 +139,7 @@ test "each running order says who can leave after which item, and can be copied"
     team = marked_team()
     tab = team.bo.open_tab("/meetings/{team.id}?section=leaving")
     expect tab.texts(css(".orders > :first-child :is(time, strong, .exit-sign)")) == [
-      "Di can skip it",
+      "Di can skip the meeting",
       "10:00 AM",
       "Metrics",
       "10:20 AM",
@@ -154,7 +154,7 @@ test "each running order says who can leave after which item, and can be copied"
     tab.click("Copy the suggested order")
     expect tab.copied() == """
       Sync, Mondays at 10:00 AM
-        → Di can skip it
+        → Di can skip the meeting
       10:00 AM  Release (10 min)
         → Bo can leave at 10:10 AM
       10:10 AM  Hiring (15 min)

@@ -53,7 +53,7 @@ view AttendeeRow(meeting: Overview, attendee: Attendee) {
     }
   }
 
-  <li>
+  <li class="attendee">
     <Avatar name={attendee.name}/>
     <div>
       <span class="attendee-name">{wording.person(attendee.name, attendee.is_you)}</span>

@@ -20,7 +20,7 @@ pub view FeedbackPanel(report: Report) {
       }
     </h2>
     <p>
-      "These are the unneeded minutes in a week, added up over everyone. "
+      "Below are the unneeded minutes in a week, added up over everyone. "
       if unfinished == 0 {
         "Everyone has marked every item."
       } else {
@@ -77,13 +77,13 @@ view TallyTable(tallies: List<Tally>) {
     data_table.column("title", "Item", cell_class: "wrap"),
     data_table.column("minutes", "Length"),
     data_table.column("needed_by", "Needed by"),
-    data_table.column("marks", "Marks", cell_class: "drawing", has_data: false),
+    data_table.column("marks", "Marks", has_data: false),
     data_table.column("unneeded", "Unneeded time"),
   ]
   live table =
     data_table.table(@rows, row => row.id, @columns, default_sort: "-unneeded", is_paged: false)
 
-  <data_table.Table table={@table} label="Feedback on each item">
+  <data_table.Table table={@table} label="Feedback on each item" class="tally-table">
     view cell(row, field) {
       match field {
         "title" => <strong>{row.title}</strong>

@@ -13,10 +13,10 @@ import ./wording
 
 pub view LeavingPanel(meeting: Overview, report: Report) {
   <Suggestion meeting={meeting} report={report}/>
-  <section class="stack">
+  <div class="stack">
     <LeavingTable starts={meeting.details.starts} report={report}/>
     <TimelineKey/>
-  </section>
+  </div>
   <div class="orders">
     <RunningOrder kind={:current} details={meeting.details} report={report}/>
     <RunningOrder kind={:suggested} details={meeting.details} report={report}/>
@@ -39,19 +39,14 @@ view LeavingTable(starts: time.TimeOfDay, report: Report) {
 
   live columns = [
     data_table.column("name", "Attendee", cell_class: "wrap"),
-    data_table.column("current", "Current order", cell_class: "drawing"),
-    data_table.column("suggested", "Suggested order", cell_class: "drawing"),
+    data_table.column("current", "Current order"),
+    data_table.column("suggested", "Suggested order"),
     data_table.column("saved", "Change"),
   ]
-  live table = data_table.table(
-    @rows,
-    row => row.id,
-    @columns,
-    default_sort: "suggested,name",
-    is_paged: false,
-  )
+  live table =
+    data_table.table(@rows, row => row.id, @columns, default_sort: "suggested", is_paged: false)
 
-  <data_table.Table table={@table} label="Leaving times">
+  <data_table.Table table={@table} label="Leaving times" class="leaving-table">
     view cell(row, field) {
       person = report.people.first_where(it => it.id == row.id) else return
       match field {

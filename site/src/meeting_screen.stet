@@ -36,6 +36,14 @@ view MeetingScreen(id: Text, edit section: Section = :marks) at "/meetings/{id}"
       <p>"{wording.schedule(@meeting.details)} · Chaired by {@meeting.chair}"</p>
     </hgroup>
   </header>
+  if @roster.attendees.size == 1 {
+    <p class="alert">
+      <span>
+        "You're the only attendee so far. "
+        <button class="link" on.click={@section = :attendees}>"Invite the others"</button>
+      </span>
+    </p>
+  }
   <tabs.Tabs
     id="sections"
     aria-label="This meeting"

@@ -51,7 +51,7 @@ view Slot(starts: Text, item: Item) {
 fn lines_of(kind: OrderKind, details: Details, report: Report) -> List<Line> {
   var lines = List<Line>(), minute = 0
   if leavers(kind, report.people, minute) is some(names) {
-    lines.push(:exit("{names} can skip it"))
+    lines.push(:exit("{names} can skip the meeting"))
   }
 
   order = if kind is :current { report.current } else { report.suggested }
