@@ -3,7 +3,7 @@ import server/access_test { Customer }
 import server/scenarios { TestClient, anonymous }
 import server/two_worlds
 import ./account { joined, signed_in }
-import ./helpers { add_item, items_of, admitted, code_of, create_meeting, id_of, mark_all }
+import ./helpers { add_item, admitted, adopting, create_meeting, id_of, items_of, mark_all }
 import ./main { play }
 import ./people { invited }
 import ./attendees
@@ -76,13 +76,13 @@ fn set_up_users(name: Str) -> Customer {
 
 const only_for_the_chair = """
   /_calls/agenda/* /_calls/meetings/update /_calls/meetings/delete /_calls/attendees/remove
-  /_calls/attendees/renew_link /_calls/attendees/hand_over
+  /_calls/attendees/renew_link /_calls/attendees/hand_over /_calls/feedback/adopt
   """
 
 fn set_up_meeting(name: Str) -> Customer {
   chair = joined(name)
   id = create_meeting(chair, "{name} sync")
-  fill_agenda(chair, id, name)
+  for subject in ["budget", "hiring"] { add_item(chair, id, "{name} {subject}", 10) }
   (attendee, removed) =
     (admitted(chair, id, "attendee-{name}"), admitted(chair, id, "removed-{name}"))
   for person in [copy chair, copy attendee, copy removed] { mark_all(person, id, [:nice, :needed]) }
@@ -92,6 +92,8 @@ fn set_up_meeting(name: Str) -> Customer {
   deputy.send(Server.attendees.hand_over(id, id_of(chair, id, name)))
 
   removal = chair.new_call(Server.attendees.remove(id, id_of(chair, id, "removed-{name}")))
+  change_agenda(chair, id, name)
+  chair.send(adopting(chair, id))
   Customer {
     people: [chair, copy attendee],
     refused: [(attendee, only_for_the_chair)],
@@ -100,8 +102,7 @@ fn set_up_meeting(name: Str) -> Customer {
 }
 
 // The test can't make up an edit or an order that would be accepted, so this shows it one of each.
-fn fill_agenda(chair: TestClient, id: Str, name: Str) {
-  for subject in ["budget", "hiring"] { add_item(chair, id, "{name} {subject}", 10) }
+fn change_agenda(chair: TestClient, id: Str, name: Str) {
   order = items_of(chair, id).map(item => item.id)
   chair.send(Server.agenda.reorder(id, order, order))
   topic = Topic { title: "{name} budget", minutes: 10 }

@@ -1,5 +1,5 @@
 // Steps that many scenes share.
-import calls { ExportCall }
+import calls { ExportCall, Seen }
 import time
 import server/scenarios { TestClient }
 import ../share/details { Details, Title }
@@ -7,8 +7,10 @@ import ../share/items { Item, Mark, Minutes }
 import ./account { joined }
 import ./agenda { Topic }
 import ./attendees
+import ./feedback { Proposal }
 import ./marks
 import ./meetings
+import ./report { Report }
 
 pub fn mondays_at_ten(title: Title) -> Details {
   Details { title, weekday: :monday, starts: time.TimeOfDay.of(10, 0, 0) else never }
@@ -55,6 +57,13 @@ pub fn mark_all(person: TestClient, meeting_id: Str, choices: [Mark?]) {
   for i, item in items_of(person, meeting_id) {
     if choices[i] is not none { person.send(marking(meeting_id, item, choices[i])) }
   }
+}
+
+// The call that adopts the suggestion as it now stands.
+pub fn adopting(asker: TestClient, meeting_id: Str) -> ExportCall<()> {
+  Report { current, suggested, totals, .. } = asker.send(Server.feedback.results(meeting_id))
+  proposal = Proposal { current, suggested, saving: totals.current - totals.suggested }
+  Server.feedback.adopt(meeting_id, Seen.of(proposal))
 }
 
 pub data Team { id: Text, ann: TestClient, bo: TestClient, cy: TestClient, di: TestClient }

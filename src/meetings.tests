@@ -1,7 +1,7 @@
 import test_tabs { BrowserTab, css, open_tab }
 import server/scenarios
 import ./account { join_by_form, joined }
-import ./helpers { admitted, create_meeting, marked_team }
+import ./helpers { Team, marked_team, mondays_at_ten }
 import ./main { play }
 
 fn create_by_form(tab: BrowserTab, title: Str, weekday: Str, starts: Str) {
@@ -61,9 +61,8 @@ test "signing out clears every tab" with scenarios, test_tabs {
 test "the chair moves a meeting and then deletes it, while an attendee has it open"
     with scenarios, test_tabs {
   play(() => {
-    ann = joined("Ann")
-    id = create_meeting(ann)
-    watcher = admitted(ann, id, "Bo").open_tab("/meetings/{id}")
+    Team { id, ann, bo, .. } = marked_team()
+    watcher = bo.open_tab("/meetings/{id}")
     tab = ann.open_tab("/meetings/{id}?section=agenda")
     tab.type("Every", "Thursday")
     tab.type("Starts at", "14:30")
@@ -74,5 +73,16 @@ test "the chair moves a meeting and then deletes it, while an attendee has it op
     tab.click("Delete")
     expect tab.is_visible("No meetings yet")
     expect scenarios.becomes_true(2s, () => watcher.has_text(css("h1"), "has been deleted"))
+  })
+}
+
+test "a meeting is set up once, even if the server crashes or its disk fails" with scenarios {
+  play(() => {
+    ann = joined("Ann")
+    same_call = ann.with_header("idempotency-key", "first-meeting")
+    creating = Server.meetings.create(mondays_at_ten("Sync"))
+    _ = simulate(() => same_call.post_call(creating))
+    id = same_call.send(creating)
+    expect ann.send(Server.meetings.mine()).map(it => it.id) == [id]
   })
 }
