@@ -55,6 +55,7 @@ pub fn Viewer.own_marks(self, db: State) -> Marks { @marks_of(db, @id) }
 // Other people's marks leave this module only as a Report.
 pub fn Viewer.report(self, db: State) -> Report {
   claim result.current == @meeting.items and is_permutation(result.suggested, @meeting.items)
+  claim result.people.size == db.attendees.count_under(@meeting_id)
 
   // Going by the marks that they saved, nobody is told to leave early, in either order.
   claim every person in result.people {
@@ -73,6 +74,13 @@ pub fn Viewer.report(self, db: State) -> Report {
 }
 
 fn Viewer.marks_of(self, db: State, person_id: Str) -> Marks {
+  // `report` and its claim both call this, so only this claim would notice a mistake in it.
+  claim if db.marks.row((@meeting_id, person_id)) is some(row) {
+    row.read(@reader) is some(saved) and identical(result, saved)
+  } else {
+    result.size == 0
+  }
+
   stored = db.marks.get((@meeting_id, person_id)) else return Marks()
   stored.read(@reader) else panic("marks are owned by the meeting that they're saved under")
 }

@@ -35,6 +35,9 @@ pub data Report {
 }
 
 pub fn build(current: [Item], sheets: [Sheet]) -> Report {
+  claim schedule.is_most_needed_first(result.suggested, sheets.map(sheet => sheet.marks))
+  claim result.people.size == sheets.size
+
   suggested = schedule.suggested_order(current, sheets.map(sheet => sheet.marks))
   people = sheets.map(sheet => person(sheet, current, suggested))
   tallies = current.map(item => tally(item, sheets))
