@@ -17,7 +17,7 @@ Who may see and do what:
 - Staff and admins look after accounts. That gives them no way into a meeting.
 
 What's never broken:
-1. Only you can change your marks, and only while you attend the meeting. Not even the chair can.
+1. Only you can change your marks, and only while you attend the meeting. Not even the chair can, though marks go with an item or a meeting that the chair deletes.
 2. Your leaving time never comes before the end of an item that you need, in either order.
 3. An item that you haven't marked is treated as one that you need.
 4. You aren't kept past the last item that you need.
