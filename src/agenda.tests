@@ -32,6 +32,9 @@ test "the chair adds, edits, moves and removes items" with test_tabs {
 
     tab.click("Edit Hiring")
     tab.type("Item name", "People")
+
+    // This mustn't lift the row.
+    for key in ["space", "backspace"] { tab.press_in("Item name", key) }
     tab.type("Length in minutes", "12")
     tab.click("Save item")
     tab.click("Remove Release")
@@ -41,6 +44,19 @@ test "the chair adds, edits, moves and removes items" with test_tabs {
     expect tab.texts(css(".agenda-item strong")) == ["People", "Budget", "Demos"]
     expect tab.texts(css(".agenda-item .number")) == ["12 min", "20 min", "40 min"]
     expect titles(ann, id) == "People Budget Demos"
+  })
+}
+
+test "two quick moves on a slow connection both show at once, and both are saved" with test_tabs {
+  play(() => {
+    (ann, id) = three_items()
+    tab = ann.open_tab("/meetings/{id}?section=agenda")
+    tab.set_network(:late_request(5s))
+    tab.focus(css("li:first-child > button"))
+    for key in ["space", "down", "space", "space", "down", "space"] { tab.press(key) }
+    expect tab.texts(css(".agenda-item strong")) == ["Hiring", "Release", "Budget"]
+    wait(20s)
+    expect titles(ann, id) == "Hiring Release Budget"
   })
 }
 

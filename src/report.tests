@@ -39,6 +39,9 @@ test "an attendee sees when they could leave in each order, and an unmarked item
     tab.click("Useless: Release")
     expect own_times(tab) == ["10:35 AM", "10:25 AM"]
     expect tab.texts(css(".exit-sign:nth-child(3)")) == ["You could leave at 10:35 AM"]
+
+    tab.click("Meetings")
+    expect blocks(tab, ".meeting .bar") == ["waiting 20", "unmarked last 15", "gone 3", "gone 10"]
   })
 }
 
@@ -84,6 +87,9 @@ test "the minutes on unneeded items are totaled, for the meeting and for each it
     expect tab.has_text(css("main"), " 1 attendee has items still to mark.")
 
     expect tab.texts(css("tbody strong")) == ["Metrics", "Hiring", "Parking", "Release"]
+    expect tab.texts(css("tbody tr > :nth-child(2)")) == ["20 min", "15 min", "3 min", "10 min"]
+    expect tab.texts(css("tbody tr > :nth-child(3)"))
+      == ["1 person", "1 person", "0 people", "3 people"]
     expect tab.texts(css("tbody tr > :last-child")) == ["60 min", "45 min", "12 min", "10 min"]
     expect tab.texts(css(".tally small")) == [
       "1 needed · 1 nice to hear · 2 useless",
