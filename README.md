@@ -11,7 +11,7 @@ NOTES.md has the rules, and the questions that SPEC.md leaves open.
     stet test           # runs the tests; --scripts also opens the built server in Chromium
     stet accept         # records the stored types, after they change
 
-It needs no settings. Create an account with the code that's printed, and set up a meeting. The tests and `--watch` need Node 22.15 or later, and a few tests need Chromium.
+`stet run` needs no settings. Create an account with the code that it prints, and set up a meeting. A built server starts with none too, but nobody can join until SMTP is set, and SMTP=log prints the mail. The tests and `--watch` need Node 22.15 or later, and a few tests need Chromium.
 
 Anyone can create an account, unless share/joining.stet says otherwise. Staff can invite members and disable them. Admins also give roles, and can demote or disable each other. Neither role opens a meeting.
 
