@@ -28,6 +28,7 @@ What's never broken:
 9. Someone who was removed can't get back in with the link that they had.
 10. Nobody outside a meeting sees its agenda, its attendees or their marks.
 11. A deleted meeting leaves no attendees or marks behind.
+12. No two items in an agenda share an id, so a mark is only ever for one item.
 
 ## Other rules
 - Marks stand from week to week, until their owner changes them. Pressing a chosen mark again clears it.

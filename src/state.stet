@@ -120,7 +120,29 @@ pub State is saved_state.Stored {
       and attendees.all_changes(before.attendees, (seat, _, _) => after.has_no_strays(seat.0))
       and marks.all_changes(before.marks, (seat, _, _) => after.has_no_strays(seat.0))
     checks.guard_rule("nothing outlasts its meeting", nothing_is_left)
+
+    // Marks go by an item's id, so two items that shared one would share their marks.
+    ids_differ =
+      meetings.all_new_values(before.meetings, it => it.items, it => has_distinct_ids(it))
+    checks.guard_rule("no two items in an agenda share an id", ids_differ)
+
+    // One row with another owner would make its meeting's report panic for everyone.
+    owner_is_right =
+      marks.all_changes(before.marks, (seat, _, row) => row is none or row?.owner == seat.0)
+    kept_owner =
+      checks.keeps_rule("marks are owned by the meeting that they're for", owner_is_right)
+    proved require kept_owner
   }
+}
+
+fn has_distinct_ids(items: [Item]) -> Bool {
+  claim result == items.all_distinct(item => item.id)
+
+  for i, item in items {
+    if items[..i].any(earlier => earlier.id == item.id) { return false }
+  }
+
+  true
 }
 
 fn State.has_its_chair(self, meeting_id: Str) -> Bool {

@@ -105,3 +105,20 @@ test "nothing outlasts its meeting" {
 
   expect with_marks_left == rule
 }
+
+fn set_agenda(edit db: State, ids: [Str]) {
+  items = List.filled_by(ids.size, i => Item { id: ids[i], title: "Item {i}", minutes: 5 })
+  db.meetings.put("sync", Meeting { ..chaired_by("ann"), items })
+}
+
+test "no two items in an agenda share an id" {
+  rule = "no two items in an agenda share an id"
+  expect broken_rule("ann", db => set_agenda(edit db, ["a", "b", "c"])) is none
+  expect broken_rule("ann", db => set_agenda(edit db, ["a", "a"])) == rule
+  expect broken_rule("ann", db => set_agenda(edit db, ["a", "b", "a"])) == rule
+}
+
+test "marks are owned by the meeting that they're for" {
+  expect broken_rule("bo", db => db.marks.put(("sync", "bo"), Private("bo", Marks())))
+    == "marks are owned by the meeting that they're for"
+}
