@@ -4,6 +4,7 @@ import calls
 import server/backend { User }
 import server/private_rows { Reader }
 import ./account
+import ./promises { lists_everyone_once }
 import ./report { Report, Sheet }
 import ./schedule { Marks, misses_nothing }
 import ./state { Meeting, Seat, State }
@@ -47,6 +48,9 @@ pub fn Viewer.is_chair(self) -> Bool { @meeting.chair_id == @id }
 pub fn Viewer.seat(self) -> Seat { (@meeting_id, @id) }
 
 pub fn Viewer.attendee_ids(self, db: State) -> List<Text> {
+  claim result.all_distinct(id => id) and result.size == db.attendees.count_under(@meeting_id)
+  claim every id: Text { result.has(id) == db.attendees.has((@meeting_id, id)) }
+
   db.attendees.all().under(@meeting_id).keys().map(seat => seat.1)
 }
 
@@ -56,6 +60,7 @@ pub fn Viewer.own_marks(self, db: State) -> Marks { @marks_of(db, @id) }
 pub fn Viewer.report(self, db: State) -> Report {
   claim result.current == @meeting.items and is_permutation(result.suggested, @meeting.items)
   claim result.people.size == db.attendees.count_under(@meeting_id)
+  claim lists_everyone_once(db, @meeting_id, @id, result.people)
 
   // Going by the marks that they saved, nobody is told to leave early, in either order.
   claim every person in result.people {

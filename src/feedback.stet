@@ -3,10 +3,14 @@ import calls { Seen }
 import server/backend { User }
 import ../share/items { Item }
 import ./access
+import ./promises { attends, lists_everyone_once }
 import ./report { Report }
 import ./state { Meeting, State }
 
 export query results(user: User, db: State, meeting_id: Text) -> Report {
+  claim succeeds == attends(db, meeting_id, user.id)
+  claim if succeeds { lists_everyone_once(db, meeting_id, user.id, result.people) }
+
   access.attendee(db, user, meeting_id).report(db)
 }
 

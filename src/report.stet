@@ -37,6 +37,9 @@ pub data Report {
 pub fn build(current: [Item], sheets: [Sheet]) -> Report {
   claim schedule.is_most_needed_first(result.suggested, sheets.map(sheet => sheet.marks))
   claim result.people.size == sheets.size
+  claim every i in 0..sheets.size {
+    result.people[i].id == sheets[i].person_id and result.people[i].is_you == sheets[i].is_you
+  }
 
   suggested = schedule.suggested_order(current, sheets.map(sheet => sheet.marks))
   people = sheets.map(sheet => person(sheet, current, suggested))
