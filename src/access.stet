@@ -4,9 +4,9 @@ import calls
 import server/backend { User }
 import server/private_rows { Reader }
 import ./account
-import ./promises { lists_everyone_once }
+import ./promises { leaves_on_time, lists_everyone_once, saved_marks }
 import ./report { Report, Sheet }
-import ./schedule { Marks, misses_nothing }
+import ./schedule { Marks, is_most_needed_first }
 import ./state { Meeting, Seat, State }
 
 // A user, in a meeting that they attend. Only this module can make one.
@@ -61,12 +61,11 @@ pub fn Viewer.report(self, db: State) -> Report {
   claim result.current == @meeting.items and is_permutation(result.suggested, @meeting.items)
   claim result.people.size == db.attendees.count_under(@meeting_id)
   claim lists_everyone_once(db, @meeting_id, @id, result.people)
-
-  // Going by the marks that they saved, nobody is told to leave early, in either order.
-  claim every person in result.people {
-    misses_nothing(result.current, @marks_of(db, person.id), person.current.leaves_at)
-      and misses_nothing(result.suggested, @marks_of(db, person.id), person.suggested.leaves_at)
-  }
+  claim is_most_needed_first(
+    result.suggested,
+    result.people.map(person => saved_marks(db, @meeting_id, person.id)),
+  )
+  claim every person in result.people { leaves_on_time(db, @meeting_id, result, person) }
 
   sheets = @attendee_ids(db).map(person_id => Sheet {
     person_id,
@@ -79,12 +78,7 @@ pub fn Viewer.report(self, db: State) -> Report {
 }
 
 fn Viewer.marks_of(self, db: State, person_id: Str) -> Marks {
-  // `report` and its claim both call this, so only this claim would notice a mistake in it.
-  claim if db.marks.row((@meeting_id, person_id)) is some(row) {
-    row.read(@reader) is some(saved) and identical(result, saved)
-  } else {
-    result.size == 0
-  }
+  claim identical(result, saved_marks(db, @meeting_id, person_id))
 
   stored = db.marks.get((@meeting_id, person_id)) else return Marks()
   stored.read(@reader) else panic("marks are owned by the meeting that they're saved under")

@@ -1,10 +1,23 @@
 // What the queries and mutations promise, in terms of the saved rows. Their claims use these
 // definitions, which never run, and call none of the code that they judge.
-import ./report { Person }
+import server/private_rows
+import ../share/items { Item }
+import ./report { Person, Report }
+import ./schedule { Marks, is_leaving_time, is_most_needed_first }
 import ./state { State }
 
 pub spec fn attends(db: State, meeting_id: Str, person_id: Str) -> Bool {
   db.meetings.row(meeting_id) is not none and db.attendees.row((meeting_id, person_id)) is not none
+}
+
+pub spec fn saved_agenda(db: State, meeting_id: Str) -> [Item] {
+  meeting = db.meetings.row(meeting_id) else return []
+  meeting.items
+}
+
+pub spec fn saved_marks(db: State, meeting_id: Str, person_id: Str) -> Marks {
+  row = db.marks.row((meeting_id, person_id)) else return Marks()
+  row.read(private_rows.read_as(row.owner)) else Marks()
 }
 
 // There's one row for each attendee, and none for anyone else. Only the user's own says "you".
@@ -19,4 +32,19 @@ pub spec fn lists_everyone_once(
       people.any(it => it.id == id) == db.attendees.has((meeting_id, id))
     })
     and (every person in people { person.is_you == (person.id == user_id) })
+}
+
+// The suggestion has the saved agenda's items, with the most needed per minute first.
+pub spec fn has_both_orders(db: State, meeting_id: Str, report: Report) -> Bool {
+  everyone = report.people.map(person => saved_marks(db, meeting_id, person.id))
+  report.current == saved_agenda(db, meeting_id)
+    and is_permutation(report.suggested, report.current)
+    and is_most_needed_first(report.suggested, everyone)
+}
+
+// In each order, the person leaves as the last item that they need ends.
+pub spec fn leaves_on_time(db: State, meeting_id: Str, report: Report, person: Person) -> Bool {
+  marks = saved_marks(db, meeting_id, person.id)
+  is_leaving_time(report.current, marks, person.current.leaves_at)
+    and is_leaving_time(report.suggested, marks, person.suggested.leaves_at)
 }

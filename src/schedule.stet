@@ -23,6 +23,17 @@ pub spec fn misses_nothing(order: [Item], marks: Marks, minute: Int) -> Bool {
   every i in 0..order.size { is_waived(order[i], marks) or end_of(order, i) <= minute }
 }
 
+// Nobody is kept past the last item that they need.
+pub spec fn is_not_kept(order: [Item], marks: Marks, minute: Int) -> Bool {
+  minute == 0 or any i in 0..order.size {
+    not is_waived(order[i], marks) and end_of(order, i) == minute
+  }
+}
+
+pub spec fn is_leaving_time(order: [Item], marks: Marks, minute: Int) -> Bool {
+  misses_nothing(order, marks, minute) and is_not_kept(order, marks, minute)
+}
+
 // An item that hasn't been marked is needed.
 pub fn needs(marks: Marks, item: Item) -> Bool {
   claim result == not is_waived(item, marks)
@@ -31,12 +42,7 @@ pub fn needs(marks: Marks, item: Item) -> Bool {
 }
 
 pub fn leaving_minute(order: [Item], marks: Marks) -> Int {
-  claim misses_nothing(order, marks, result)
-
-  // Nobody is kept past the last item that they need.
-  claim result == 0 or any i in 0..order.size {
-    not is_waived(order[i], marks) and end_of(order, i) == result
-  }
+  claim is_leaving_time(order, marks, result)
 
   var elapsed = 0, leaving = 0
   for item in order {
@@ -51,6 +57,8 @@ pub fn leaving_minute(order: [Item], marks: Marks) -> Int {
 pub data Stay { leaves_at: Int, unneeded: Int }
 
 pub fn stay(order: [Item], marks: Marks) -> Stay {
+  claim is_leaving_time(order, marks, result.leaves_at)
+
   leaves_at = leaving_minute(order, marks)
   Stay { leaves_at, unneeded: leaves_at - length(order.filter(item => needs(marks, item))) }
 }
