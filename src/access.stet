@@ -4,7 +4,7 @@ import calls
 import server/backend { User }
 import server/private_rows { Reader }
 import ./account
-import ./promises { leaves_on_time, lists_everyone_once, saved_marks }
+import ./promises { attends, leaves_on_time, lists_everyone_once, saved_marks }
 import ./report { Report, Sheet }
 import ./schedule { Marks, is_most_needed_first }
 import ./state { Meeting, Seat, State }
@@ -39,6 +39,21 @@ pub fn chair(db: State, user: User, meeting_id: Str) -> Viewer {
 }
 
 pub fn in_each_meeting(db: State, user: User) -> List<Viewer> {
+  claim succeeds == every id: Text {
+    if db.attendees.has((id, user.id)) { db.meetings.has(id) }
+  }
+
+  claim if succeeds { result.all_distinct(viewer => viewer.meeting_id) }
+  claim if succeeds {
+    every id: Text {
+      result.any(viewer => viewer.meeting_id == id) == attends(db, id, user.id)
+    }
+  }
+
+  claim if succeeds {
+    every viewer in result { identical(viewer, attendee(db, user, viewer.meeting_id)) }
+  }
+
   seats = db.attendees.all_with_key(it => it.person, user.id).keys()
   seats.map(seat => attendee(db, user, seat.0))
 }

@@ -5,7 +5,10 @@ import ../share/details { Details }
 import ../share/items { Item }
 import ./access { Viewer }
 import ./account
+import ./feedback
+import ./promises { attends, saved_agenda, saved_marks }
 import ./report { Person }
+import ./schedule { is_leaving_time }
 import ./state { Attendance, Meeting, State }
 
 // `you` is the user's own row of the meeting's report.
@@ -15,17 +18,56 @@ pub data Overview { id: Text, details: Details, chair: Text, is_chair: Bool, ite
 
 // Gives the user's meetings in the order of the week.
 export query mine(user: User, db: State) -> List<ListedMeeting> {
+  // It could only fail on a seat that had outlasted its meeting, which `State.invariants` forbids.
+  claim succeeds == every id: Text {
+    if db.attendees.has((id, user.id)) { db.meetings.has(id) }
+  }
+
+  claim if succeeds { result.all_distinct(listed => listed.id) }
+  claim if succeeds {
+    every id: Text {
+      result.any(listed => listed.id == id) == attends(db, id, user.id)
+    }
+  }
+
+  claim if succeeds {
+    every listed in result { is_own_row(db, user, listed) }
+  }
+
   var viewers = access.in_each_meeting(db, user)
   viewers.sort_by(it => (Int(it.meeting.details.weekday), it.meeting.details.starts))
-  viewers.map(viewer => ListedMeeting {
+  viewers.map(viewer => listing(db, viewer))
+}
+
+fn listing(db: State, viewer: Viewer) -> ListedMeeting {
+  claim result.id == viewer.meeting_id and result.overview == shown(db, viewer)
+  claim result.you.id == viewer.id and viewer.report(db).people.has(result.you)
+
+  ListedMeeting {
     id: viewer.meeting_id,
     overview: shown(db, viewer),
     you: viewer.report(db).people.first_where(it => it.is_you)
       else panic("a viewer is an attendee"),
-  })
+  }
+}
+
+// The first screen shows the same row as the meeting's own, so all that's proved there holds here.
+spec fn is_own_row(db: State, user: User, listed: ListedMeeting) -> Bool {
+  ListedMeeting { id, overview, you } = listed
+  overview.id == id
+    and overview.items == saved_agenda(db, id)
+    and you.id == user.id
+    and is_leaving_time(overview.items, saved_marks(db, id, user.id), you.current.leaves_at)
+    and feedback.results(user, db, id) returns report
+    and report.people.has(you)
 }
 
 export query overview(user: User, db: State, id: Text) -> Overview {
+  claim succeeds == attends(db, id, user.id)
+  claim if succeeds {
+    result.items == saved_agenda(db, id) and db.meetings.row(id)?.details == result.details
+  }
+
   shown(db, access.attendee(db, user, id))
 }
 
