@@ -4,8 +4,10 @@ import calls
 import server/backend { User }
 import server/private_rows { Reader }
 import ./account
-import ./promises { attends, leaves_on_time, lists_everyone_once, saved_marks }
-import ./report { Report, Sheet }
+import ./promises {
+  attends, everyones_marks, figures_are_true, leaves_on_time, lists_everyone_once, saved_marks,
+}
+import ./report { Report, Sheet, saving_is_real }
 import ./schedule { Marks, is_most_needed_first }
 import ./state { Meeting, Seat, State }
 
@@ -76,10 +78,8 @@ pub fn Viewer.report(self, db: State) -> Report {
   claim result.current == @meeting.items and is_permutation(result.suggested, @meeting.items)
   claim result.people.size == db.attendees.count_under(@meeting_id)
   claim lists_everyone_once(db, @meeting_id, @id, result.people)
-  claim is_most_needed_first(
-    result.suggested,
-    result.people.map(person => saved_marks(db, @meeting_id, person.id)),
-  )
+  claim is_most_needed_first(result.suggested, everyones_marks(db, @meeting_id, result.people))
+  claim figures_are_true(db, @meeting_id, result) and saving_is_real(result)
   claim every person in result.people { leaves_on_time(db, @meeting_id, result, person) }
 
   sheets = @attendee_ids(db).map(person_id => Sheet {

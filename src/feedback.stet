@@ -3,14 +3,20 @@ import calls { Seen }
 import server/backend { User }
 import ../share/items { Item }
 import ./access
-import ./promises { attends, has_both_orders, leaves_on_time, lists_everyone_once }
-import ./report { Report }
+import ./promises {
+  attends, figures_are_true, has_both_orders, leaves_on_time, lists_everyone_once,
+}
+import ./report { Report, saving_is_real }
 import ./state { Meeting, State }
 
 export query results(user: User, db: State, meeting_id: Text) -> Report {
   claim succeeds == attends(db, meeting_id, user.id)
   claim if succeeds { lists_everyone_once(db, meeting_id, user.id, result.people) }
   claim if succeeds { has_both_orders(db, meeting_id, result) }
+  claim if succeeds {
+    figures_are_true(db, meeting_id, result) and saving_is_real(result)
+  }
+
   claim if succeeds {
     every person in result.people { leaves_on_time(db, meeting_id, result, person) }
   }

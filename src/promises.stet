@@ -2,7 +2,7 @@
 // definitions, which never run, and call none of the code that they judge.
 import server/private_rows
 import ../share/items { Item }
-import ./report { Person, Report }
+import ./report { Person, Report, counts_every_mark, is_true_row, totals_add_up }
 import ./schedule { Marks, is_leaving_time, is_most_needed_first }
 import ./state { State }
 
@@ -34,9 +34,13 @@ pub spec fn lists_everyone_once(
     and (every person in people { person.is_you == (person.id == user_id) })
 }
 
+pub spec fn everyones_marks(db: State, meeting_id: Str, people: [Person]) -> [Marks] {
+  people.map(person => saved_marks(db, meeting_id, person.id))
+}
+
 // The suggestion has the saved agenda's items, with the most needed per minute first.
 pub spec fn has_both_orders(db: State, meeting_id: Str, report: Report) -> Bool {
-  everyone = report.people.map(person => saved_marks(db, meeting_id, person.id))
+  everyone = everyones_marks(db, meeting_id, report.people)
   report.current == saved_agenda(db, meeting_id)
     and is_permutation(report.suggested, report.current)
     and is_most_needed_first(report.suggested, everyone)
@@ -47,4 +51,14 @@ pub spec fn leaves_on_time(db: State, meeting_id: Str, report: Report, person: P
   marks = saved_marks(db, meeting_id, person.id)
   is_leaving_time(report.current, marks, person.current.leaves_at)
     and is_leaving_time(report.suggested, marks, person.suggested.leaves_at)
+}
+
+// Each person's unneeded minutes, the totals and the counts all follow from the saved marks.
+pub spec fn figures_are_true(db: State, meeting_id: Str, report: Report) -> Bool {
+  everyone = everyones_marks(db, meeting_id, report.people)
+  totals_add_up(report, everyone)
+    and counts_every_mark(report, everyone)
+    and every person in report.people {
+      is_true_row(report.current, report.suggested, person, saved_marks(db, meeting_id, person.id))
+    }
 }

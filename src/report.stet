@@ -1,7 +1,7 @@
 // What everyone in a meeting is shown of its marks. It says who needs each item, but "nice to hear"
 // and "useless" appear only as counts.
 import ../share/items { Item, Mark }
-import ./schedule { Marks, Stay }
+import ./schedule { Marks, Stay, minutes_waiting }
 
 // One attendee's marks. These go into a report, and are never sent to the page.
 pub data Sheet { person_id: Text, name: Text, is_you: Bool, marks: Marks }
@@ -35,7 +35,11 @@ pub data Report {
 }
 
 pub fn build(current: [Item], sheets: [Sheet]) -> Report {
-  claim schedule.is_most_needed_first(result.suggested, sheets.map(sheet => sheet.marks))
+  spec everyone = sheets.map(sheet => sheet.marks)
+  claim totals_add_up(result, everyone)
+  claim saving_is_real(result)
+  claim counts_every_mark(result, everyone)
+  claim schedule.is_most_needed_first(result.suggested, everyone)
   claim result.people.size == sheets.size
   claim every i in 0..sheets.size {
     result.people[i].id == sheets[i].person_id and result.people[i].is_you == sheets[i].is_you
@@ -51,10 +55,14 @@ pub fn build(current: [Item], sheets: [Sheet]) -> Report {
     suggested: people.sum(it => it.suggested.unneeded),
   }
 
+  proof tallies_add_up(current, tallies, everyone, :nice, it => it.nice)
+  proof tallies_add_up(current, tallies, everyone, :useless, it => it.useless)
   Report { current, suggested, people, tallies, totals }
 }
 
 fn person(sheet: Sheet, current: [Item], suggested: [Item]) -> Person {
+  claim is_true_row(current, suggested, result, sheet.marks)
+
   Person {
     id: sheet.person_id,
     name: sheet.name,
@@ -67,6 +75,8 @@ fn person(sheet: Sheet, current: [Item], suggested: [Item]) -> Person {
 }
 
 fn tally(item: Item, sheets: [Sheet]) -> Tally {
+  claim result.item == item and is_true_count(result, sheets.map(sheet => sheet.marks))
+
   given = sheets.map(sheet => sheet.mark_for(item))
   Tally {
     item,
@@ -78,3 +88,70 @@ fn tally(item: Item, sheets: [Sheet]) -> Tally {
 }
 
 fn Sheet.mark_for(self, item: Item) -> Mark? { @marks.get(item.id)?.mark }
+
+// ## What the claims mean. None of this runs.
+
+spec fn given_mark(item: Item, marks: Marks) -> Mark? { marks.get(item.id)?.mark }
+
+spec fn minutes_marked(order: [Item], marks: Marks, mark: Mark) -> Int {
+  order.sum(item => if given_mark(item, marks) == mark { item.minutes } else { 0 })
+}
+
+pub spec fn is_true_row(current: [Item], suggested: [Item], row: Person, marks: Marks) -> Bool {
+  row.current.unneeded == minutes_waiting(current, marks, row.current.leaves_at)
+    and row.suggested.unneeded == minutes_waiting(suggested, marks, row.suggested.leaves_at)
+    and row.needed == current.filter(item => given_mark(item, marks) == :needed).map(it => it.id)
+    and row.unmarked == current.filter(item => given_mark(item, marks) is none).map(it => it.id)
+}
+
+// This adds up person by person, where the code goes item by item.
+pub spec fn totals_add_up(report: Report, everyone: [Marks]) -> Bool {
+  Report { current, people, totals, .. } = report
+  totals.nice == everyone.sum(marks => minutes_marked(current, marks, :nice))
+    and totals.useless == everyone.sum(marks => minutes_marked(current, marks, :useless))
+    and totals.current == people.sum(person => person.current.unneeded)
+    and totals.suggested == people.sum(person => person.suggested.unneeded)
+}
+
+// What the chair is told that the suggestion saves is just how much sooner people would leave.
+pub spec fn saving_is_real(report: Report) -> Bool {
+  report.totals.current - report.totals.suggested
+    == report.people.sum(person => person.current.leaves_at - person.suggested.leaves_at)
+}
+
+spec fn is_true_count(tally: Tally, everyone: [Marks]) -> Bool {
+  tally.needed == everyone.count(marks => given_mark(tally.item, marks) == :needed)
+    and tally.unmarked == everyone.count(marks => given_mark(tally.item, marks) is none)
+    and tally.nice == everyone.count(marks => given_mark(tally.item, marks) == :nice)
+    and tally.useless == everyone.count(marks => given_mark(tally.item, marks) == :useless)
+}
+
+pub spec fn counts_every_mark(report: Report, everyone: [Marks]) -> Bool {
+  report.tallies.map(it => it.item) == report.current
+    and report.tallies.all(it => is_true_count(it, everyone))
+}
+
+// Going item by item gives the same total as going person by person.
+proof fn tallies_add_up(
+  order: [Item],
+  tallies: [Tally],
+  everyone: [Marks],
+  mark: Mark,
+  count: fn(Tally) -> Int,
+) {
+  require tallies.map(it => it.item) == order
+  require every tally in tallies {
+    count(tally) == everyone.count(marks => given_mark(tally.item, marks) == mark)
+  }
+
+  claim tallies.sum(it => count(it) * it.item.minutes)
+    == everyone.sum(marks => minutes_marked(order, marks, mark))
+
+  sum_by_rows_or_columns(
+    tallies,
+    everyone,
+    (tally, marks) => if given_mark(tally.item, marks) == mark { tally.item.minutes } else { 0 },
+    tally => count(tally) * tally.item.minutes,
+    marks => minutes_marked(order, marks, mark),
+  )
+}

@@ -56,10 +56,40 @@ pub fn leaving_minute(order: [Item], marks: Marks) -> Int {
 // How long someone has to stay, and how much of that goes on items that they don't need.
 pub data Stay { leaves_at: Int, unneeded: Int }
 
+// The minutes of waived items that someone sits through, if they leave at this minute.
+pub spec fn minutes_waiting(order: [Item], marks: Marks, minute: Int) -> Int {
+  last = order.last() else return 0
+  is_sat_through = is_waived(last, marks) and end_of(order, order.size - 1) <= minute
+  earlier = minutes_waiting(order[..order.size - 1], marks, minute)
+  if is_sat_through { earlier + last.minutes } else { earlier }
+}
+
+pub spec fn minutes_needed(order: [Item], marks: Marks) -> Int {
+  order.sum(item => if is_waived(item, marks) { 0 } else { item.minutes })
+}
+
+// Each minute of a stay goes on an item that's needed, or else on one that's sat through.
+proof fn stay_adds_up(order: [Item], marks: Marks, minute: Int) {
+  spec whole = order.sum(item => item.minutes)
+
+  require minute >= whole or is_leaving_time(order, marks, minute)
+
+  claim min(minute, whole) == minutes_needed(order, marks) + minutes_waiting(order, marks, minute)
+
+  if order.is_empty() { return }
+  earlier = order[..order.size - 1]
+  prove every i in 0..earlier.size { end_of(earlier, i) == end_of(order, i) }
+  prove end_of(order, earlier.size) == whole
+  stay_adds_up(earlier, marks, minute)
+}
+
 pub fn stay(order: [Item], marks: Marks) -> Stay {
   claim is_leaving_time(order, marks, result.leaves_at)
+  claim result.unneeded == minutes_waiting(order, marks, result.leaves_at)
+  claim result.leaves_at == result.unneeded + minutes_needed(order, marks)
 
   leaves_at = leaving_minute(order, marks)
+  proof stay_adds_up(order, marks, leaves_at)
   Stay { leaves_at, unneeded: leaves_at - length(order.filter(item => needs(marks, item))) }
 }
 
