@@ -5,6 +5,7 @@ import server/private_rows { Private }
 import ../share/items { Item, Mark }
 import ./access
 import ./agenda
+import ./promises { attends, saved_agenda, saved_marks }
 import ./schedule { Marking }
 import ./state { State }
 
@@ -12,6 +13,15 @@ import ./state { State }
 pub data OwnMark { item_id: Text, mark: Mark, former_title: Text? }
 
 export query mine(user: User, db: State, meeting_id: Text) -> List<OwnMark> {
+  spec saved = saved_marks(db, meeting_id, user.id)
+  spec marked = saved_agenda(db, meeting_id).filter(item => saved.has(item.id))
+  claim succeeds == attends(db, meeting_id, user.id)
+  claim if succeeds {
+    result.map(own => own.item_id) == marked.map(item => item.id)
+  }
+
+  claim if succeeds { result.all(own => saved.get(own.item_id)?.mark == own.mark) }
+
   viewer = access.attendee(db, user, meeting_id)
   marks = viewer.own_marks(db)
   viewer.meeting.items.filter_map(item => some(shown(item, try marks.get(item.id))))
@@ -32,6 +42,27 @@ export mutation set(
   seen_title: Text,
   mark: Mark?,
 ) {
+  spec listed = saved_agenda(old db, meeting_id)
+  spec before = saved_marks(old db, meeting_id, user.id)
+  claim succeeds
+    == (attends(old db, meeting_id, user.id)
+      and listed.first_where(it => it.id == item_id)?.title == seen_title)
+
+  // The mark is saved as it was chosen, with the name that the person saw.
+  claim if succeeds {
+    saved_marks(db, meeting_id, user.id).get(item_id)
+      == mark.map(it => Marking { mark: it, item_title: seen_title })
+  }
+
+  // Their marks for the other items are as they were, and so is every other row.
+  claim every other in listed {
+    other.id == item_id
+      or saved_marks(db, meeting_id, user.id).get(other.id) == before.get(other.id)
+  }
+
+  claim db.marks.differs_only_at(old db.marks, (meeting_id, user.id))
+  claim identical(db.meetings, old db.meetings) and identical(db.attendees, old db.attendees)
+
   viewer = access.attendee(db, user, meeting_id)
   items = viewer.meeting.items
   item = items[agenda.position_of(items, item_id)]

@@ -23,7 +23,7 @@ fn rename_parking(chair: TestClient, id: Str) {
   _ = chair.send(Server.agenda.update(id, items_of(chair, id)[1].id, change))
 }
 
-fn saved_marks(person: TestClient, id: Str) -> List<Mark> {
+fn own_marks(person: TestClient, id: Str) -> List<Mark> {
   person.send(Server.marks.mine(id)).map(it => it.mark)
 }
 
@@ -40,7 +40,7 @@ test "an attendee marks, changes and clears, and nobody else's marks move" with 
     expect pressed(tab) == ["Nice to hear", "Useless"]
     tab.click("Useless: Parking")
     expect pressed(tab) == ["Nice to hear"] and tab.is_visible("10 min · Not marked, so needed")
-    expect saved_marks(bo, id) == [:nice] and saved_marks(ann, id).is_empty()
+    expect own_marks(bo, id) == [:nice] and own_marks(ann, id).is_empty()
   })
 }
 
@@ -64,7 +64,7 @@ test "a mark stays when its item is renamed, and its owner is asked to check it"
     tab = bo.open_tab("/meetings/{id}")
     expect tab.has_text(css("main"), "This was “Parking” when you marked it.")
     tab.click("Keep my mark for Pay")
-    expect not tab.has_text(css("main"), "Parking") and saved_marks(bo, id) == [:needed, :useless]
+    expect not tab.has_text(css("main"), "Parking") and own_marks(bo, id) == [:needed, :useless]
   })
 }
 
@@ -76,7 +76,7 @@ test "a mark that arrives after its item was renamed is refused" with test_tabs 
     tab.click("Useless: Parking")
     rename_parking(ann, id)
     expect becomes_true(5s, () => tab.has_text(css("body"), "That item is now called “Pay”."))
-    expect saved_marks(bo, id).is_empty()
+    expect own_marks(bo, id).is_empty()
   })
 }
 
@@ -89,7 +89,7 @@ test "no mark is lost when two people each send two at once" {
       _ = tasks.map_index(4, i => people[i / 2].post_call(marking(id, items[i % 2], choices[i])))
     })
 
-    expect saved_marks(ann, id) + saved_marks(bo, id) == choices
+    expect own_marks(ann, id) + own_marks(bo, id) == choices
   })
 }
 
@@ -100,6 +100,6 @@ test "marks last through a crash, and stand in later weeks" {
     kill()
     wait(24h * 15)
     start([])
-    expect saved_marks(signed_in("Bo"), id) == [:nice, :useless]
+    expect own_marks(signed_in("Bo"), id) == [:nice, :useless]
   })
 }
