@@ -5,6 +5,7 @@ import server/backend { Tx, User }
 import ../share/details { Title }
 import ../share/items { Item, Minutes }
 import ./access { Viewer }
+import ./promises { chairs, only_agenda_differs, saved_agenda }
 import ./state { Meeting, State }
 
 const max_items = 50
@@ -58,6 +59,18 @@ export mutation reorder(
   seen: List<Text>,
   order: List<Text>,
 ) {
+  spec before = saved_agenda(old db, meeting_id)
+  spec ids = before.map(item => item.id)
+  claim succeeds
+    == (chairs(old db, meeting_id, user.id) and seen == ids and is_permutation(order, ids))
+  claim if succeeds { only_agenda_differs(old db, db, meeting_id) }
+  claim if succeeds { saved_agenda(db, meeting_id).map(item => item.id) == order }
+
+  // Every item is kept once. `State.invariants` sees to it that their ids differ.
+  claim if succeeds and before.all_distinct(item => item.id) {
+    is_permutation(saved_agenda(db, meeting_id), before)
+  }
+
   viewer = access.chair(db, user, meeting_id)
   items = viewer.meeting.items
   if seen != items.map(item => item.id) {
@@ -65,8 +78,35 @@ export mutation reorder(
   }
 
   if order.sorted() != seen.sorted() { fail calls.invalid("An order has to have every item once.") }
-  save(edit db, viewer, order.map(id => items[position_of(items, id)]))
+  save(edit db, viewer, in_order(items, order))
 }
+
+fn in_order(items: [Item], order: [Text]) -> List<Item> {
+  proved require is_permutation(order, items.map(item => item.id))
+  claim succeeds and result.map(item => item.id) == order
+  claim if succeeds and items.all_distinct(item => item.id) { is_permutation(result, items) }
+
+  reordered = order.map(id => items[position_of(items, id)])
+  prove reordered.map(item => item.id) == order
+  proof same_ids_same_items(reordered, items)
+  reordered
+}
+
+// If ids differ, then a list of an agenda's items that has each id once has each item once.
+proof fn same_ids_same_items(reordered: [Item], items: [Item]) {
+  require is_permutation(reordered.map(item => item.id), items.map(item => item.id))
+  require reordered.all(item => items.has(item))
+  claim if items.all_distinct(item => item.id) { is_permutation(reordered, items) }
+
+  if not items.all_distinct(item => item.id) { return }
+  first = items.first() else return
+  (new_ids, ids) = (reordered.map(item => item.id), items.map(item => item.id))
+  permutation_map(new_ids, ids, id => with_id(items, id) else first)
+  prove ids.map(id => with_id(items, id) else first) == items
+  prove new_ids.map(id => with_id(items, id) else first) == reordered
+}
+
+spec fn with_id(items: [Item], id: Str) -> Item? { items.first_where(item => item.id == id) }
 
 pub fn position_of(items: [Item], id: Str) -> Int {
   items.find_where(item => item.id == id)

@@ -4,7 +4,8 @@ import server/backend { User }
 import ../share/items { Item }
 import ./access
 import ./promises {
-  attends, figures_are_true, has_both_orders, leaves_on_time, lists_everyone_once,
+  attends, chairs, only_agenda_differs, saved_agenda, figures_are_true, has_both_orders,
+  leaves_on_time, lists_everyone_once,
 }
 import ./report { Report, saving_is_real }
 import ./state { Meeting, State }
@@ -28,6 +29,16 @@ export query results(user: User, db: State, meeting_id: Text) -> Report {
 pub data Proposal { current: List<Item>, suggested: List<Item>, saving: Int }
 
 export mutation adopt(user: User, edit db: State, meeting_id: Text, seen: Seen<Proposal>) {
+  // The chair can adopt just the suggestion that `results` gives now.
+  claim succeeds
+    == (chairs(old db, meeting_id, user.id)
+      and is_proposed(seen.value, results(user, old db, meeting_id)))
+  claim if succeeds { only_agenda_differs(old db, db, meeting_id) }
+  claim if succeeds { saved_agenda(db, meeting_id) == seen.value.suggested }
+  claim if succeeds {
+    is_permutation(saved_agenda(db, meeting_id), saved_agenda(old db, meeting_id))
+  }
+
   viewer = access.chair(db, user, meeting_id)
   Report { current, suggested, totals, .. } = viewer.report(db)
   seen.check_unchanged(
@@ -35,4 +46,10 @@ export mutation adopt(user: User, edit db: State, meeting_id: Text, seen: Seen<P
     message: "The suggestion has changed since you saw it. Please have another look.",
   )
   db.meetings.put(meeting_id, Meeting { ..viewer.meeting, items: suggested })
+}
+
+spec fn is_proposed(proposal: Proposal, report: Report) -> Bool {
+  proposal.current == report.current
+    and proposal.suggested == report.suggested
+    and proposal.saving == report.totals.current - report.totals.suggested
 }

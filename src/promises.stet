@@ -4,10 +4,14 @@ import server/private_rows
 import ../share/items { Item }
 import ./report { Person, Report, counts_every_mark, is_true_row, totals_add_up }
 import ./schedule { Marks, is_leaving_time, is_most_needed_first }
-import ./state { State }
+import ./state { Meeting, State }
 
 pub spec fn attends(db: State, meeting_id: Str, person_id: Str) -> Bool {
   db.meetings.row(meeting_id) is not none and db.attendees.row((meeting_id, person_id)) is not none
+}
+
+pub spec fn chairs(db: State, meeting_id: Str, person_id: Str) -> Bool {
+  attends(db, meeting_id, person_id) and db.meetings.row(meeting_id)?.chair_id == person_id
 }
 
 pub spec fn saved_agenda(db: State, meeting_id: Str) -> [Item] {
@@ -18,6 +22,15 @@ pub spec fn saved_agenda(db: State, meeting_id: Str) -> [Item] {
 pub spec fn saved_marks(db: State, meeting_id: Str, person_id: Str) -> Marks {
   row = db.marks.row((meeting_id, person_id)) else return Marks()
   row.read(private_rows.read_as(row.owner)) else Marks()
+}
+
+pub spec fn only_agenda_differs(before: State, after: State, meeting_id: Str) -> Bool {
+  was = before.meetings.row(meeting_id) else return false
+  now = after.meetings.row(meeting_id) else return false
+  now == Meeting { ..was, items: now.items }
+    and after.meetings.differs_only_at(before.meetings, meeting_id)
+    and identical(after.attendees, before.attendees)
+    and identical(after.marks, before.marks)
 }
 
 // There's one row for each attendee, and none for anyone else. Only the user's own says "you".
