@@ -13,7 +13,19 @@ const max_items = 50
 // The part of an item that the chair types.
 pub data Topic { title: Title, minutes: Minutes }
 
+spec fn is_about(item: Item, topic: Topic) -> Bool {
+  item.title == topic.title and item.minutes == topic.minutes
+}
+
 export mutation add(user: User, edit db: State, edit tx: Tx, meeting_id: Text, topic: Topic) {
+  claim if succeeds { only_agenda_differs(old db, db, meeting_id) }
+  claim if succeeds { saved_agenda(db, meeting_id).size <= 50 }
+  claim if succeeds {
+    saved_agenda(db, meeting_id).last() is some(added)
+      and is_about(added, topic)
+      and saved_agenda(db, meeting_id) == saved_agenda(old db, meeting_id) + [added]
+  }
+
   viewer = access.chair(db, user, meeting_id)
   var items = viewer.meeting.items
   if items.size >= max_items {
@@ -33,6 +45,20 @@ export mutation update(
   id: Text,
   change: Edit<Topic>,
 ) -> Topic {
+  spec before = saved_agenda(old db, meeting_id)
+  claim if succeeds { only_agenda_differs(old db, db, meeting_id) }
+
+  // Each item keeps its place and its id, and so its marks.
+  claim if succeeds {
+    saved_agenda(db, meeting_id).map(it => it.id) == before.map(it => it.id)
+  }
+
+  claim if succeeds and before.all_distinct(it => it.id) {
+    every i, item in saved_agenda(db, meeting_id) {
+      if item.id == id { is_about(item, result) } else { before.get(i) == item }
+    }
+  }
+
   viewer = access.chair(db, user, meeting_id)
   var items = viewer.meeting.items
   at = position_of(items, id)
@@ -44,6 +70,14 @@ export mutation update(
 }
 
 export mutation remove(user: User, edit db: State, meeting_id: Text, seen: Seen<Item>) {
+  spec before = saved_agenda(old db, meeting_id)
+  claim if succeeds { only_agenda_differs(old db, db, meeting_id) }
+  claim if succeeds {
+    any i in 0..before.size {
+      before[i] == seen.value and saved_agenda(db, meeting_id) == before.without(i)
+    }
+  }
+
   viewer = access.chair(db, user, meeting_id)
   var items = viewer.meeting.items
   at = position_of(items, seen.value.id)
