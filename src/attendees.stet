@@ -5,6 +5,7 @@ import server/backend { Tx, User }
 import ../share/details { Details }
 import ./access { Viewer }
 import ./account
+import ./promises { attends }
 import ./state { Attendance, Meeting, State }
 
 pub data Attendee { key id: Text, name: Text, is_you: Bool, is_chair: Bool }
@@ -43,6 +44,15 @@ export query invitation(user: User, db: State, code: Text) -> Invitation {
 
 // Returns the meeting's id.
 export mutation join(edit db: State, edit tx: Tx, code: Text) -> Text {
+  // It takes the meeting's current link, and leaves any earlier marks to count again.
+  claim if succeeds { (old db).meetings.row(result)?.invitation == code }
+  claim if succeeds { attends(db, result, tx.user_id) }
+  claim if succeeds {
+    db.attendees.differs_only_at(old db.attendees, (result, tx.user_id))
+  }
+
+  claim identical(db.marks, old db.marks)
+
   (meeting_id, _) = access.invited_to(db, code)
   if not db.attendees.has((meeting_id, tx.user_id)) {
     db.attendees.insert((meeting_id, tx.user_id), Attendance { joined: tx.now })
