@@ -5,7 +5,8 @@ import server/backend { User }
 import server/private_rows { Reader }
 import ./account
 import ./promises {
-  attends, everyones_marks, figures_are_true, leaves_on_time, lists_everyone_once, saved_marks,
+  agree_outside, attends, everyones_marks, figures_are_true, leaves_on_time, lists_everyone_once,
+  saved_marks,
 }
 import ./report { Report, Sheet, saving_is_real }
 import ./schedule { Marks, is_most_needed_first }
@@ -82,14 +83,27 @@ pub fn Viewer.report(self, db: State) -> Report {
   claim figures_are_true(db, @meeting_id, result) and saving_is_real(result)
   claim every person in result.people { leaves_on_time(db, @meeting_id, result, person) }
 
-  sheets = @attendee_ids(db).map(person_id => Sheet {
+  // privacy.stet relies on this: nothing else that's saved goes into a report.
+  claim identical(result, report.build(@meeting.items, @sheets(db)))
+
+  report.build(@meeting.items, @sheets(db))
+}
+
+// A report depends on no other meeting's marks or agenda.
+pub proof fn same_report(viewer: Viewer, a: State, b: State, other_id: Text) {
+  require viewer.meeting_id != other_id and agree_outside(a, b, other_id)
+  claim if viewer.report(a) returns first and viewer.report(b) returns second {
+    identical(first, second)
+  }
+}
+
+fn Viewer.sheets(self, db: State) -> List<Sheet> {
+  @attendee_ids(db).map(person_id => Sheet {
     person_id,
     name: account.name_of(db, person_id),
     is_you: person_id == @id,
     marks: @marks_of(db, person_id),
   })
-
-  report.build(@meeting.items, sheets)
 }
 
 fn Viewer.marks_of(self, db: State, person_id: Str) -> Marks {

@@ -6,7 +6,7 @@ import ../share/items { Item }
 import ./access { Viewer }
 import ./account
 import ./feedback
-import ./promises { attends, saved_agenda, saved_marks }
+import ./promises { agree_outside, attends, saved_agenda, saved_marks }
 import ./report { Person }
 import ./schedule { is_leaving_time }
 import ./state { Attendance, Meeting, State }
@@ -100,4 +100,30 @@ export mutation delete(user: User, edit db: State, id: Text, seen: Seen<Details>
   db.meetings.remove(id)
   for seat in db.attendees.all().under(id).keys() { db.attendees.remove(seat) }
   for seat in db.marks.all().under(id).keys() { db.marks.remove(seat) }
+}
+
+// The first screen doesn't depend on the marks or the agenda of a meeting that the user isn't in.
+pub proof fn same_first_screen(user: User, a: State, b: State, other_id: Text) {
+  require agree_outside(a, b, other_id)
+  claim if not a.attendees.has((other_id, user.id))
+      and mine(user, a) returns first
+      and mine(user, b) returns second {
+    identical(first, second)
+  }
+
+  if a.attendees.has((other_id, user.id)) { return }
+  prove if access.in_each_meeting(a, user) returns first
+      and access.in_each_meeting(b, user) returns second {
+    identical(first, second)
+  }
+
+  prove every viewer: Viewer {
+    if viewer.meeting_id != other_id
+        and listing(a, viewer) returns first
+        and listing(b, viewer) returns second {
+      identical(first, second)
+    }
+  } by {
+    access.same_report(viewer, a, b, other_id)
+  }
 }

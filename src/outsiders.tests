@@ -90,6 +90,19 @@ test "nobody outside a meeting can tell how an item was marked" {
   })
 }
 
+test "nobody outside a meeting can tell which of two people has left it" {
+  set_time_limit(5m)
+  two_worlds.run(play, worlds => {
+    Team { id, ann, bo, cy, .. } = marked_team()
+    _ = worlds.secretly_either(
+      owner: ann,
+      outsiders: [joined("Mal"), signed_in("admin")],
+      () => bo.post_call(Server.attendees.leave(id)),
+      () => cy.post_call(Server.attendees.leave(id)),
+    )
+  })
+}
+
 test "the chair isn't told which of two people called an item useless" {
   set_time_limit(5m)
   two_worlds.run(play, worlds => {

@@ -4,7 +4,7 @@ import server/private_rows
 import ../share/items { Item }
 import ./report { Person, Report, counts_every_mark, is_true_row, totals_add_up }
 import ./schedule { Marks, is_leaving_time, is_most_needed_first }
-import ./state { Meeting, State }
+import ./state { Meeting, Seat, State }
 
 pub spec fn attends(db: State, meeting_id: Str, person_id: Str) -> Bool {
   db.meetings.row(meeting_id) is not none and db.attendees.row((meeting_id, person_id)) is not none
@@ -31,6 +31,16 @@ pub spec fn only_agenda_differs(before: State, after: State, meeting_id: Str) ->
     and after.meetings.differs_only_at(before.meetings, meeting_id)
     and identical(after.attendees, before.attendees)
     and identical(after.marks, before.marks)
+}
+
+// They differ at most in one meeting's row and its marks.
+pub spec fn agree_outside(a: State, b: State, meeting_id: Str) -> Bool {
+  identical(a.names, b.names)
+    and identical(a.attendees, b.attendees)
+    and b.meetings.differs_only_at(a.meetings, meeting_id)
+    and every seat: Seat {
+      seat.0 == meeting_id or identical(a.marks.row(seat), b.marks.row(seat))
+    }
 }
 
 // There's one row for each attendee, and none for anyone else. Only the user's own says "you".
