@@ -9,7 +9,7 @@ import ./promises {
   saved_marks,
 }
 import ./report { Report, Sheet, saving_is_real }
-import ./schedule { Marks, is_most_needed_first }
+import ./schedule { Marks, is_most_needed_first, leaves_ties_alone }
 import ./state { Meeting, Seat, State }
 
 // A user, in a meeting that they attend. Only this module can make one.
@@ -80,6 +80,11 @@ pub fn Viewer.report(self, db: State) -> Report {
   claim result.people.size == db.attendees.count_under(@meeting_id)
   claim lists_everyone_once(db, @meeting_id, @id, result.people)
   claim is_most_needed_first(result.suggested, everyones_marks(db, @meeting_id, result.people))
+  claim leaves_ties_alone(
+    result.suggested,
+    result.current,
+    everyones_marks(db, @meeting_id, result.people),
+  )
   claim figures_are_true(db, @meeting_id, result) and saving_is_real(result)
   claim every person in result.people { leaves_on_time(db, @meeting_id, result, person) }
 

@@ -3,7 +3,7 @@
 import server/private_rows
 import ../share/items { Item }
 import ./report { Person, Report, counts_every_mark, is_true_row, totals_add_up }
-import ./schedule { Marks, is_leaving_time, is_most_needed_first }
+import ./schedule { Marks, is_leaving_time, is_most_needed_first, leaves_ties_alone }
 import ./state { Meeting, Seat, State }
 
 pub spec fn attends(db: State, meeting_id: Str, person_id: Str) -> Bool {
@@ -67,6 +67,7 @@ pub spec fn has_both_orders(db: State, meeting_id: Str, report: Report) -> Bool 
   report.current == saved_agenda(db, meeting_id)
     and is_permutation(report.suggested, report.current)
     and is_most_needed_first(report.suggested, everyone)
+    and leaves_ties_alone(report.suggested, report.current, everyone)
 }
 
 // In each order, the person leaves as the last item that they need ends.

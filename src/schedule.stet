@@ -113,10 +113,23 @@ pub spec fn is_most_needed_first(order: [Item], everyone: [Marks]) -> Bool {
   }
 }
 
+// Of two items that are equally needed per minute, the one that came first still does.
+pub spec fn leaves_ties_alone(suggested: [Item], current: [Item], everyone: [Marks]) -> Bool {
+  every j in 0..suggested.size {
+    every i in 0..j {
+      if everyone.count(marks => not is_waived(suggested[i], marks)) * suggested[j].minutes
+          == everyone.count(marks => not is_waived(suggested[j], marks)) * suggested[i].minutes {
+        appears_before(current, suggested[i], suggested[j])
+      }
+    }
+  }
+}
+
 // Items that tie keep their order, so that nothing is moved for no reason.
 pub fn suggested_order(order: [Item], everyone: [Marks]) -> List<Item> {
   claim is_permutation(result, order)
   claim is_most_needed_first(result, everyone)
+  claim leaves_ties_alone(result, order, everyone)
 
   var demands =
     order.map(item => Demand { item, people: everyone.count(marks => needs(marks, item)) })
@@ -129,11 +142,39 @@ pub fn suggested_order(order: [Item], everyone: [Marks]) -> List<Item> {
   }
 
   prove is_strict_weak_order(demands, (a, b) => a.outranks(b))
+  spec unsorted = demands
   demands.sort_with((a, b) => a.outranks(b))
   prove every demand in demands {
     demand.people == everyone.count(marks => not is_waived(demand.item, marks))
   }
 
   prove every i in 1..demands.size { not demands[i].outranks(demands[i - 1]) }
+  proof sorting_leaves_ties(demands, unsorted, order, everyone)
   demands.map(demand => demand.item)
+}
+
+proof fn sorting_leaves_ties(
+  sorted: [Demand],
+  unsorted: [Demand],
+  order: [Item],
+  everyone: [Marks],
+) {
+  require keeps_ties(sorted, unsorted, (a, b) => a.outranks(b))
+  require unsorted.map(demand => demand.item) == order
+  require every demand in sorted {
+    demand.people == everyone.count(marks => not is_waived(demand.item, marks))
+  }
+
+  claim leaves_ties_alone(sorted.map(demand => demand.item), order, everyone)
+
+  prove every j in 0..sorted.size {
+    every i in 0..j {
+      if sorted[i].people * sorted[j].item.minutes == sorted[j].people * sorted[i].item.minutes {
+        appears_before(order, sorted[i].item, sorted[j].item)
+      }
+    }
+  } by {
+    tied_items_kept_order(sorted, unsorted, i, j, (a, b) => a.outranks(b))
+    prove appears_before(unsorted, sorted[i], sorted[j])
+  }
 }
