@@ -1,7 +1,8 @@
+import tasks
 import test_tabs { BrowserTab, css }
 import server/scenarios { TestClient, wait }
 import ./account { joined }
-import ./helpers { add_item, create_meeting, items_of, titles }
+import ./helpers { add_item, adopting, create_meeting, items_of, titles }
 import ./main { play }
 
 with scenarios
@@ -113,11 +114,52 @@ test "a new order can't drop an item or repeat one" {
   play(() => {
     (ann, id) = three_items()
     seen = items_of(ann, id).map(item => item.id)
-    bad_orders: List<List<Text>> = [seen[..2], seen + seen[..1], seen[..2] + seen[..1]]
+    bad_orders: List<List<Text>> = [
+      seen[..2],
+      seen + seen[..1],
+      seen[..2] + seen[..1],
+      [seen[0], seen[1], "unknown"],
+      [],
+    ]
     for order in bad_orders {
       expect ann.send(Server.agenda.reorder(id, seen, order)) fails e
         and e.message == "An order has to have every item once."
     }
+  })
+}
+
+test "no item is lost or brought back when the chair's devices change the agenda at once" {
+  play(() => {
+    (ann, id) = three_items()
+    items = items_of(ann, id)
+    order = items.map(item => item.id)
+    changes = [
+      Server.agenda.add(id, Topic { title: "Demos", minutes: 5 }),
+      Server.agenda.remove(id, Seen.of(items[1])),
+      Server.agenda.reorder(id, order, order[1..] + order[..1]),
+      adopting(ann, id),
+    ]
+    simulate(only: [], () => {
+      statuses = tasks.map(changes, change => ann.post_call(change).status())
+      expect statuses[..2] == [200, 200] and statuses.all(status => status < 500)
+
+      // Each new order was made from the same agenda, so it makes the other out of date.
+      expect statuses[2..] != [200, 200]
+    })
+
+    expect items_of(ann, id).map(item => Text(item.title)).sorted()
+      == ["Budget", "Demos", "Release"]
+  })
+}
+
+test "an item's name can have 80 characters, however many bytes they take" with test_tabs {
+  play(() => {
+    (ann, id) = three_items()
+    tab = ann.open_tab("/meetings/{id}?section=agenda")
+    add_by_form(tab, "é".repeat(81), "1")
+    expect tab.is_visible("Enter a name of up to 80 characters.")
+    add_by_form(tab, "é".repeat(80), "1")
+    expect titles(ann, id) == "Budget Hiring Release {"é".repeat(80)}"
   })
 }
 

@@ -53,6 +53,21 @@ test "the chair can leave only after handing over" {
   })
 }
 
+test "someone who has left can't be removed or made chair" {
+  play(() => {
+    ann = joined("Ann")
+    id = create_meeting(ann)
+    bo = admitted(ann, id, "Bo")
+    (bo_id, code) = (id_of(ann, id, "Bo"), code_of(ann, id))
+    bo.send(Server.attendees.leave(id))
+    for call in [Server.attendees.remove(id, bo_id), Server.attendees.hand_over(id, bo_id)] {
+      expect ann.send(call) fails e and e.message == "That person is no longer in this meeting."
+    }
+
+    expect code_of(ann, id) == code
+  })
+}
+
 test "if someone leaves just as they're made chair, only one of the two happens" {
   play(() => {
     ann = joined("Ann")

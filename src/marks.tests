@@ -1,4 +1,4 @@
-import calls { Edit }
+import calls { Edit, Seen }
 import tasks
 import test_tabs { BrowserTab, css }
 import server/scenarios { TestClient, becomes_true, kill, start, wait }
@@ -76,6 +76,19 @@ test "a mark that arrives after its item was renamed is refused" with test_tabs 
     tab.click("Useless: Parking")
     rename_parking(ann, id)
     expect becomes_true(5s, () => tab.has_text(css("body"), "That item is now called “Pay”."))
+    expect own_marks(bo, id).is_empty()
+  })
+}
+
+test "a mark for a removed item is refused, and doesn't go to a new one of the same name" {
+  play(() => {
+    (ann, bo, id) = two_items()
+    parking = items_of(bo, id)[1]
+    bo.send(marking(id, parking, :nice))
+    ann.send(Server.agenda.remove(id, Seen.of(parking)))
+    add_item(ann, id, "Parking", 10)
+    expect bo.send(marking(id, parking, :useless)) fails e
+      and e.message == "That item has been taken off the agenda."
     expect own_marks(bo, id).is_empty()
   })
 }

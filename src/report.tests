@@ -1,12 +1,17 @@
 // These read the figures back from the page. helpers.tests has the marks that they come from.
 import calls { Seen }
 import test_tabs { BrowserTab, css }
+import time
 import server/scenarios { becomes_true }
+import ../share/details { Details }
 import ./account { joined }
-import ./helpers { Team, add_item, admitted, code_of, create_meeting, id_of, items_of, marked_team }
+import ./helpers {
+  Team, add_item, admitted, code_of, create_meeting, id_of, items_of, mark_all, marked_team,
+}
 import ./main { play }
 import ./attendees
 import ./agenda
+import ./meetings
 
 with scenarios, test_tabs
 
@@ -61,6 +66,34 @@ test "a leaving time that's past midnight says so" {
     id = create_meeting(ann)
     for part in 1..=4 { add_item(ann, id, "Part {part}", 210) }
     expect own_times(ann.open_tab("/meetings/{id}"))[0] == "12:00 AM +1 day"
+  })
+}
+
+test "clock times count from the start's own minute, on both sides of midnight" {
+  play(() => {
+    ann = joined("Ann")
+    starts = time.TimeOfDay.of(23, 47, 0) else never
+    id = ann.send(Server.meetings.create(Details { title: "Late", weekday: :sunday, starts }))
+    add_item(ann, id, "Handover", 12)
+    add_item(ann, id, "Notices", 1)
+    bo = admitted(ann, id, "Bo")
+    mark_all(bo, id, [:needed, :nice])
+    expect own_times(bo.open_tab("/meetings/{id}")) == ["11:59 PM", "12:00 AM +1 day"]
+    expect bo.open_tab("/").texts(css(".meeting :is(strong, small)"))
+      == ["11:59 PM", "Suggested order: 12:00 AM +1 day"]
+  })
+}
+
+test "the longest agenda that's allowed has its times and its totals" {
+  play(() => {
+    ann = joined("Ann")
+    id = create_meeting(ann)
+    for part in 1..=50 { add_item(ann, id, "Part {part}", 240) }
+    mark_all(ann, id, List.filled_by(50, i => if i < 5 { some(Mark.useless) } else { none }))
+    tab = ann.open_tab("/meetings/{id}")
+    expect own_times(tab) == ["6:00 PM +8 days", "10:00 PM +7 days"]
+    tab.click("Feedback")
+    expect totals(tab) == ["1,200 min", "1,200 min", "0 min"]
   })
 }
 
