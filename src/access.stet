@@ -91,7 +91,12 @@ pub fn Viewer.report(self, db: State) -> Report {
   // privacy.stet relies on this: nothing else that's saved goes into a report.
   claim identical(result, report.build(@meeting.items, @sheets(db)))
 
-  report.build(@meeting.items, @sheets(db))
+  sheets = @sheets(db)
+  built = report.build(@meeting.items, sheets)
+
+  // What `build` claims of the sheets' marks is then true of the saved ones.
+  prove identical(sheets.map(sheet => sheet.marks), everyones_marks(db, @meeting_id, built.people))
+  built
 }
 
 // A report depends on no other meeting's marks or agenda.

@@ -4,8 +4,8 @@ import server/backend { User }
 import ../share/items { Item }
 import ./access
 import ./promises {
-  attends, chairs, only_agenda_differs, saved_agenda, figures_are_true, has_both_orders,
-  leaves_on_time, lists_everyone_once,
+  attends, chairs, figures_are_true, has_both_orders, leaves_on_time, lists_everyone_once,
+  only_agenda_differs, saved_agenda,
 }
 import ./report { Report, saving_is_real }
 import ./state { Meeting, State }

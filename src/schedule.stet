@@ -78,8 +78,6 @@ proof fn stay_adds_up(order: [Item], marks: Marks, minute: Int) {
 
   if order.is_empty() { return }
   earlier = order[..order.size - 1]
-  prove every i in 0..earlier.size { end_of(earlier, i) == end_of(order, i) }
-  prove end_of(order, earlier.size) == whole
   stay_adds_up(earlier, marks, minute)
 }
 
@@ -173,8 +171,5 @@ proof fn sorting_leaves_ties(
         appears_before(order, sorted[i].item, sorted[j].item)
       }
     }
-  } by {
-    tied_items_kept_order(sorted, unsorted, i, j, (a, b) => a.outranks(b))
-    prove appears_before(unsorted, sorted[i], sorted[j])
   }
 }
