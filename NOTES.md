@@ -5,6 +5,7 @@
 - **Who may see whose marks?** The brief doesn't say. Everyone in a meeting sees everyone's leaving times, and which items each person needs or hasn't marked. "Nice to hear" and "useless" are shown only as counts. That's tact and not anonymity, since a count can give someone away, and the page says so.
 - **Does "nice to hear" count as not needed?** Here it does. It keeps nobody in the room, and its minutes are in the totals, where they're also shown apart from the useless ones.
 - **Does the chair have to stay to the end?** Here the chair marks items like anyone else. One who has to stay marks them all as needed.
+- **Should a mark outlast its item's name?** Here it does, so that fixing a typo wipes nothing. But if a chair turns “Parking” into “Pay”, those who called Parking useless are told that they can miss Pay. Only their own marks tab asks them to check.
 - **Who takes over if a chair's account is disabled?** Nobody can, so a chair should hand over first.
 
 ## Rules that always hold

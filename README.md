@@ -16,25 +16,42 @@ NOTES.md has the rules, and the questions that SPEC.md leaves open.
 Anyone can create an account, unless share/joining.stet says otherwise. Staff can invite members and disable them. Admins also give roles, and can demote or disable each other. Neither role opens a meeting.
 
 ## What's proved
+These are proved of the queries that the page calls, against the saved agenda and marks:
+- **Who is listed.** A meeting's report is refused to outsiders and to nobody else. It has one row for each attendee and no others, and only your own is marked as you.
+- **Leaving times.** In either order, each person leaves just as the last item ends that they marked as needed or haven't marked, or at the start if there's none.
+- **The suggestion** has each of the agenda's items once, with the most needed per minute first, going by the current attendees' marks. Items that tie keep their order.
+- **The totals** add up, over the attendees, the minutes that each marked as nice to hear, those marked as useless, and those of both kinds that they sit through before leaving in each order. What the suggestion saves is just how much sooner people would leave in all. Each item's counts of marks are right, and so are each person's needed and unmarked items.
+- **The first screen** lists each meeting that you attend once, and no others, with your own row of its report.
+- **Outsiders.** A meeting's marks and agenda make no difference to what any of the six queries about meetings sends someone who isn't in it, even in a refusal (src/privacy.stet).
+
+These are proved of particular changes:
+- **Setting a mark** is accepted just when you attend and the item is on the agenda under the name that you saw. It saves or clears that mark, and leaves your marks for the agenda's other items, and everyone else's, as they were. You're shown your marks as they're saved.
+- **Adopting** is accepted just when the chair sends the suggestion as it now stands, and **reordering** just when they began from the current order and name each item once. Both save the order that was asked for, with every item once. For reordering, that rests on the items' ids differing, which is checked below.
+- **Adding, editing or removing an item** leaves the other items as they were, and adding never takes an agenda past 50. For editing, that rests on the ids too. No change to an agenda touches marks, attendees or another meeting.
+- **Joining** only works with the meeting's current link.
+
+These are proved of every change, including any that's added later:
 - No call changes anyone's marks but the caller's, or does so in a meeting that they don't attend. The one exception is that marks go when their meeting is deleted.
-- No leaving time in a meeting's report comes before the end of an item that the person marked as needed or hasn't marked, in either order.
-- The function that works out a leaving time gives the end of the last such item, or the start if there's none.
-- The suggested order has exactly the agenda's items, with the most needed per minute first for the marks that it's given. That it's given just the attendees' marks is only tested.
 - Only the chair changes a meeting or its agenda, or removes someone else from it. Nobody is put in a meeting by another person.
+- Marks are saved as private to their own meeting.
+
+**Where the proofs stop.** They cover calls that return, and not one that panics. They end at the server's reply, so they say nothing of the page, or of how long a reply takes. They trust Stet's store, and sign-in to say who is calling.
 
 ## What's checked on every change
-A meeting's chair attends it, a deleted meeting leaves no attendees or marks, and removing someone changes the invitation link.
+A change is refused unless no two items in an agenda share an id, a meeting's chair attends it, and a deleted meeting leaves no attendees or marks. A new release checks those of the rows that it starts with, too. Removing someone has to change the invitation link.
 
 ## What's only tested
-- The totals, the counts of marks, and that ties keep their order.
-- That a mark is saved as it was chosen, and lasts through races and restarts.
-- That joining takes the link, that outsiders see nothing of a meeting, and that replies don't say who chose "useless" over "nice to hear". The compiler does check that saved marks are only opened on an attendee's behalf.
-- Everything on the page, including turning minutes into clock times.
+- How calls combine, as when marks outlast a rename or someone's leaving, and that a new item never gets a removed one's id and marks. src/model.tests compares the server with a plain model, on generated histories of two meetings.
+- That marks and agendas last through races and restarts.
+- That valid changes other than marking, adopting and reordering are accepted, and that an edit saves what was typed.
+- People's names, the list on the Attendees tab, the order of the first screen, and that no two items share a name.
+- That outsiders can't tell who attends or learn anything from a refused change, and that replies don't say who chose "useless" over "nice to hear". The compiler does check that saved marks are only opened on an attendee's behalf.
+- Accounts, and everything on the page, including turning minutes into clock times.
 
 The suggested order isn't always the one that saves the most time. The page says when it's worse than the current one.
 
 ## Reading the code
-Start with src/schedule.stet, which has the arithmetic. src/state.stet has the saved data and its rules, and src/access.stet says who may see and do what. The page is in site/src, where meeting_screen.stet leads to most of it.
+Start with src/schedule.stet, which has the arithmetic. src/state.stet has the saved data and its rules, and src/access.stet says who may see and do what. The claims stand at the top of each query and mutation, and src/promises.stet defines their terms. The page is in site/src, where meeting_screen.stet leads to most of it.
 
 The page uses Stet's look, data tables, sortable list, tabs, dialogs, toasts, tooltips, avatars and icons. The timelines are drawn by hand, since there's no part for charts.
 
