@@ -68,6 +68,21 @@ test "a mark stays when its item is renamed, and its owner is asked to check it"
   })
 }
 
+test "nobody is told that they can miss Pay because they called Parking useless" with test_tabs {
+  play(() => {
+    (ann, bo, id) = two_items()
+    mark_all(bo, id, [:needed, :useless])
+    rename_parking(ann, id)
+    tab = bo.open_tab("/")
+    expect tab.texts(css(".meeting :is(strong, .badge)")) == ["10:20 AM", "1 item to mark"]
+
+    tab.click("Sync")
+    expect pressed(tab) == ["Needed"] and tab.is_visible("10 min · Not marked, so needed")
+    tab.click(each("Keep my mark for Pay", "Useless: Pay"))
+    expect pressed(tab) == ["Needed", "Useless"] and tab.is_visible("You could leave at 10:10 AM")
+  })
+}
+
 test "a mark that arrives after its item was renamed is refused" with test_tabs {
   play(() => {
     (ann, bo, id) = two_items()
