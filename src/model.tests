@@ -76,7 +76,7 @@ fn Model.totals(self) -> Totals {
 type Step =
   | mark(Who, Place, Mark?)
   | add_item(Length, [Mark?; 3])
-  | edit_item(Place, Length)
+  | edit_item(Place, Length, is_renamed: Bool)
   | remove_item(Place)
   | move_to_top(Place)
   | adopt
@@ -104,19 +104,25 @@ fn Trial.take_step(edit self, step: Step) {
   items = items_of(chair, id)
   title = Title.of("Item {@steps_taken}") else never
   match step {
-    :mark(_, _, _) | :edit_item(_, _) | :remove_item(_) | :move_to_top(_) if items.is_empty() => {}
+    :mark(_, _, _) | :edit_item(_, _, _) | :remove_item(_) | :move_to_top(_)
+      if items.is_empty() => {}
     :mark(who, place, mark) => @mark(who, place % items.size, mark)
     :add_item(minutes, choices) => {
       add_item(chair, id, title, minutes)
       @model.slots.push(Slot { title, minutes, marks: [none, none, none] })
       for who, mark in choices { @mark(who, items.size, mark) }
     }
-    :edit_item(place, minutes) => {
-      item = items[place % items.size]
-      change = Edit.of(Topic { title: item.title, minutes: item.minutes }, Topic { title, minutes })
-      _ = chair.send(Server.agenda.update(id, item.id, change))
+    :edit_item(place, minutes, is_renamed) => {
       edit slot = @model.slots[place % items.size]
-      slot = Slot { title, minutes, marks: slot.marks }
+      slot.minutes = minutes
+
+      // Nobody has said what they think of it under this name.
+      if is_renamed { slot = Slot { title, minutes, marks: [none, none, none] } }
+
+      item = items[place % items.size]
+      seen = Topic { title: item.title, minutes: item.minutes }
+      change = Edit.of(seen, Topic { title: slot.title, minutes })
+      _ = chair.send(Server.agenda.update(id, item.id, change))
     }
     :remove_item(place) => {
       chair.send(Server.agenda.remove(id, Seen.of(items[place % items.size])))
@@ -182,8 +188,8 @@ fn Trial.compare(self) {
     @model.compare(report)
     own_rows = report.people.filter(it => it.is_you)
     expect own_rows.map(it => it.name) == [names[who]] and listed.map(it => it.you) == own_rows
-    expect person.send(Server.marks.mine(@id)).map(it => it.mark)
-      == @model.slots.filter_map(slot => slot.marks[who])
+    standing = person.send(Server.marks.mine(@id)).filter(it => it.former_title is none)
+    expect standing.map(it => it.mark) == @model.slots.filter_map(slot => slot.marks[who])
   }
 }
 
@@ -228,7 +234,8 @@ test "someone's marks still fit when they come back to an agenda that has change
       :remove_person(1),
       :remove_item(2),
       :add_item(3, [:nice, :useless, :useless]),
-      :edit_item(0, 5),
+      :edit_item(0, 5, false),
+      :edit_item(1, 2, true),
       :adopt,
       :hand_over(2),
       :leave(2),

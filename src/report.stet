@@ -1,7 +1,7 @@
 // What everyone in a meeting is shown of its marks. It says who needs each item, but "nice to hear"
 // and "useless" appear only as counts.
 import ../share/items { Item, Mark }
-import ./schedule { Marks, Stay, minutes_waiting }
+import ./schedule { Marks, Stay, given_mark, minutes_waiting }
 
 // One attendee's marks. These go into a report, and are never sent to the page.
 pub data Sheet { person_id: Text, name: Text, is_you: Bool, marks: Marks }
@@ -91,8 +91,6 @@ fn tally(item: Item, sheets: [Sheet]) -> Tally {
 fn Sheet.mark_for(self, item: Item) -> Mark? { @marks.get(item.id)?.mark }
 
 // ## What the claims mean. None of this runs.
-
-spec fn given_mark(item: Item, marks: Marks) -> Mark? { marks.get(item.id)?.mark }
 
 spec fn minutes_marked(order: [Item], marks: Marks, mark: Mark) -> Int {
   order.sum(item => if given_mark(item, marks) == mark { item.minutes } else { 0 })

@@ -8,10 +8,16 @@ pub data Marking { mark: Mark, item_title: Text }
 // One person's marks in one meeting, by item id.
 pub type Marks = Map<Text, Marking>
 
+// What the person has said of the item, under the name that it has now.
+pub spec fn given_mark(item: Item, marks: Marks) -> Mark? {
+  marking = marks.get(item.id) else return none
+  if marking.item_title == item.title { marking.mark } else { none }
+}
+
 // The person has said that they can do without the item. The claims go by this, and the code by
 // `needs`, so that a slip in one doesn't change the other.
 pub spec fn is_waived(item: Item, marks: Marks) -> Bool {
-  marks.get(item.id) is some(marking) and (marking.mark is :nice or marking.mark is :useless)
+  given_mark(item, marks) == :nice or given_mark(item, marks) == :useless
 }
 
 pub spec fn end_of(order: [Item], position: Int) -> Int {
