@@ -5,7 +5,7 @@
 - **Who may see whose marks?** The brief doesn't say. Everyone in a meeting sees everyone's leaving times, and which items each person needs or hasn't marked. "Nice to hear" and "useless" are shown only as counts. That's tact and not anonymity, since a count can give someone away, and the page says so.
 - **Does "nice to hear" count as not needed?** Here it does. It keeps nobody in the room, and its minutes are in the totals, where they're also shown apart from the useless ones.
 - **Does the chair have to stay to the end?** Here the chair marks items like anyone else. One who has to stay marks them all as needed.
-- **Should a mark outlast its item's name?** Here it does, so that fixing a typo wipes nothing. But if a chair turns “Parking” into “Pay”, those who called Parking useless are told that they can miss Pay. Only their own marks tab asks them to check.
+- **Should fixing a typo in an item's name keep its marks counting?** Here it doesn't, since the app can't tell a typo from “Parking” becoming “Pay”. Each person confirms their mark with one press. Letting the chair say “same subject” would save that press, but would let a chair decide what others can miss.
 - **Who takes over if a chair's account is disabled?** Nobody can, so a chair should hand over first.
 
 ## Rules that always hold
@@ -20,7 +20,7 @@ Who may see and do what:
 What's never broken:
 1. Only you can change your marks, and only while you attend the meeting. Not even the chair can, though marks go with an item or a meeting that the chair deletes.
 2. Your leaving time never comes before the end of an item that you need, in either order.
-3. An item that you haven't marked is treated as one that you need.
+3. An item that you haven't marked under its present name is treated as one that you need.
 4. You aren't kept past the last item that you need.
 5. The suggested order has every item once, with the most needed per minute first.
 6. Only the chair can change a meeting or its agenda.
@@ -36,7 +36,7 @@ What's never broken:
 - Items that are equally needed per minute keep their current order.
 - Someone who needs nothing is told that they can skip the meeting.
 - Totals are in person-minutes a week: ten minutes that three people don't need count as thirty.
-- A mark stays when its item is renamed, and its owner is asked to check it. A mark that's sent for a name that the item no longer has is refused.
+- When an item is renamed, each mark for it stops counting until its owner confirms it or the old name is put back. Changing only its minutes leaves them counting. A mark that's sent for a name that the item no longer has is refused.
 - The marks of someone who leaves or is removed stop counting, and count again if they rejoin.
 - Removing someone renews the invitation link, so the old one stops working for everyone.
 - The chair can adopt only the suggestion that they were shown. If it has changed since, they're told.

@@ -18,7 +18,7 @@ Anyone can create an account, unless share/joining.stet says otherwise. Staff ca
 ## What's proved
 These are proved of the queries that the page calls, against the saved agenda and marks:
 - **Who is listed.** A meeting's report is refused to outsiders and to nobody else. It has one row for each attendee and no others, and only your own is marked as you.
-- **Leaving times.** In either order, each person leaves just as the last item ends that they marked as needed or haven't marked, or at the start if there's none.
+- **Leaving times.** In either order, each person leaves just as the last item ends that they marked as needed or haven't marked, or at the start if there's none. Here and in the figures below, a mark counts only while its item has the name that it was given for.
 - **The suggestion** has each of the agenda's items once, with the most needed per minute first, going by the current attendees' marks. Items that tie keep their order.
 - **The totals** add up, over the attendees, the minutes that each marked as nice to hear, those marked as useless, and those of both kinds that they sit through before leaving in each order. What the suggestion saves is just how much sooner people would leave in all. Each item's counts of marks are right, and so are each person's needed and unmarked items.
 - **The first screen** lists each meeting that you attend once, and no others, with your own row of its report.

@@ -6,10 +6,11 @@ import ../share/items { Item, Mark }
 import ./access
 import ./agenda
 import ./promises { attends, saved_agenda, saved_marks }
-import ./schedule { Marking }
+import ./schedule { Marking, given_mark }
 import ./state { State }
 
-// `former_title` is what the item was called when it was marked, if it has been renamed since.
+// `former_title` is what the item was called when it was marked, if it has been renamed since. Such
+// a mark doesn't count until it's set again.
 pub data OwnMark { item_id: Text, mark: Mark, former_title: Text? }
 
 export query mine(user: User, db: State, meeting_id: Text) -> List<OwnMark> {
@@ -21,6 +22,12 @@ export query mine(user: User, db: State, meeting_id: Text) -> List<OwnMark> {
   }
 
   claim if succeeds { result.all(own => saved.get(own.item_id)?.mark == own.mark) }
+
+  // They're asked to confirm just the marks that aren't counting.
+  claim if succeeds {
+    result.map(own => own.former_title is none)
+      == marked.map(item => given_mark(item, saved) is not none)
+  }
 
   viewer = access.attendee(db, user, meeting_id)
   marks = viewer.own_marks(db)

@@ -62,7 +62,7 @@ test "a mark stays when its item is renamed, and its owner is asked to check it"
     mark_all(bo, id, [:needed, :useless])
     rename_parking(ann, id)
     tab = bo.open_tab("/meetings/{id}")
-    expect tab.has_text(css("main"), "This was “Parking” when you marked it.")
+    expect tab.has_text(css("main"), "This was “Parking” when you marked it “Useless”.")
     tab.click("Keep my mark for Pay")
     expect not tab.has_text(css("main"), "Parking") and own_marks(bo, id) == [:needed, :useless]
   })

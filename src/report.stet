@@ -88,7 +88,7 @@ fn tally(item: Item, sheets: [Sheet]) -> Tally {
   }
 }
 
-fn Sheet.mark_for(self, item: Item) -> Mark? { @marks.get(item.id)?.mark }
+fn Sheet.mark_for(self, item: Item) -> Mark? { schedule.mark_for(@marks, item) }
 
 // ## What the claims mean. None of this runs.
 

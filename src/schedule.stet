@@ -2,7 +2,7 @@
 // minutes from the start of the meeting.
 import ../share/items { Item, Mark, length }
 
-// A mark remembers what its item was called, so that its owner can be told of a new name.
+// A mark, and what its item was called when it was given.
 pub data Marking { mark: Mark, item_title: Text }
 
 // One person's marks in one meeting, by item id.
@@ -40,11 +40,18 @@ pub spec fn is_leaving_time(order: [Item], marks: Marks, minute: Int) -> Bool {
   misses_nothing(order, marks, minute) and is_not_kept(order, marks, minute)
 }
 
+// A new name may be a new subject, so a renamed item is unmarked until the person says otherwise.
+pub fn mark_for(marks: Marks, item: Item) -> Mark? {
+  marking = try marks.get(item.id)
+  if marking.item_title != item.title { return none }
+  marking.mark
+}
+
 // An item that hasn't been marked is needed.
 pub fn needs(marks: Marks, item: Item) -> Bool {
   claim result == not is_waived(item, marks)
 
-  (marks.get(item.id)?.mark else :needed) is :needed
+  (mark_for(marks, item) else :needed) is :needed
 }
 
 pub fn leaving_minute(order: [Item], marks: Marks) -> Int {

@@ -33,7 +33,9 @@ pub view ItemEditor(meeting_id: Text, item: Item, on.close) {
       }
     >
       <h2>"Edit item"</h2>
-      <p class="muted">"People's marks stay with it. For a different subject, add a new item."</p>
+      <p class="muted">
+        "If you rename it, it counts as needed until each person confirms their mark."
+      </p>
       <Field label="Item name" value={edit @draft.title} required/>
       <Field label="Length in minutes" inputmode="numeric" value={edit @draft.minutes} required/>
       <footer>

@@ -76,8 +76,10 @@ view MarkRow(meeting_id: Text, item: Item, starts: Text, saved: OwnMark?) {
   // A mark shows at once, and goes back if it can't be saved.
   live chosen = if Server.marks.set.pending_for(item.id) is some(call) {
     call.mark
-  } else {
+  } else if saved?.former_title is none {
     saved?.mark
+  } else {
+    none
   }
 
   fn choose(mark: Mark?) { Server.marks.set(item.id, meeting_id, item.title, mark) }
@@ -90,13 +92,15 @@ view MarkRow(meeting_id: Text, item: Item, starts: Text, saved: OwnMark?) {
         {wording.minutes(item.minutes)}
         if @chosen is none { " · Not marked, so needed" }
       </small>
-      if saved?.former_title is some(former) {
+      if saved is some(earlier) and earlier.former_title is some(former) {
         <small>
-          <span class="warning">"This was “{former}” when you marked it. "</span>
+          <span class="warning">
+            "This was “{former}” when you marked it “{earlier.mark.label}”. "
+          </span>
           <button
             class="link"
             aria-label="Keep my mark for {item.title}"
-            on.click={choose(@chosen)}
+            on.click={choose(earlier.mark)}
           >
             "Keep my mark"
           </button>
