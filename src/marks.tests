@@ -56,6 +56,20 @@ test "a mark shows at once, and goes back if it can't be saved" with test_tabs {
   })
 }
 
+test "someone who has just said that they need an item isn't told to leave before it"
+    with test_tabs {
+  play(() => {
+    (_, bo, id) = two_items()
+    mark_all(bo, id, [:needed, :useless])
+    tab = bo.open_tab("/meetings/{id}")
+    tab.set_network(:offline)
+    tab.click("Needed: Parking")
+    expect pressed(tab) == ["Needed", "Needed"]
+    expect not tab.is_visible("You could leave at 10:10 AM")
+    expect not tab.has_text(css(".your-times"), "10:10 AM")
+  })
+}
+
 test "a mark stays when its item is renamed, and its owner is asked to check it" with test_tabs {
   play(() => {
     (ann, bo, id) = two_items()
