@@ -70,6 +70,51 @@ test "someone who has just said that they need an item isn't told to leave befor
   })
 }
 
+// For `two_items`, by how many of them someone stays for.
+const leaving_times: List<Text> = ["Can skip it", "10:10 AM", "10:20 AM"]
+
+fn is_shown_as_needed(tab: BrowserTab, title: Str) -> Bool {
+  ["Nice to hear", "Useless"].all(
+    mark => tab.attribute("{mark}: {title}", "aria-pressed") != "true"
+  )
+}
+
+// Returns the time that the buttons call for. No time on the screen may be too early for them.
+fn check_against_buttons(tab: BrowserTab) -> Text {
+  is_needed = ["Budget", "Parking"].map(title => is_shown_as_needed(tab, title))
+  stays_for = (is_needed.find_last_where(it => it) else -1) + 1
+  times = tab.texts(css(".own-stay strong"))
+  for early in leaving_times[..stays_for] {
+    expect times[0] != early and not tab.is_visible("You could leave at {early}")
+  }
+
+  // Whichever order is suggested, the needed items take this long.
+  expect not leaving_times[..is_needed.count(it => it)].has(times[1])
+  leaving_times[stays_for]
+}
+
+test "the leaving times on the screen never contradict the marks beside them" (
+  saved: [Mark?; 2],
+  presses: [(Bool, Mark); 4],
+) with test_tabs {
+  set_time_limit(2m)
+  play(() => {
+    (_, bo, id) = two_items()
+    mark_all(bo, id, saved)
+    tab = bo.open_tab("/meetings/{id}")
+    tab.set_network(:late_request(3s))
+    for (is_first, mark) in presses {
+      tab.click("{mark.label}: {if is_first { "Budget" } else { "Parking" }}")
+      _ = check_against_buttons(tab)
+      wait(2s)
+      _ = check_against_buttons(tab)
+    }
+
+    wait(20s)
+    expect tab.texts(css(".own-stay strong"))[0] == check_against_buttons(tab)
+  })
+}
+
 test "a mark stays when its item is renamed, and its owner is asked to check it" with test_tabs {
   play(() => {
     (ann, bo, id) = two_items()
