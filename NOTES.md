@@ -33,6 +33,7 @@ What's never broken:
 
 ## Other rules
 - Marks stand from week to week, until their owner changes them. Pressing a chosen mark again clears it.
+- A mark shows as soon as it's pressed. If it makes an item needed, the leaving times beside it say “Updating” until it's saved or given up on.
 - Items that are equally needed per minute keep their current order.
 - Someone who needs nothing is told that they can skip the meeting.
 - Totals are in person-minutes a week: ten minutes that three people don't need count as thirty.

@@ -12,6 +12,11 @@ pub view MarksPanel(meeting: Overview, my_marks: List<OwnMark>, report: Report) 
   me = report.people.first_where(person => person.is_you) else return
   starts = meeting.details.starts
 
+  // A mark shows before it's saved. If it adds a need, the report's times may be too early for it.
+  is_updating = Server.marks.set.pending.any(call => {
+    call.args.meeting_id == meeting.id and adds_need(me, call.args.item_id, call.args.mark)
+  })
+
   <div class="with-aside">
     <section class="stack">
       <hgroup>
@@ -27,7 +32,13 @@ pub view MarksPanel(meeting: Overview, my_marks: List<OwnMark>, report: Report) 
             saved={my_marks.first_where(it => it.item_id == item.id)}
           />
           if i < meeting.items.size - 1 and length(meeting.items[..i + 1]) == me.current.leaves_at {
-            <ExitSign>"You could leave at {wording.clock(starts, me.current.leaves_at)}"</ExitSign>
+            <ExitSign>
+              if is_updating {
+                "Updating your leaving time…"
+              } else {
+                "You could leave at {wording.clock(starts, me.current.leaves_at)}"
+              }
+            </ExitSign>
           }
         }
       </ol>
@@ -42,33 +53,41 @@ pub view MarksPanel(meeting: Overview, my_marks: List<OwnMark>, report: Report) 
         starts={starts}
         order={report.current}
         me={me}
-        stay={me.current}
+        stay={if is_updating { none } else { me.current }}
       />
       <OwnStay
         label="Suggested order"
         starts={starts}
         order={report.suggested}
         me={me}
-        stay={me.suggested}
+        stay={if is_updating { none } else { me.suggested }}
       />
       <TimelineKey/>
     </aside>
   </div>
 }
 
-view OwnStay(label: Str, starts: time.TimeOfDay, order: List<Item>, me: Person, stay: Stay) {
+fn adds_need(me: Person, item_id: Str, mark: Mark?) -> Bool {
+  (mark else :needed) is :needed and not me.needed.has(item_id) and not me.unmarked.has(item_id)
+}
+
+view OwnStay(label: Str, starts: time.TimeOfDay, order: List<Item>, me: Person, stay: Stay?) {
   <div class="own-stay">
-    <p><span>{label}</span><strong>{wording.leaving(starts, stay.leaves_at)}</strong></p>
-    <Timeline order={order} person={me} leaves_at={stay.leaves_at}/>
-    <small class="muted">
-      if stay.leaves_at == 0 {
-        "You don't need any of the items."
-      } else if stay.unneeded == 0 {
-        "You stay {wording.minutes(stay.leaves_at)}, all for items you need."
-      } else {
-        "You stay {wording.minutes(stay.leaves_at)}, including {stay.unneeded} you don't need."
-      }
-    </small>
+    if stay is some(known) {
+      <p><span>{label}</span><strong>{wording.leaving(starts, known.leaves_at)}</strong></p>
+      <Timeline order={order} person={me} leaves_at={known.leaves_at}/>
+      <small class="muted">
+        if known.leaves_at == 0 {
+          "You don't need any of the items."
+        } else if known.unneeded == 0 {
+          "You stay {wording.minutes(known.leaves_at)}, all for items you need."
+        } else {
+          "You stay {wording.minutes(known.leaves_at)}, including {known.unneeded} you don't need."
+        }
+      </small>
+    } else {
+      <p><span>{label}</span><strong>"Updating…"</strong></p>
+    }
   </div>
 }
 
