@@ -77,6 +77,14 @@ test "a mistake in an item is explained, and nothing is saved" with test_tabs {
   })
 }
 
+test "a doubled space doesn't make a name new" {
+  play(() => {
+    (ann, id) = three_items()
+    add_item(ann, id, "Pay review", 5)
+    expect add_item(ann, id, "Pay  review", 5) fails e and e.message.contains("already an item")
+  })
+}
+
 test "an item is added once, whatever the network does" with test_tabs {
   play(() => {
     (ann, id) = three_items()
