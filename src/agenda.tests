@@ -85,6 +85,41 @@ test "a doubled space doesn't make a name new" {
   })
 }
 
+// A browser draws each gap as one space, and each unseen character as nothing.
+const gaps: List<Text> = [" ", "  ", "\t", "\n", "\u{a0}", " \u{200b} "]
+const unseen: List<Text> = ["", "\u{200b}", "\u{ad}", "\u{200e}", "\u{2060}", "\u{feff}"]
+
+type Choice = Int where 0 <= it <= 5
+data Disguise { gap: Choice, unseen: Choice, is_upper: Bool, is_padded: Bool, is_decomposed: Bool }
+
+fn Disguise.apply(self, name: Str) -> Title {
+  var typed: Text = if @is_upper { unicode.upper(name) } else { name }
+  if @is_decomposed { typed = unicode.nfd(typed) }
+  if @is_padded { typed = " {typed} " }
+  typed = typed.replace(" ", gaps[@gap]).replace("P", "P{unseen[@unseen]}")
+  Title.of(typed) else panic("a disguise is short")
+}
+
+test "an item's name is refused just when it looks like another's" (
+  first: Disguise,
+  second: Disguise,
+) {
+  set_time_limit(2m)
+  play(() => {
+    (ann, id) = three_items()
+    add_item(ann, id, first.apply("Pay résumé"), 5)
+    twin = Topic { title: second.apply("Pay résumé"), minutes: 20 }
+    renaming = Edit.of(Topic { title: "Budget", minutes: 20 }, twin)
+    expect ann.send(Server.agenda.add(id, twin)) fails e and e.message.contains("already an item")
+    expect ann.send(Server.agenda.update(id, items_of(ann, id)[0].id, renaming)) fails e
+      and e.message.contains("already an item")
+
+    for other in ["Pay resume", "Payrésumé", "Pay-résumé"] {
+      add_item(ann, id, second.apply(other), 5)
+    }
+  })
+}
+
 test "an item is added once, whatever the network does" with test_tabs {
   play(() => {
     (ann, id) = three_items()
