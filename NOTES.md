@@ -42,4 +42,4 @@ What's never broken:
 - Removing someone renews the invitation link, so the old one stops working for everyone.
 - The chair can adopt only the suggestion that they were shown. If it has changed since, they're told.
 - Times are on the meeting's own clock, and aren't converted between time zones. One that's past midnight says so.
-- An agenda has up to 50 items, each of 1 to 240 minutes. Names of meetings and items have up to 80 characters, and no two items in a meeting share one.
+- An agenda has up to 50 items, each of 1 to 240 minutes. Names of meetings and items have up to 80 characters, and no two items in a meeting can be given the same one. Case, spacing and invisible characters don't make a name different.

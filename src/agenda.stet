@@ -1,10 +1,10 @@
 // The chair's changes to a meeting's items and their order.
 import calls { Edit, Seen }
-import unicode
 import server/backend { Tx, User }
 import ../share/details { Title }
 import ../share/items { Item, Minutes }
 import ./access { Viewer }
+import ./naming
 import ./promises { chairs, only_agenda_differs, saved_agenda }
 import ./state { Meeting, State }
 
@@ -149,8 +149,8 @@ pub fn position_of(items: [Item], id: Str) -> Int {
 
 // People mark items by name, so two that look alike would get each other's marks.
 fn check_title_is_free(items: [Item], item: Item) {
-  key = unicode.name_key(item.title)
-  if items.any(other => other.id != item.id and unicode.name_key(other.title) == key) {
+  key = naming.key_of(item.title)
+  if items.any(other => other.id != item.id and naming.key_of(other.title) == key) {
     fail calls.invalid("There's already an item with that name.", field: "title")
   }
 }

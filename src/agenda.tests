@@ -1,5 +1,6 @@
 import tasks
 import test_tabs { BrowserTab, css }
+import unicode
 import server/scenarios { TestClient, wait }
 import ./account { joined }
 import ./helpers { add_item, adopting, create_meeting, items_of, titles }
