@@ -2,7 +2,7 @@ import tasks
 import test_tabs { css, open_tab }
 import server/scenarios { TestClient, becomes_true }
 import ./account { join_by_form, joined }
-import ./helpers { admitted, code_of, create_meeting, id_of }
+import ./helpers { admitted, code_of, create_meeting, id_of, mark_all, marked_team, Team }
 import ./main { play }
 import ./meetings
 
@@ -125,5 +125,23 @@ test "the chair renews the link, removes someone and hands over" with test_tabs 
     tab.click("Leave this meeting")
     tab.click("Leave")
     expect tab.is_visible("No meetings yet") and names_in(bo, id) == ["Bo"]
+  })
+}
+
+test "Bo isn't told to skip the meeting because another Bo can" with test_tabs {
+  play(() => {
+    Team { id, ann, bo, .. } = marked_team()
+    namesake = joined("namesake", called: "Bo")
+    _ = namesake.send(Server.attendees.join(code_of(ann, id)))
+    mark_all(namesake, id, [:nice, :nice, :nice, :nice])
+    tab = bo.open_tab("/meetings/{id}?section=leaving")
+    expect tab.is_visible("Bo 1 (you)")
+    expect tab.texts(css(".orders > :first-child .exit-sign"))
+      == ["Bo 2 and Di can skip the meeting", "Ann, Bo 1, and Cy can leave at 10:48 AM"]
+
+    office = ann.open_tab("/meetings/{id}?section=attendees")
+    office.click("Remove Bo 2")
+    office.click("Remove them")
+    expect names_in(bo, id) == ["Ann", "Bo", "Cy", "Di"]
   })
 }
