@@ -2,6 +2,7 @@ import tasks
 import test_tabs { css, open_tab }
 import server/scenarios { TestClient, becomes_true }
 import ./account { join_by_form, joined }
+import ./feedback
 import ./helpers { admitted, code_of, create_meeting, id_of, mark_all, marked_team, Team }
 import ./main { play }
 import ./meetings
@@ -81,6 +82,40 @@ test "if someone leaves just as they're made chair, only one of the two happens"
     })
 
     expect ann.send(Server.attendees.roster(id)).attendees.count(it => it.is_chair) == 1
+  })
+}
+
+// Some of these read alike, and some look as if they had already been numbered.
+const awkward_names: List<Text> = ["Bo", "bo ", "Bo 1", "BO  1", "Bo 2", "Bo 1 1", "Ann"]
+
+type NameChoice = Int where 0 <= it <= 6
+
+fn as_read(name: Str) -> Text { name.lower_ascii().words().list().join(" ") }
+
+test "everyone in a meeting has a name of their own, which is the same in each list" (
+  choices: [NameChoice; 4],
+) {
+  set_time_limit(2m)
+  play(() => {
+    ann = joined("Ann")
+    id = create_meeting(ann)
+    var people: List<(Text, TestClient)> = [("Ann", copy ann)]
+    for i, choice in choices {
+      person = joined("person{i}", called: awkward_names[choice])
+      _ = person.send(Server.attendees.join(code_of(ann, id)))
+      people.push((awkward_names[choice], person))
+    }
+
+    listed = ann.send(Server.attendees.roster(id)).attendees.map(it => (it.id, it.name)).sorted()
+    expect Set.of(listed.map(it => as_read(it.1))).size == people.size
+    for (name, person) in people {
+      rows = person.send(Server.feedback.results(id)).people
+      expect rows.map(it => (it.id, it.name)).sorted() == listed
+
+      shown = rows.first_where(it => it.is_you)?.name else panic("they attend")
+      has_namesake = people.count(it => as_read(it.0) == as_read(name)) > 1
+      expect shown.starts_with(name) and (shown != name) == has_namesake
+    }
   })
 }
 
