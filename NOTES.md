@@ -39,6 +39,7 @@ What's never broken:
 - Totals are in person-minutes a week: ten minutes that three people don't need count as thirty.
 - When an item is renamed, each mark for it stops counting until its owner confirms it or the old name is put back. Changing only its minutes leaves them counting. A mark that's sent for a name that the item no longer has is refused.
 - The marks of someone who leaves or is removed stop counting, and count again if they rejoin.
+- Attendees whose names read alike are numbered, as “Bo 1” and “Bo 2”, in the order that they made their accounts. The numbers can change when one of them joins or leaves.
 - Removing someone renews the invitation link, so the old one stops working for everyone.
 - The chair can adopt only the suggestion that they were shown. If it has changed since, they're told.
 - Times are on the meeting's own clock, and aren't converted between time zones. One that's past midnight says so.

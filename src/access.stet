@@ -4,6 +4,7 @@ import calls
 import server/backend { User }
 import server/private_rows { Reader }
 import ./account
+import ./naming
 import ./promises {
   agree_outside, attends, everyones_marks, figures_are_true, leaves_on_time, lists_everyone_once,
   saved_marks,
@@ -65,11 +66,23 @@ pub fn Viewer.is_chair(self) -> Bool { @meeting.chair_id == @id }
 
 pub fn Viewer.seat(self) -> Seat { (@meeting_id, @id) }
 
-pub fn Viewer.attendee_ids(self, db: State) -> List<Text> {
+fn Viewer.attendee_ids(self, db: State) -> List<Text> {
   claim result.all_distinct(id => id) and result.size == db.attendees.count_under(@meeting_id)
   claim every id: Text { result.has(id) == db.attendees.has((@meeting_id, id)) }
 
   db.attendees.all().under(@meeting_id).keys().map(seat => seat.1)
+}
+
+// Gives each attendee's id, and a name that nobody else in the meeting has.
+pub fn Viewer.named_attendees(self, db: State) -> List<(Text, Text)> {
+  claim result.all_distinct(it => it.0) and result.size == db.attendees.count_under(@meeting_id)
+  claim every id: Text {
+    result.any(it => it.0 == id) == db.attendees.has((@meeting_id, id))
+  }
+
+  ids = @attendee_ids(db)
+  names = naming.told_apart(ids.map(id => account.name_of(db, id)))
+  List.filled_by(ids.size, i => (ids[i], names[i]))
 }
 
 pub fn Viewer.own_marks(self, db: State) -> Marks { @marks_of(db, @id) }
@@ -108,9 +121,9 @@ pub proof fn same_report(viewer: Viewer, a: State, b: State, other_id: Text) {
 }
 
 fn Viewer.sheets(self, db: State) -> List<Sheet> {
-  @attendee_ids(db).map(person_id => Sheet {
+  @named_attendees(db).map(((person_id, name)) => Sheet {
     person_id,
-    name: account.name_of(db, person_id),
+    name,
     is_you: person_id == @id,
     marks: @marks_of(db, person_id),
   })

@@ -19,9 +19,9 @@ pub data Invitation { details: Details, chair: Text, attendee_count: Int, has_jo
 // Gives the chair, and then the others by name.
 export query roster(user: User, db: State, meeting_id: Text) -> Roster {
   viewer = access.attendee(db, user, meeting_id)
-  everyone = viewer.attendee_ids(db).map(id => Attendee {
+  everyone = viewer.named_attendees(db).map(((id, name)) => Attendee {
     id,
-    name: account.name_of(db, id),
+    name,
     is_you: id == viewer.id,
     is_chair: id == viewer.meeting.chair_id,
   })
