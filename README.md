@@ -28,6 +28,9 @@ These are proved of particular changes:
 - **Setting a mark** is accepted just when you attend and the item is on the agenda under the name that you saw. It saves or clears that mark, and leaves your marks for the agenda's other items, and everyone else's, as they were. You're shown your marks as they're saved.
 - **Adopting** is accepted just when the chair sends the suggestion as it now stands, and **reordering** just when they began from the current order and name each item once. Both save the order that was asked for, with every item once. For reordering, that rests on the items' ids differing, which is checked below.
 - **Adding, editing or removing an item** leaves the other items as they were, and adding never takes an agenda past 50. For editing, that rests on the ids too. No change to an agenda touches marks, attendees or another meeting.
+- **Changing a meeting's name or time, renewing its link and handing over** change only that, and leave its agenda, attendees and marks alone.
+- **Leaving and removing** take out just that person, and keep every agenda and mark.
+- **Setting up or deleting a meeting** touches no other.
 - **Joining** only works with the meeting's current link.
 
 These are proved of every change, including any that's added later:

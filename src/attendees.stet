@@ -5,7 +5,7 @@ import server/backend { Tx, User }
 import ../share/details { Details }
 import ./access { Viewer }
 import ./account
-import ./promises { attends }
+import ./promises { attends, only_link_differs, only_row_differs, only_seat_is_gone }
 import ./state { Attendance, Meeting, State }
 
 pub data Attendee { key id: Text, name: Text, is_you: Bool, is_chair: Bool }
@@ -51,7 +51,7 @@ export mutation join(edit db: State, edit tx: Tx, code: Text) -> Text {
     db.attendees.differs_only_at(old db.attendees, (result, tx.user_id))
   }
 
-  claim identical(db.marks, old db.marks)
+  claim identical(db.marks, old db.marks) and identical(db.meetings, old db.meetings)
 
   (meeting_id, _) = access.invited_to(db, code)
   if not db.attendees.has((meeting_id, tx.user_id)) {
@@ -62,12 +62,18 @@ export mutation join(edit db: State, edit tx: Tx, code: Text) -> Text {
 }
 
 export mutation leave(user: User, edit db: State, meeting_id: Text) {
+  claim if succeeds { only_seat_is_gone(old db, db, (meeting_id, user.id)) }
+  claim identical(db.marks, old db.marks) and identical(db.meetings, old db.meetings)
+
   viewer = access.attendee(db, user, meeting_id)
   unseat(edit db, viewer, viewer.id)
 }
 
 // The link is renewed too, or they could walk straight back in.
 export mutation remove(user: User, edit db: State, edit tx: Tx, meeting_id: Text, person_id: Text) {
+  claim if succeeds { only_seat_is_gone(old db, db, (meeting_id, person_id)) }
+  claim if succeeds { only_link_differs(old db, db, meeting_id) }
+
   viewer = access.chair(db, user, meeting_id)
   check_attends(db, meeting_id, person_id)
   unseat(edit db, viewer, person_id)
@@ -75,11 +81,20 @@ export mutation remove(user: User, edit db: State, edit tx: Tx, meeting_id: Text
 }
 
 export mutation renew_link(user: User, edit db: State, edit tx: Tx, meeting_id: Text) {
+  claim if succeeds { only_link_differs(old db, db, meeting_id) }
+  claim identical(db.attendees, old db.attendees)
+
   viewer = access.chair(db, user, meeting_id)
   db.meetings.put(meeting_id, Meeting { ..viewer.meeting, invitation: tx.new_id() })
 }
 
 export mutation hand_over(user: User, edit db: State, meeting_id: Text, person_id: Text) {
+  claim if succeeds {
+    only_row_differs(old db, db, meeting_id, was => Meeting { ..was, chair_id: person_id })
+  }
+
+  claim identical(db.attendees, old db.attendees)
+
   viewer = access.chair(db, user, meeting_id)
   check_attends(db, meeting_id, person_id)
   db.meetings.put(meeting_id, Meeting { ..viewer.meeting, chair_id: person_id })

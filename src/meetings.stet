@@ -6,10 +6,10 @@ import ../share/items { Item }
 import ./access { Viewer }
 import ./account
 import ./feedback
-import ./promises { agree_outside, attends, saved_agenda, saved_marks }
+import ./promises { agree_outside, attends, only_row_differs, saved_agenda, saved_marks }
 import ./report { Person }
 import ./schedule { is_leaving_time }
-import ./state { Attendance, Meeting, State }
+import ./state { Attendance, Meeting, Seat, State }
 
 // `you` is the user's own row of the meeting's report.
 pub data ListedMeeting { key id: Text, overview: Overview, you: Person }
@@ -82,6 +82,13 @@ fn shown(db: State, viewer: Viewer) -> Overview {
 }
 
 export mutation create(edit db: State, edit tx: Tx, details: Details) -> Text {
+  claim if succeeds { db.meetings.differs_only_at(old db.meetings, result) }
+  claim if succeeds {
+    db.attendees.differs_only_at(old db.attendees, (result, tx.user_id))
+  }
+
+  claim identical(db.marks, old db.marks)
+
   (id, invitation) = (tx.new_id(), tx.new_id())
   db.meetings.insert(id, Meeting { details, chair_id: tx.user_id, invitation })
   db.attendees.insert((id, tx.user_id), Attendance { joined: tx.now })
@@ -89,6 +96,12 @@ export mutation create(edit db: State, edit tx: Tx, details: Details) -> Text {
 }
 
 export mutation update(user: User, edit db: State, id: Text, change: Edit<Details>) -> Details {
+  claim if succeeds {
+    only_row_differs(old db, db, id, was => Meeting { ..was, details: result })
+  }
+
+  claim identical(db.attendees, old db.attendees)
+
   viewer = access.chair(db, user, id)
   details = change.over(viewer.meeting.details)
   db.meetings.put(id, Meeting { ..viewer.meeting, details })
@@ -96,6 +109,19 @@ export mutation update(user: User, edit db: State, id: Text, change: Edit<Detail
 }
 
 export mutation delete(user: User, edit db: State, id: Text, seen: Seen<Details>) {
+  // No other meeting loses anything, not even the caller's own place or marks.
+  claim if succeeds {
+    not db.meetings.has(id) and db.meetings.differs_only_at(old db.meetings, id)
+  }
+
+  claim every seat: Seat {
+    seat.0 == id or identical(db.attendees.row(seat), (old db).attendees.row(seat))
+  }
+
+  claim every seat: Seat {
+    seat.0 == id or identical(db.marks.row(seat), (old db).marks.row(seat))
+  }
+
   seen.check_unchanged(access.chair(db, user, id).meeting.details)
   db.meetings.remove(id)
   for seat in db.attendees.all().under(id).keys() { db.attendees.remove(seat) }

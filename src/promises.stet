@@ -33,6 +33,28 @@ pub spec fn only_agenda_differs(before: State, after: State, meeting_id: Str) ->
     and identical(after.marks, before.marks)
 }
 
+// The meeting's row is what `edited` makes of it. No other meeting's differs, and no marks do.
+pub spec fn only_row_differs(
+  before: State,
+  after: State,
+  meeting_id: Str,
+  edited: fn(Meeting) -> Meeting,
+) -> Bool {
+  was = before.meetings.row(meeting_id) else return false
+  after.meetings.row(meeting_id) == edited(was)
+    and after.meetings.differs_only_at(before.meetings, meeting_id)
+    and identical(after.marks, before.marks)
+}
+
+pub spec fn only_link_differs(before: State, after: State, meeting_id: Str) -> Bool {
+  now = after.meetings.row(meeting_id) else return false
+  only_row_differs(before, after, meeting_id, was => Meeting { ..was, invitation: now.invitation })
+}
+
+pub spec fn only_seat_is_gone(before: State, after: State, seat: Seat) -> Bool {
+  after.attendees.row(seat) is none and after.attendees.differs_only_at(before.attendees, seat)
+}
+
 // They differ at most in one meeting's row and its marks.
 pub spec fn agree_outside(a: State, b: State, meeting_id: Str) -> Bool {
   identical(a.names, b.names)
