@@ -31,11 +31,12 @@ These are proved of particular changes:
 - **Changing a meeting's name or time, renewing its link and handing over** change only that, and leave its agenda, attendees and marks alone.
 - **Leaving and removing** take out just that person, and keep every agenda and mark.
 - **Setting up or deleting a meeting** touches no other.
-- **Joining** only works with the meeting's current link.
+- **Joining** only works with the meeting's current link, and so does seeing its invitation. The Attendees tab's query gives that link to the chair alone.
 
 These are proved of every change, including any that's added later:
 - No call changes anyone's marks but the caller's, or does so in a meeting that they don't attend. The one exception is that marks go when their meeting is deleted.
 - Only the chair changes a meeting or its agenda, or removes someone else from it. Nobody is put in a meeting by another person.
+- Only joining by a link, or setting a meeting up, makes a new record of attendance. That doesn't stop later code from copying one.
 - Marks are saved as private to their own meeting.
 
 **Where the proofs stop.** They cover calls that return, and not one that panics. They end at the server's reply, so they say nothing of the page, or of how long a reply takes. They trust Stet's store, and sign-in to say who is calling.

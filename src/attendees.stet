@@ -5,7 +5,7 @@ import server/backend { Tx, User }
 import ../share/details { Details }
 import ./access { Viewer }
 import ./account
-import ./promises { attends, only_link_differs, only_row_differs, only_seat_is_gone }
+import ./promises { attends, chairs, only_link_differs, only_row_differs, only_seat_is_gone }
 import ./state { Attendance, Meeting, State }
 
 pub data Attendee { key id: Text, name: Text, is_you: Bool, is_chair: Bool }
@@ -18,6 +18,11 @@ pub data Invitation { details: Details, chair: Text, attendee_count: Int, has_jo
 
 // Gives the chair, and then the others by name.
 export query roster(user: User, db: State, meeting_id: Text) -> Roster {
+  claim succeeds == attends(db, meeting_id, user.id)
+  claim if succeeds {
+    (result.invitation_code is not none) == chairs(db, meeting_id, user.id)
+  }
+
   viewer = access.attendee(db, user, meeting_id)
   everyone = viewer.named_attendees(db).map(((id, name)) => Attendee {
     id,
@@ -33,6 +38,14 @@ export query roster(user: User, db: State, meeting_id: Text) -> Roster {
 }
 
 export query invitation(user: User, db: State, code: Text) -> Invitation {
+  claim if succeeds {
+    any id: Text {
+      db.meetings.row(id) is some(meeting)
+        and meeting.invitation == code
+        and meeting.details == result.details
+    }
+  }
+
   (meeting_id, meeting) = access.invited_to(db, code)
   Invitation {
     details: meeting.details,
@@ -55,7 +68,7 @@ export mutation join(edit db: State, edit tx: Tx, code: Text) -> Text {
 
   (meeting_id, _) = access.invited_to(db, code)
   if not db.attendees.has((meeting_id, tx.user_id)) {
-    db.attendees.insert((meeting_id, tx.user_id), Attendance { joined: tx.now })
+    db.attendees.insert((meeting_id, tx.user_id), Attendance(tx.now))
   }
 
   meeting_id

@@ -13,6 +13,8 @@ import server/http
 import server/private_rows
 import server/saved_state
 import ./access
+import ./attendees
+import ./meetings
 import ./people
 import ./privacy
 import ./routes
@@ -20,6 +22,9 @@ import ./state { database }
 
 // Saved marks can only be read on behalf of someone who attends their meeting.
 claim never uses private_rows.read_as except [access.attendee]
+
+// The only ways into a meeting are its link, and setting it up.
+claim never uses state.Attendance.new except [attendees.join, meetings.create]
 
 fn main() {
   system.private_file_modes()  // so that this machine's other users can't read what it saves

@@ -91,7 +91,7 @@ export mutation create(edit db: State, edit tx: Tx, details: Details) -> Text {
 
   (id, invitation) = (tx.new_id(), tx.new_id())
   db.meetings.insert(id, Meeting { details, chair_id: tx.user_id, invitation })
-  db.attendees.insert((id, tx.user_id), Attendance { joined: tx.now })
+  db.attendees.insert((id, tx.user_id), Attendance(tx.now))
   id
 }
 

@@ -25,7 +25,12 @@ pub MeetingIndexes is store.Indexes<Text, Meeting> {
 // One person's place in one meeting: the meeting's id, and then theirs.
 pub type Seat = (Text, Text)
 
-pub data Attendance { joined: Moment }
+// Other modules can only make one with `new`, and main.stet says who may call that.
+pub type Attendance { joined: Moment }
+
+pub Attendance is store.Row
+
+pub fn Attendance.new(joined: Moment) -> Attendance { Attendance { joined } }
 
 pub data AttendanceIndexes { person: store.Index<Text> }
 
