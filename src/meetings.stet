@@ -82,6 +82,7 @@ fn shown(db: State, viewer: Viewer) -> Overview {
 }
 
 export mutation create(edit db: State, edit tx: Tx, details: Details) -> Text {
+  claim if succeeds { not (old db).meetings.has(result) }
   claim if succeeds { db.meetings.differs_only_at(old db.meetings, result) }
   claim if succeeds {
     db.attendees.differs_only_at(old db.attendees, (result, tx.user_id))
