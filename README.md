@@ -25,7 +25,7 @@ These are proved of the queries that the page calls, against the saved agenda an
 - **Outsiders.** A meeting's marks and agenda make no difference to what any of the six queries about meetings sends someone who isn't in it, even in a refusal (src/privacy.stet).
 
 These are proved of particular changes:
-- **Setting a mark** is accepted just when you attend and the item is on the agenda under the name that you saw. It saves or clears that mark, and leaves your marks for the agenda's other items, and everyone else's, as they were. You're shown your marks as they're saved.
+- **Setting a mark** is accepted just when you attend and the item is on the agenda under the name that you saw. It saves or clears that mark, and leaves your marks for the agenda's other items, and everyone else's, as they were. You're shown your marks as they're saved, and which of them a rename has stopped from counting.
 - **Adopting** is accepted just when the chair sends the suggestion as it now stands, and **reordering** just when they began from the current order and name each item once. Both save the order that was asked for, with every item once. For reordering, that rests on the items' ids differing, which is checked below.
 - **Adding, editing or removing an item** leaves the other items as they were, and adding never takes an agenda past 50. For editing, that rests on the ids too. No change to an agenda touches marks, attendees or another meeting.
 - **Changing a meeting's name or time, renewing its link and handing over** change only that, and leave its agenda, attendees and marks alone.
@@ -34,7 +34,7 @@ These are proved of particular changes:
 - **Joining** only works with the meeting's current link, and so does seeing its invitation. The Attendees tab's query gives that link to the chair alone.
 
 These are proved of every change, including any that's added later:
-- No call changes anyone's marks but the caller's, or does so in a meeting that they don't attend. The one exception is that marks go when their meeting is deleted.
+- No call changes anyone's saved marks but the caller's, or does so in a meeting that they don't attend. The one exception is that marks go when their meeting is deleted.
 - Only the chair changes a meeting or its agenda, or removes someone else from it. Nobody is put in a meeting by another person.
 - Only joining by a link, or setting a meeting up, makes a new record of attendance. That doesn't stop later code from copying one.
 - Marks are saved as private to their own meeting.
@@ -45,11 +45,11 @@ These are proved of every change, including any that's added later:
 A change is refused unless no two items in an agenda share an id, a meeting's chair attends it, and a deleted meeting leaves no attendees or marks. A new release checks those of the rows that it starts with, too. Removing someone has to change the invitation link.
 
 ## What's only tested
-- How calls combine, as when marks outlast a rename or someone's leaving, and that a new item never gets a removed one's id and marks. src/model.tests compares the server with a plain model, on generated histories of two meetings.
+- How calls combine, as when marks outlast someone's leaving, and that a new item never gets a removed one's id and marks. src/model.tests compares the server with a plain model, on generated histories of two meetings.
 - That marks and agendas last through races and restarts.
 - That valid changes other than marking, adopting and reordering are accepted, and that an edit saves what was typed.
-- People's names, the list on the Attendees tab, the order of the first screen, and that no two items share a name.
-- That outsiders can't tell who attends or learn anything from a refused change, and that replies don't say who chose "useless" over "nice to hear". The compiler does check that saved marks are only opened on an attendee's behalf.
+- People's names and the numbering of namesakes, the list on the Attendees tab, the order of the first screen, and that no two items share a name. Letters that look alike in different alphabets count as different.
+- That outsiders can't tell who attends or learn anything from a refused change, and that a reply gives "useless" and "nice to hear" only as counts. Those can still give someone away, as NOTES.md says. The compiler does check that saved marks are only opened on an attendee's behalf.
 - Accounts, and everything on the page, including turning minutes into clock times.
 
 The suggested order isn't always the one that saves the most time. The page says when it's worse than the current one.
