@@ -1,5 +1,5 @@
 // Steps that many scenes share.
-import calls { ExportCall, Seen }
+import calls { Edit, ExportCall, Seen }
 import time
 import server/scenarios { TestClient }
 import ../share/details { Details, Title }
@@ -48,6 +48,11 @@ pub fn titles(asker: TestClient, meeting_id: Str) -> Text {
   items_of(asker, meeting_id).map(item => Text(item.title)).join(" ")
 }
 
+pub fn renaming(meeting_id: Str, item: Item, title: Title) -> ExportCall<Topic> {
+  seen = Topic { title: item.title, minutes: item.minutes }
+  Server.agenda.update(meeting_id, item.id, Edit.of(seen, Topic { ..seen, title }))
+}
+
 pub fn marking(meeting_id: Str, item: Item, mark: Mark?) -> ExportCall<()> {
   Server.marks.set(item.id, meeting_id, item.title, mark)
 }
@@ -64,6 +69,24 @@ pub fn adopting(asker: TestClient, meeting_id: Str) -> ExportCall<()> {
   Report { current, suggested, totals, .. } = asker.send(Server.feedback.results(meeting_id))
   proposal = Proposal { current, suggested, saving: totals.current - totals.suggested }
   Server.feedback.adopt(meeting_id, Seen.of(proposal))
+}
+
+// The minute at which someone can leave, in the current order.
+pub fn leaves_at(person: TestClient, meeting_id: Str) -> Int {
+  rows = person.send(Server.feedback.results(meeting_id)).people
+  rows.first_where(it => it.is_you)?.current.leaves_at else panic("they attend")
+}
+
+// Returns Ann, who chairs the meeting and has marked nothing, Bo, who can leave it at 10:10, and
+// its id.
+pub fn release_then_parking() -> (TestClient, TestClient, Text) {
+  ann = joined("Ann")
+  id = create_meeting(ann)
+  add_item(ann, id, "Release", 10)
+  add_item(ann, id, "parking", 5)
+  bo = admitted(ann, id, "Bo")
+  mark_all(bo, id, [:needed, :useless])
+  (ann, bo, id)
 }
 
 pub data Team { id: Text, ann: TestClient, bo: TestClient, cy: TestClient, di: TestClient }

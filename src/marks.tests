@@ -4,8 +4,12 @@ import test_tabs { BrowserTab, css }
 import server/scenarios { TestClient, becomes_true, kill, start, wait }
 import ./account { joined, signed_in }
 import ./agenda { Topic }
-import ./helpers { add_item, admitted, create_meeting, items_of, mark_all, marking }
+import ./helpers {
+  add_item, admitted, create_meeting, items_of, mark_all, marking, release_then_parking, renaming,
+  leaves_at,
+}
 import ./main { play }
+import ./feedback
 
 with scenarios
 
@@ -151,6 +155,41 @@ test "a mark that arrives after its item was renamed is refused" with test_tabs 
     rename_parking(ann, id)
     expect becomes_true(5s, () => tab.has_text(css("body"), "That item is now called “Pay”."))
     expect own_marks(bo, id).is_empty()
+  })
+}
+
+test "correcting “parking” to “Parking” leaves its marks counting" with test_tabs {
+  play(() => {
+    (ann, bo, id) = release_then_parking()
+    parking = items_of(bo, id)[1]
+    _ = ann.send(renaming(id, parking, "Parking"))
+    tab = bo.open_tab("/")
+    expect tab.texts(css(".meeting :is(strong, .badge)")) == ["10:10 AM"]
+    tab.click("Sync")
+    expect pressed(tab) == ["Needed", "Useless"] and not tab.is_visible("Keep my mark for Parking")
+    expect bo.send(Server.feedback.results(id)).totals.useless == 5
+
+    // This is what a screen that still shows “parking” sends.
+    bo.send(marking(id, parking, :nice))
+    totals = bo.send(Server.feedback.results(id)).totals
+    expect (totals.nice, totals.useless) == (5, 0)
+  })
+}
+
+test "“par king” sets a mark for “parking” aside, and “PARKING” brings it back" with test_tabs {
+  play(() => {
+    (ann, bo, id) = release_then_parking()
+    parking = items_of(bo, id)[1]
+    _ = ann.send(renaming(id, parking, "par king"))
+    tab = bo.open_tab("/meetings/{id}")
+    expect leaves_at(bo, id) == 15 and tab.is_visible("Keep my mark for par king")
+    expect bo.send(marking(id, parking, :nice)) fails e
+      and e.message == "That item is now called “par king”. Please mark it again."
+
+    _ = ann.send(renaming(id, items_of(ann, id)[1], "PARKING"))
+    tab.reload()
+    expect tab.is_visible("You could leave at 10:10 AM")
+    expect not tab.is_visible("Keep my mark for PARKING")
   })
 }
 
