@@ -5,6 +5,7 @@ import server/private_rows { Private }
 import ../share/items { Item, Mark }
 import ./access
 import ./agenda
+import ./naming
 import ./promises { attends, saved_agenda, saved_marks }
 import ./schedule { Marking, given_mark }
 import ./state { State }
@@ -51,14 +52,16 @@ export mutation set(
 ) {
   spec listed = saved_agenda(old db, meeting_id)
   spec before = saved_marks(old db, meeting_id, user.id)
+  spec found = listed.first_where(it => it.id == item_id)
   claim succeeds
     == (attends(old db, meeting_id, user.id)
-      and listed.first_where(it => it.id == item_id)?.title == seen_title)
+      and found is some(marked)
+      and naming.key_of(marked.title) == naming.key_of(seen_title))
 
-  // The mark is saved as it was chosen, with the name that the person saw.
-  claim if succeeds {
+  // The mark is saved as it was chosen, with the name that the person saw, as it's now spelled.
+  claim if succeeds and found is some(marked) {
     saved_marks(db, meeting_id, user.id).get(item_id)
-      == mark.map(it => Marking { mark: it, item_title: seen_title })
+      == mark.map(it => Marking { mark: it, item_title: marked.title })
   }
 
   // Their marks for the other items are as they were, and so is every other row.

@@ -3,7 +3,7 @@ import tasks
 import test_tabs { BrowserTab, css }
 import server/scenarios { TestClient, becomes_true, kill, start, wait }
 import ./account { joined, signed_in }
-import ./agenda { Topic }
+import ./agenda { Disguise, Topic }
 import ./helpers {
   add_item, admitted, create_meeting, items_of, mark_all, marking, release_then_parking, renaming,
   leaves_at,
@@ -190,6 +190,30 @@ test "“par king” sets a mark for “parking” aside, and “PARKING” brin
     tab.reload()
     expect tab.is_visible("You could leave at 10:10 AM")
     expect not tab.is_visible("Keep my mark for PARKING")
+  })
+}
+
+// Each is as near to the others as it can be without being the same name.
+const near_names: List<Text> = ["Pay résumé", "Pay resume", "Payrésumé", "Pay-résumé"]
+
+test "a mark counts just while its item has the name that was marked, however each is spelled" (
+  first: Disguise,
+  second: Disguise,
+) {
+  set_time_limit(2m)
+  play(() => {
+    ann = joined("Ann")
+    id = create_meeting(ann)
+    add_item(ann, id, first.apply(near_names[0]), 5)
+    waiving = marking(id, items_of(ann, id)[0], :useless)
+    ann.send(waiving)
+    for name in reverse near_names {
+      is_same = name == near_names[0]
+      _ = ann.send(renaming(id, items_of(ann, id)[0], second.apply(name)))
+      expect leaves_at(ann, id) == if is_same { 0 } else { 5 }
+      expect ann.send(Server.marks.mine(id)).map(it => it.former_title is none) == [is_same]
+      expect ann.post_call(waiving).status() == if is_same { 200 } else { 400 }
+    }
   })
 }
 

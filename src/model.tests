@@ -8,7 +8,7 @@ import ./account { joined }
 import ./agenda { Topic }
 import ./attendees
 import ./feedback
-import ./helpers { add_item, adopting, code_of, create_meeting, id_of, items_of, marking }
+import ./helpers { add_item, adopting, code_of, create_meeting, id_of, items_of, marking, renaming }
 import ./main { play }
 import ./marks
 import ./meetings
@@ -77,6 +77,7 @@ type Step =
   | mark(Who, Place, Mark?)
   | add_item(Length, [Mark?; 3])
   | edit_item(Place, Length, is_renamed: Bool)
+  | respell_item(Place)
   | remove_item(Place)
   | move_to_top(Place)
   | adopt
@@ -104,7 +105,7 @@ fn Trial.take_step(edit self, step: Step) {
   items = items_of(chair, id)
   title = Title.of("Item {@steps_taken}") else never
   match step {
-    :mark(_, _, _) | :edit_item(_, _, _) | :remove_item(_) | :move_to_top(_)
+    :mark(_, _, _) | :edit_item(_, _, _) | :respell_item(_) | :remove_item(_) | :move_to_top(_)
       if items.is_empty() => {}
     :mark(who, place, mark) => @mark(who, place % items.size, mark)
     :add_item(minutes, choices) => {
@@ -123,6 +124,12 @@ fn Trial.take_step(edit self, step: Step) {
       seen = Topic { title: item.title, minutes: item.minutes }
       change = Edit.of(seen, Topic { title: slot.title, minutes })
       _ = chair.send(Server.agenda.update(id, item.id, change))
+    }
+    :respell_item(place) => {
+      // It's the same name, so its marks stay.
+      edit slot = @model.slots[place % items.size]
+      slot.title = Title.of("{slot.title.upper_ascii()} \u{200b}") else panic("a history is short")
+      _ = chair.send(renaming(id, items[place % items.size], slot.title))
     }
     :remove_item(place) => {
       chair.send(Server.agenda.remove(id, Seen.of(items[place % items.size])))
@@ -236,6 +243,7 @@ test "someone's marks still fit when they come back to an agenda that has change
       :add_item(3, [:nice, :useless, :useless]),
       :edit_item(0, 5, false),
       :edit_item(1, 2, true),
+      :respell_item(0),
       :adopt,
       :hand_over(2),
       :leave(2),

@@ -1,6 +1,7 @@
 // The arithmetic of an agenda: when someone can leave, and which order to suggest. Times are in
 // minutes from the start of the meeting.
 import ../share/items { Item, Mark, length }
+import ./naming
 
 // A mark, and what its item was called when it was given.
 pub data Marking { mark: Mark, item_title: Text }
@@ -8,10 +9,11 @@ pub data Marking { mark: Mark, item_title: Text }
 // One person's marks in one meeting, by item id.
 pub type Marks = Map<Text, Marking>
 
-// What the person has said of the item, under the name that it has now.
+// What the person has said of the item, under the name that it has now. Case, spacing and invisible
+// characters don't make a name different.
 pub spec fn given_mark(item: Item, marks: Marks) -> Mark? {
   marking = marks.get(item.id) else return none
-  if marking.item_title == item.title { marking.mark } else { none }
+  if naming.key_of(marking.item_title) == naming.key_of(item.title) { marking.mark } else { none }
 }
 
 // The person has said that they can do without the item. The claims go by this, and the code by
