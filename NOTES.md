@@ -15,7 +15,7 @@ Who may see and do what:
 What's never broken:
 1. Only you can change your marks, and only while you attend the meeting. Not even the chair can, though marks go with an item or a meeting that the chair deletes, and wait to be confirmed after a rename.
 2. Your leaving time never comes before the end of an item that you need, in either order.
-3. An item that you haven't marked under its present name is treated as one that you need.
+3. Your mark counts just while the item has the name that you marked, apart from case, spacing and invisible characters. Any other item is treated as one that you need.
 4. You aren't kept past the last item that you need.
 5. The suggested order has every item once, with the most needed per minute first.
 6. Only the chair can change a meeting or its agenda.
@@ -34,7 +34,7 @@ What's never broken:
 - Items that are equally needed per minute keep their current order.
 - Someone who needs nothing is told that they can skip the meeting.
 - Totals are in person-minutes a week: ten minutes that three people don't need count as thirty.
-- When an item is renamed, each mark for it stops counting until its owner confirms it or the old name is put back. Changing only its minutes leaves them counting. A mark that's sent for a name that the item no longer has is refused.
+- When an item is renamed, each mark for it stops counting until its owner confirms it or the old name is put back. Mending a typo is a rename. Changing only its minutes isn't, and nor is a change between two names that one agenda would refuse as the same. A mark that's sent for a name that the item no longer has is refused, and one for another spelling of its name is accepted.
 - The marks of someone who leaves or is removed stop counting, and count again if they rejoin.
 - Attendees whose names read alike are numbered, as “Bo 1” and “Bo 2”, in the order that they made their accounts. The numbers can change when one of them joins or leaves.
 - Removing someone renews the invitation link, so the old one stops working for everyone.
@@ -43,7 +43,7 @@ What's never broken:
 - Someone who is in 100 meetings can still follow the link of one that they're in, and be made its chair. Someone who is already in more keeps them all, and can add none until they're in fewer than 100.
 - The chair can adopt only the suggestion that they were shown. If it has changed since, they're told.
 - Times are on the meeting's own clock, and aren't converted between time zones. One that's past midnight says so.
-- An agenda has up to 50 items, each of 1 to 240 minutes. Names of meetings and items have up to 80 characters, and no two items in a meeting can be given the same one. Case, spacing and invisible characters don't make a name different.
+- An agenda has up to 50 items, each of 1 to 240 minutes. Names of meetings and items have up to 80 characters, and no two items in a meeting can be given the same one. Case, spacing and invisible characters don't make a name different, but splitting a word or joining two does.
 
 Settled by the owner:
 - The brief's order is always suggested, with a warning when it costs time.

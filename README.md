@@ -18,14 +18,14 @@ Anyone can create an account, unless share/joining.stet says otherwise. Staff ca
 ## What's proved
 These are proved of the queries that the page calls, against the saved agenda and marks:
 - **Who is listed.** A meeting's report is refused to outsiders and to nobody else. It has one row for each attendee and no others, and only your own is marked as you.
-- **Leaving times.** In either order, each person leaves just as the last item ends that they marked as needed or haven't marked, or at the start if there's none. Here and in the figures below, a mark counts only while its item has the name that it was given for.
+- **Leaving times.** In either order, each person leaves just as the last item ends that they marked as needed or haven't marked, or at the start if there's none. Here and in the figures below, a mark counts only while its item has the name that it was given for, and respelling that name doesn't stop it. Which spellings make the same name is only tested.
 - **The suggestion** has each of the agenda's items once, with the most needed per minute first, going by the current attendees' marks. Items that tie keep their order.
 - **The totals** add up, over the attendees, the minutes that each marked as nice to hear, those marked as useless, and those of both kinds that they sit through before leaving in each order. What the suggestion saves is just how much sooner people would leave in all. Each item's counts of marks are right, and so are each person's needed and unmarked items.
 - **The first screen** lists each meeting that you attend once, and no others, with your own row of its report.
 - **Outsiders.** A meeting's marks and agenda make no difference to what any of the six queries about meetings sends someone who isn't in it, even in a refusal (src/privacy.stet).
 
 These are proved of particular changes:
-- **Setting a mark** is accepted just when you attend and the item is on the agenda under the name that you saw. It saves or clears that mark, and leaves your marks for the agenda's other items, and everyone else's, as they were. You're shown your marks as they're saved, and which of them a rename has stopped from counting.
+- **Setting a mark** is accepted just when you attend and the item is on the agenda under the name that you saw, however that's now spelled. It saves or clears that mark, and leaves your marks for the agenda's other items, and everyone else's, as they were. You're shown your marks as they're saved, and which of them a rename has stopped from counting.
 - **Adopting** is accepted just when the chair sends the suggestion as it now stands, and **reordering** just when they began from the current order and name each item once. Both save the order that was asked for, with every item once. For reordering, that rests on the items' ids differing, which is checked below.
 - **Adding, editing or removing an item** leaves the other items as they were, and adding never takes an agenda past 50. For editing, that rests on the ids too. No change to an agenda touches marks, attendees or another meeting.
 - **Changing a meeting's name or time, renewing its link and handing over** change only that, and leave its agenda, attendees and marks alone.
@@ -48,7 +48,8 @@ A change is refused unless no two items in an agenda share an id, a meeting's ch
 - How calls combine, as when marks outlast someone's leaving, and that a new item never gets a removed one's id and marks. src/model.tests compares the server with a plain model, on generated histories of two meetings.
 - That marks and agendas last through races and restarts.
 - That valid changes other than marking, adopting and reordering are accepted, and that an edit saves what was typed.
-- People's names and the numbering of namesakes, the list on the Attendees tab, the order of the first screen, and that no two items share a name. Letters that look alike in different alphabets count as different.
+- People's names and the numbering of namesakes, the list on the Attendees tab, the order of the first screen, and that no two items share a name.
+- That names are the same just when they differ only in case, spacing and invisible characters. Letters that look alike in different alphabets count as different.
 - That outsiders can't tell who attends or learn anything from a refused change, and that a reply gives "useless" and "nice to hear" only as counts. Those can still give someone away, as NOTES.md says. The compiler does check that saved marks are only opened on an attendee's behalf.
 - Accounts, and everything on the page, including turning minutes into clock times.
 

@@ -91,7 +91,14 @@ const gaps: List<Text> = [" ", "  ", "\t", "\n", "\u{a0}", " \u{200b} "]
 const unseen: List<Text> = ["", "\u{200b}", "\u{ad}", "\u{200e}", "\u{2060}", "\u{feff}"]
 
 pub type Choice = Int where 0 <= it <= 5
-pub data Disguise { gap: Choice, unseen: Choice, is_upper: Bool, is_padded: Bool, is_decomposed: Bool }
+
+pub data Disguise {
+  gap: Choice,
+  unseen: Choice,
+  is_upper: Bool,
+  is_padded: Bool,
+  is_decomposed: Bool,
+}
 
 pub fn Disguise.apply(self, name: Str) -> Title {
   var typed: Text = if @is_upper { unicode.upper(name) } else { name }

@@ -36,7 +36,12 @@ export query mine(user: User, db: State, meeting_id: Text) -> List<OwnMark> {
 }
 
 fn shown(item: Item, marking: Marking) -> OwnMark {
-  former_title: Text? = if marking.item_title == item.title { none } else { marking.item_title }
+  former_title: Text? = if naming.is_same(marking.item_title, item.title) {
+    none
+  } else {
+    marking.item_title
+  }
+
   OwnMark { item_id: item.id, mark: marking.mark, former_title }
 }
 
@@ -56,7 +61,7 @@ export mutation set(
   claim succeeds
     == (attends(old db, meeting_id, user.id)
       and found is some(marked)
-      and naming.key_of(marked.title) == naming.key_of(seen_title))
+      and naming.read_alike(marked.title, seen_title))
 
   // The mark is saved as it was chosen, with the name that the person saw, as it's now spelled.
   claim if succeeds and found is some(marked) {
@@ -76,7 +81,7 @@ export mutation set(
   viewer = access.attendee(db, user, meeting_id)
   items = viewer.meeting.items
   item = items[agenda.position_of(items, item_id)]
-  if item.title != seen_title {
+  if not naming.is_same(item.title, seen_title) {
     fail calls.invalid("That item is now called “{item.title}”. Please mark it again.")
   }
 

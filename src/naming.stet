@@ -7,6 +7,40 @@ pub fn key_of(name: Str) -> Text {
   unicode.name_key(unicode.words(drawn).join(" "))
 }
 
+// What the claims mean by "the same name". The prover can't tell that `key_of` always returns.
+pub spec fn read_alike(a: Str, b: Str) -> Bool {
+  opaque
+
+  a == b or (key_of(a) returns _ and key_of(b) returns _ and key_of(a) == key_of(b))
+}
+
+pub fn is_same(a: Str, b: Str) -> Bool {
+  claim result == read_alike(a, b)
+
+  a == b or key_of(a) == key_of(b)
+}
+
+// For comparing the same few names many times, since working out a key is slow.
+pub type KeyCache { keys: Map<Text, Text> = Map() }
+  claim every name, key in @keys { key_of(name) returns _ and key == key_of(name) }
+
+pub fn KeyCache.new() -> KeyCache { KeyCache {} }
+
+pub fn KeyCache.add(edit self, name: Str) {
+  if not @keys.has(name) { @keys[name] = key_of(name) }
+}
+
+// What has been added only affects how long this takes.
+pub fn KeyCache.is_same(self, a: Str, b: Str) -> Bool {
+  claim result == read_alike(a, b)
+
+  if a != b and @keys.get(a) is some(a_key) and @keys.get(b) is some(b_key) {
+    return a_key == b_key
+  }
+
+  is_same(a, b)
+}
+
 // Numbers the names that read alike, as in "Bo 1" and "Bo 2", and leaves the others as they are.
 pub fn told_apart(names: [Text]) -> List<Text> {
   claim result.size == names.size

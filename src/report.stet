@@ -1,6 +1,7 @@
 // What everyone in a meeting is shown of its marks. It says who needs each item, but "nice to hear"
 // and "useless" appear only as counts.
 import ../share/items { Item, Mark }
+import ./naming { KeyCache }
 import ./schedule { Marks, Stay, given_mark, minutes_waiting }
 
 // One attendee's marks. These go into a report, and are never sent to the page.
@@ -46,9 +47,10 @@ pub fn build(current: [Item], sheets: [Sheet]) -> Report {
     result.people[i].id == sheets[i].person_id and result.people[i].is_you == sheets[i].is_you
   }
 
-  suggested = schedule.suggested_order(current, sheets.map(sheet => sheet.marks))
-  people = sheets.map(sheet => person(sheet, current, suggested))
-  tallies = current.map(item => tally(item, sheets))
+  names = changed_names(current, sheets)
+  suggested = schedule.suggested_order(current, sheets.map(sheet => sheet.marks), names)
+  people = sheets.map(sheet => person(sheet, current, suggested, names))
+  tallies = current.map(item => tally(item, sheets, names))
   totals = Totals {
     nice: tallies.sum(it => it.nice * it.item.minutes),
     useless: tallies.sum(it => it.useless * it.item.minutes),
@@ -61,24 +63,39 @@ pub fn build(current: [Item], sheets: [Sheet]) -> Report {
   Report { current, suggested, people, tallies, totals }
 }
 
-fn person(sheet: Sheet, current: [Item], suggested: [Item]) -> Person {
+// Once an item's name is edited, everyone's mark for it is compared with the new one.
+fn changed_names(items: [Item], sheets: [Sheet]) -> KeyCache {
+  var names = KeyCache()
+  for sheet in sheets {
+    for item in items {
+      if sheet.marks.get(item.id) is some(marking) and marking.item_title != item.title {
+        names.add(marking.item_title)
+        names.add(item.title)
+      }
+    }
+  }
+
+  names
+}
+
+fn person(sheet: Sheet, current: [Item], suggested: [Item], names: KeyCache) -> Person {
   claim is_true_row(current, suggested, result, sheet.marks)
 
   Person {
     id: sheet.person_id,
     name: sheet.name,
     is_you: sheet.is_you,
-    needed: current.filter(item => sheet.mark_for(item) == :needed).map(item => item.id),
-    unmarked: current.filter(item => sheet.mark_for(item) is none).map(item => item.id),
-    current: schedule.stay(current, sheet.marks),
-    suggested: schedule.stay(suggested, sheet.marks),
+    needed: current.filter(item => sheet.mark_for(item, names) == :needed).map(item => item.id),
+    unmarked: current.filter(item => sheet.mark_for(item, names) is none).map(item => item.id),
+    current: schedule.stay(current, sheet.marks, names),
+    suggested: schedule.stay(suggested, sheet.marks, names),
   }
 }
 
-fn tally(item: Item, sheets: [Sheet]) -> Tally {
+fn tally(item: Item, sheets: [Sheet], names: KeyCache) -> Tally {
   claim result.item == item and is_true_count(result, sheets.map(sheet => sheet.marks))
 
-  given = sheets.map(sheet => sheet.mark_for(item))
+  given = sheets.map(sheet => sheet.mark_for(item, names))
   Tally {
     item,
     needed: given.count(mark => mark == :needed),
@@ -88,7 +105,9 @@ fn tally(item: Item, sheets: [Sheet]) -> Tally {
   }
 }
 
-fn Sheet.mark_for(self, item: Item) -> Mark? { schedule.mark_for(@marks, item) }
+fn Sheet.mark_for(self, item: Item, names: KeyCache) -> Mark? {
+  schedule.mark_for(@marks, item, names)
+}
 
 // ## What the claims mean. None of this runs.
 

@@ -1,7 +1,7 @@
 // The arithmetic of an agenda: when someone can leave, and which order to suggest. Times are in
 // minutes from the start of the meeting.
-import ../share/items { Item, Mark, length }
-import ./naming
+import ../share/items { Item, Mark }
+import ./naming { KeyCache }
 
 // A mark, and what its item was called when it was given.
 pub data Marking { mark: Mark, item_title: Text }
@@ -13,7 +13,7 @@ pub type Marks = Map<Text, Marking>
 // characters don't make a name different.
 pub spec fn given_mark(item: Item, marks: Marks) -> Mark? {
   marking = marks.get(item.id) else return none
-  if naming.key_of(marking.item_title) == naming.key_of(item.title) { marking.mark } else { none }
+  if naming.read_alike(marking.item_title, item.title) { marking.mark } else { none }
 }
 
 // The person has said that they can do without the item. The claims go by this, and the code by
@@ -43,26 +43,28 @@ pub spec fn is_leaving_time(order: [Item], marks: Marks, minute: Int) -> Bool {
 }
 
 // A new name may be a new subject, so a renamed item is unmarked until the person says otherwise.
-pub fn mark_for(marks: Marks, item: Item) -> Mark? {
+pub fn mark_for(marks: Marks, item: Item, names: KeyCache) -> Mark? {
+  claim result == given_mark(item, marks)
+
   marking = try marks.get(item.id)
-  if marking.item_title != item.title { return none }
+  if not names.is_same(marking.item_title, item.title) { return none }
   marking.mark
 }
 
 // An item that hasn't been marked is needed.
-pub fn needs(marks: Marks, item: Item) -> Bool {
+pub fn needs(marks: Marks, item: Item, names: KeyCache) -> Bool {
   claim result == not is_waived(item, marks)
 
-  (mark_for(marks, item) else :needed) is :needed
+  (mark_for(marks, item, names) else :needed) is :needed
 }
 
-pub fn leaving_minute(order: [Item], marks: Marks) -> Int {
+pub fn leaving_minute(order: [Item], marks: Marks, names: KeyCache) -> Int {
   claim is_leaving_time(order, marks, result)
 
   var elapsed = 0, leaving = 0
   for item in order {
     elapsed += item.minutes
-    if needs(marks, item) { leaving = elapsed }
+    if needs(marks, item, names) { leaving = elapsed }
   }
 
   leaving
@@ -96,14 +98,16 @@ proof fn stay_adds_up(order: [Item], marks: Marks, minute: Int) {
   stay_adds_up(earlier, marks, minute)
 }
 
-pub fn stay(order: [Item], marks: Marks) -> Stay {
+pub fn stay(order: [Item], marks: Marks, names: KeyCache) -> Stay {
   claim is_leaving_time(order, marks, result.leaves_at)
   claim result.unneeded == minutes_waiting(order, marks, result.leaves_at)
   claim result.leaves_at == result.unneeded + minutes_needed(order, marks)
 
-  leaves_at = leaving_minute(order, marks)
+  leaves_at = leaving_minute(order, marks, names)
   proof stay_adds_up(order, marks, leaves_at)
-  Stay { leaves_at, unneeded: leaves_at - length(order.filter(item => needs(marks, item))) }
+  needed = order.sum(item => if needs(marks, item, names) { item.minutes } else { 0 })
+  prove needed == minutes_needed(order, marks)
+  Stay { leaves_at, unneeded: leaves_at - needed }
 }
 
 // An item, and how many people need it.
@@ -139,13 +143,13 @@ pub spec fn leaves_ties_alone(suggested: [Item], current: [Item], everyone: [Mar
 }
 
 // Items that tie keep their order, so that nothing is moved for no reason.
-pub fn suggested_order(order: [Item], everyone: [Marks]) -> List<Item> {
+pub fn suggested_order(order: [Item], everyone: [Marks], names: KeyCache) -> List<Item> {
   claim is_permutation(result, order)
   claim is_most_needed_first(result, everyone)
   claim leaves_ties_alone(result, order, everyone)
 
   var demands =
-    order.map(item => Demand { item, people: everyone.count(marks => needs(marks, item)) })
+    order.map(item => Demand { item, people: everyone.count(marks => needs(marks, item, names)) })
   prove every a in demands {
     every b in demands {
       every c in demands { not a.outranks(c) or a.outranks(b) or b.outranks(c) }

@@ -15,21 +15,23 @@ fn marked(choices: [Mark?]) -> Marks {
 }
 
 fn suggested_ids(lengths: [Minutes], everyone: [Marks]) -> Text {
-  suggested_order(agenda(lengths), everyone).map(item => item.id).join(" ")
+  suggested_order(agenda(lengths), everyone, KeyCache()).map(item => item.id).join(" ")
 }
 
 test "someone stays to the end of their last needed item, through any that come before it" {
-  found = stay(agenda([5, 10, 20, 40]), marked([:needed, :useless, :needed, :nice]))
+  found = stay(agenda([5, 10, 20, 40]), marked([:needed, :useless, :needed, :nice]), KeyCache())
   expect found == Stay { leaves_at: 35, unneeded: 10 }
 }
 
 test "an item that isn't marked keeps them there" {
-  expect stay(agenda([5, 10]), marked([:nice, none])) == Stay { leaves_at: 15, unneeded: 5 }
+  expect stay(agenda([5, 10]), marked([:nice, none]), KeyCache())
+    == Stay { leaves_at: 15, unneeded: 5 }
 }
 
 test "someone who needs nothing needn't come" {
-  expect stay(agenda([5, 10]), marked([:nice, :useless])) == Stay { leaves_at: 0, unneeded: 0 }
-  expect stay([], marked([:needed])) == Stay { leaves_at: 0, unneeded: 0 }
+  expect stay(agenda([5, 10]), marked([:nice, :useless]), KeyCache())
+    == Stay { leaves_at: 0, unneeded: 0 }
+  expect stay([], marked([:needed]), KeyCache()) == Stay { leaves_at: 0, unneeded: 0 }
 }
 
 test "a short item that one person needs comes before a long one that two need" {
@@ -47,8 +49,8 @@ test "once a suggestion is adopted, it's suggested again" (
   choices: List<List<Mark?>>,
 ) {
   everyone = choices.map(it => marked(it))
-  adopted = suggested_order(agenda(lengths), everyone)
-  expect suggested_order(adopted, everyone) == adopted
+  adopted = suggested_order(agenda(lengths), everyone, KeyCache())
+  expect suggested_order(adopted, everyone, KeyCache()) == adopted
 }
 
 test "a stay agrees with going through the meeting a minute at a time" (
@@ -58,6 +60,6 @@ test "a stay agrees with going through the meeting a minute at a time" (
   for (minutes, mark) in rows { is_needed.grow_by(minutes, mark is none or mark == :needed) }
   while is_needed.last() == false { _ = is_needed.pop() }
 
-  found = stay(agenda(rows.map(row => row.0)), marked(rows.map(row => row.1)))
+  found = stay(agenda(rows.map(row => row.0)), marked(rows.map(row => row.1)), KeyCache())
   expect found == Stay { leaves_at: is_needed.size, unneeded: is_needed.count(it => not it) }
 }

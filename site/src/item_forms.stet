@@ -34,7 +34,7 @@ pub view ItemEditor(meeting_id: Text, item: Item, on.close) {
     >
       <h2>"Edit item"</h2>
       <p class="muted">
-        "If you rename it, it counts as needed until each person confirms their mark."
+        "If you rename it, it counts as needed until each person confirms their mark. Changing its capitals or removing extra spaces isn't renaming it."
       </p>
       <Field label="Item name" value={edit @draft.title} required/>
       <Field label="Length in minutes" inputmode="numeric" value={edit @draft.minutes} required/>
