@@ -1,12 +1,25 @@
 import calls { Edit, ExportCall }
 import json
 import server/scenarios { TestClient, anonymous, checkpoint, consistently }
+import ../share/visible { is_visible }
 import ./account { signed_in }
 import ./agenda { Topic }
 import ./helpers { add_item, items_of, mondays_at_ten, release_then_parking, renaming, titles }
 import ./main { play }
 import ./meetings
 import ./people
+
+test "a character is invisible just when it's ignored in comparing names" {
+  set_time_limit(2m)
+  for code in 0..=0x10ffff {
+    c = Char.of(code) else continue
+    expect is_visible("{c}") == (key_of("{c}") != "")
+  }
+}
+
+test "a name is visible just when it isn't the same as an empty one" (name: Text) {
+  expect is_visible("{unseen_name}{name}{unseen_name}") == not is_same(name, "")
+}
 
 const unseen_name = "\u{200e} \u{ad}"
 

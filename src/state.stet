@@ -6,6 +6,7 @@ import server/saved_state
 import server/store
 import ../share/details { Details }
 import ../share/items { Item }
+import ../share/visible { is_visible }
 import ./roles { Role }
 import ./schedule { Marks }
 
@@ -111,6 +112,22 @@ pub State is saved_state.Stored {
     })
 
     tx.guard_rule("removing someone ends the link that they had", link_is_renewed)
+
+    // These aren't in the saved types, since older rows may have names that show as nothing.
+    names_show = names.all_new_values(before.names, name => name, name => is_visible(name))
+      and meetings.all_new_values(before.meetings, it => it.details.title, it => is_visible(it))
+    kept_names = tx.keeps_rule("a person's or a meeting's new name is visible", names_show)
+    proved require kept_names
+
+    items_show = meetings.all_changes(before.meetings, (_, old_meeting, new_meeting) => {
+      now = new_meeting else return true
+      now.items.all(
+        item => is_visible(item.title) or (old_meeting is some(was) and was.items.has(item))
+      )
+    })
+
+    kept_items = tx.keeps_rule("a new or edited item's name is visible", items_show)
+    proved require kept_items
   }
 
   // These run after every change too, and on the rows that a new release starts with.

@@ -122,3 +122,20 @@ test "marks are owned by the meeting that they're for" {
   expect broken_rule("bo", db => db.marks.put(("sync", "bo"), Private("bo", Marks())))
     == "marks are owned by the meeting that they're for"
 }
+
+test "a name that's new has to be visible" {
+  rule = "a person's or a meeting's new name is visible"
+  expect broken_rule("ann", db => db.names.put("ann", "\u{3164}")) == rule
+
+  var nameless = chaired_by("ann")
+  nameless.details.title = "\u{3164}"
+  expect broken_rule("ann", db => db.meetings.put("sync", nameless)) == rule
+
+  with_item = Meeting {
+    ..chaired_by("ann"),
+    items: [Item { id: "a", title: "\u{3164}", minutes: 5 }],
+  }
+
+  expect broken_rule("ann", db => db.meetings.put("sync", with_item))
+    == "a new or edited item's name is visible"
+}
