@@ -27,6 +27,7 @@ What's never broken:
 12. No two items in an agenda share an id, so a mark is only ever for one item.
 13. Nobody joins a meeting, or sees its invitation, while its chair's account is disabled.
 14. Setting up or joining never takes anyone past 100 meetings, counting those that they chair.
+15. No item, meeting or person is given a name that has nothing but spacing and invisible characters.
 
 ## Other rules
 - Marks stand from week to week, until their owner changes them. Pressing a chosen mark again clears it.
@@ -44,6 +45,7 @@ What's never broken:
 - The chair can adopt only the suggestion that they were shown. If it has changed since, they're told.
 - Times are on the meeting's own clock, and aren't converted between time zones. One that's past midnight says so.
 - An agenda has up to 50 items, each of 1 to 240 minutes. Names of meetings and items have up to 80 characters, and no two items in a meeting can be given the same one. Case, spacing and invisible characters don't make a name different, but splitting a word or joining two does.
+- A name that shows as nothing gets the message that an empty one does. One that's already saved stays, but editing that item or meeting, even just its minutes or time, takes a proper name.
 
 Settled by the owner:
 - The brief's order is always suggested, with a warning when it costs time.

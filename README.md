@@ -2,7 +2,7 @@
 
 Feedback on a weekly meeting, item by item. A chair lists the standing items and shares a link. Attendees mark each item as needed, nice to hear or useless. The app totals the minutes that go on items people don't need, suggests an order with the most needed per minute first, and shows when each person could leave under either order. The chair can adopt the suggestion with one press.
 
-NOTES.md has the rules, and the questions that SPEC.md leaves open.
+NOTES.md has the rules.
 
 ## Starting it
 
@@ -14,6 +14,9 @@ NOTES.md has the rules, and the questions that SPEC.md leaves open.
 `stet run` needs no settings. Create an account with the code that it prints, and set up a meeting. A built server starts with none too, but nobody can join until SMTP is set, and SMTP=log prints the mail. The tests and `--watch` need Node 22.15 or later, and a few tests need Chromium.
 
 Anyone can create an account, unless share/joining.stet says otherwise. Staff can invite members and disable them. Admins also give roles, and can demote or disable each other. Neither role opens a meeting.
+
+## Limits
+- A name is refused if it has nothing but spacing and invisible characters. A character that's drawn but looks empty, such as U+2800, still passes.
 
 ## What's proved
 These are proved of the queries that the page calls, against the saved agenda and marks:
@@ -37,6 +40,7 @@ These are proved of every change, including any that's added later:
 - No call changes anyone's saved marks but the caller's, or does so in a meeting that they don't attend. The one exception is that marks go when their meeting is deleted.
 - Only the chair changes a meeting or its agenda, or removes someone else from it. Nobody is put in a meeting by another person.
 - Only joining by a link, or setting a meeting up, makes a new record of attendance. That doesn't stop later code from copying one.
+- No item, meeting or person is given a name that's all spacing and invisible characters. Which characters those are is only tested.
 - Marks are saved as private to their own meeting.
 
 **Where the proofs stop.** They cover calls that return, and not one that panics. They end at the server's reply, so they say nothing of the page, or of how long a reply takes. They trust Stet's store, and sign-in to say who is calling.

@@ -27,6 +27,7 @@ export mutation add(user: User, edit db: State, edit tx: Tx, meeting_id: Text, t
   }
 
   viewer = access.chair(db, user, meeting_id)
+  naming.check_title_is_visible(topic.title)
   var items = viewer.meeting.items
   if items.size >= max_items {
     fail calls.invalid("An agenda can have up to {max_items} items. Remove one first.")
@@ -63,6 +64,7 @@ export mutation update(
   var items = viewer.meeting.items
   at = position_of(items, id)
   topic = change.over(Topic { title: items[at].title, minutes: items[at].minutes })
+  naming.check_title_is_visible(topic.title)
   items[at] = Item { id, title: topic.title, minutes: topic.minutes }
   check_title_is_free(items, items[at])
   save(edit db, viewer, items)

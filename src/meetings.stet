@@ -6,6 +6,7 @@ import ../share/items { Item }
 import ./access { Viewer }
 import ./account
 import ./feedback
+import ./naming
 import ./promises { agree_outside, attends, only_row_differs, saved_agenda, saved_marks }
 import ./report { Person }
 import ./schedule { is_leaving_time }
@@ -90,6 +91,7 @@ export mutation create(edit db: State, edit tx: Tx, details: Details) -> Text {
 
   claim identical(db.marks, old db.marks)
 
+  naming.check_title_is_visible(details.title)
   (id, invitation) = (tx.new_id(), tx.new_id())
   db.meetings.insert(id, Meeting { details, chair_id: tx.user_id, invitation })
   db.attendees.insert((id, tx.user_id), Attendance(tx.now))
@@ -105,6 +107,7 @@ export mutation update(user: User, edit db: State, id: Text, change: Edit<Detail
 
   viewer = access.chair(db, user, id)
   details = change.over(viewer.meeting.details)
+  naming.check_title_is_visible(details.title)
   db.meetings.put(id, Meeting { ..viewer.meeting, details })
   details
 }

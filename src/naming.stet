@@ -1,5 +1,14 @@
 // Telling names apart, as someone who reads them would.
+import calls
 import unicode
+import ../share/visible { is_visible }
+
+// `Title` can't say this, since older rows have titles that show as nothing.
+pub fn check_title_is_visible(title: Str) {
+  if not is_visible(title) {
+    fail calls.invalid("Enter a name of up to 80 characters.", field: "title")
+  }
+}
 
 // Names have the same key if they differ only in case, spacing or characters that aren't drawn.
 pub fn key_of(name: Str) -> Text {

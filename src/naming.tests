@@ -1,5 +1,6 @@
 import calls { Edit, ExportCall }
 import json
+import test_tabs { BrowserTab, css, open_tab }
 import server/scenarios { TestClient, anonymous, checkpoint, consistently }
 import ../share/visible { is_visible }
 import ./account { signed_in }
@@ -60,4 +61,37 @@ test "nobody can join or be invited under a name that shows as nothing" with sce
     expect admin.send(Server.people.list()).map(it => it.name) == ["Admin"]
     expect consistently(20s, () => since.outgoing_calls("MAIL").is_empty())
   })
+}
+
+test "each form explains at its field that a name shows as nothing" with scenarios, test_tabs {
+  play(() => {
+    (ann, _, id) = release_then_parking()
+    tab = ann.open_tab("/")
+    tab.click("New meeting")
+    tab.type("Starts at", "09:00")
+    check_form_refuses(tab, "Meeting name", "Create meeting", 80)
+
+    tab.visit("/meetings/{id}?section=agenda")
+    check_form_refuses(tab, "Meeting name", "Save meeting", 80)
+    check_form_refuses(tab, "New item", "Add item", 80)
+    tab.click("Edit Release")
+    check_form_refuses(tab, "Item name", "Save item", 80)
+
+    office = signed_in("admin").open_tab("/people")
+    office.type("Their email", "cy@example.com")
+    check_form_refuses(office, "Their name", "Invite", 100)
+
+    visitor = open_tab("/", browser: "phone")
+    visitor.click("Create an account")
+    visitor.type("Email", "cy@example.com")
+    visitor.type("Password", "a-password")
+    check_form_refuses(visitor, "Name", "Join", 100)
+  })
+}
+
+fn check_form_refuses(tab: BrowserTab, field: Str, button: Str, limit: Int) {
+  tab.type(field, unseen_name)
+  tab.click(button)
+  expect tab.attribute(field, "aria-invalid") == "true"
+  expect tab.has_text(css("body"), "Enter a name of up to {limit} characters.")
 }
