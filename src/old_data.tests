@@ -1,0 +1,78 @@
+// Starts the server on a store that an earlier release wrote, with rows that today's would refuse.
+// - Ann, her meeting and its first item are each called just U+200E. That item takes 10 minutes,
+//   and "parking" then takes 5. Bo needs the first, and has marked the second as useless.
+// - Di chairs 101 meetings.
+import calls { Seen }
+import test_tabs { css }
+import server/scenarios { TestClient, anonymous, checkpoint }
+import ./account { mailed_code, signed_in }
+import ./agenda
+import ./attendees
+import ./helpers { adopting, id_of, items_of, leaves_at, marking, mondays_at_ten, titles }
+import ./main { play_with_files }
+import ./meetings
+import ./reset
+
+with scenarios
+
+const state_0: [u8] = embed "../fixtures/old_store/state.0"
+const state_1: [u8] = embed "../fixtures/old_store/state.1"
+const state_end: [u8] = embed "../fixtures/old_store/state.end"
+const state_repeats: [u8] = embed "../fixtures/old_store/state.repeats"
+
+fn play_on_old_store(scene: fn()) {
+  files: [(Str, [u8])] = [
+    ("data/state.0", state_0),
+    ("data/state.1", state_1),
+    ("data/state.end", state_end),
+    ("data/state.repeats", state_repeats),
+  ]
+
+  play_with_files(files, scene)
+}
+
+// No password in a scene matches a real hash, so they choose theirs again.
+fn returning(name: Str) -> TestClient {
+  since = checkpoint()
+  anonymous().send(Server.reset.send_link("{name}@example.com"))
+  anonymous().send(Server.reset.set_password(mailed_code(name, since), "a-password"))
+  signed_in(name)
+}
+
+test "a meeting, an item and a person whose names show as nothing still open" with test_tabs {
+  play_on_old_store(() => {
+    (ann, bo) = (returning("ann"), returning("bo"))
+    id = bo.send(Server.meetings.mine())[0].id
+    expect titles(bo, id) == "\u{200e} parking"
+    expect ann.open_tab("/").texts(css(".meeting strong")) == ["10:15 AM"]
+    expect bo.open_tab("/meetings/{id}").texts(css(".own-stay strong")) == ["10:10 AM", "10:10 AM"]
+
+    tab = ann.open_tab("/meetings/{id}?section=agenda")
+    tab.type("Meeting name", "Sync")
+    tab.click("Save meeting")
+    tab.click("Edit \u{200e}")
+    tab.type("Item name", "Release")
+    tab.click("Save item")
+    shown = bo.send(Server.meetings.overview(id))
+    expect shown.details.title == "Sync" and shown.chair == "\u{200e}"
+    expect titles(bo, id) == "Release parking"
+  })
+}
+
+test "such names don't stand in the way of changes that enter no name" {
+  play_on_old_store(() => {
+    (ann, bo) = (returning("ann"), returning("bo"))
+    id = bo.send(Server.meetings.mine())[0].id
+    items = items_of(ann, id)
+    order = items.map(item => item.id)
+    bo.send(marking(id, items[0], :nice))
+    expect leaves_at(bo, id) == 0
+    ann.send(Server.agenda.reorder(id, order, order.reversed()))
+    ann.send(adopting(ann, id))
+    ann.send(Server.attendees.hand_over(id, id_of(ann, id, "Bo")))
+    bo.send(Server.attendees.remove(id, id_of(bo, id, "\u{200e}")))
+    bo.send(Server.agenda.remove(id, Seen.of(items[0])))
+    bo.send(Server.meetings.delete(id, Seen.of(mondays_at_ten("\u{200e}"))))
+    expect bo.send(Server.meetings.mine()).is_empty()
+  })
+}
