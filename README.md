@@ -17,6 +17,7 @@ Anyone can create an account, unless share/joining.stet says otherwise. Staff ca
 
 ## Limits
 - A name is refused if it has nothing but spacing and invisible characters. A character that's drawn but looks empty, such as U+2800, still passes.
+- A person can be in up to 100 meetings. There's no limit on accounts, or on a meeting's attendees, so enough accounts could still fill the server. For a public site, make joining by invitation only, by setting `anyone_may_join` to false in share/joining.stet.
 
 ## What's proved
 These are proved of the queries that the page calls, against the saved agenda and marks:
@@ -33,13 +34,14 @@ These are proved of particular changes:
 - **Adding, editing or removing an item** leaves the other items as they were, and adding never takes an agenda past 50. For editing, that rests on the ids too. No change to an agenda touches marks, attendees or another meeting.
 - **Changing a meeting's name or time, renewing its link and handing over** change only that, and leave its agenda, attendees and marks alone.
 - **Leaving and removing** take out just that person, and keep every agenda and mark.
-- **Setting up or deleting a meeting** touches no other.
+- **Setting up or deleting a meeting** touches no other. Setting one up is accepted just when its name is visible and you're in fewer than 100.
 - **Joining** only works with the meeting's current link, and so does seeing its invitation. The Attendees tab's query gives that link to the chair alone.
 
 These are proved of every change, including any that's added later:
 - No call changes anyone's saved marks but the caller's, or does so in a meeting that they don't attend. The one exception is that marks go when their meeting is deleted.
 - Only the chair changes a meeting or its agenda, or removes someone else from it. Nobody is put in a meeting by another person.
 - Only joining by a link, or setting a meeting up, makes a new record of attendance. That doesn't stop later code from copying one.
+- Nobody is taken past 100 meetings, and someone who is already past it gains none.
 - No item, meeting or person is given a name that's all spacing and invisible characters. Which characters those are is only tested.
 - Marks are saved as private to their own meeting.
 
@@ -51,7 +53,7 @@ A change is refused unless no two items in an agenda share an id, a meeting's ch
 ## What's only tested
 - How calls combine, as when marks outlast someone's leaving, and that a new item never gets a removed one's id and marks. src/model.tests compares the server with a plain model, on generated histories of two meetings.
 - That marks and agendas last through races and restarts.
-- That valid changes other than marking, adopting and reordering are accepted, and that an edit saves what was typed.
+- That valid changes other than setting up, marking, adopting and reordering are accepted, and that an edit saves what was typed.
 - People's names and the numbering of namesakes, the list on the Attendees tab, the order of the first screen, and that no two items share a name.
 - That names are the same just when they differ only in case, spacing and invisible characters. Letters that look alike in different alphabets count as different.
 - That outsiders can't tell who attends or learn anything from a refused change, and that a reply gives "useless" and "nice to hear" only as counts. Those can still give someone away, as NOTES.md says. The compiler does check that saved marks are only opened on an attendee's behalf.

@@ -11,7 +11,7 @@ import ./promises {
 }
 import ./report { Report, Sheet, saving_is_real }
 import ./schedule { Marks, is_most_needed_first, leaves_ties_alone }
-import ./state { Meeting, Seat, State }
+import ./state { Meeting, Seat, State, max_meetings }
 
 // A user, in a meeting that they attend. Only this module can make one.
 pub check Viewer {
@@ -145,4 +145,10 @@ pub fn Viewer.invitation_code(self) -> Text? {
 pub fn invited_to(db: State, code: Str) -> (Text, Meeting) {
   db.meetings.find(it => it.invitation, code)
     else fail calls.not_found("That invitation link no longer works. Ask the chair for a new one.")
+}
+
+pub fn check_may_add_meeting(db: State, user_id: Str) {
+  if db.count_meetings_of(user_id) >= max_meetings {
+    fail calls.invalid("You can be in up to {max_meetings} meetings. Leave or delete one first.")
+  }
 }

@@ -5,7 +5,7 @@ import server/backend { Tx, User }
 import ../share/details { Details }
 import ./access { Viewer }
 import ./account
-import ./promises { attends, chairs, only_link_differs, only_row_differs, only_seat_is_gone }
+import ./promises { attends, chairs, meetings_attended, only_link_differs, only_row_differs, only_seat_is_gone }
 import ./state { Attendance, Meeting, State }
 
 pub data Attendee { key id: Text, name: Text, is_you: Bool, is_chair: Bool }
@@ -60,6 +60,7 @@ export mutation join(edit db: State, edit tx: Tx, code: Text) -> Text {
   // It takes the meeting's current link, and leaves any earlier marks to count again.
   claim if succeeds { (old db).meetings.row(result)?.invitation == code }
   claim if succeeds { attends(db, result, tx.user_id) }
+  claim meetings_attended(db, tx.user_id) <= max(100, meetings_attended(old db, tx.user_id))
   claim if succeeds {
     db.attendees.differs_only_at(old db.attendees, (result, tx.user_id))
   }
@@ -68,6 +69,7 @@ export mutation join(edit db: State, edit tx: Tx, code: Text) -> Text {
 
   (meeting_id, _) = access.invited_to(db, code)
   if not db.attendees.has((meeting_id, tx.user_id)) {
+    access.check_may_add_meeting(db, tx.user_id)
     db.attendees.insert((meeting_id, tx.user_id), Attendance(tx.now))
   }
 

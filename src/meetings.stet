@@ -3,11 +3,14 @@ import calls { Edit, Seen }
 import server/backend { Tx, User }
 import ../share/details { Details }
 import ../share/items { Item }
+import ../share/visible { is_visible }
 import ./access { Viewer }
 import ./account
 import ./feedback
 import ./naming
-import ./promises { agree_outside, attends, only_row_differs, saved_agenda, saved_marks }
+import ./promises {
+  agree_outside, attends, meetings_attended, only_row_differs, saved_agenda, saved_marks,
+}
 import ./report { Person }
 import ./schedule { is_leaving_time }
 import ./state { Attendance, Meeting, Seat, State }
@@ -83,6 +86,7 @@ fn shown(db: State, viewer: Viewer) -> Overview {
 }
 
 export mutation create(edit db: State, edit tx: Tx, details: Details) -> Text {
+  claim succeeds == (meetings_attended(old db, tx.user_id) < 100 and is_visible(details.title))
   claim if succeeds { not (old db).meetings.has(result) }
   claim if succeeds { db.meetings.differs_only_at(old db.meetings, result) }
   claim if succeeds {
@@ -92,6 +96,7 @@ export mutation create(edit db: State, edit tx: Tx, details: Details) -> Text {
   claim identical(db.marks, old db.marks)
 
   naming.check_title_is_visible(details.title)
+  access.check_may_add_meeting(db, tx.user_id)
   (id, invitation) = (tx.new_id(), tx.new_id())
   db.meetings.insert(id, Meeting { details, chair_id: tx.user_id, invitation })
   db.attendees.insert((id, tx.user_id), Attendance(tx.now))

@@ -1,7 +1,9 @@
+import tasks
 import test_tabs { BrowserTab, css, open_tab }
-import server/scenarios
+import server/scenarios { TestClient }
 import ./account { join_by_form, joined }
-import ./helpers { Team, marked_team, mondays_at_ten }
+import ./attendees
+import ./helpers { Team, code_of, create_meeting, id_of, marked_team, mondays_at_ten }
 import ./main { play }
 
 fn create_by_form(tab: BrowserTab, title: Str, weekday: Str, starts: Str) {
@@ -84,5 +86,62 @@ test "a meeting is set up once, even if the server crashes or its disk fails" wi
     _ = simulate(() => same_call.post_call(creating))
     id = same_call.send(creating)
     expect ann.send(Server.meetings.mine()).map(it => it.id) == [id]
+  })
+}
+
+pub const too_many_meetings = "You can be in up to 100 meetings. Leave or delete one first."
+
+// Returns Cy, who chairs 60 meetings, and Ann, who chairs the other 39 that he's in.
+fn in_99_meetings() -> (TestClient, TestClient) {
+  (cy, ann) = (joined("Cy"), joined("Ann"))
+  for _ in 0..60 { _ = create_meeting(cy) }
+  for _ in 0..39 {
+    _ = cy.send(Server.attendees.join(code_of(ann, create_meeting(ann))))
+  }
+
+  (cy, ann)
+}
+
+test "with room for one more meeting, setting one up and joining one can't both succeed"
+    with scenarios {
+  set_time_limit(5m)
+  play(() => {
+    (cy, ann) = in_99_meetings()
+    additions = [
+      Server.meetings.create(mondays_at_ten("Mine")),
+      Server.attendees.join(code_of(ann, create_meeting(ann))),
+    ]
+    simulate(only: [], () => {
+      replies = tasks.map(additions, addition => cy.post_call(addition))
+      expect replies.map(reply => reply.status()).sorted() == [200, 400]
+      expect replies.any(reply => reply.contains(too_many_meetings))
+    })
+
+    expect cy.send(Server.meetings.mine()).size == 100
+  })
+}
+
+test "someone in 100 meetings can use them all, but can't add one until they leave one"
+    with scenarios, test_tabs {
+  set_time_limit(2m)
+  play(() => {
+    (cy, ann) = in_99_meetings()
+    hundredth = cy.send(Server.attendees.join(code_of(ann, create_meeting(ann))))
+    tab = cy.open_tab("/join/{code_of(ann, create_meeting(ann))}")
+    tab.click("Join this meeting")
+    expect tab.has_text(css("body"), too_many_meetings)
+    create_by_form(tab, "Demo", "Friday", "09:00")
+    expect tab.has_text(css("dialog"), too_many_meetings)
+
+    tab.visit("/join/{code_of(ann, hundredth)}")
+    tab.click("Open this meeting")
+    expect tab.address() == "/meetings/{hundredth}"
+    ann.send(Server.attendees.hand_over(hundredth, id_of(ann, hundredth, "Cy")))
+    listed = cy.send(Server.meetings.mine())
+    attended = listed.filter(it => not it.overview.is_chair)
+    expect (listed.size, attended.size) == (100, 39)
+
+    cy.send(Server.attendees.leave(attended[0].id))
+    expect create_meeting(cy) succeeds
   })
 }

@@ -8,9 +8,11 @@ import server/scenarios { TestClient, anonymous, checkpoint }
 import ./account { mailed_code, signed_in }
 import ./agenda
 import ./attendees
-import ./helpers { adopting, id_of, items_of, leaves_at, marking, mondays_at_ten, titles }
+import ./helpers {
+  adopting, create_meeting, id_of, items_of, leaves_at, marking, mondays_at_ten, titles,
+}
 import ./main { play_with_files }
-import ./meetings
+import ./meetings { too_many_meetings }
 import ./reset
 
 with scenarios
@@ -74,5 +76,18 @@ test "such names don't stand in the way of changes that enter no name" {
     bo.send(Server.agenda.remove(id, Seen.of(items[0])))
     bo.send(Server.meetings.delete(id, Seen.of(mondays_at_ten("\u{200e}"))))
     expect bo.send(Server.meetings.mine()).is_empty()
+  })
+}
+
+test "someone in 101 meetings keeps them, and can add one once they're in 99" with test_tabs {
+  play_on_old_store(() => {
+    di = returning("di")
+    expect di.open_tab("/").count(css(".meeting")) == 101
+    for listed in di.send(Server.meetings.mine())[..2] {
+      expect create_meeting(di) fails e and e.message == too_many_meetings
+      di.send(Server.meetings.delete(listed.id, Seen.of(listed.overview.details)))
+    }
+
+    expect create_meeting(di) succeeds
   })
 }

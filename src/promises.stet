@@ -14,6 +14,10 @@ pub spec fn chairs(db: State, meeting_id: Str, person_id: Str) -> Bool {
   attends(db, meeting_id, person_id) and db.meetings.row(meeting_id)?.chair_id == person_id
 }
 
+pub spec fn meetings_attended(db: State, person_id: Str) -> Int {
+  db.attendees.rows_with(it => it.person, person_id).size()
+}
+
 pub spec fn saved_agenda(db: State, meeting_id: Str) -> [Item] {
   meeting = db.meetings.row(meeting_id) else return []
   meeting.items

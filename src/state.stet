@@ -52,6 +52,13 @@ pub type State {
 
 pub State is store.Tables
 
+pub const max_meetings = 100
+
+// This counts those that they chair, since a chair attends.
+pub fn State.count_meetings_of(self, person_id: Str) -> Int {
+  @attendees.count_by(it => it.person, person_id)
+}
+
 pub const database = saved_state.Database<State>.new()
 
 // Users sign in with an email address that they've shown is theirs. Their session is in a cookie.
@@ -112,6 +119,14 @@ pub State is saved_state.Stored {
     })
 
     tx.guard_rule("removing someone ends the link that they had", link_is_renewed)
+
+    // Only a new seat is tested, since someone may have been in more before there was a limit.
+    within_limit = attendees.all_changes(before.attendees, (seat, old_attendance, _) => {
+      old_attendance is not none or after.count_meetings_of(seat.1) <= max_meetings
+    })
+
+    kept_limit = tx.keeps_rule("nobody is taken past the limit on meetings", within_limit)
+    proved require kept_limit
 
     // These aren't in the saved types, since older rows may have names that show as nothing.
     names_show = names.all_new_values(before.names, name => name, name => is_visible(name))

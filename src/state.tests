@@ -139,3 +139,16 @@ test "a name that's new has to be visible" {
   expect broken_rule("ann", db => db.meetings.put("sync", with_item))
     == "a new or edited item's name is visible"
 }
+
+fn set_up_meetings(edit db: State, chair_id: Str, count: Int) {
+  for number in 0..count {
+    db.meetings.put("{number}", Meeting { ..chaired_by(chair_id), invitation: "link-{number}" })
+    seat(edit db, chair_id, meeting_id: "{number}")
+  }
+}
+
+test "nobody is taken past the limit on meetings" {
+  expect broken_rule("bo", db => set_up_meetings(edit db, "bo", 99)) is none
+  expect broken_rule("bo", db => set_up_meetings(edit db, "bo", 100))
+    == "nobody is taken past the limit on meetings"
+}
