@@ -18,6 +18,7 @@ Anyone can create an account, unless share/joining.stet says otherwise. Staff ca
 ## Limits
 - A name is refused if it has nothing but spacing and invisible characters. A character that's drawn but looks empty, such as U+2800, still passes.
 - A person can be in up to 100 meetings. There's no limit on accounts, or on a meeting's attendees, so enough accounts could still fill the server. For a public site, make joining by invitation only, by setting `anyone_may_join` to false in share/joining.stet.
+- Neither staff nor admins can name a new chair, so a chair should hand over before their account is disabled. Otherwise nobody can change or join their meeting until it's enabled again.
 
 ## What's proved
 These are proved of the queries that the page calls, against the saved agenda and marks:
@@ -35,12 +36,13 @@ These are proved of particular changes:
 - **Changing a meeting's name or time, renewing its link and handing over** change only that, and leave its agenda, attendees and marks alone.
 - **Leaving and removing** take out just that person, and keep every agenda and mark.
 - **Setting up or deleting a meeting** touches no other. Setting one up is accepted just when its name is visible and you're in fewer than 100.
-- **Joining** only works with the meeting's current link, and so does seeing its invitation. The Attendees tab's query gives that link to the chair alone.
+- **Joining** is accepted just when you have the meeting's current link, its chair's account isn't disabled, and you're either in it already or in fewer than 100 meetings. Seeing its invitation takes the first two as well. The Attendees tab's query gives that link to the chair alone.
 
 These are proved of every change, including any that's added later:
 - No call changes anyone's saved marks but the caller's, or does so in a meeting that they don't attend. The one exception is that marks go when their meeting is deleted.
 - Only the chair changes a meeting or its agenda, or removes someone else from it. Nobody is put in a meeting by another person.
 - Only joining by a link, or setting a meeting up, makes a new record of attendance. That doesn't stop later code from copying one.
+- Nobody joins a meeting while its chair's account is disabled.
 - Nobody is taken past 100 meetings, and someone who is already past it gains none.
 - No item, meeting or person is given a name that's all spacing and invisible characters. Which characters those are is only tested.
 - Marks are saved as private to their own meeting.

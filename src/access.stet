@@ -2,6 +2,7 @@
 // test the user themselves.
 import calls
 import server/backend { User }
+import server/members { Members }
 import server/private_rows { Reader }
 import ./account
 import ./naming
@@ -141,10 +142,15 @@ pub fn Viewer.invitation_code(self) -> Text? {
   if @is_chair() { @meeting.invitation } else { none }
 }
 
-// Returns the meeting that a link leads to, and its id.
-pub fn invited_to(db: State, code: Str) -> (Text, Meeting) {
-  db.meetings.find(it => it.invitation, code)
-    else fail calls.not_found("That invitation link no longer works. Ask the chair for a new one.")
+// Returns the meeting that a link leads to, and its id. A link doesn't work while the chair's account
+// is disabled, since nobody could renew it, or remove whoever used it.
+pub fn invited_to(db: State, accounts: Members, code: Str) -> (Text, Meeting) {
+  if db.meetings.find(it => it.invitation, code) is some((id, meeting))
+      and not account.is_disabled(accounts, meeting.chair_id) {
+    return (id, meeting)
+  }
+
+  fail calls.not_found("That invitation link no longer works. Ask the chair for a new one.")
 }
 
 pub fn check_may_add_meeting(db: State, user_id: Str) {

@@ -2,11 +2,14 @@
 import calls
 import unicode
 import server/backend { Tx, User }
+import server/members { Members }
 import ../share/details { Details }
 import ./access { Viewer }
 import ./account
-import ./promises { attends, chairs, meetings_attended, only_link_differs, only_row_differs, only_seat_is_gone }
-import ./state { Attendance, Meeting, State }
+import ./promises {
+  attends, chairs, meetings_attended, only_link_differs, only_row_differs, only_seat_is_gone,
+}
+import ./state { Attendance, Meeting, State, database }
 
 pub data Attendee { key id: Text, name: Text, is_you: Bool, is_chair: Bool }
 
@@ -37,16 +40,22 @@ export query roster(user: User, db: State, meeting_id: Text) -> Roster {
   }
 }
 
-export query invitation(user: User, db: State, code: Text) -> Invitation {
+// A query that takes `db` can't read the accounts.
+export query invitation(user: User, code: Text) -> Invitation {
+  invitation_for(user, database.state(), database.members(), code)
+}
+
+pub fn invitation_for(user: User, db: State, accounts: Members, code: Str) -> Invitation {
   claim if succeeds {
     any id: Text {
       db.meetings.row(id) is some(meeting)
         and meeting.invitation == code
         and meeting.details == result.details
+        and accounts.get(meeting.chair_id)?.disabled != true
     }
   }
 
-  (meeting_id, meeting) = access.invited_to(db, code)
+  (meeting_id, meeting) = access.invited_to(db, accounts, code)
   Invitation {
     details: meeting.details,
     chair: account.name_of(db, meeting.chair_id),
@@ -57,6 +66,11 @@ export query invitation(user: User, db: State, code: Text) -> Invitation {
 
 // Returns the meeting's id.
 export mutation join(edit db: State, edit tx: Tx, code: Text) -> Text {
+  claim succeeds
+    == ((old db).meetings.find(it => it.invitation, code) is some((id, meeting))
+      and tx.members.get(meeting.chair_id)?.disabled != true
+      and (attends(old db, id, tx.user_id) or meetings_attended(old db, tx.user_id) < 100))
+
   // It takes the meeting's current link, and leaves any earlier marks to count again.
   claim if succeeds { (old db).meetings.row(result)?.invitation == code }
   claim if succeeds { attends(db, result, tx.user_id) }
@@ -67,7 +81,7 @@ export mutation join(edit db: State, edit tx: Tx, code: Text) -> Text {
 
   claim identical(db.marks, old db.marks) and identical(db.meetings, old db.meetings)
 
-  (meeting_id, _) = access.invited_to(db, code)
+  (meeting_id, _) = access.invited_to(db, tx.members, code)
   if not db.attendees.has((meeting_id, tx.user_id)) {
     access.check_may_add_meeting(db, tx.user_id)
     db.attendees.insert((meeting_id, tx.user_id), Attendance(tx.now))

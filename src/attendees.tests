@@ -1,11 +1,14 @@
 import tasks
 import test_tabs { css, open_tab }
 import server/scenarios { TestClient, becomes_true }
-import ./account { join_by_form, joined }
+import ./account { join_by_form, joined, signed_in }
 import ./feedback
-import ./helpers { admitted, code_of, create_meeting, id_of, mark_all, marked_team, Team }
+import ./helpers {
+  admitted, code_of, create_meeting, id_of, mark_all, marked_team, Team, release_then_parking,
+}
 import ./main { play }
 import ./meetings
+import ./people { set_account_disabled }
 
 with scenarios
 
@@ -82,6 +85,60 @@ test "if someone leaves just as they're made chair, only one of the two happens"
     })
 
     expect ann.send(Server.attendees.roster(id)).attendees.count(it => it.is_chair) == 1
+  })
+}
+
+const dead_link = "That invitation link no longer works. Ask the chair for a new one."
+
+test "while a chair's account is disabled, their link gets the same answer as an old one" {
+  play(() => {
+    (ann, bo, id) = release_then_parking()
+    old_code = code_of(ann, id)
+    ann.send(Server.attendees.renew_link(id))
+    (cy, code) = (joined("Cy"), code_of(ann, id))
+    set_account_disabled("Ann", true)
+    for person in [copy cy, copy bo, signed_in("admin")] {
+      usual = person.post_call(Server.attendees.join(old_code))
+      expect usual.status() == 404 and usual.text_at("message") == dead_link
+      for reply in [
+        person.post_call(Server.attendees.invitation(code)),
+        person.post_call(Server.attendees.join(code)),
+      ] {
+        expect reply.status() == 404 and reply.body == usual.body
+      }
+    }
+
+    expect names_in(bo, id) == ["Ann", "Bo"]
+    set_account_disabled("Ann", false)
+    expect cy.send(Server.attendees.invitation(code)).chair == "Ann"
+    expect cy.send(Server.attendees.join(code)) == id
+  })
+}
+
+test "a link goes on working if its chair hands over before their account is disabled" {
+  play(() => {
+    (ann, _, id) = release_then_parking()
+    code = code_of(ann, id)
+    ann.send(Server.attendees.hand_over(id, id_of(ann, id, "Bo")))
+    set_account_disabled("Ann", true)
+    expect joined("Cy").send(Server.attendees.join(code)) == id
+  })
+}
+
+test "someone who joins just as the chair is disabled is in only if they're told so" {
+  play(() => {
+    (ann, bo, id) = release_then_parking()
+    (cy, admin) = (joined("Cy"), signed_in("admin"))
+    (code, ann_id) = (code_of(ann, id), id_of(ann, id, "Ann"))
+    simulate(only: [], () => {
+      (reply, _) = tasks.all(
+        () => cy.post_call(Server.attendees.join(code)),
+        () => admin.send(Server.people.set_disabled(ann_id, true)),
+      )
+      expect reply.status() == if names_in(bo, id).has("Cy") { 200 } else { 404 }
+    })
+
+    expect cy.send(Server.attendees.join(code)) fails e and e.message == dead_link
   })
 }
 

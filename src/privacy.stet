@@ -1,6 +1,7 @@
 // Proves that a meeting's marks and its agenda make no difference to what a query sends anyone
 // outside it, even in a refusal. Nothing calls this code. Add a function for each new query.
 import server/backend { User }
+import server/members { Members }
 import server/private_rows { Private }
 import ../share/items { Item }
 import ./access { Viewer }
@@ -98,13 +99,14 @@ pub fn hidden_from_roster(
 
 pub fn hidden_from_invitation(
   edit db: State,
+  accounts: Members,
   user: User,
   secret: Secret,
   asked: Text,
 ) -> ProofOnly<Bool> fails nothing {
   claim result
 
-  is_hidden(edit db, user, secret, it => attendees.invitation(user, it, asked))
+  is_hidden(edit db, user, secret, it => attendees.invitation_for(user, it, accounts, asked))
 }
 
 pub fn hidden_from_first_screen(edit db: State, user: User, secret: Secret) -> ProofOnly<Bool>

@@ -120,6 +120,15 @@ pub State is saved_state.Stored {
 
     tx.guard_rule("removing someone ends the link that they had", link_is_renewed)
 
+    chair_is_enabled = attendees.all_changes(before.attendees, (seat, old_attendance, _) => {
+      meeting = before.meetings.get(seat.0) else return true
+      old_attendance is not none or tx.members.get(meeting.chair_id)?.disabled != true
+    })
+
+    kept_closed =
+      tx.keeps_rule("nobody joins while the chair's account is disabled", chair_is_enabled)
+    proved require kept_closed
+
     // Only a new seat is tested, since someone may have been in more before there was a limit.
     within_limit = attendees.all_changes(before.attendees, (seat, old_attendance, _) => {
       old_attendance is not none or after.count_meetings_of(seat.1) <= max_meetings

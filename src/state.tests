@@ -152,3 +152,20 @@ test "nobody is taken past the limit on meetings" {
   expect broken_rule("bo", db => set_up_meetings(edit db, "bo", 100))
     == "nobody is taken past the limit on meetings"
 }
+
+test "nobody joins while the chair's account is disabled" {
+  var tx = saved_state.fake_tx("di", Moment.epoch())
+  chair = members.add_account(edit tx, "ann", members.no_password(), database)
+  var before = State {}
+  before.meetings.insert("sync", chaired_by(chair.id))
+  seat(edit before, chair.id)
+  var after = copy before
+  seat(edit after, "di")
+  saved_state.run_rules(before, after, edit tx)
+  expect tx.broken_rule is none
+
+  members.disable(edit tx, chair.id, members.allowed_by_app(), database)
+  saved_state.run_rules(before, after, edit tx)
+  expect tx.broken_rule.map(rule => "{rule.text()}")
+    == "nobody joins while the chair's account is disabled"
+}
