@@ -40,7 +40,7 @@ What's never broken:
 - Attendees whose names read alike are numbered, as “Bo 1” and “Bo 2”, in the order that they made their accounts. The numbers can change when one of them joins or leaves.
 - Removing someone renews the invitation link, so the old one stops working for everyone.
 - While a chair's account is disabled, their meeting's link gets the same answer as an old one, even for someone who attends. It works again if the account is enabled. Attendees can still mark, read and leave, and the meeting's screen tells them that it can't be changed or joined.
-- The Attendees tab says “Account disabled” beside each such person. They count in the figures until the chair removes them.
+- The Attendees tab says “Account disabled” beside each such person. They count in the figures until the chair removes them. They can still be made chair, after a warning.
 - Someone who is in 100 meetings can still follow the link of one that they're in, and be made its chair. Someone who is already in more keeps them all, and can add none until they're in fewer than 100.
 - The chair can adopt only the suggestion that they were shown. If it has changed since, they're told.
 - Times are on the meeting's own clock, and aren't converted between time zones. One that's past midnight says so.

@@ -27,7 +27,8 @@ These are proved of the queries that the page calls, against the saved agenda an
 - **The suggestion** has each of the agenda's items once, with the most needed per minute first, going by the current attendees' marks. Items that tie keep their order.
 - **The totals** add up, over the attendees, the minutes that each marked as nice to hear, those marked as useless, and those of both kinds that they sit through before leaving in each order. What the suggestion saves is just how much sooner people would leave in all. Each item's counts of marks are right, and so are each person's needed and unmarked items.
 - **The first screen** lists each meeting that you attend once, and no others, with your own row of its report.
-- **Outsiders.** A meeting's marks and agenda make no difference to what any of the six queries about meetings sends someone who isn't in it, even in a refusal (src/privacy.stet).
+- **Disabled accounts.** Attendees, and nobody else, are told just which of them have disabled accounts.
+- **Outsiders.** A meeting's marks and agenda make no difference to what any of the seven queries about meetings sends someone who isn't in it, even in a refusal (src/privacy.stet).
 
 These are proved of particular changes:
 - **Setting a mark** is accepted just when you attend and the item is on the agenda under the name that you saw, however that's now spelled. It saves or clears that mark, and leaves your marks for the agenda's other items, and everyone else's, as they were. You're shown your marks as they're saved, and which of them a rename has stopped from counting.
@@ -47,7 +48,7 @@ These are proved of every change, including any that's added later:
 - No item, meeting or person is given a name that's all spacing and invisible characters. Which characters those are is only tested.
 - Marks are saved as private to their own meeting.
 
-**Where the proofs stop.** They cover calls that return, and not one that panics. They end at the server's reply, so they say nothing of the page, or of how long a reply takes. They trust Stet's store, and sign-in to say who is calling.
+**Where the proofs stop.** They cover calls that return, and not one that panics. They end at the server's reply, so they say nothing of the page, or of how long a reply takes. For invitations and disabled accounts they start from the saved rows and accounts, and the lines that fetch those are only tested. They trust Stet's store, and sign-in to say who is calling.
 
 ## What's checked on every change
 A change is refused unless no two items in an agenda share an id, a meeting's chair attends it, and a deleted meeting leaves no attendees or marks. A new release checks those of the rows that it starts with, too. Removing someone has to change the invitation link.

@@ -28,7 +28,7 @@ fieldset[name=code] { display: contents }
 h1, h2, h3, hgroup p, .attendee-name { overflow-wrap: anywhere }
 
 .attendee { display: flex; align-items: center; gap: 0.6rem; padding-block: 0.5rem }
-.attendee > div { flex: 1 }
+.attendee > div { display: flex; flex: 1; flex-wrap: wrap; align-items: center; gap: 0.2rem 0.6rem }
 
 .panel { display: grid; grid-template-columns: minmax(0, 1fr); gap: 2rem }
 .with-aside { display: grid; grid-template-columns: minmax(0, 1fr); gap: 2rem; align-items: start }

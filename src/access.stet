@@ -86,6 +86,10 @@ pub fn Viewer.named_attendees(self, db: State) -> List<(Text, Text)> {
   List.filled_by(ids.size, i => (ids[i], names[i]))
 }
 
+pub fn Viewer.disabled_attendees(self, db: State, accounts: Members) -> List<Text> {
+  @attendee_ids(db).filter(id => account.is_disabled(accounts, id))
+}
+
 pub fn Viewer.own_marks(self, db: State) -> Marks { @marks_of(db, @id) }
 
 // Other people's marks leave this module only as a Report.

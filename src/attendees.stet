@@ -1,7 +1,7 @@
 // Who is in a meeting: joining by its link, leaving, being removed, and handing over the chair.
 import calls
 import unicode
-import server/backend { Tx, User }
+import server/backend { Request, Tx, User }
 import server/members { Members }
 import ../share/details { Details }
 import ./access { Viewer }
@@ -40,7 +40,24 @@ export query roster(user: User, db: State, meeting_id: Text) -> Roster {
   }
 }
 
-// A query that takes `db` can't read the accounts.
+// Gives the ids of the attendees whose accounts are disabled. A query that reads the accounts can't
+// take `db`, and is only followed every two seconds, so this isn't part of `roster`.
+export query disabled(user: User, request: Request, meeting_id: Text) -> List<Text> {
+  accounts = database.members()
+  database.read(request, db => disabled_for(user, db, accounts, meeting_id))
+}
+
+pub fn disabled_for(user: User, db: State, accounts: Members, meeting_id: Str) -> List<Text> {
+  claim succeeds == attends(db, meeting_id, user.id)
+  claim if succeeds {
+    every id: Text {
+      result.has(id) == (attends(db, meeting_id, id) and accounts.get(id)?.disabled == true)
+    }
+  }
+
+  access.attendee(db, user, meeting_id).disabled_attendees(db, accounts)
+}
+
 export query invitation(user: User, code: Text) -> Invitation {
   invitation_for(user, database.state(), database.members(), code)
 }

@@ -1,5 +1,5 @@
 import tasks
-import test_tabs { css, open_tab }
+import test_tabs { BrowserTab, css, open_tab }
 import server/scenarios { TestClient, becomes_true }
 import ./account { join_by_form, joined, signed_in }
 import ./feedback
@@ -235,5 +235,54 @@ test "Bo isn't told to skip the meeting because another Bo can" with test_tabs {
     office.click("Remove Bo 2")
     office.click("Remove them")
     expect names_in(bo, id) == ["Ann", "Bo", "Cy", "Di"]
+  })
+}
+
+const chair_notice = "The chair's account is disabled, so this meeting can't be changed or joined."
+
+fn names_and_labels(tab: BrowserTab) -> List<Text> { tab.texts(css(".attendee > div > span")) }
+
+test "attendees are told that their chair is disabled, and carry on until they're enabled"
+    with test_tabs {
+  play(() => {
+    (ann, bo, id) = release_then_parking()
+    (di, link) = (admitted(ann, id, "Di"), "/join/{code_of(ann, id)}")
+    set_account_disabled("Ann", true)
+    newcomer = joined("Cy").open_tab(link)
+    expect newcomer.has_text(css("h1"), dead_link)
+    di.send(Server.attendees.leave(id))
+
+    tab = bo.open_tab("/meetings/{id}")
+    expect tab.is_visible(chair_notice)
+    tab.click("Needed: parking")
+    expect tab.texts(css(".own-stay strong"))[0] == "10:15 AM"
+    tab.click("Attendees")
+    expect names_and_labels(tab) == ["Ann", "Account disabled", "Bo (you)"]
+
+    set_account_disabled("Ann", false)
+    expect becomes_true(5s, () => not tab.is_visible(chair_notice))
+    expect names_and_labels(tab) == ["Ann", "Bo (you)"]
+    newcomer.reload()
+    newcomer.click("Join this meeting")
+    expect newcomer.address() == "/meetings/{id}"
+  })
+}
+
+test "a disabled attendee is labeled, and counts until the chair removes them" with test_tabs {
+  play(() => {
+    (ann, _, id) = release_then_parking()
+    set_account_disabled("Bo", true)
+    tab = ann.open_tab("/meetings/{id}?section=attendees")
+    expect names_and_labels(tab) == ["Ann (you)", "Bo", "Account disabled"]
+    expect not tab.is_visible(chair_notice)
+    expect joined("Cy").open_tab("/join/{code_of(ann, id)}").is_visible("Join this meeting")
+    expect ann.send(Server.feedback.results(id)).totals.useless == 5
+
+    tab.click("Make Bo the chair")
+    expect tab.has_text(css("dialog"), "nobody will be able to change or join the meeting")
+    tab.click("Cancel")
+    tab.click("Remove Bo")
+    tab.click("Remove them")
+    expect ann.send(Server.feedback.results(id)).totals.useless == 0
   })
 }

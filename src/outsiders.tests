@@ -40,6 +40,7 @@ fn try_as_attendee(caller: TestClient, team: Team) -> List<Reply> {
   [
     caller.post_call(Server.meetings.overview(id)),
     caller.post_call(Server.attendees.roster(id)),
+    caller.post_call(Server.attendees.disabled(id)),
     caller.post_call(Server.feedback.results(id)),
     caller.post_call(Server.marks.mine(id)),
     caller.post_call(marking(id, items_of(ann, id)[0], :needed)),

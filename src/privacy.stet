@@ -97,6 +97,18 @@ pub fn hidden_from_roster(
   is_hidden(edit db, user, secret, it => attendees.roster(user, it, asked))
 }
 
+pub fn hidden_from_disabled(
+  edit db: State,
+  accounts: Members,
+  user: User,
+  secret: Secret,
+  asked: Text,
+) -> ProofOnly<Bool> fails nothing {
+  claim result
+
+  is_hidden(edit db, user, secret, it => attendees.disabled_for(user, it, accounts, asked))
+}
+
 pub fn hidden_from_invitation(
   edit db: State,
   accounts: Members,

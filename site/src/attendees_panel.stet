@@ -9,12 +9,12 @@ import ../../src/meetings { Overview }
 import ./copying
 import ./wording
 
-pub view AttendeesPanel(meeting: Overview, roster: Roster) {
+pub view AttendeesPanel(meeting: Overview, roster: Roster, disabled_ids: List<Text>) {
   <div class="with-aside">
     <section class="stack">
       <h2>{roster.attendees.size.with_noun("attendee", "attendees")}</h2>
       <ul class="list">
-        for attendee in roster.attendees { <AttendeeRow meeting={meeting} attendee={attendee}/> }
+        for attendee in roster.attendees { <AttendeeRow meeting={meeting} attendee={attendee} is_disabled={disabled_ids.has(attendee.id)}/> }
       </ul>
     </section>
     if roster.invitation_code is some(code) {
@@ -25,11 +25,16 @@ pub view AttendeesPanel(meeting: Overview, roster: Roster) {
   </div>
 }
 
-view AttendeeRow(meeting: Overview, attendee: Attendee) {
+view AttendeeRow(meeting: Overview, attendee: Attendee, is_disabled: Bool) {
   action hand_over() {
     skip if running
 
-    detail = "You'll stay as an attendee, and only they will be able to change the meeting."
+    detail = if is_disabled {
+      "Their account is disabled, so nobody will be able to change or join the meeting."
+    } else {
+      "You'll stay as an attendee, and only they will be able to change the meeting."
+    }
+
     if await dialog.confirm(
       "Make {attendee.name} the chair?",
       detail: detail,
@@ -57,6 +62,7 @@ view AttendeeRow(meeting: Overview, attendee: Attendee) {
     <Avatar name={attendee.name}/>
     <div>
       <span class="attendee-name">{wording.person(attendee.name, attendee.is_you)}</span>
+      if is_disabled { <span class="badge warning">"Account disabled"</span> }
     </div>
     if attendee.is_chair {
       <span class="badge primary">"Chair"</span>

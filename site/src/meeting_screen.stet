@@ -24,6 +24,7 @@ table Section | label: Str {
 view MeetingScreen(id: Text, edit section: Section = :marks) at "/meetings/{id}" in Shell {
   live meeting = await Server.meetings.overview(id)
   live roster = await Server.attendees.roster(id)
+  live disabled_ids = await Server.attendees.disabled(id)
   live my_marks = await Server.marks.mine(id)
   live report = await Server.feedback.results(id)
   live offered = Section.all.filter(it => it is not :agenda or @meeting.is_chair)
@@ -36,6 +37,11 @@ view MeetingScreen(id: Text, edit section: Section = :marks) at "/meetings/{id}"
       <p>"{wording.schedule(@meeting.details)} · Chaired by {@meeting.chair}"</p>
     </hgroup>
   </header>
+  if @roster.attendees.any(it => it.is_chair and @disabled_ids.has(it.id)) {
+    <p class="alert warning" role="status">
+      "The chair's account is disabled, so this meeting can't be changed or joined."
+    </p>
+  }
   if @roster.attendees.size == 1 {
     <p class="alert">
       <span>
@@ -56,7 +62,7 @@ view MeetingScreen(id: Text, edit section: Section = :marks) at "/meetings/{id}"
   <tabs.Panel id="sections" class="panel">
     match @shown {
       :agenda => <AgendaPanel meeting={@meeting}/>
-      :attendees => <AttendeesPanel meeting={@meeting} roster={@roster}/>
+      :attendees => <AttendeesPanel meeting={@meeting} roster={@roster} disabled_ids={@disabled_ids}/>
       _ if @meeting.items.is_empty() => <NoItems meeting={@meeting}/>
       :marks => <MarksPanel meeting={@meeting} my_marks={@my_marks} report={@report}/>
       :feedback => <FeedbackPanel report={@report}/>
