@@ -4,7 +4,7 @@ import calls { Edit, Seen }
 import server/scenarios { TestClient, kill, start }
 import ../share/details { Title }
 import ../share/items { Mark, Minutes }
-import ./account { joined }
+import ./account { joined, signed_in }
 import ./agenda { Topic }
 import ./attendees
 import ./feedback
@@ -12,6 +12,7 @@ import ./helpers { add_item, adopting, code_of, create_meeting, id_of, items_of,
 import ./main { play }
 import ./marks
 import ./meetings
+import ./people { set_account_disabled }
 import ./report { Report, Totals }
 import ./schedule { Stay }
 
@@ -85,6 +86,7 @@ type Step =
   | leave(Who)
   | remove_person(Who)
   | hand_over(Who)
+  | disable_for_a_while(Who)
   | crash
 
 // A meeting on the server, and its model.
@@ -157,6 +159,7 @@ fn Trial.take_step(edit self, step: Step) {
       chair.send(Server.attendees.hand_over(id, id_of(chair, id, names[who])))
       @model.chair = who
     }
+    :disable_for_a_while(who) => @disable_for_a_while(who)
     :crash => {
       kill()
       start([])
@@ -179,6 +182,27 @@ fn Trial.unseat(edit self, who: Who, status: Int) {
   expect status
     == if who == @model.chair { 400 } else if @model.present.has(who) { 200 } else { 404 }
   if status == 200 { @model.present.retain(other => other != who) }
+}
+
+// Meanwhile each of the others tries the link, and looks at the meeting.
+fn Trial.disable_for_a_while(edit self, who: Who) {
+  chair = copy @people[@model.chair]
+  code = code_of(chair, @id)
+  labeled = @model.present.filter(it => it == who).map(it => id_of(chair, @id, names[it]))
+  set_account_disabled(names[who], true)
+  for other in 0..3 {
+    if other == who { continue }
+    status = @people[other].post_call(Server.attendees.join(code)).status()
+    expect status == if who == @model.chair { 404 } else { 200 }
+    if status == 200 and not @model.present.has(other) { @model.present.push(other) }
+    if @model.present.has(other) {
+      expect @people[other].send(Server.attendees.disabled(@id)) == labeled
+      @model.compare(@people[other].send(Server.feedback.results(@id)))
+    }
+  }
+
+  set_account_disabled(names[who], false)
+  @people[who] = signed_in(names[who])
 }
 
 // ## Comparing them
@@ -224,7 +248,9 @@ test "the server agrees with a plain model of two meetings" (opening: Opening, h
     }
 
     for (is_in_first, step) in history {
-      trials[if is_in_first { 0 } else { 1 }].take_step(step)
+      at = if is_in_first { 0 } else { 1 }
+      trials[at].take_step(step)
+      trials[1 - at].people = trials[at].people  // Someone may have had to sign in again.
       for trial in trials { trial.compare() }
     }
   })
@@ -249,10 +275,12 @@ test "someone's marks still fit when they come back to an agenda that has change
       :leave(2),
       :leave(0),
       :crash,
+      :disable_for_a_while(2),
       :join(1),
       :move_to_top(2),
       :mark(1, 1, none),
       :join(0),
+      :disable_for_a_while(1),
     ]
     for step in steps {
       trial.take_step(step)
