@@ -6,12 +6,12 @@ pub fn is_visible(name: Str) -> Bool {
 }
 
 test is_visible {
-  "" => false
-  "\u{200e}" => false
-  "\u{ad}" => false
-  "\u{3164}" => false
-  "\u{fe0f}" => false
+  ""               => false
+  "\u{200e}"       => false
+  "\u{ad}"         => false
+  "\u{3164}"       => false
+  "\u{fe0f}"       => false
   "\u{a0}\u{3000}" => false
-  "Pay\u{200e}" => true
-  "\u{2800}" => true
+  "Pay\u{200e}"    => true
+  "\u{2800}"       => true
 }

@@ -146,8 +146,8 @@ pub fn Viewer.invitation_code(self) -> Text? {
   if @is_chair() { @meeting.invitation } else { none }
 }
 
-// Returns the meeting that a link leads to, and its id. A link doesn't work while the chair's account
-// is disabled, since nobody could renew it, or remove whoever used it.
+// Returns the meeting that a link leads to, and its id. A link doesn't work while the chair's
+// account is disabled, since nobody could renew it, or remove whoever used it.
 pub fn invited_to(db: State, accounts: Members, code: Str) -> (Text, Meeting) {
   if db.meetings.find(it => it.invitation, code) is some((id, meeting))
       and not account.is_disabled(accounts, meeting.chair_id) {

@@ -13,7 +13,9 @@ pub type UserName = state.UserName where is_visible(it), "Enter a name of up to 
 
 pub fn name_of(db: State, user_id: Str) -> Text { db.names.get(user_id) else "" }
 
-pub fn is_disabled(accounts: Members, user_id: Str) -> Bool { accounts.get(user_id)?.disabled == true }
+pub fn is_disabled(accounts: Members, user_id: Str) -> Bool {
+  accounts.get(user_id)?.disabled == true
+}
 
 export query my_name(user: User, db: State) -> Text { name_of(db, user.id) }
 

@@ -14,7 +14,13 @@ pub view AttendeesPanel(meeting: Overview, roster: Roster, disabled_ids: List<Te
     <section class="stack">
       <h2>{roster.attendees.size.with_noun("attendee", "attendees")}</h2>
       <ul class="list">
-        for attendee in roster.attendees { <AttendeeRow meeting={meeting} attendee={attendee} is_disabled={disabled_ids.has(attendee.id)}/> }
+        for attendee in roster.attendees {
+          <AttendeeRow
+            meeting={meeting}
+            attendee={attendee}
+            is_disabled={disabled_ids.has(attendee.id)}
+          />
+        }
       </ul>
     </section>
     if roster.invitation_code is some(code) {

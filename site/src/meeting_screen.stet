@@ -62,7 +62,11 @@ view MeetingScreen(id: Text, edit section: Section = :marks) at "/meetings/{id}"
   <tabs.Panel id="sections" class="panel">
     match @shown {
       :agenda => <AgendaPanel meeting={@meeting}/>
-      :attendees => <AttendeesPanel meeting={@meeting} roster={@roster} disabled_ids={@disabled_ids}/>
+      :attendees => <AttendeesPanel
+        meeting={@meeting}
+        roster={@roster}
+        disabled_ids={@disabled_ids}
+      />
       _ if @meeting.items.is_empty() => <NoItems meeting={@meeting}/>
       :marks => <MarksPanel meeting={@meeting} my_marks={@my_marks} report={@report}/>
       :feedback => <FeedbackPanel report={@report}/>
