@@ -56,7 +56,7 @@ A change is refused unless no two items in an agenda share an id, a meeting's ch
 ## What's only tested
 - How calls combine, as when marks outlast someone's leaving, and that a new item never gets a removed one's id and marks. src/model.tests compares the server with a plain model, on generated histories of two meetings.
 - That marks and agendas last through races and restarts.
-- That valid changes other than setting up, marking, adopting and reordering are accepted, and that an edit saves what was typed.
+- That valid changes other than setting up, joining, marking, adopting and reordering are accepted, and that an edit saves what was typed.
 - People's names and the numbering of namesakes, the list on the Attendees tab, the order of the first screen, and that no two items share a name.
 - That names are the same just when they differ only in case, spacing and invisible characters. Letters that look alike in different alphabets count as different.
 - That outsiders can't tell who attends or learn anything from a refused change, and that a reply gives "useless" and "nice to hear" only as counts. Those can still give someone away, as NOTES.md says. The compiler does check that saved marks are only opened on an attendee's behalf.
