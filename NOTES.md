@@ -8,7 +8,7 @@ Who may see and do what:
 - A visitor can only sign in, create an account or reset a password.
 - Anyone who is signed in can set up a meeting, within rule 14, and is then its chair.
 - Someone who has a meeting's invitation link sees its name, time, chair and size, and can join it, within rules 13 and 14.
-- An attendee sees the meeting's agenda, attendees, totals and leaving times. They mark items for themselves, and can leave the meeting.
+- An attendee sees the meeting's agenda, placement rules, attendees, totals and leaving times. They mark items for themselves, and can leave the meeting.
 - The chair is an attendee who also edits the meeting and its agenda, sees and renews its link, removes attendees, hands over the chair, and deletes the meeting.
 - Staff and admins look after accounts. That gives them no way into a meeting, and they can't name a new chair.
 
@@ -17,22 +17,30 @@ What's never broken:
 2. Your leaving time never comes before the end of an item that you need, in either order.
 3. Your mark counts just while the item has the name that you marked, apart from case, spacing and invisible characters. Any other item is treated as one that you need.
 4. You aren't kept past the last item that you need.
-5. The suggested order has every item once, with the most needed per minute first.
-6. Only the chair can change a meeting or its agenda.
+5. The current and suggested orders both have every item once, and keep every placement rule: the opening, the main part and the closing run in that order, and an item is later than each that it has to come after.
+6. Only the chair can change a meeting, its agenda or its placement rules.
 7. Nobody is put in a meeting by someone else, and only the chair can remove another person.
 8. A meeting's chair always attends it.
 9. Someone who was removed can't get back in with the link that they had.
-10. Nobody outside a meeting sees its agenda, its attendees or their marks.
+10. Nobody outside a meeting sees its agenda, its placement rules, its attendees or their marks.
 11. A deleted meeting leaves no attendees or marks behind.
 12. No two items in an agenda share an id, so a mark is only ever for one item.
 13. Nobody joins a meeting, or sees its invitation, while its chair's account is disabled.
 14. Setting up or joining never takes anyone past 100 meetings, counting those that they chair.
 15. No item, meeting or person is given a name that has nothing but spacing and invisible characters.
+16. With no placement rules, the suggestion has the most needed per minute first, and no price.
+17. A placement rule never changes anyone's marks, or which items they need.
+18. The chair is never handed to a disabled account.
 
 ## Other rules
 - Marks stand from week to week, until their owner changes them. Pressing a chosen mark again clears it.
 - A mark shows as soon as it's pressed. If it makes an item needed, the leaving times beside it say “Updating” until it's saved or given up on.
-- Items that are equally needed per minute keep their current order.
+- The suggestion leaves the opening and the closing in their current order. In the main part, an item's group is itself and the unplaced main items that it has to come after, directly or through others. The group with the most needs per minute goes next, in its current order. Of groups that tie, the one whose own item is now earliest goes first.
+- A new item goes at the end of the main part. One that changes part goes as late in its new part as the rules allow, and the others keep their order. Choosing the part that it's already in moves nothing.
+- An item can only be made to come after one that's now earlier, in any part. A removed item gets the same refusal as a later one. Adding or dropping such a rule moves nothing, and repeating either is harmless.
+- A change of part, a reordering or an Undo that would break a rule is refused. The message names the first item that would be too early, and the first after it that it has to follow. Dragging never changes an item's part.
+- Placement rules last through renaming, new minutes, adopting and handing over. When an item is removed, each that was labeled as after it takes over its “After” rules, but not its part. Removing an item is refused if its own rules have changed since the chair saw it.
+- The rules' price is how much later people would leave in all under the suggestion than under the one that the current order would get with no rules. It only shows if it's above zero.
 - Someone who needs nothing is told that they can skip the meeting.
 - Totals are in person-minutes a week: ten minutes that three people don't need count as thirty.
 - When an item is renamed, each mark for it stops counting until its owner confirms it or the old name is put back. Mending a typo is a rename. Changing only its minutes isn't, and nor is a change between two names that one agenda would refuse as the same. A mark that's sent for a name that the item no longer has is refused, and one for another spelling of its name is accepted.
@@ -40,9 +48,9 @@ What's never broken:
 - Attendees whose names read alike are numbered, as “Bo 1” and “Bo 2”, in the order that they made their accounts. The numbers can change when one of them joins or leaves.
 - Removing someone renews the invitation link, so the old one stops working for everyone.
 - While a chair's account is disabled, their meeting's link gets the same answer as an old one, even for someone who attends. It works again if the account is enabled. Attendees can still mark, read and leave, and the meeting's screen tells them that it can't be changed or joined.
-- The Attendees tab says “Account disabled” beside each such person. They count in the figures until the chair removes them. They can still be made chair, after a warning.
+- The Attendees tab says “Account disabled” beside each such person. They count in the figures until the chair removes them. Handing over to them is refused with “That person's account is disabled.”
 - Someone who is in 100 meetings can still follow the link of one that they're in, and be made its chair. Someone who is already in more keeps them all, and can add none until they're in fewer than 100.
-- The chair can adopt only the suggestion that they were shown. If it has changed since, they're told.
+- The chair can adopt only the suggestion that they were shown. If it or a placement rule has changed since, they're told.
 - Times are on the meeting's own clock, and aren't converted between time zones. One that's past midnight says so.
 - An agenda has up to 50 items, each of 1 to 240 minutes. Names of meetings and items have up to 80 characters, and no two items in a meeting can be given the same one. Case, spacing and invisible characters don't make a name different, but splitting a word or joining two does.
 - A name that shows as nothing gets the message that an empty one does. One that's already saved stays, but editing that item or meeting, even just its minutes or time, takes a proper name.
