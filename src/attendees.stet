@@ -134,7 +134,17 @@ export mutation renew_link(user: User, edit db: State, edit tx: Tx, meeting_id: 
   db.meetings.put(meeting_id, Meeting { ..viewer.meeting, invitation: tx.new_id() })
 }
 
-export mutation hand_over(user: User, edit db: State, meeting_id: Text, person_id: Text) {
+export mutation hand_over(
+  user: User,
+  edit db: State,
+  edit tx: Tx,
+  meeting_id: Text,
+  person_id: Text,
+) {
+  claim succeeds
+    == (chairs(old db, meeting_id, user.id)
+      and attends(old db, meeting_id, person_id)
+      and tx.members.get(person_id)?.disabled != true)
   claim if succeeds {
     only_row_differs(old db, db, meeting_id, was => Meeting { ..was, chair_id: person_id })
   }
@@ -143,6 +153,10 @@ export mutation hand_over(user: User, edit db: State, meeting_id: Text, person_i
 
   viewer = access.chair(db, user, meeting_id)
   check_attends(db, meeting_id, person_id)
+  if account.is_disabled(tx.members, person_id) {
+    fail calls.invalid("That person's account is disabled.")
+  }
+
   db.meetings.put(meeting_id, Meeting { ..viewer.meeting, chair_id: person_id })
 }
 

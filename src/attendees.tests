@@ -278,11 +278,25 @@ test "a disabled attendee is labeled, and counts until the chair removes them" w
     expect joined("Cy").open_tab("/join/{code_of(ann, id)}").is_visible("Join this meeting")
     expect ann.send(Server.feedback.results(id)).totals.useless == 5
 
-    tab.click("Make Bo the chair")
-    expect tab.has_text(css("dialog"), "nobody will be able to change or join the meeting")
-    tab.click("Cancel")
     tab.click("Remove Bo")
     tab.click("Remove them")
     expect ann.send(Server.feedback.results(id)).totals.useless == 0
+  })
+}
+
+test "the chair can't be handed to someone while their account is disabled" with test_tabs {
+  play(() => {
+    (ann, _, id) = release_then_parking()
+    set_account_disabled("Bo", true)
+    tab = ann.open_tab("/meetings/{id}?section=attendees")
+    tab.click("Make Bo the chair")
+    tab.click("Hand over")
+    expect tab.is_visible("That person's account is disabled.")
+    expect ann.send(Server.meetings.overview(id)).chair == "Ann"
+
+    set_account_disabled("Bo", false)
+    tab.click("Make Bo the chair")
+    tab.click("Hand over")
+    expect ann.send(Server.meetings.overview(id)).chair == "Bo"
   })
 }

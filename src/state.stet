@@ -129,6 +129,15 @@ pub State is saved_state.Stored {
       tx.keeps_rule("nobody joins while the chair's account is disabled", chair_is_enabled)
     proved require kept_closed
 
+    heir_is_enabled = meetings.all_changes(before.meetings, (_, old_meeting, new_meeting) => {
+      was = old_meeting else return true
+      now = new_meeting else return true
+      now.chair_id == was.chair_id or tx.members.get(now.chair_id)?.disabled != true
+    })
+
+    kept_heir = tx.keeps_rule("the chair isn't handed to a disabled account", heir_is_enabled)
+    proved require kept_heir
+
     // Only a new seat is tested, since someone may have been in more before there was a limit.
     within_limit = attendees.all_changes(before.attendees, (seat, old_attendance, _) => {
       old_attendance is not none or after.count_meetings_of(seat.1) <= max_meetings

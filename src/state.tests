@@ -169,3 +169,19 @@ test "nobody joins while the chair's account is disabled" {
   expect tx.broken_rule.map(rule => "{rule.text()}")
     == "nobody joins while the chair's account is disabled"
 }
+
+test "the chair isn't handed to a disabled account" {
+  var tx = saved_state.fake_tx("ann", Moment.epoch())
+  heir = members.add_account(edit tx, "di", members.no_password(), database)
+  var before = sample_state()
+  seat(edit before, heir.id)
+  var after = copy before
+  after.meetings.put("sync", chaired_by(heir.id))
+  saved_state.run_rules(before, after, edit tx)
+  expect tx.broken_rule is none
+
+  members.disable(edit tx, heir.id, members.allowed_by_app(), database)
+  saved_state.run_rules(before, after, edit tx)
+  expect tx.broken_rule.map(rule => "{rule.text()}")
+    == "the chair isn't handed to a disabled account"
+}

@@ -35,12 +35,7 @@ view AttendeeRow(meeting: Overview, attendee: Attendee, is_disabled: Bool) {
   action hand_over() {
     skip if running
 
-    detail = if is_disabled {
-      "Their account is disabled, so nobody will be able to change or join the meeting."
-    } else {
-      "You'll stay as an attendee, and only they will be able to change the meeting."
-    }
-
+    detail = "You'll stay as an attendee, and only they will be able to change the meeting."
     if await dialog.confirm(
       "Make {attendee.name} the chair?",
       detail: detail,
