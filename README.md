@@ -48,7 +48,7 @@ These are proved of every change, including any that's added later:
 - No item, meeting or person is given a name that's all spacing and invisible characters. Which characters those are is only tested.
 - Marks are saved as private to their own meeting.
 
-**Where the proofs stop.** They cover calls that return, and not one that panics. They end at the server's reply, so they say nothing of the page, or of how long a reply takes. For invitations and disabled accounts they start from the saved rows and accounts, and the lines that fetch those are only tested. They trust Stet's store, and sign-in to say who is calling.
+**Where the proofs stop.** They cover calls that return, and not one that panics. They end at the server's reply, so they say nothing of the page, or of how long a reply takes. For the list of disabled accounts they start from the saved rows and accounts, and the lines that fetch those are only tested. They trust Stet's store, and sign-in to say who is calling.
 
 ## What's checked on every change
 A change is refused unless no two items in an agenda share an id, a meeting's chair attends it, and a deleted meeting leaves no attendees or marks. A new release checks those of the rows that it starts with, too. Removing someone has to change the invitation link.

@@ -3,6 +3,7 @@ import calls
 import unicode
 import server/backend { Request, Tx, User }
 import server/members { Members }
+import server/saved_state { Database }
 import ../share/details { Details }
 import ./access { Viewer }
 import ./account
@@ -58,19 +59,42 @@ pub fn disabled_for(user: User, db: State, accounts: Members, meeting_id: Str) -
   access.attendee(db, user, meeting_id).disabled_attendees(db, accounts)
 }
 
+// This reads the accounts too, so its claims are about the rows and accounts that it fetches.
 export query invitation(user: User, code: Text) -> Invitation {
+  claim Database<State>.state.calls.size == 1 and Database<State>.members.calls.size == 1
+  claim any Database<State>.state(_) returned db {
+    any Database<State>.members(_) returned accounts {
+      if succeeds { is_working_link(db, accounts, code, result.details) }
+    }
+  }
+
+  // It replies or refuses just as `invitation_for` does, so privacy.stet's proof of that covers it.
+  claim any Database<State>.state(_) returned db {
+    any Database<State>.members(_) returned accounts {
+      if succeeds {
+        invitation_for(user, db, accounts, code) returns reply and identical(result, reply)
+      } else {
+        fails calls.CallError(sent)
+          and invitation_for(user, db, accounts, code) fails refusal
+          and identical(sent, refusal)
+      }
+    }
+  }
+
   invitation_for(user, database.state(), database.members(), code)
 }
 
-pub fn invitation_for(user: User, db: State, accounts: Members, code: Str) -> Invitation {
-  claim if succeeds {
-    any id: Text {
-      db.meetings.row(id) is some(meeting)
-        and meeting.invitation == code
-        and meeting.details == result.details
-        and accounts.get(meeting.chair_id)?.disabled != true
-    }
+spec fn is_working_link(db: State, accounts: Members, code: Str, details: Details) -> Bool {
+  any id: Text {
+    db.meetings.row(id) is some(meeting)
+      and meeting.invitation == code
+      and meeting.details == details
+      and accounts.get(meeting.chair_id)?.disabled != true
   }
+}
+
+pub fn invitation_for(user: User, db: State, accounts: Members, code: Str) -> Invitation {
+  claim if succeeds { is_working_link(db, accounts, code, result.details) }
 
   (meeting_id, meeting) = access.invited_to(db, accounts, code)
   Invitation {

@@ -109,6 +109,7 @@ pub fn hidden_from_disabled(
   is_hidden(edit db, user, secret, it => attendees.disabled_for(user, it, accounts, asked))
 }
 
+// `attendees.invitation` claims to send just what `invitation_for` does.
 pub fn hidden_from_invitation(
   edit db: State,
   accounts: Members,
