@@ -3,7 +3,21 @@ import ./details { Title }
 
 pub type Minutes = Int where 1 <= it <= 240, "Enter from 1 to 240 minutes."
 
-pub data Item { key id: Text, title: Title, minutes: Minutes }
+// A meeting's parts run in this order.
+pub table Part | label: Str {
+  opening      | "Opening"
+  main         | "Main part"
+  closing      | "Closing"
+}
+
+// `part` and `comes_after` are its placement rules. The second holds the ids of earlier items.
+pub data Item {
+  key id: Text,
+  title: Title,
+  minutes: Minutes,
+  part: Part = :main,
+  comes_after: List<Text> = [],
+}
 
 pub table Mark | label: Str {
   needed       | "Needed"

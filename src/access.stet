@@ -11,7 +11,7 @@ import ./promises {
   saved_marks,
 }
 import ./report { Report, Sheet, saving_is_real }
-import ./schedule { Marks, is_most_needed_first, leaves_ties_alone }
+import ./schedule { Marks, is_sound_suggestion }
 import ./state { Meeting, Seat, State, max_meetings }
 
 // A user, in a meeting that they attend. Only this module can make one.
@@ -97,8 +97,7 @@ pub fn Viewer.report(self, db: State) -> Report {
   claim result.current == @meeting.items and is_permutation(result.suggested, @meeting.items)
   claim result.people.size == db.attendees.count_under(@meeting_id)
   claim lists_everyone_once(db, @meeting_id, @id, result.people)
-  claim is_most_needed_first(result.suggested, everyones_marks(db, @meeting_id, result.people))
-  claim leaves_ties_alone(
+  claim is_sound_suggestion(
     result.suggested,
     result.current,
     everyones_marks(db, @meeting_id, result.people),

@@ -3,7 +3,7 @@
 import server/private_rows
 import ../share/items { Item }
 import ./report { Person, Report, counts_every_mark, is_true_row, totals_add_up }
-import ./schedule { Marks, is_leaving_time, is_most_needed_first, leaves_ties_alone }
+import ./schedule { Marks, is_leaving_time, is_sound_suggestion }
 import ./state { Meeting, Seat, State }
 
 pub spec fn attends(db: State, meeting_id: Str, person_id: Str) -> Bool {
@@ -87,13 +87,13 @@ pub spec fn everyones_marks(db: State, meeting_id: Str, people: [Person]) -> [Ma
   people.map(person => saved_marks(db, meeting_id, person.id))
 }
 
-// The suggestion has the saved agenda's items, with the most needed per minute first.
+// The suggestion has the saved agenda's items, and keeps its placement rules. If there are none, it
+// has the most needed per minute first.
 pub spec fn has_both_orders(db: State, meeting_id: Str, report: Report) -> Bool {
   everyone = everyones_marks(db, meeting_id, report.people)
   report.current == saved_agenda(db, meeting_id)
     and is_permutation(report.suggested, report.current)
-    and is_most_needed_first(report.suggested, everyone)
-    and leaves_ties_alone(report.suggested, report.current, everyone)
+    and is_sound_suggestion(report.suggested, report.current, everyone)
 }
 
 // In each order, the person leaves as the last item that they need ends.

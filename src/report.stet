@@ -40,8 +40,7 @@ pub fn build(current: [Item], sheets: [Sheet]) -> Report {
   claim totals_add_up(result, everyone)
   claim saving_is_real(result)
   claim counts_every_mark(result, everyone)
-  claim schedule.is_most_needed_first(result.suggested, everyone)
-  claim schedule.leaves_ties_alone(result.suggested, current, everyone)
+  claim schedule.is_sound_suggestion(result.suggested, current, everyone)
   claim result.people.size == sheets.size
   claim every i in 0..sheets.size {
     result.people[i].id == sheets[i].person_id and result.people[i].is_you == sheets[i].is_you

@@ -1,7 +1,9 @@
 // The arithmetic of an agenda: when someone can leave, and which order to suggest. Times are in
 // minutes from the start of the meeting.
 import ../share/items { Item, Mark }
+import ./groups
 import ./naming { KeyCache }
+import ./placement { is_free_of_rules, items_in, keeps_rules }
 
 // A mark, and what its item was called when it was given.
 pub data Marking { mark: Mark, item_title: Text }
@@ -142,8 +144,42 @@ pub spec fn leaves_ties_alone(suggested: [Item], current: [Item], everyone: [Mar
   }
 }
 
-// Items that tie keep their order, so that nothing is moved for no reason.
+// Only one order fits this. It takes no notice of placement rules.
+pub spec fn is_order_without_rules(sorted: [Item], current: [Item], everyone: [Marks]) -> Bool {
+  is_permutation(sorted, current)
+    and is_most_needed_first(sorted, everyone)
+    and leaves_ties_alone(sorted, current, everyone)
+}
+
+// Where there are rules, this doesn't say which of the main part's allowed orders is chosen.
+pub spec fn is_sound_suggestion(suggested: [Item], current: [Item], everyone: [Marks]) -> Bool {
+  opaque
+
+  (if keeps_rules(current) { keeps_rules(suggested) })
+    and items_in(suggested, :opening) == items_in(current, :opening)
+    and items_in(suggested, :closing) == items_in(current, :closing)
+    and (if is_free_of_rules(current) { is_order_without_rules(suggested, current, everyone) })
+}
+
 pub fn suggested_order(order: [Item], everyone: [Marks], names: KeyCache) -> List<Item> {
+  claim is_permutation(result, order)
+  claim is_sound_suggestion(result, order, everyone)
+
+  // Each group would be one item, so a sort gives the same order sooner.
+  if not placement.has_rules(order) { return order_without_rules(order, everyone, names) }
+
+  main_part = groups.best_first(
+    order.filter(item => item.part == :main),
+    item => everyone.count(marks => needs(marks, item, names)),
+  )
+
+  order.filter(item => item.part == :opening)
+    + main_part
+    + order.filter(item => item.part == :closing)
+}
+
+// Items that tie keep their order, so that nothing is moved for no reason.
+pub fn order_without_rules(order: [Item], everyone: [Marks], names: KeyCache) -> List<Item> {
   claim is_permutation(result, order)
   claim is_most_needed_first(result, everyone)
   claim leaves_ties_alone(result, order, everyone)

@@ -63,3 +63,22 @@ test "a stay agrees with going through the meeting a minute at a time" (
   found = stay(agenda(rows.map(row => row.0)), marked(rows.map(row => row.1)), KeyCache())
   expect found == Stay { leaves_at: is_needed.size, unneeded: is_needed.count(it => not it) }
 }
+
+test "opening and closing items keep their order, however much they're needed" {
+  var items = agenda([9, 8, 7, 6, 5, 4])
+  for i in [0, 1] { items[i].part = :opening }
+  for i in [4, 5] { items[i].part = :closing }
+  expect suggested_order(items, [marked([])], KeyCache()).map(it => it.id).join(" ")
+    == "0 1 3 2 4 5"
+}
+
+type ShortLength = Minutes where it <= 4
+
+test "with no rules, going group by group gives the same order as sorting" (
+  lengths: List<ShortLength>,
+  choices: List<List<Mark?>>,
+) {
+  (items, everyone) = (agenda(lengths.map(it => Minutes(it))), choices.map(it => marked(it)))
+  expect groups.best_first(items, item => everyone.count(it => needs(it, item, KeyCache())))
+    == suggested_order(items, everyone, KeyCache())
+}
