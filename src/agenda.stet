@@ -1,10 +1,11 @@
-// The chair's changes to a meeting's items and their order.
+// The chair's changes to a meeting's items, their order and their placement rules.
 import calls { Edit, Seen }
 import server/backend { Tx, User }
 import ../share/details { Title }
-import ../share/items { Item, Minutes }
+import ../share/items { Item, Minutes, Part }
 import ./access { Viewer }
 import ./naming
+import ./placement { inserted, is_as_late_as_allowed, keeps_rules }
 import ./promises { chairs, only_agenda_differs, saved_agenda }
 import ./state { Meeting, State }
 
@@ -21,22 +22,26 @@ export mutation add(user: User, edit db: State, edit tx: Tx, meeting_id: Text, t
   claim if succeeds { only_agenda_differs(old db, db, meeting_id) }
   claim if succeeds { saved_agenda(db, meeting_id).size <= 50 }
   claim if succeeds {
-    saved_agenda(db, meeting_id).last() is some(added)
-      and is_about(added, topic)
-      and saved_agenda(db, meeting_id) == saved_agenda(old db, meeting_id) + [added]
+    any added in saved_agenda(db, meeting_id) {
+      added == Item { id: added.id, title: topic.title, minutes: topic.minutes, part: :main }
+        and is_as_late_as_allowed(
+          saved_agenda(db, meeting_id),
+          saved_agenda(old db, meeting_id),
+          added,
+        )
+    }
   }
 
   viewer = access.chair(db, user, meeting_id)
   naming.check_title_is_visible(topic.title)
-  var items = viewer.meeting.items
+  items = viewer.meeting.items
   if items.size >= max_items {
     fail calls.invalid("An agenda can have up to {max_items} items. Remove one first.")
   }
 
   item = Item { id: tx.new_id(), title: topic.title, minutes: topic.minutes }
   check_title_is_free(items, item)
-  items.push(item)
-  save(edit db, viewer, items)
+  save(edit db, viewer, placement.with_item(items, item))
 }
 
 export mutation update(
@@ -54,6 +59,11 @@ export mutation update(
     saved_agenda(db, meeting_id).map(it => it.id) == before.map(it => it.id)
   }
 
+  claim if succeeds {
+    saved_agenda(db, meeting_id).map(it => (it.part, it.comes_after))
+      == before.map(it => (it.part, it.comes_after))
+  }
+
   claim if succeeds and before.all_distinct(it => it.id) {
     every i, item in saved_agenda(db, meeting_id) {
       if item.id == id { is_about(item, result) } else { before.get(i) == item }
@@ -65,7 +75,7 @@ export mutation update(
   at = position_of(items, id)
   topic = change.over(Topic { title: items[at].title, minutes: items[at].minutes })
   naming.check_title_is_visible(topic.title)
-  items[at] = Item { id, title: topic.title, minutes: topic.minutes }
+  items[at] = Item { ..items[at], title: topic.title, minutes: topic.minutes }
   check_title_is_free(items, items[at])
   save(edit db, viewer, items)
   topic
@@ -98,7 +108,10 @@ export mutation reorder(
   spec before = saved_agenda(old db, meeting_id)
   spec ids = before.map(item => item.id)
   claim succeeds
-    == (chairs(old db, meeting_id, user.id) and seen == ids and is_permutation(order, ids))
+    == (chairs(old db, meeting_id, user.id)
+      and seen == ids
+      and is_permutation(order, ids)
+      and keeps_rules(order.filter_map(id => with_id(before, id))))
   claim if succeeds { only_agenda_differs(old db, db, meeting_id) }
   claim if succeeds { saved_agenda(db, meeting_id).map(item => item.id) == order }
 
@@ -115,6 +128,38 @@ export mutation reorder(
 
   if order.sorted() != seen.sorted() { fail calls.invalid("An order has to have every item once.") }
   save(edit db, viewer, in_order(items, order))
+}
+
+export mutation set_part(user: User, edit db: State, meeting_id: Text, id: Text, part: Part) {
+  spec before = saved_agenda(old db, meeting_id)
+  spec found = before.find_where(it => it.id == id)
+  claim if succeeds {
+    only_agenda_differs(old db, db, meeting_id) and found is not none
+  }
+
+  claim if succeeds and found is some(at) {
+    if before[at].part == part {
+      saved_agenda(db, meeting_id) == before
+    } else {
+      is_as_late_as_allowed(saved_agenda(db, meeting_id), before.without(at), Item {
+        ..before[at],
+        part,
+      })
+    }
+  }
+
+  // The chair is only refused if no place is allowed.
+  claim if fails and chairs(old db, meeting_id, user.id) and found is some(at) {
+    every place in 0..before.size {
+      not keeps_rules(inserted(before.without(at), place, Item { ..before[at], part }))
+    }
+  }
+
+  viewer = access.chair(db, user, meeting_id)
+  var others = copy viewer.meeting.items
+  item = others.remove(position_of(others, id))
+  if item.part == part { return }
+  save(edit db, viewer, placement.with_item(others, Item { ..item, part }))
 }
 
 fn in_order(items: [Item], order: [Text]) -> List<Item> {
@@ -158,5 +203,9 @@ fn check_title_is_free(items: [Item], item: Item) {
 }
 
 fn save(edit db: State, viewer: Viewer, take items: List<Item>) {
+  if placement.broken_pair(items) is some((item, other)) {
+    fail calls.invalid("“{item.title}” has to come after “{other.title}”.")
+  }
+
   db.meetings.put(viewer.meeting_id, Meeting { ..viewer.meeting, items })
 }

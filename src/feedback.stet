@@ -3,6 +3,7 @@ import calls { Seen }
 import server/backend { User }
 import ../share/items { Item }
 import ./access
+import ./placement { keeps_rules }
 import ./promises {
   attends, chairs, figures_are_true, has_both_orders, leaves_on_time, lists_everyone_once,
   only_agenda_differs, saved_agenda,
@@ -37,6 +38,10 @@ export mutation adopt(user: User, edit db: State, meeting_id: Text, seen: Seen<P
   claim if succeeds { saved_agenda(db, meeting_id) == seen.value.suggested }
   claim if succeeds {
     is_permutation(saved_agenda(db, meeting_id), saved_agenda(old db, meeting_id))
+  }
+
+  claim if keeps_rules(saved_agenda(old db, meeting_id)) {
+    keeps_rules(saved_agenda(db, meeting_id))
   }
 
   viewer = access.chair(db, user, meeting_id)

@@ -3,7 +3,7 @@ import calls { Edit, ExportCall, Seen }
 import time
 import server/scenarios { TestClient }
 import ../share/details { Details, Title }
-import ../share/items { Item, Mark, Minutes }
+import ../share/items { Item, Mark, Minutes, Part }
 import ./account { joined }
 import ./agenda { Topic }
 import ./attendees
@@ -46,6 +46,14 @@ pub fn items_of(asker: TestClient, meeting_id: Str) -> List<Item> {
 
 pub fn titles(asker: TestClient, meeting_id: Str) -> Text {
   items_of(asker, meeting_id).map(item => Text(item.title)).join(" ")
+}
+
+pub fn item_called(asker: TestClient, meeting_id: Str, title: Str) -> Item {
+  items_of(asker, meeting_id).first_where(it => it.title == title) else panic("not on the agenda")
+}
+
+pub fn put_in(chair: TestClient, meeting_id: Str, title: Str, part: Part) {
+  chair.send(Server.agenda.set_part(meeting_id, item_called(chair, meeting_id, title).id, part))
 }
 
 pub fn renaming(meeting_id: Str, item: Item, title: Title) -> ExportCall<Topic> {
@@ -112,5 +120,35 @@ pub fn marked_team() -> Team {
   mark_all(bo, id, [:useless, :nice, :useless, :needed])
   mark_all(cy, id, [:nice, none, :nice, :needed])
   mark_all(di, id, [:useless, :useless, :useless, :nice])
+  Team { id, ann, bo, cy, di }
+}
+
+// The meeting that placement rules are tried on, before it has any. Ann chairs it, at 10:00, and
+// has marked nothing. The others have marked what they don't need as useless.
+//
+//                     min   also needed by
+//     Actions           5   Di
+//     Hiring           10   Di
+//     Figures          15   Bo
+//     Discounts         5   Bo, Cy and Ed
+//     Other business    3
+//     Wrap-up           2
+pub fn sales_team() -> Team {
+  ann = joined("Ann")
+  id = create_meeting(ann, "Sales")
+  for (title, minutes) in [
+    ("Actions", 5), ("Hiring", 10), ("Figures", 15), ("Discounts", 5), ("Other business", 3),
+    ("Wrap-up", 2),
+  ] {
+    add_item(ann, id, title, minutes)
+  }
+
+  (bo, cy, di) = (admitted(ann, id, "Bo"), admitted(ann, id, "Cy"), admitted(ann, id, "Di"))
+  mark_all(bo, id, [:useless, :useless, :needed, :needed, :useless, :useless])
+  mark_all(di, id, [:needed, :needed, :useless, :useless, :useless, :useless])
+  for person in [copy cy, admitted(ann, id, "Ed")] {
+    mark_all(person, id, [:useless, :useless, :useless, :needed, :useless, :useless])
+  }
+
   Team { id, ann, bo, cy, di }
 }

@@ -27,6 +27,7 @@ fn try_as_chair(caller: TestClient, team: Team) -> List<Reply> {
     caller.post_call(Server.agenda.update(id, order[0], Edit.of(metrics, lunch))),
     caller.post_call(Server.agenda.remove(id, Seen.of(items[0]))),
     caller.post_call(Server.agenda.reorder(id, order, order.reversed())),
+    caller.post_call(Server.agenda.set_part(id, order[0], :opening)),
     caller.post_call(Server.attendees.remove(id, cy_id)),
     caller.post_call(Server.attendees.hand_over(id, cy_id)),
     caller.post_call(Server.attendees.renew_link(id)),

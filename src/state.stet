@@ -7,6 +7,7 @@ import server/store
 import ../share/details { Details }
 import ../share/items { Item }
 import ../share/visible { is_visible }
+import ./placement
 import ./roles { Role }
 import ./schedule { Marks }
 
@@ -180,6 +181,14 @@ pub State is saved_state.Stored {
     ids_differ =
       meetings.all_new_values(before.meetings, it => it.items, it => has_distinct_ids(it))
     checks.guard_rule("no two items in an agenda share an id", ids_differ)
+
+    // The suggestion only keeps the placement rules if the current order does.
+    rules_are_kept = meetings.all_new_values(
+      before.meetings,
+      it => it.items,
+      it => placement.broken_pair(it) is none,
+    )
+    checks.guard_rule("an agenda keeps its placement rules", rules_are_kept)
 
     // One row with another owner would make its meeting's report panic for everyone.
     owner_is_right =

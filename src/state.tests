@@ -1,7 +1,7 @@
 // These tests break each rule on purpose. The mutations never do, so nothing else would notice if a
 // rule were weakened or removed.
 import time
-import ../share/items { Mark }
+import ../share/items { Mark, Part }
 import ./schedule { Marking }
 
 fn chaired_by(chair_id: Str) -> Meeting {
@@ -116,6 +116,23 @@ test "no two items in an agenda share an id" {
   expect broken_rule("ann", db => set_agenda(edit db, ["a", "b", "c"])) is none
   expect broken_rule("ann", db => set_agenda(edit db, ["a", "a"])) == rule
   expect broken_rule("ann", db => set_agenda(edit db, ["a", "b", "a"])) == rule
+}
+
+// Saves the items "a" and "b" in that order, each with its part and what it comes after.
+fn set_rules(edit db: State, a: (Part, List<Text>), b: (Part, List<Text>)) {
+  items: List<Item> = [
+    Item { id: "a", title: "A", minutes: 5, part: a.0, comes_after: a.1 },
+    Item { id: "b", title: "B", minutes: 5, part: b.0, comes_after: b.1 },
+  ]
+  db.meetings.put("sync", Meeting { ..chaired_by("ann"), items })
+}
+
+test "an agenda keeps its placement rules" {
+  rule = "an agenda keeps its placement rules"
+  expect broken_rule("ann", db => set_rules(edit db, (:opening, []), (:closing, ["a"]))) is none
+  expect broken_rule("ann", db => set_rules(edit db, (:main, []), (:opening, []))) == rule
+  expect broken_rule("ann", db => set_rules(edit db, (:closing, []), (:main, []))) == rule
+  expect broken_rule("ann", db => set_rules(edit db, (:main, ["b"]), (:main, []))) == rule
 }
 
 test "marks are owned by the meeting that they're for" {
