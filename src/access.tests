@@ -101,10 +101,12 @@ fn set_up_meeting(name: Str) -> Customer {
   }
 }
 
-// The test can't make up an edit or an order that would be accepted, so this shows it one of each.
+// The test can't make up an edit, an order or a rule that would be accepted, so this shows it some.
 fn change_agenda(chair: TestClient, id: Str, name: Str) {
   order = items_of(chair, id).map(item => item.id)
   chair.send(Server.agenda.reorder(id, order, order))
+  chair.send(Server.agenda.add_rule(id, order[1], order[0]))
+  chair.send(Server.agenda.drop_rule(id, order[1], order[0]))
   topic = Topic { title: "{name} budget", minutes: 10 }
   _ = chair.send(Server.agenda.update(id, order[0], Edit.of(topic, Topic { ..topic, minutes: 15 })))
 }

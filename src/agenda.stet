@@ -5,7 +5,7 @@ import ../share/details { Title }
 import ../share/items { Item, Minutes, Part }
 import ./access { Viewer }
 import ./naming
-import ./placement { inserted, is_as_late_as_allowed, keeps_rules }
+import ./placement { inserted, is_as_late_as_allowed, is_bridged, keeps_rules, only_rule_differs }
 import ./promises { chairs, only_agenda_differs, saved_agenda }
 import ./state { Meeting, State }
 
@@ -75,7 +75,8 @@ export mutation update(
   at = position_of(items, id)
   topic = change.over(Topic { title: items[at].title, minutes: items[at].minutes })
   naming.check_title_is_visible(topic.title)
-  items[at] = Item { ..items[at], title: topic.title, minutes: topic.minutes }
+  items[at].title = topic.title
+  items[at].minutes = topic.minutes
   check_title_is_free(items, items[at])
   save(edit db, viewer, items)
   topic
@@ -86,15 +87,17 @@ export mutation remove(user: User, edit db: State, meeting_id: Text, seen: Seen<
   claim if succeeds { only_agenda_differs(old db, db, meeting_id) }
   claim if succeeds {
     any i in 0..before.size {
-      before[i] == seen.value and saved_agenda(db, meeting_id) == before.without(i)
+      before[i] == seen.value
+        and is_bridged(saved_agenda(db, meeting_id), before.without(i), before[i])
     }
   }
 
   viewer = access.chair(db, user, meeting_id)
-  var items = viewer.meeting.items
+  var items = copy viewer.meeting.items
   at = position_of(items, seen.value.id)
-  seen.check_unchanged(items.remove(at))
-  save(edit db, viewer, items)
+  removed = items.remove(at)
+  seen.check_unchanged(removed)
+  save(edit db, viewer, placement.bridged(items, removed))
 }
 
 // Both orders are lists of ids. `seen` is the one that the chair began from.
@@ -160,6 +163,55 @@ export mutation set_part(user: User, edit db: State, meeting_id: Text, id: Text,
   item = others.remove(position_of(others, id))
   if item.part == part { return }
   save(edit db, viewer, placement.with_item(others, Item { ..item, part }))
+}
+
+// Makes an item come after another.
+export mutation add_rule(user: User, edit db: State, meeting_id: Text, id: Text, earlier_id: Text) {
+  spec before = saved_agenda(old db, meeting_id)
+  claim if succeeds { only_agenda_differs(old db, db, meeting_id) }
+  claim if succeeds {
+    only_rule_differs(before, saved_agenda(db, meeting_id), id, earlier_id, true)
+  }
+
+  claim if keeps_rules(before) and before.all_distinct(it => it.id) {
+    succeeds
+      == (chairs(old db, meeting_id, user.id)
+        and appears_before(before.map(it => it.id), earlier_id, id))
+  }
+
+  viewer = access.chair(db, user, meeting_id)
+  var items = viewer.meeting.items
+  at = position_of(items, id)
+  if not items[..at].any(item => item.id == earlier_id) {
+    fail calls.invalid("Choose an item that's earlier on the agenda.")
+  }
+
+  if not items[at].comes_after.has(earlier_id) { items[at].comes_after.push(earlier_id) }
+  save(edit db, viewer, items)
+}
+
+export mutation drop_rule(
+  user: User,
+  edit db: State,
+  meeting_id: Text,
+  id: Text,
+  earlier_id: Text,
+) {
+  spec before = saved_agenda(old db, meeting_id)
+  claim if succeeds { only_agenda_differs(old db, db, meeting_id) }
+  claim if succeeds {
+    only_rule_differs(before, saved_agenda(db, meeting_id), id, earlier_id, false)
+  }
+
+  claim if keeps_rules(before) {
+    succeeds == (chairs(old db, meeting_id, user.id) and before.any(it => it.id == id))
+  }
+
+  viewer = access.chair(db, user, meeting_id)
+  var items = viewer.meeting.items
+  at = position_of(items, id)
+  items[at].comes_after.retain(other => other != earlier_id)
+  save(edit db, viewer, items)
 }
 
 fn in_order(items: [Item], order: [Text]) -> List<Item> {

@@ -56,6 +56,12 @@ pub fn put_in(chair: TestClient, meeting_id: Str, title: Str, part: Part) {
   chair.send(Server.agenda.set_part(meeting_id, item_called(chair, meeting_id, title).id, part))
 }
 
+pub fn put_after(chair: TestClient, meeting_id: Str, title: Str, earlier_title: Str) {
+  (item, earlier) =
+    (item_called(chair, meeting_id, title), item_called(chair, meeting_id, earlier_title))
+  chair.send(Server.agenda.add_rule(meeting_id, item.id, earlier.id))
+}
+
 pub fn renaming(meeting_id: Str, item: Item, title: Title) -> ExportCall<Topic> {
   seen = Topic { title: item.title, minutes: item.minutes }
   Server.agenda.update(meeting_id, item.id, Edit.of(seen, Topic { ..seen, title }))

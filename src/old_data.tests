@@ -9,7 +9,8 @@ import ./account { mailed_code, signed_in }
 import ./agenda
 import ./attendees
 import ./helpers {
-  adopting, create_meeting, id_of, items_of, leaves_at, marking, mondays_at_ten, titles,
+  add_item, adopting, create_meeting, id_of, items_of, leaves_at, marking, mondays_at_ten,
+  put_after, put_in, titles,
 }
 import ./main { play_with_files }
 import ./meetings { too_many_meetings }
@@ -76,6 +77,22 @@ test "such names don't stand in the way of changes that enter no name" {
     bo.send(Server.agenda.remove(id, Seen.of(items[0])))
     bo.send(Server.meetings.delete(id, Seen.of(mondays_at_ten("\u{200e}"))))
     expect bo.send(Server.meetings.mine()).is_empty()
+  })
+}
+
+test "old items are in the main part, and one whose name shows as nothing can be given rules" {
+  play_on_old_store(() => {
+    ann = returning("ann")
+    id = ann.send(Server.meetings.mine())[0].id
+    expect items_of(ann, id).all(item => item.part is :main and item.comes_after.is_empty())
+
+    add_item(ann, id, "Demos", 5)
+    put_in(ann, id, "\u{200e}", :closing)
+    put_after(ann, id, "\u{200e}", "Demos")
+    put_after(ann, id, "Demos", "parking")
+    ann.send(Server.agenda.remove(id, Seen.of(items_of(ann, id)[1])))
+    items = items_of(ann, id)
+    expect titles(ann, id) == "parking \u{200e}" and items[1].comes_after == [items[0].id]
   })
 }
 

@@ -7,7 +7,9 @@ import ./account { joined, signed_in }
 import ./agenda { Topic }
 import ./attendees
 import ./feedback
-import ./helpers { Team, adopting, id_of, items_of, marked_team, marking, mondays_at_ten }
+import ./helpers {
+  Team, adopting, id_of, items_of, marked_team, marking, mondays_at_ten, release_then_parking,
+}
 import ./main { play }
 import ./marks
 import ./meetings
@@ -28,6 +30,8 @@ fn try_as_chair(caller: TestClient, team: Team) -> List<Reply> {
     caller.post_call(Server.agenda.remove(id, Seen.of(items[0]))),
     caller.post_call(Server.agenda.reorder(id, order, order.reversed())),
     caller.post_call(Server.agenda.set_part(id, order[0], :opening)),
+    caller.post_call(Server.agenda.add_rule(id, order[1], order[0])),
+    caller.post_call(Server.agenda.drop_rule(id, order[1], order[0])),
     caller.post_call(Server.attendees.remove(id, cy_id)),
     caller.post_call(Server.attendees.hand_over(id, cy_id)),
     caller.post_call(Server.attendees.renew_link(id)),
@@ -90,6 +94,25 @@ test "nobody outside a meeting can tell how an item was marked" {
       () => bo.post_call(marking(id, item, :needed)),
     )
   })
+}
+
+// The test hands outsiders the link too, and someone who joins by it is meant to see the rules.
+test "nobody outside a meeting can tell which placement rule it was given" {
+  set_time_limit(5m)
+  two_worlds.run(
+    play,
+    worlds => {
+      (ann, _, id) = release_then_parking()
+      items = items_of(ann, id)
+      _ = worlds.secretly_either(
+        owner: ann,
+        outsiders: [joined("Mal"), signed_in("admin")],
+        () => ann.post_call(Server.agenda.set_part(id, items[0].id, :closing)),
+        () => ann.post_call(Server.agenda.add_rule(id, items[1].id, items[0].id)),
+      )
+    },
+    except: ["POST /_calls/attendees/join"],
+  )
 }
 
 test "nobody outside a meeting can tell which of two people has left it" {

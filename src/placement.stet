@@ -35,6 +35,17 @@ pub fn with_item(others: [Item], item: Item) -> List<Item> {
   order
 }
 
+// Whatever had to come after the removed item now has to come after each item that it did.
+pub fn bridged(others: [Item], removed: Item) -> List<Item> {
+  claim is_bridged(result, others, removed)
+
+  others.map(item => {
+    if not item.comes_after.has(removed.id) { return item }
+    kept = item.comes_after.filter(id => id != removed.id)
+    Item { ..item, comes_after: kept + removed.comes_after.filter(id => not kept.has(id)) }
+  })
+}
+
 // ## What the claims mean. None of this runs.
 
 pub spec fn has_to_follow(item: Item, other: Item) -> Bool {
@@ -68,4 +79,42 @@ pub spec fn is_as_late_as_allowed(order: [Item], others: [Item], item: Item) -> 
     order == inserted(others, at, item)
       and every later in at + 1..=others.size { not keeps_rules(inserted(others, later, item)) }
   }
+}
+
+// The item now comes after just the ids that pass the test, and is otherwise as it was.
+pub spec fn comes_after_just(now: Item, was: Item, is_earlier: fn(Text) -> Bool) -> Bool {
+  now == Item { ..was, comes_after: now.comes_after }
+    and every id: Text { now.comes_after.has(id) == is_earlier(id) }
+}
+
+pub spec fn is_bridged(order: [Item], others: [Item], removed: Item) -> Bool {
+  order.size == others.size and every i, was in others {
+    if was.comes_after.has(removed.id) {
+      comes_after_just(
+        order[i],
+        was,
+        id => (id != removed.id and was.comes_after.has(id)) or removed.comes_after.has(id),
+      )
+    } else {
+      order[i] == was
+    }
+  }
+}
+
+// Whether one item comes after another is now `is_rule`. Nothing has moved, or changed otherwise.
+pub spec fn only_rule_differs(
+  before: [Item],
+  after: [Item],
+  id: Str,
+  earlier_id: Str,
+  is_rule: Bool,
+) -> Bool {
+  at = before.find_where(item => item.id == id) else return false
+  now = after.get(at) else return false
+  after == before.with_item_at(at, now)
+    and comes_after_just(now, before[at], other => if other == earlier_id {
+      is_rule
+    } else {
+      before[at].comes_after.has(other)
+    })
 }

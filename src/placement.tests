@@ -1,8 +1,14 @@
 // helpers.tests has the items and marks that these scenes' figures come from.
+import calls { Seen }
+import tasks
 import server/scenarios { TestClient }
+import ./account { joined }
 import ./agenda
 import ./feedback
-import ./helpers { Team, add_item, item_called, items_of, put_in, sales_team, titles }
+import ./helpers {
+  Team, add_item, adopting, create_meeting, item_called, items_of, put_after, put_in, sales_team,
+  titles,
+}
 import ./main { play }
 
 with scenarios
@@ -67,5 +73,126 @@ test "an item can be moved within its part, but not out of it" {
     expect titles(ann, id) == first_order
     move_to(ann, id, "Wrap-up", 4)
     expect suggested(ann, id) == "Actions Discounts Hiring Figures Wrap-up Other business"
+  })
+}
+
+fn sales_with_rules() -> Team {
+  team = sales_in_parts()
+  put_after(team.ann, team.id, "Discounts", "Figures")
+  team
+}
+
+const discounts_too_early = "“Discounts” has to come after “Figures”."
+const not_earlier = "Choose an item that's earlier on the agenda."
+
+fn remove_item(chair: TestClient, meeting_id: Str, title: Str) {
+  chair.send(Server.agenda.remove(meeting_id, Seen.of(item_called(chair, meeting_id, title))))
+}
+
+fn waits_for(asker: TestClient, meeting_id: Str, title: Str) -> List<Text> {
+  ids = item_called(asker, meeting_id, title).comes_after
+  items_of(asker, meeting_id).filter(it => ids.has(it.id)).map(it => Text(it.title))
+}
+
+test "adding or dropping a rule moves nothing, and repeating either is harmless" {
+  play(() => {
+    Team { id, ann, .. } = sales_in_parts()
+    items = items_of(ann, id)
+    for _ in 0..2 {
+      put_after(ann, id, "Discounts", "Figures")
+      expect titles(ann, id) == first_order and items_of(ann, id)[3].comes_after == [items[2].id]
+      expect suggested(ann, id) == "Actions Figures Discounts Hiring Other business Wrap-up"
+    }
+
+    for _ in 0..2 {
+      ann.send(Server.agenda.drop_rule(id, items[3].id, items[2].id))
+      expect items_of(ann, id) == items
+    }
+  })
+}
+
+test "a change that would break a rule is refused, and so is any by an attendee" {
+  play(() => {
+    Team { id, ann, bo, .. } = sales_with_rules()
+    items = items_of(ann, id)
+    expect move_to(ann, id, "Discounts", 2) fails e and e.message == discounts_too_early
+    expect put_in(ann, id, "Discounts", :opening) fails e and e.message == discounts_too_early
+    expect put_in(ann, id, "Figures", :closing) fails e and e.message == discounts_too_early
+    for title in ["Discounts", "Figures"] {
+      expect put_after(ann, id, "Figures", title) fails e and e.message == not_earlier
+    }
+
+    expect put_in(bo, id, "Hiring", :opening) fails e and e.kind is :forbidden
+    expect put_after(bo, id, "Figures", "Hiring") fails e and e.kind is :forbidden
+    expect bo.send(Server.agenda.drop_rule(id, items[3].id, items[2].id)) fails e
+      and e.kind is :forbidden
+    expect items_of(ann, id) == items
+  })
+}
+
+test "an item that changes part stays ahead of what has to come after it" {
+  play(() => {
+    Team { id, ann, .. } = sales_with_rules()
+    put_in(ann, id, "Discounts", :closing)
+    put_in(ann, id, "Figures", :closing)
+    add_item(ann, id, "Parking", 4)
+    expect titles(ann, id) == "Actions Hiring Parking Other business Wrap-up Figures Discounts"
+    expect suggested(ann, id) == "Actions Parking Hiring Other business Wrap-up Figures Discounts"
+  })
+}
+
+test "what came after a removed item takes over its rules, and it can't be chosen again" {
+  play(() => {
+    Team { id, ann, .. } = sales_with_rules()
+    items = items_of(ann, id)
+    for title in ["Actions", "Hiring"] { put_after(ann, id, "Figures", title) }
+    put_after(ann, id, "Discounts", "Actions")
+    put_after(ann, id, "Wrap-up", "Discounts")
+    expect ann.send(Server.agenda.remove(id, Seen.of(items[2]))) fails e
+      and e.code == "changed_elsewhere"
+
+    remove_item(ann, id, "Figures")
+    expect waits_for(ann, id, "Discounts") == ["Actions", "Hiring"]
+    expect waits_for(ann, id, "Wrap-up") == ["Discounts"]
+    expect waits_for(ann, id, "Other business").is_empty()
+    expect ann.send(Server.agenda.add_rule(id, items[3].id, items[2].id)) fails e
+      and e.message == not_earlier
+    expect ann.send(Server.agenda.drop_rule(id, items[3].id, items[2].id)) succeeds
+  })
+}
+
+test "of a rule and the changes that contradict it, sent at once, just one is saved" {
+  play(() => {
+    Team { id, ann, .. } = sales_in_parts()
+    ids = items_of(ann, id).map(item => item.id)
+    var swapped = copy ids
+    swapped.swap(2, 3)
+    changes = [
+      Server.agenda.add_rule(id, ids[3], ids[2]),
+      Server.agenda.reorder(id, ids, swapped),
+      adopting(ann, id),
+    ]
+    simulate(only: [], () => {
+      statuses = tasks.map(changes, change => ann.post_call(change).status())
+      expect statuses.count(status => status == 200) == 1 and statuses.all(status => status < 500)
+    })
+
+    expect (titles(ann, id) == first_order) == (waits_for(ann, id, "Discounts") == ["Figures"])
+  })
+}
+
+test "50 items that each come after every earlier one are suggested as they stand" {
+  set_time_limit(5m)
+  play(() => {
+    ann = joined("Ann")
+    id = create_meeting(ann)
+    for minutes in reverse 1..=50 { add_item(ann, id, "Item {minutes}", minutes) }
+    items = items_of(ann, id)
+    for i, item in items {
+      for earlier in items[..i] { ann.send(Server.agenda.add_rule(id, item.id, earlier.id)) }
+    }
+
+    expect suggested(ann, id) == items.map(it => Text(it.title)).join(" ")
+    expect ann.send(adopting(ann, id)) succeeds
   })
 }

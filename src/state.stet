@@ -156,7 +156,8 @@ pub State is saved_state.Stored {
     items_show = meetings.all_changes(before.meetings, (_, old_meeting, new_meeting) => {
       now = new_meeting else return true
       now.items.all(
-        item => is_visible(item.title) or (old_meeting is some(was) and was.items.has(item))
+        item => is_visible(item.title)
+          or (old_meeting is some(was) and was.items.any(it => is_unedited(item, it)))
       )
     })
 
@@ -190,6 +191,10 @@ pub State is saved_state.Stored {
     )
     checks.guard_rule("an agenda keeps its placement rules", rules_are_kept)
 
+    rules_are_tidy =
+      meetings.all_new_values(before.meetings, it => it.items, it => has_tidy_rules(it))
+    checks.guard_rule("an item only comes after others on its agenda, once each", rules_are_tidy)
+
     // One row with another owner would make its meeting's report panic for everyone.
     owner_is_right =
       marks.all_changes(before.marks, (seat, _, row) => row is none or row?.owner == seat.0)
@@ -197,6 +202,18 @@ pub State is saved_state.Stored {
       checks.keeps_rule("marks are owned by the meeting that they're for", owner_is_right)
     proved require kept_owner
   }
+}
+
+// Changing an item's placement rules doesn't count as editing it.
+fn is_unedited(item: Item, was: Item) -> Bool {
+  item.id == was.id and item.title == was.title and item.minutes == was.minutes
+}
+
+fn has_tidy_rules(items: [Item]) -> Bool {
+  items.all(item => {
+    item.comes_after.size
+      == items.count(other => other.id != item.id and item.comes_after.has(other.id))
+  })
 }
 
 fn has_distinct_ids(items: [Item]) -> Bool {

@@ -135,6 +135,14 @@ test "an agenda keeps its placement rules" {
   expect broken_rule("ann", db => set_rules(edit db, (:main, ["b"]), (:main, []))) == rule
 }
 
+test "an item only comes after others on its agenda, once each" {
+  untidy: List<List<Text>> = [["gone"], ["b"], ["a", "a"]]
+  for ids in untidy {
+    expect broken_rule("ann", db => set_rules(edit db, (:main, []), (:main, ids)))
+      == "an item only comes after others on its agenda, once each"
+  }
+}
+
 test "marks are owned by the meeting that they're for" {
   expect broken_rule("bo", db => db.marks.put(("sync", "bo"), Private("bo", Marks())))
     == "marks are owned by the meeting that they're for"
