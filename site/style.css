@@ -83,6 +83,7 @@ h1, h2, h3, hgroup p, .attendee-name { overflow-wrap: anywhere }
 
 .verdict { font-size: 1.4rem; letter-spacing: -0.01em }
 .verdict + p { max-width: none }
+.price { color: var(--foreground); font-weight: 600 }
 .suggestion { display: flex; flex-wrap: wrap; align-items: center; justify-content: space-between; gap: 1rem }
 .tally { display: grid; gap: 0.25rem; width: 100%; padding-block: 0.35rem; white-space: normal }
 .tally .bar { height: 0.7rem }

@@ -1,12 +1,6 @@
 // An agenda's placement rules: which part each item is in, and which items it has to come after.
 import ../share/items { Item, Part }
 
-pub fn has_rules(order: [Item]) -> Bool {
-  claim result == not is_free_of_rules(order)
-
-  order.any(item => item.part is not :main or not item.comes_after.is_empty())
-}
-
 // Returns the first item that's ahead of one that it has to follow, and the first such one.
 pub fn broken_pair(order: [Item]) -> (Item, Item)? {
   claim (result is none) == keeps_rules(order)

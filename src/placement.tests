@@ -1,13 +1,14 @@
 // helpers.tests has the items and marks that these scenes' figures come from.
-import calls { Seen }
+import calls { Edit, Seen }
 import tasks
+import test_tabs { BrowserTab, css }
 import server/scenarios { TestClient }
 import ./account { joined }
-import ./agenda
+import ./agenda { Topic }
 import ./feedback
 import ./helpers {
-  Team, add_item, adopting, create_meeting, item_called, items_of, put_after, put_in, sales_team,
-  titles,
+  Team, add_item, admitted, adopting, create_meeting, item_called, items_of, mark_all, put_after,
+  put_in, sales_team, titles,
 }
 import ./main { play }
 
@@ -194,5 +195,96 @@ test "50 items that each come after every earlier one are suggested as they stan
 
     expect suggested(ann, id) == items.map(it => Text(it.title)).join(" ")
     expect ann.send(adopting(ann, id)) succeeds
+  })
+}
+
+// ## Through the page
+
+fn leaving_tab(person: TestClient, meeting_id: Str) -> BrowserTab {
+  person.open_tab("/meetings/{meeting_id}?section=leaving")
+}
+
+fn verdict_and_price(tab: BrowserTab) -> List<Text> { tab.texts(css(".verdict, .price")) }
+
+fn saves(minutes: Int) -> Text {
+  "The suggested order would save {minutes} min of people's time a week"
+}
+
+fn costs(minutes: Int) -> Text { "Placement rules cost {minutes} min of people's time a week" }
+
+test "rules are mentioned wherever there are some, but priced only if they cost time"
+    with test_tabs {
+  play(() => {
+    Team { id, ann, cy, .. } = sales_team()
+    expect not leaving_tab(cy, id).has_text(css(".suggestion"), "rules")
+
+    // The suggestion had them this way round already.
+    put_after(ann, id, "Figures", "Hiring")
+    costless = leaving_tab(cy, id)
+    expect costless.has_text(css(".suggestion"), "It keeps the chair's placement rules.")
+    expect verdict_and_price(costless) == [saves(45)]
+  })
+}
+
+test "rules that let people leave sooner have no price" with test_tabs {
+  play(() => {
+    ann = joined("Ann")
+    id = create_meeting(ann)
+    add_item(ann, id, "Plans", 20)
+    add_item(ann, id, "Notices", 4)
+    mark_all(admitted(ann, id, "Bo"), id, [:needed, :nice])
+    put_in(ann, id, "Notices", :closing)
+    expect ann.send(Server.feedback.results(id)).price == -4
+    expect verdict_and_price(leaving_tab(ann, id))
+      == ["The agenda is already in the suggested order"]
+  })
+}
+
+test "times, totals and the first screen follow the rules, which make nothing needed"
+    with test_tabs {
+  play(() => {
+    Team { id, ann, cy, .. } = sales_in_parts()
+    expect verdict_and_price(leaving_tab(cy, id)) == [saves(45)]
+
+    put_after(ann, id, "Discounts", "Figures")
+    tab = leaving_tab(cy, id)
+    expect verdict_and_price(tab) == [saves(10), costs(35)]
+    expect tab.texts(css(".orders > :last-child .exit-sign")) == [
+      "Bo, Cy, and Ed can leave at 10:25 AM",
+      "Di can leave at 10:35 AM",
+      "Ann can leave at 10:40 AM",
+    ]
+
+    tab.click("Feedback")
+    expect tab.texts(css(".stats dt + dd")) == ["115 min", "75 min", "65 min"]
+    tab.click("Your marks")
+    expect tab.texts(css(".slot:has(.mark-needed[aria-pressed=true]) strong")) == ["Discounts"]
+    expect tab.texts(css(".own-stay small"))[1] == "You stay 25 min, including 20 you don't need."
+    tab.click("Meetings")
+    expect tab.is_visible("Suggested order: 10:25 AM")
+  })
+}
+
+test "a needed wrap-up keeps someone to the end, and that's in the price" with test_tabs {
+  play(() => {
+    Team { id, ann, cy, .. } = sales_with_rules()
+    tab = cy.open_tab("/meetings/{id}")
+    tab.click("Needed: Wrap-up")
+    expect tab.texts(css(".own-stay strong")) == ["10:40 AM", "10:40 AM"]
+    expect suggested(ann, id) == "Actions Figures Discounts Hiring Other business Wrap-up"
+    tab.click("Leaving times")
+    expect verdict_and_price(tab) == ["The suggested order would save no time overall", costs(46)]
+  })
+}
+
+test "a group that ties with an earlier item goes after it" with test_tabs {
+  play(() => {
+    Team { id, ann, .. } = sales_with_rules()
+    topic = Topic { title: "Figures", minutes: 15 }
+    lengthening = Edit.of(topic, Topic { ..topic, minutes: 25 })
+    _ = ann.send(Server.agenda.update(id, item_called(ann, id, "Figures").id, lengthening))
+    move_to(ann, id, "Figures", 1)
+    expect suggested(ann, id) == first_order
+    expect verdict_and_price(leaving_tab(ann, id)) == [saves(25), costs(65)]
   })
 }

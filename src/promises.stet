@@ -2,7 +2,7 @@
 // definitions, which never run, and call none of the code that they judge.
 import server/private_rows
 import ../share/items { Item }
-import ./report { Person, Report, counts_every_mark, is_true_row, totals_add_up }
+import ./report { Person, Report, counts_every_mark, is_true_price, is_true_row, totals_add_up }
 import ./schedule { Marks, is_leaving_time, is_sound_suggestion }
 import ./state { Meeting, Seat, State }
 
@@ -103,11 +103,12 @@ pub spec fn leaves_on_time(db: State, meeting_id: Str, report: Report, person: P
     and is_leaving_time(report.suggested, marks, person.suggested.leaves_at)
 }
 
-// Each person's unneeded minutes, the totals and the counts all follow from the saved marks.
+// Each person's unneeded minutes, the totals, the counts and the price follow from the saved marks.
 pub spec fn figures_are_true(db: State, meeting_id: Str, report: Report) -> Bool {
   everyone = everyones_marks(db, meeting_id, report.people)
   totals_add_up(report, everyone)
     and counts_every_mark(report, everyone)
+    and is_true_price(report.price, report.current, report.suggested, everyone)
     and every person in report.people {
       is_true_row(report.current, report.suggested, person, saved_marks(db, meeting_id, person.id))
     }

@@ -1,8 +1,9 @@
 // What everyone in a meeting is shown of its marks. It says who needs each item, but "nice to hear"
 // and "useless" appear only as counts.
-import ../share/items { Item, Mark }
+import ../share/items { Item, Mark, has_rules }
 import ./naming { KeyCache }
-import ./schedule { Marks, Stay, given_mark, minutes_waiting }
+import ./placement { is_free_of_rules }
+import ./schedule { Marks, Stay, given_mark, is_order_without_rules, leaving_time, minutes_waiting }
 
 // One attendee's marks. These go into a report, and are never sent to the page.
 pub data Sheet { person_id: Text, name: Text, is_you: Bool, marks: Marks }
@@ -26,19 +27,22 @@ pub data Tally { item: Item, needed: Int, unmarked: Int, nice: Int, useless: Int
 // them.
 pub data Totals { nice: Int, useless: Int, current: Int, suggested: Int }
 
-// The `tallies` are in the current order.
+// The `tallies` are in the current order. `price` is how much later people would leave in all under
+// the suggestion than under the one without placement rules, and can be negative.
 pub data Report {
   current: List<Item>,
   suggested: List<Item>,
   people: List<Person>,
   tallies: List<Tally>,
   totals: Totals,
+  price: Int,
 }
 
 pub fn build(current: [Item], sheets: [Sheet]) -> Report {
   spec everyone = sheets.map(sheet => sheet.marks)
   claim totals_add_up(result, everyone)
   claim saving_is_real(result)
+  claim is_true_price(result.price, current, result.suggested, everyone)
   claim counts_every_mark(result, everyone)
   claim schedule.is_sound_suggestion(result.suggested, current, everyone)
   claim result.people.size == sheets.size
@@ -47,7 +51,9 @@ pub fn build(current: [Item], sheets: [Sheet]) -> Report {
   }
 
   names = changed_names(current, sheets)
-  suggested = schedule.suggested_order(current, sheets.map(sheet => sheet.marks), names)
+  all_marks = sheets.map(sheet => sheet.marks)
+  suggested = schedule.suggested_order(current, all_marks, names)
+  price = price_of_rules(current, suggested, all_marks, names)
   people = sheets.map(sheet => person(sheet, current, suggested, names))
   tallies = current.map(item => tally(item, sheets, names))
   totals = Totals {
@@ -59,7 +65,17 @@ pub fn build(current: [Item], sheets: [Sheet]) -> Report {
 
   proof tallies_add_up(current, tallies, everyone, :nice, it => it.nice)
   proof tallies_add_up(current, tallies, everyone, :useless, it => it.useless)
-  Report { current, suggested, people, tallies, totals }
+  Report { current, suggested, people, tallies, totals, price }
+}
+
+fn price_of_rules(current: [Item], suggested: [Item], everyone: [Marks], names: KeyCache) -> Int {
+  claim is_true_price(result, current, suggested, everyone)
+
+  if not current.any(has_rules) { return 0 }
+  plain = schedule.order_without_rules(current, everyone, names)
+  everyone.sum(marks => {
+    schedule.leaving_minute(suggested, marks, names) - schedule.leaving_minute(plain, marks, names)
+  })
 }
 
 // Once an item's name is edited, everyone's mark for it is compared with the new one.
@@ -134,6 +150,22 @@ pub spec fn totals_add_up(report: Report, everyone: [Marks]) -> Bool {
 pub spec fn saving_is_real(report: Report) -> Bool {
   report.totals.current - report.totals.suggested
     == report.people.sum(person => person.current.leaves_at - person.suggested.leaves_at)
+}
+
+pub spec fn is_true_price(
+  price: Int,
+  current: [Item],
+  suggested: [Item],
+  everyone: [Marks],
+) -> Bool {
+  opaque
+
+  if is_free_of_rules(current) { return price == 0 }
+  any plain: List<Item> {
+    is_order_without_rules(plain, current, everyone)
+      and price
+        == everyone.sum(marks => leaving_time(suggested, marks) - leaving_time(plain, marks))
+  }
 }
 
 spec fn is_true_count(tally: Tally, everyone: [Marks]) -> Bool {

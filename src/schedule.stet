@@ -1,6 +1,6 @@
 // The arithmetic of an agenda: when someone can leave, and which order to suggest. Times are in
 // minutes from the start of the meeting.
-import ../share/items { Item, Mark }
+import ../share/items { Item, Mark, has_rules }
 import ./groups
 import ./naming { KeyCache }
 import ./placement { is_free_of_rules, items_in, keeps_rules }
@@ -42,6 +42,14 @@ pub spec fn is_not_kept(order: [Item], marks: Marks, minute: Int) -> Bool {
 
 pub spec fn is_leaving_time(order: [Item], marks: Marks, minute: Int) -> Bool {
   misses_nothing(order, marks, minute) and is_not_kept(order, marks, minute)
+}
+
+// The one minute that fits.
+pub spec fn leaving_time(order: [Item], marks: Marks) -> Int {
+  claim is_leaving_time(order, marks, result)
+
+  last = order.find_last_where(item => not is_waived(item, marks)) else return 0
+  end_of(order, last)
 }
 
 // A new name may be a new subject, so a renamed item is unmarked until the person says otherwise.
@@ -166,7 +174,7 @@ pub fn suggested_order(order: [Item], everyone: [Marks], names: KeyCache) -> Lis
   claim is_sound_suggestion(result, order, everyone)
 
   // Each group would be one item, so a sort gives the same order sooner.
-  if not placement.has_rules(order) { return order_without_rules(order, everyone, names) }
+  if not order.any(has_rules) { return order_without_rules(order, everyone, names) }
 
   main_part = groups.best_first(
     order.filter(item => item.part == :main),

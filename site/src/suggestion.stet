@@ -1,6 +1,7 @@
 // What the suggested order would gain or cost, and the chair's button to adopt it.
 import calls
 import widgets/toasts
+import ../../share/items { has_rules }
 import ../../src/agenda
 import ../../src/feedback { Proposal }
 import ../../src/meetings { Overview }
@@ -21,13 +22,22 @@ pub view Suggestion(meeting: Overview, report: Report) {
     <hgroup>
       <h2 class="verdict">{verdict(@proposal)}</h2>
       <p>
-        "It puts first the items that the most people need for each minute they take."
+        if report.current.any(has_rules) {
+          "It keeps the chair's placement rules. In the main part, it puts first the items that the most people need for each minute they take, together with any that they have to come after."
+        } else {
+          "It puts first the items that the most people need for each minute they take."
+        }
         if @kept_longer > 0 {
           <strong>
             " {@kept_longer.with_noun("person", "people")} would have to stay longer."
           </strong>
         }
       </p>
+      if report.price > 0 {
+        <p class="price">
+          "Placement rules cost {wording.minutes(report.price)} of people's time a week"
+        </p>
+      }
     </hgroup>
     if meeting.is_chair and report.suggested != report.current {
       <button
