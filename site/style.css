@@ -37,7 +37,9 @@ h1, h2, h3, hgroup p, .attendee-name { overflow-wrap: anywhere }
 }
 
 .agenda-item { display: flex; flex: 1; align-items: center; gap: 0.5rem; min-width: 0 }
-.agenda-item strong { flex: 1; overflow-wrap: anywhere }
+.agenda-item > div { flex: 1; overflow-wrap: anywhere }
+.rule-labels { display: flex; flex-wrap: wrap; gap: 0.25rem; margin-top: 0.15rem }
+.rule-labels > .badge { max-width: 100%; height: auto; white-space: normal }
 .new-item { max-width: none; display: grid; grid-template-columns: minmax(0, 1fr) 5.5rem auto; gap: 0.75rem; align-items: start }
 .new-item > button { margin-top: 1.6rem }
 

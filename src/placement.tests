@@ -2,15 +2,17 @@
 import calls { Edit, Seen }
 import tasks
 import test_tabs { BrowserTab, css }
-import server/scenarios { TestClient }
+import server/scenarios { TestClient, becomes_true, kill, start }
 import ./account { joined }
 import ./agenda { Topic }
+import ./attendees
 import ./feedback
 import ./helpers {
-  Team, add_item, admitted, adopting, create_meeting, item_called, items_of, mark_all, put_after,
-  put_in, sales_team, titles,
+  Team, add_item, admitted, adopting, create_meeting, id_of, item_called, items_of, leaves_at,
+  mark_all, renaming, put_after, put_in, sales_team, titles,
 }
 import ./main { play }
+import ./people { set_account_disabled }
 
 with scenarios
 
@@ -286,5 +288,78 @@ test "a group that ties with an earlier item goes after it" with test_tabs {
     move_to(ann, id, "Figures", 1)
     expect suggested(ann, id) == first_order
     expect verdict_and_price(leaving_tab(ann, id)) == [saves(25), costs(65)]
+  })
+}
+
+// Gives each item's name, and then its labels.
+fn labeled(tab: BrowserTab, list: Str) -> Text {
+  tab.texts(css("{list} :is(strong, .badge)")).join(", ")
+}
+
+test "an attendee sees the labels in both running orders" with test_tabs {
+  play(() => {
+    Team { id, cy, .. } = sales_with_rules()
+    tab = leaving_tab(cy, id)
+    closing = "Other business, Closing, Wrap-up, Closing"
+    expect labeled(tab, ".orders > :first-child")
+      == "Actions, Opening, Hiring, Figures, Discounts, After Figures, {closing}"
+    expect labeled(tab, ".orders > :last-child")
+      == "Actions, Opening, Figures, Discounts, After Figures, Hiring, {closing}"
+  })
+}
+
+test "rules last through a removal, a rename, a new chair and a restart" with test_tabs {
+  play(() => {
+    Team { id, ann, bo, .. } = sales_with_rules()
+    put_after(ann, id, "Figures", "Hiring")
+    tab = ann.open_tab("/meetings/{id}?section=agenda")
+    tab.click("Remove Figures")
+    tab.click("Remove it")
+    expect labeled(tab, ".agenda-item")
+      == "Actions, Opening, Hiring, Discounts, After Hiring, Other business, Closing, Wrap-up, Closing"
+    expect suggested(bo, id) == titles(bo, id) and leaves_at(bo, id) == 20
+
+    _ = ann.send(renaming(id, item_called(ann, id, "Hiring"), "Staffing"))
+    expect becomes_true(2s, () => tab.is_visible("After Staffing"))
+
+    items = items_of(ann, id)
+    set_account_disabled("Di", true)
+    expect ann.send(Server.attendees.hand_over(id, id_of(ann, id, "Di"))) fails e
+      and e.message == "That person's account is disabled."
+    ann.send(Server.attendees.hand_over(id, id_of(ann, id, "Bo")))
+    kill()
+    start([])
+    expect items_of(bo, id) == items
+
+    bo.send(Server.agenda.drop_rule(id, items[2].id, items[1].id))
+    for item in items { put_in(bo, id, item.title, :main) }
+    expect leaving_tab(bo, id).count(css(".rule-labels")) == 0
+  })
+}
+
+test "adopting keeps the rules, and an Undo that would break a newer one is refused"
+    with test_tabs {
+  play(() => {
+    Team { id, ann, .. } = sales_with_rules()
+    tab = leaving_tab(ann, id)
+    tab.click("Use the suggested order")
+    expect labeled(tab, ".orders > :first-child")
+      == "Actions, Opening, Figures, Discounts, After Figures, Hiring, Other business, Closing, Wrap-up, Closing"
+
+    put_after(ann, id, "Hiring", "Discounts")
+    tab.click("Undo")
+    expect tab.is_visible("“Hiring” has to come after “Discounts”.")
+    expect titles(ann, id) == "Actions Figures Discounts Hiring Other business Wrap-up"
+  })
+}
+
+test "a row that's moved too far is explained, and goes back" with test_tabs {
+  play(() => {
+    Team { id, ann, .. } = sales_with_rules()
+    tab = ann.open_tab("/meetings/{id}?section=agenda")
+    tab.focus(css("li:nth-child(4) > button"))
+    for key in ["space", "up", "space"] { tab.press(key) }
+    expect tab.has_text(css("body"), discounts_too_early)
+    expect tab.texts(css(".agenda-item strong")).join(" ") == first_order
   })
 }

@@ -8,6 +8,7 @@ import ../../src/agenda
 import ../../src/meetings { Overview }
 import ./item_forms { ItemEditor, NewItemForm }
 import ./meeting_forms { DeleteMeetingButton, MeetingSettings }
+import ./rule_labels { RuleLabels }
 import ./wording
 
 pub view AgendaPanel(meeting: Overview) {
@@ -55,16 +56,18 @@ view SortableItems(meeting: Overview) {
     by_handle_only
     on.move={move_item(value)}
   >
-    view row(item) { <ItemRow meeting_id={meeting.id} item={item}/> }
+    view row(item) {
+      <ItemRow meeting_id={meeting.id} item={item} items={meeting.items}/>
+    }
   </Sortable>
 }
 
-view ItemRow(meeting_id: Text, item: Item) {
+view ItemRow(meeting_id: Text, item: Item, items: List<Item>) {
   live decision = calls.deciding_on(item)
   var is_editing = false
 
   <div class="agenda-item">
-    <strong>{item.title}</strong>
+    <div><strong>{item.title}</strong><RuleLabels item={item} agenda={items}/></div>
     <span class="muted number">{wording.minutes(item.minutes)}</span>
     <button class="ghost icon" aria-label="Edit {item.title}" on.click={@is_editing = true}>
       <Icon name={icons.pencil}/>

@@ -5,6 +5,7 @@ import ../../share/details { Details }
 import ../../share/items { Item }
 import ../../src/report { Person, Report }
 import ./copying
+import ./rule_labels { RuleLabels }
 import ./timeline { ExitSign }
 import ./wording
 
@@ -32,7 +33,7 @@ pub view RunningOrder(kind: OrderKind, details: Details, report: Report) {
     <ol class="running-order">
       for i, line in @lines key i {
         match line {
-          :slot(starts, item) => <Slot starts={starts} item={item}/>
+          :slot(starts, item) => <Slot starts={starts} item={item} agenda={report.current}/>
           :exit(sentence) => <ExitSign>{sentence}</ExitSign>
         }
       }
@@ -40,10 +41,10 @@ pub view RunningOrder(kind: OrderKind, details: Details, report: Report) {
   </section>
 }
 
-view Slot(starts: Text, item: Item) {
+view Slot(starts: Text, item: Item, agenda: List<Item>) {
   <li class="slot">
     <time>{starts}</time>
-    <div><strong>{item.title}</strong></div>
+    <div><strong>{item.title}</strong><RuleLabels item={item} agenda={agenda}/></div>
     <span class="muted number">{wording.minutes(item.minutes)}</span>
   </li>
 }
