@@ -40,6 +40,9 @@ h1, h2, h3, hgroup p, .attendee-name { overflow-wrap: anywhere }
 .agenda-item > div { flex: 1; overflow-wrap: anywhere }
 .rule-labels { display: flex; flex-wrap: wrap; gap: 0.25rem; margin-top: 0.15rem }
 .rule-labels > .badge { max-width: 100%; height: auto; white-space: normal }
+.rules-editor .segmented { display: flex; width: 100% }
+.rules-editor .segmented > button { flex: 1 }
+.earlier-items { display: grid; grid-template-columns: minmax(0, 1fr); gap: 0.35rem }
 .new-item { max-width: none; display: grid; grid-template-columns: minmax(0, 1fr) 5.5rem auto; gap: 0.75rem; align-items: start }
 .new-item > button { margin-top: 1.6rem }
 
@@ -55,6 +58,8 @@ h1, h2, h3, hgroup p, .attendee-name { overflow-wrap: anywhere }
 .slot time { width: 4.5rem; color: var(--muted-foreground); font-variant-numeric: tabular-nums }
 .slot time + div { display: grid; flex: 1 1 9rem; overflow-wrap: anywhere }
 @media (max-width: 40rem) {
+  .agenda-item { flex-wrap: wrap; justify-content: end; gap: 0 }
+  .agenda-item > div { flex-basis: 7rem; padding-inline-end: 0.5rem }
   .marks { display: flex; width: 100% }
   .marks > button { flex: 1 }
 

@@ -2,7 +2,7 @@
 import calls { Edit, Seen }
 import tasks
 import test_tabs { BrowserTab, css }
-import server/scenarios { TestClient, becomes_true, kill, start }
+import server/scenarios { TestClient, becomes_true, kill, start, wait }
 import ./account { joined }
 import ./agenda { Topic }
 import ./attendees
@@ -361,5 +361,67 @@ test "a row that's moved too far is explained, and goes back" with test_tabs {
     for key in ["space", "up", "space"] { tab.press(key) }
     expect tab.has_text(css("body"), discounts_too_early)
     expect tab.texts(css(".agenda-item strong")).join(" ") == first_order
+  })
+}
+
+test "the chair sets and drops rules on a phone, and is told why a part is refused" with test_tabs {
+  play(() => {
+    Team { id, ann, .. } = sales_team()
+    tab = ann.open_tab("/meetings/{id}?section=agenda")
+    tab.resize(390, 800)
+    for (title, part) in [
+      ("Actions", "Opening"), ("Other business", "Closing"), ("Wrap-up", "Closing"),
+    ] {
+      tab.click("Rules for {title}")
+      tab.click(part)
+      tab.click("Done")
+    }
+
+    tab.click("Rules for Discounts")
+    tab.click("Comes after")
+    expect tab.texts(css("[role=option]")) == ["Actions", "Hiring", "Figures"]
+    tab.click(css("[role=option]", text: "Figures"))
+    tab.click("Opening")
+    expect tab.is_visible(discounts_too_early)
+    expect tab.texts(css("dialog [aria-pressed=true]")) == ["Main part"]
+    expect labeled(tab, ".agenda-item")
+      == "Actions, Opening, Hiring, Figures, Discounts, After Figures, Other business, Closing, Wrap-up, Closing"
+
+    tab.click(css(".chip-remove"))
+    expect waits_for(ann, id, "Discounts").is_empty() and titles(ann, id) == first_order
+  })
+}
+
+test "the chair sets rules by keyboard, and keeps their place when the row moves" with test_tabs {
+  play(() => {
+    Team { id, ann, .. } = sales_team()
+    tab = ann.open_tab("/meetings/{id}?section=agenda")
+    tab.focus("Rules for Figures")
+    for key in ["enter", "tab", "tab", "space", "tab", "w", "r", "enter"] { tab.press(key) }
+    expect waits_for(ann, id, "Figures") == ["Wrap-up"]
+    for key in ["h", "i", "enter", "tab", "enter"] { tab.press(key) }
+    expect labeled(tab, "li:last-child .agenda-item")
+      == "Figures, Closing, After Hiring, After Wrap-up"
+    expect tab.is_focused("Rules for Figures")
+  })
+}
+
+test "quick choices on a slow connection show at once, and are saved after the dialog closes"
+    with test_tabs {
+  play(() => {
+    Team { id, ann, .. } = sales_with_rules()
+    tab = ann.open_tab("/meetings/{id}?section=agenda")
+    tab.click("Rules for Discounts")
+    tab.set_network(:late_request(5s))
+    tab.click(css(".chip-remove"))
+    for title in ["Hiring", "Actions"] {
+      tab.type("Comes after", title)
+      tab.press("enter")
+    }
+
+    expect tab.count(css(".chip")) == 2 and not tab.has_text(css(".multi-select"), "Figures")
+    tab.click("Done")
+    wait(25s)
+    expect waits_for(ann, id, "Discounts") == ["Actions", "Hiring"]
   })
 }

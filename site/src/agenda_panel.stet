@@ -1,4 +1,4 @@
-// Where the chair lists a meeting's items and puts them in order.
+// Where the chair lists a meeting's items, puts them in order and gives them placement rules.
 import calls
 import icons { Icon }
 import extra/sortable { Sortable }
@@ -9,6 +9,7 @@ import ../../src/meetings { Overview }
 import ./item_forms { ItemEditor, NewItemForm }
 import ./meeting_forms { DeleteMeetingButton, MeetingSettings }
 import ./rule_labels { RuleLabels }
+import ./rules_editor { RulesEditor }
 import ./wording
 
 pub view AgendaPanel(meeting: Overview) {
@@ -41,6 +42,7 @@ view SortableItems(meeting: Overview) {
   live order =
     Server.agenda.reorder.pending_for(meeting.id)?.order else meeting.items.map(item => item.id)
   live shown = meeting.items.sorted_by(item => @order.find(item.id) else @order.size)
+  var placing_id: Text? = none
 
   fn move_item(move: sortable.Move<Text>) {
     var moved = copy @order
@@ -57,18 +59,31 @@ view SortableItems(meeting: Overview) {
     on.move={move_item(value)}
   >
     view row(item) {
-      <ItemRow meeting_id={meeting.id} item={item} items={meeting.items}/>
+      <ItemRow
+        meeting_id={meeting.id}
+        item={item}
+        items={meeting.items}
+        on.place={@placing_id = item.id}
+      />
     }
   </Sortable>
+
+  // This isn't in the item's row, which moves when its part changes.
+  if meeting.items.first_where(it => it.id == @placing_id) is some(placing) {
+    <RulesEditor meeting={meeting} item={placing} on.close={@placing_id = none}/>
+  }
 }
 
-view ItemRow(meeting_id: Text, item: Item, items: List<Item>) {
+view ItemRow(meeting_id: Text, item: Item, items: List<Item>, on.place) {
   live decision = calls.deciding_on(item)
   var is_editing = false
 
   <div class="agenda-item">
     <div><strong>{item.title}</strong><RuleLabels item={item} agenda={items}/></div>
     <span class="muted number">{wording.minutes(item.minutes)}</span>
+    <button class="ghost small" aria-label="Rules for {item.title}" on.click={on.place()}>
+      "Rules"
+    </button>
     <button class="ghost icon" aria-label="Edit {item.title}" on.click={@is_editing = true}>
       <Icon name={icons.pencil}/>
     </button>
