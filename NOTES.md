@@ -39,7 +39,7 @@ What's never broken:
 - A new item goes at the end of the main part. One that changes part goes as late in its new part as the rules allow, and the others keep their order. Choosing the part that it's already in moves nothing.
 - An item can only be made to come after one that's now earlier, in any part. A removed item gets the same refusal as a later one. Adding or dropping such a rule moves nothing, and repeating either is harmless.
 - A change of part, a reordering or an Undo that would break a rule is refused. The message names the first item that would be too early, and the first after it that it has to follow. Dragging never changes an item's part.
-- Placement rules last through renaming, new minutes, adopting and handing over. When an item is removed, each that was labeled as after it takes over its “After” rules, but not its part. Removing an item is refused if its own rules have changed since the chair saw it.
+- Placement rules last through renaming, new minutes, adopting and handing over. When an item is removed, each that was labeled as after it takes over its “After” rules, but not its part.
 - The rules' price is how much later people would leave in all under the suggestion than under the one that the current order would get with no rules. It only shows if it's above zero.
 - Someone who needs nothing is told that they can skip the meeting.
 - Totals are in person-minutes a week: ten minutes that three people don't need count as thirty.
@@ -53,7 +53,7 @@ What's never broken:
 - The chair can adopt only the suggestion that they were shown. If it or a placement rule has changed since, they're told.
 - Times are on the meeting's own clock, and aren't converted between time zones. One that's past midnight says so.
 - An agenda has up to 50 items, each of 1 to 240 minutes. Names of meetings and items have up to 80 characters, and no two items in a meeting can be given the same one. Case, spacing and invisible characters don't make a name different, but splitting a word or joining two does.
-- A name that shows as nothing gets the message that an empty one does. One that's already saved stays, but editing that item or meeting, even just its minutes or time, takes a proper name.
+- A name that shows as nothing gets the message that an empty one does. One that's already saved stays, but editing that item or meeting, even just its minutes or time, takes a proper name. Changing such an item's placement rules doesn't.
 
 Settled by the owner:
 - The brief's order is always suggested, with a warning when it costs time.

@@ -28,3 +28,5 @@ pub table Mark | label: Str {
 pub fn length(order: [Item]) -> Int { order.sum(item => item.minutes) }
 
 pub fn has_rules(item: Item) -> Bool { item.part is not :main or not item.comes_after.is_empty() }
+
+pub fn without_rules(item: Item) -> Item { Item { ..item, part: :main, comes_after: [] } }

@@ -2,7 +2,7 @@
 import calls { Edit, Seen }
 import server/backend { Tx, User }
 import ../share/details { Title }
-import ../share/items { Item, Minutes, Part }
+import ../share/items { Item, Minutes, Part, without_rules }
 import ./access { Viewer }
 import ./naming
 import ./placement { inserted, is_as_late_as_allowed, is_bridged, keeps_rules, only_rule_differs }
@@ -87,7 +87,7 @@ export mutation remove(user: User, edit db: State, meeting_id: Text, seen: Seen<
   claim if succeeds { only_agenda_differs(old db, db, meeting_id) }
   claim if succeeds {
     any i in 0..before.size {
-      before[i] == seen.value
+      without_rules(before[i]) == without_rules(seen.value)
         and is_bridged(saved_agenda(db, meeting_id), before.without(i), before[i])
     }
   }
@@ -96,7 +96,9 @@ export mutation remove(user: User, edit db: State, meeting_id: Text, seen: Seen<
   var items = copy viewer.meeting.items
   at = position_of(items, seen.value.id)
   removed = items.remove(at)
-  seen.check_unchanged(removed)
+
+  // The chair decides on its name and minutes, and not on its rules.
+  seen.check_unchanged(Item { ..seen.value, title: removed.title, minutes: removed.minutes })
   save(edit db, viewer, placement.bridged(items, removed))
 }
 

@@ -88,10 +88,6 @@ fn sales_with_rules() -> Team {
 const discounts_too_early = "“Discounts” has to come after “Figures”."
 const not_earlier = "Choose an item that's earlier on the agenda."
 
-fn remove_item(chair: TestClient, meeting_id: Str, title: Str) {
-  chair.send(Server.agenda.remove(meeting_id, Seen.of(item_called(chair, meeting_id, title))))
-}
-
 fn waits_for(asker: TestClient, meeting_id: Str, title: Str) -> List<Text> {
   ids = item_called(asker, meeting_id, title).comes_after
   items_of(asker, meeting_id).filter(it => ids.has(it.id)).map(it => Text(it.title))
@@ -151,10 +147,9 @@ test "what came after a removed item takes over its rules, and it can't be chose
     for title in ["Actions", "Hiring"] { put_after(ann, id, "Figures", title) }
     put_after(ann, id, "Discounts", "Actions")
     put_after(ann, id, "Wrap-up", "Discounts")
-    expect ann.send(Server.agenda.remove(id, Seen.of(items[2]))) fails e
-      and e.code == "changed_elsewhere"
 
-    remove_item(ann, id, "Figures")
+    // It's the saved rules that are passed on, though this screen hasn't shown them.
+    ann.send(Server.agenda.remove(id, Seen.of(items[2])))
     expect waits_for(ann, id, "Discounts") == ["Actions", "Hiring"]
     expect waits_for(ann, id, "Wrap-up") == ["Discounts"]
     expect waits_for(ann, id, "Other business").is_empty()
@@ -423,5 +418,18 @@ test "quick choices on a slow connection show at once, and are saved after the d
     tab.click("Done")
     wait(25s)
     expect waits_for(ann, id, "Discounts") == ["Actions", "Hiring"]
+  })
+}
+
+test "an item can be removed straight after its rules have been changed" with test_tabs {
+  play(() => {
+    Team { id, ann, .. } = sales_with_rules()
+    tab = ann.open_tab("/meetings/{id}?section=agenda")
+    for title in ["Figures", "Discounts"] {
+      tab.click("Remove {title}")
+      tab.click("Remove it")
+    }
+
+    expect titles(ann, id) == "Actions Hiring Other business Wrap-up"
   })
 }

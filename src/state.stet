@@ -5,7 +5,7 @@ import server/private_rows { Private }
 import server/saved_state
 import server/store
 import ../share/details { Details }
-import ../share/items { Item }
+import ../share/items { Item, without_rules }
 import ../share/visible { is_visible }
 import ./placement
 import ./roles { Role }
@@ -205,9 +205,7 @@ pub State is saved_state.Stored {
 }
 
 // Changing an item's placement rules doesn't count as editing it.
-fn is_unedited(item: Item, was: Item) -> Bool {
-  item.id == was.id and item.title == was.title and item.minutes == was.minutes
-}
+fn is_unedited(item: Item, was: Item) -> Bool { without_rules(item) == without_rules(was) }
 
 fn has_tidy_rules(items: [Item]) -> Bool {
   items.all(item => {

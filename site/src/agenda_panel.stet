@@ -3,7 +3,7 @@ import calls
 import icons { Icon }
 import extra/sortable { Sortable }
 import widgets/dialog
-import ../../share/items { Item, length }
+import ../../share/items { Item, length, without_rules }
 import ../../src/agenda
 import ../../src/meetings { Overview }
 import ./item_forms { ItemEditor, NewItemForm }
@@ -75,7 +75,8 @@ view SortableItems(meeting: Overview) {
 }
 
 view ItemRow(meeting_id: Text, item: Item, items: List<Item>, on.place) {
-  live decision = calls.deciding_on(item)
+  // Removing another item can change this one's rules, which mustn't pass for someone else's edit.
+  live decision = calls.deciding_on(without_rules(item))
   var is_editing = false
 
   <div class="agenda-item">
