@@ -1,9 +1,9 @@
 // Plays generated histories on the server and on a plain model, and compares what each person is
 // shown after every step. The proofs take one call at a time, so this is for how calls combine.
 import calls { Edit, Seen }
-import server/scenarios { TestClient, kill, start }
+import server/scenarios { Reply, TestClient, kill, start }
 import ../share/details { Title }
-import ../share/items { Mark, Minutes }
+import ../share/items { Item, Mark, Minutes, Part }
 import ./account { joined, signed_in }
 import ./agenda { Topic }
 import ./attendees
@@ -13,8 +13,8 @@ import ./main { play }
 import ./marks
 import ./meetings
 import ./people { set_account_disabled }
-import ./report { Report, Totals }
-import ./schedule { Stay }
+import ./report { Report, Sheet, Totals, build }
+import ./schedule { Marking, Stay }
 
 with scenarios
 
@@ -27,23 +27,78 @@ type Who = Int where 0 <= it <= 2
 type Place = Int where 0 <= it <= 5
 type Length = Int where 1 <= it <= 6
 
-data Slot { title: Title, minutes: Minutes, marks: [Mark?; 3] }
+// `number` is the step that added it, and `waits_for` holds other slots' numbers.
+data Slot {
+  number: Int,
+  title: Title,
+  minutes: Minutes,
+  marks: [Mark?; 3],
+  part: Part = :main,
+  waits_for: List<Int> = [],
+}
+
 data Model { slots: List<Slot> = [], present: List<Who> = [0, 1, 2], chair: Who = 0 }
 
 fn Slot.is_needed_by(self, who: Who) -> Bool { @marks[who] != :nice and @marks[who] != :useless }
 
-fn Model.rate(self, slot: Slot) -> F64 {
-  F64(@present.count(who => slot.is_needed_by(who))) / F64(slot.minutes)
+fn Model.rate(self, group: [Slot]) -> F64 {
+  needs = group.sum(slot => @present.count(who => slot.is_needed_by(who)))
+  F64(needs) / F64(group.sum(slot => slot.minutes))
 }
 
 // Keeps picking the first of the best items that are left.
-fn Model.suggestion(self) -> List<Slot> {
+fn Model.suggestion_without_rules(self) -> List<Slot> {
   var left = copy @slots, picked = List<Slot>()
-  while left.find_where(slot => left.all(other => @rate(slot) >= @rate(other))) is some(best) {
+  while left.find_where(slot => left.all(other => @rate([slot]) >= @rate([other]))) is some(best) {
     picked.push(left.remove(best))
   }
 
   picked
+}
+
+fn is_in_group(slot: Slot, owner: Slot, left: [Slot]) -> Bool {
+  slot == owner or left.any(it => owner.waits_for.has(it.number) and is_in_group(slot, it, left))
+}
+
+// Keeps picking the first of the best groups that are left in the main part.
+fn Model.suggestion(self) -> List<Slot> {
+  var left = @slots.filter(it => it.part is :main)
+  var picked = @slots.filter(it => it.part is :opening)
+  while not left.is_empty() {
+    groups = left.map(owner => left.filter(slot => is_in_group(slot, owner, left)))
+    best = groups.first_where(group => groups.all(other => @rate(group) >= @rate(other)))
+      else panic("one is best")
+    picked += best
+    left.retain(slot => not best.has(slot))
+  }
+
+  picked + @slots.filter(it => it.part is :closing)
+}
+
+// Gives a message for each rule that the order breaks.
+fn complaints(slots: [Slot]) -> List<Text> {
+  var found = List<Text>()
+  for i, slot in slots {
+    for later in slots[i + 1..] {
+      is_in_later_part =
+        (slot.part, later.part) is (:main, :opening) | (:closing, :opening) | (:closing, :main)
+      if is_in_later_part or slot.waits_for.has(later.number) {
+        found.push("“{slot.title}” has to come after “{later.title}”.")
+      }
+    }
+  }
+
+  found
+}
+
+// Tries every place, from the last to the first.
+fn placed_last(others: [Slot], slot: Slot) -> List<Slot>? {
+  for at in reverse 0..others.size + 1 {
+    tried = others[..at] + [slot] + others[at..]
+    if complaints(tried).is_empty() { return tried }
+  }
+
+  none
 }
 
 // They stay for as long as something that they need is still to come.
@@ -72,6 +127,11 @@ fn Model.totals(self) -> Totals {
   totals
 }
 
+fn Model.price(self) -> Int {
+  @present.sum(who => sit_through(@suggestion(), who).leaves_at)
+    - @present.sum(who => sit_through(@suggestion_without_rules(), who).leaves_at)
+}
+
 // ## Taking a step on both
 
 type Step =
@@ -81,6 +141,9 @@ type Step =
   | respell_item(Place)
   | remove_item(Place)
   | move_to_top(Place)
+  | set_part(Place, Part)
+  | add_rule(Place, earlier: Place)
+  | drop_rule(Place, earlier: Place)
   | adopt
   | join(Who)
   | leave(Who)
@@ -109,18 +172,26 @@ fn Trial.take_step(edit self, step: Step) {
   match step {
     :mark(_, _, _) | :edit_item(_, _, _) | :respell_item(_) | :remove_item(_) | :move_to_top(_)
       if items.is_empty() => {}
+    :set_part(_, _) | :add_rule(_, _) | :drop_rule(_, _) if items.is_empty() => {}
     :mark(who, place, mark) => @mark(who, place % items.size, mark)
     :add_item(minutes, choices) => {
       add_item(chair, id, title, minutes)
-      @model.slots.push(Slot { title, minutes, marks: [none, none, none] })
-      for who, mark in choices { @mark(who, items.size, mark) }
+      at = @model.slots.count(slot => slot.part is not :closing)
+      @model.slots.insert(at, Slot {
+        number: @steps_taken,
+        title,
+        minutes,
+        marks: [none, none, none],
+      })
+
+      for who, mark in choices { @mark(who, at, mark) }
     }
     :edit_item(place, minutes, is_renamed) => {
       edit slot = @model.slots[place % items.size]
       slot.minutes = minutes
 
       // Nobody has said what they think of it under this name.
-      if is_renamed { slot = Slot { title, minutes, marks: [none, none, none] } }
+      if is_renamed { (slot.title, slot.marks) = (title, [none, none, none]) }
 
       item = items[place % items.size]
       seen = Topic { title: item.title, minutes: item.minutes }
@@ -135,12 +206,37 @@ fn Trial.take_step(edit self, step: Step) {
     }
     :remove_item(place) => {
       chair.send(Server.agenda.remove(id, Seen.of(items[place % items.size])))
-      _ = @model.slots.remove(place % items.size)
+      gone = @model.slots.remove(place % items.size)
+      for edit slot in @model.slots {
+        if slot.waits_for.has(gone.number) { slot.waits_for += gone.waits_for }
+      }
     }
     :move_to_top(place) => {
       seen = items.map(item => item.id)
-      chair.send(Server.agenda.reorder(id, seen, moved_to_top(seen, place % items.size)))
-      @model.slots = moved_to_top(@model.slots, place % items.size)
+      reply =
+        chair.post_call(Server.agenda.reorder(id, seen, moved_to_top(seen, place % items.size)))
+      moved = moved_to_top(@model.slots, place % items.size)
+      expect_answer(reply, complaints(moved))
+      if complaints(moved).is_empty() { @model.slots = moved }
+    }
+    :set_part(place, part) => {
+      at = place % items.size
+      @model.set_part(at, part, chair.post_call(Server.agenda.set_part(id, items[at].id, part)))
+    }
+    :add_rule(place, other_place) => {
+      (at, other) = (place % items.size, other_place % items.size)
+      reply = chair.post_call(Server.agenda.add_rule(id, items[at].id, items[other].id))
+      expect_answer(
+        reply,
+        if other < at { [] } else { ["Choose an item that's earlier on the agenda."] },
+      )
+      if other < at { @model.slots[at].waits_for.push(@model.slots[other].number) }
+    }
+    :drop_rule(place, other_place) => {
+      (at, other) = (place % items.size, other_place % items.size)
+      chair.send(Server.agenda.drop_rule(id, items[at].id, items[other].id))
+      dropped = @model.slots[other].number
+      @model.slots[at].waits_for.retain(number => number != dropped)
     }
     :adopt => {
       chair.send(adopting(chair, id))
@@ -165,6 +261,32 @@ fn Trial.take_step(edit self, step: Step) {
       start([])
     }
   }
+}
+
+// A change is refused with one of these reasons, or accepted if there are none.
+fn expect_answer(reply: Reply, reasons: List<Text>) {
+  expect reply.status() == if reasons.is_empty() { 200 } else { 400 }
+  expect reasons.is_empty() or reasons.has(reply.text_at("message"))
+}
+
+fn Model.set_part(edit self, at: Int, part: Part, reply: Reply) {
+  slot = Slot { ..@slots[at], part }
+  others = @slots[..at] + @slots[at + 1..]
+  if placed_last(others, slot) is some(moved) {
+    expect_answer(reply, [])
+    if @slots[at].part != part { @slots = moved }
+    return
+  }
+
+  // The refusal names one of the item's own "after" rules, either way round.
+  ahead = others.filter(it => slot.waits_for.has(it.number) and Int(it.part) > Int(part))
+  behind = others.filter(it => it.waits_for.has(slot.number) and Int(it.part) < Int(part))
+  expect reply.status() == 400
+  expect_answer(
+    reply,
+    ahead.map(it => "“{slot.title}” has to come after “{it.title}”.")
+      + behind.map(it => "“{it.title}” has to come after “{slot.title}”."),
+  )
 }
 
 fn moved_to_top<T: Copy + Owned>(all: [T], at: Int) -> List<T> {
@@ -228,7 +350,13 @@ fn Model.compare(self, report: Report) {
   expect report.current.map(it => (it.title, it.minutes))
     == @slots.map(it => (it.title, it.minutes))
   expect report.suggested.map(it => it.title) == @suggestion().map(it => it.title)
-  expect report.totals == @totals()
+  for i, item in report.current {
+    expect item.part == @slots[i].part
+    expect report.current.map(it => item.comes_after.has(it.id))
+      == @slots.map(it => @slots[i].waits_for.has(it.number))
+  }
+
+  expect report.totals == @totals() and report.price == @price()
   expect report.people.sorted_by(it => it.name[..]).map(it => (it.name, it.current, it.suggested))
     == @present.sorted()
       .map(who => (names[who], sit_through(@slots, who), sit_through(@suggestion(), who)))
@@ -287,4 +415,62 @@ test "someone's marks still fit when they come back to an agenda that has change
       trial.compare()
     }
   })
+}
+
+type FullOpening = [(Length, [Mark?; 3]); 6]
+type Rounds = [(Place, Place, Part, Step); 6]
+
+// Rules seldom meet one another in the histories above, so these are thick with them.
+test "the server agrees with the model on an agenda with many rules" (
+  opening: FullOpening,
+  rounds: Rounds,
+) {
+  set_time_limit(5m)
+  play(() => {
+    var trial = new_trial(names.map(name => joined(name)))
+    for (minutes, choices) in opening { trial.take_step(:add_item(minutes, choices)) }
+    for (a, b, _, _) in rounds { trial.take_step(:add_rule(max(a, b), min(a, b))) }
+    for (place, _, part, step) in rounds {
+      trial.take_step(:set_part(place, part))
+      trial.take_step(step)
+      trial.compare()
+    }
+
+    for (_, place, _, _) in rounds[..3] {
+      trial.take_step(:remove_item(place))
+      trial.compare()
+    }
+  })
+}
+
+// With no server to start, this can try hundreds of agendas.
+test "a report agrees with the model, whatever waits for what" (
+  opening: FullOpening,
+  rules: [(Place, Place); 5],
+) {
+  var model = Model {}
+  for number, (minutes, choices) in opening {
+    earlier =
+      rules.filter(((a, b)) => a != b and max(a, b) == number).map(((a, b)) => Int(min(a, b)))
+    title = Title.of("Item {number}") else never
+    model.slots.push(Slot { number, title, minutes, marks: choices, waits_for: earlier })
+  }
+
+  items = model.slots.map(slot => Item {
+    id: "{slot.number}",
+    title: slot.title,
+    minutes: slot.minutes,
+    comes_after: slot.waits_for.map(number => "{number}"),
+  })
+
+  var sheets = names.map(name => Sheet { person_id: name, name, is_you: false, marks: Map() })
+  for slot in model.slots {
+    for who, choice in slot.marks {
+      if choice is some(mark) {
+        sheets[who].marks["{slot.number}"] = Marking { mark, item_title: slot.title }
+      }
+    }
+  }
+
+  model.compare(build(items, sheets))
 }
