@@ -6,7 +6,7 @@ import ../share/items { Item, Minutes, Part, without_rules }
 import ./access { Viewer }
 import ./naming
 import ./placement { inserted, is_as_late_as_allowed, is_bridged, keeps_rules, only_rule_differs }
-import ./promises { chairs, only_agenda_differs, saved_agenda }
+import ./promises { chairs, only_agenda_differs, only_placement_differs, saved_agenda }
 import ./state { Meeting, State }
 
 const max_items = 50
@@ -139,7 +139,7 @@ export mutation set_part(user: User, edit db: State, meeting_id: Text, id: Text,
   spec before = saved_agenda(old db, meeting_id)
   spec found = before.find_where(it => it.id == id)
   claim if succeeds {
-    only_agenda_differs(old db, db, meeting_id) and found is not none
+    only_placement_differs(old db, db, meeting_id) and found is not none
   }
 
   claim if succeeds and found is some(at) {
@@ -170,7 +170,7 @@ export mutation set_part(user: User, edit db: State, meeting_id: Text, id: Text,
 // Makes an item come after another.
 export mutation add_rule(user: User, edit db: State, meeting_id: Text, id: Text, earlier_id: Text) {
   spec before = saved_agenda(old db, meeting_id)
-  claim if succeeds { only_agenda_differs(old db, db, meeting_id) }
+  claim if succeeds { only_placement_differs(old db, db, meeting_id) }
   claim if succeeds {
     only_rule_differs(before, saved_agenda(db, meeting_id), id, earlier_id, true)
   }
@@ -200,7 +200,7 @@ export mutation drop_rule(
   earlier_id: Text,
 ) {
   spec before = saved_agenda(old db, meeting_id)
-  claim if succeeds { only_agenda_differs(old db, db, meeting_id) }
+  claim if succeeds { only_placement_differs(old db, db, meeting_id) }
   claim if succeeds {
     only_rule_differs(before, saved_agenda(db, meeting_id), id, earlier_id, false)
   }
@@ -219,6 +219,10 @@ export mutation drop_rule(
 fn in_order(items: [Item], order: [Text]) -> List<Item> {
   proved require is_permutation(order, items.map(item => item.id))
   claim succeeds and result.map(item => item.id) == order
+  claim if succeeds {
+    identical(result, order.filter_map(id => with_id(items, id)))
+  }
+
   claim if succeeds and items.all_distinct(item => item.id) { is_permutation(result, items) }
 
   reordered = order.map(id => items[position_of(items, id)])

@@ -9,7 +9,14 @@ pub fn broken_pair(order: [Item]) -> (Item, Item)? {
   }
 
   for i, item in order {
-    for other in order[i + 1..] {
+    invariant every a in 0..i {
+      every b in a + 1..order.size { not has_to_follow(order[a], order[b]) }
+    }
+
+    for j in i + 1..order.size {
+      invariant every b in i + 1..j { not has_to_follow(item, order[b]) }
+
+      other = order[j]
       if Int(item.part) > Int(other.part) or item.comes_after.has(other.id) { return (item, other) }
     }
   }
@@ -111,4 +118,42 @@ pub spec fn only_rule_differs(
     } else {
       before[at].comes_after.has(other)
     })
+}
+
+pub proof fn join_keeps_rules(front: [Item], back: [Item]) {
+  claim keeps_rules(front + back)
+    == (keeps_rules(front) and keeps_rules(back) and every a in front {
+      every b in back { not has_to_follow(a, b) }
+    })
+}
+
+pub proof fn filter_keeps_rules(order: [Item], is_kept: fn(Item) -> Bool) {
+  claim if keeps_rules(order) { keeps_rules(order.filter(is_kept)) }
+}
+
+// The main part can be reordered by itself.
+pub proof fn parts_fit_together(order: [Item], main_part: [Item]) {
+  spec opening = items_in(order, :opening)
+  spec closing = items_in(order, :closing)
+  spec whole = opening + main_part + closing
+
+  require is_permutation(main_part, items_in(order, :main))
+
+  claim items_in(whole, :opening) == opening and items_in(whole, :closing) == closing
+  claim if keeps_rules(order) and keeps_rules(main_part) { keeps_rules(whole) }
+
+  prove every item in main_part { item.part is :main }
+  only_in(opening, :opening)
+  only_in(main_part, :main)
+  only_in(closing, :closing)
+  filter_keeps_rules(order, item => item.part == :opening)
+  filter_keeps_rules(order, item => item.part == :closing)
+  join_keeps_rules(opening, main_part)
+  join_keeps_rules(opening + main_part, closing)
+}
+
+proof fn only_in(items: [Item], part: Part) {
+  require every item in items { item.part == part }
+  claim identical(items_in(items, part), items)
+  claim every other: Part { other == part or items_in(items, other).size == 0 }
 }

@@ -37,6 +37,15 @@ pub spec fn only_agenda_differs(before: State, after: State, meeting_id: Str) ->
     and identical(after.marks, before.marks)
 }
 
+// The agenda has the same items, with the same names and minutes, and nobody's marks have changed.
+pub spec fn only_placement_differs(before: State, after: State, meeting_id: Str) -> Bool {
+  only_agenda_differs(before, after, meeting_id)
+    and is_permutation(
+      saved_agenda(after, meeting_id).map(it => (it.id, it.title, it.minutes)),
+      saved_agenda(before, meeting_id).map(it => (it.id, it.title, it.minutes)),
+    )
+}
+
 // The meeting's row is what `edited` makes of it. No other meeting's differs, and no marks do.
 pub spec fn only_row_differs(
   before: State,

@@ -63,6 +63,10 @@ pub fn build(current: [Item], sheets: [Sheet]) -> Report {
     suggested: people.sum(it => it.suggested.unneeded),
   }
 
+  prove every it in people {
+    it.current.unneeded - it.suggested.unneeded == it.current.leaves_at - it.suggested.leaves_at
+  }
+
   proof tallies_add_up(current, tallies, everyone, :nice, it => it.nice)
   proof tallies_add_up(current, tallies, everyone, :useless, it => it.useless)
   Report { current, suggested, people, tallies, totals, price }
@@ -73,9 +77,13 @@ fn price_of_rules(current: [Item], suggested: [Item], everyone: [Marks], names: 
 
   if not current.any(has_rules) { return 0 }
   plain = schedule.order_without_rules(current, everyone, names)
-  everyone.sum(marks => {
+  price = everyone.sum(marks => {
     schedule.leaving_minute(suggested, marks, names) - schedule.leaving_minute(plain, marks, names)
   })
+
+  prove is_order_without_rules(plain, current, everyone)
+  prove price == everyone.sum(marks => leaving_time(suggested, marks) - leaving_time(plain, marks))
+  price
 }
 
 // Once an item's name is edited, everyone's mark for it is compared with the new one.

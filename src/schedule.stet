@@ -24,6 +24,12 @@ pub spec fn is_waived(item: Item, marks: Marks) -> Bool {
   given_mark(item, marks) == :nice or given_mark(item, marks) == :useless
 }
 
+// Whether someone needs an item doesn't depend on its placement rules.
+pub proof fn rules_make_nothing_needed(item: Item, twin: Item, marks: Marks) {
+  require twin.id == item.id and twin.title == item.title
+  claim is_waived(twin, marks) == is_waived(item, marks)
+}
+
 pub spec fn end_of(order: [Item], position: Int) -> Int {
   order[..position + 1].sum(item => item.minutes)
 }
@@ -70,6 +76,7 @@ pub fn needs(marks: Marks, item: Item, names: KeyCache) -> Bool {
 
 pub fn leaving_minute(order: [Item], marks: Marks, names: KeyCache) -> Int {
   claim is_leaving_time(order, marks, result)
+  claim result == leaving_time(order, marks)
 
   var elapsed = 0, leaving = 0
   for item in order {
@@ -181,6 +188,8 @@ pub fn suggested_order(order: [Item], everyone: [Marks], names: KeyCache) -> Lis
     item => everyone.count(marks => needs(marks, item, names)),
   )
 
+  proof placement.filter_keeps_rules(order, item => item.part == :main)
+  proof placement.parts_fit_together(order, main_part)
   order.filter(item => item.part == :opening)
     + main_part
     + order.filter(item => item.part == :closing)
