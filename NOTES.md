@@ -1,7 +1,9 @@
 # Notes
 
 ## Open questions
-None. Those that the owner has settled are at the end.
+- **Should a mark carry on through a merge for someone who needs the merged item?** The ticket says that the kept item's marks carry on. But if Di needs Hiring and has called Discounts useless, merging Hiring into Discounts would then tell her to leave before Hiring is covered, against SPEC.md and rule 2. So for just those people, the mark waits to be confirmed, as after a rename (rules 3 and 21). Everyone else's carries on.
+
+Those that the owner has settled are at the end.
 
 ## Rules that always hold
 Who may see and do what:
@@ -13,9 +15,9 @@ Who may see and do what:
 - Staff and admins look after accounts. That gives them no way into a meeting, and they can't name a new chair.
 
 What's never broken:
-1. Only you can change your marks, and only while you attend the meeting. Not even the chair can, though marks go with an item or a meeting that the chair deletes, and wait to be confirmed after a rename.
+1. Only you can change your marks, and only while you attend the meeting. Not even the chair can, though marks go with an item or a meeting that the chair deletes, and wait to be confirmed after a rename, or a merge under rule 21.
 2. Your leaving time never comes before the end of an item that you need, in either order.
-3. Your mark counts just while the item has the name that you marked, apart from case, spacing and invisible characters. Any other item is treated as one that you need.
+3. Your mark counts just while the item has the name that you marked, apart from case, spacing and invisible characters, and rule 21 isn't holding it back. Any other item is treated as one that you need.
 4. You aren't kept past the last item that you need.
 5. The current and suggested orders both have every item once, and keep every placement rule: the opening, the main part and the closing run in that order, and an item is later than each that it has to come after.
 6. Only the chair can change a meeting, its agenda or its placement rules.
@@ -31,6 +33,9 @@ What's never broken:
 16. With no placement rules, the suggestion has the most needed per minute first, and no price.
 17. A placement rule never changes anyone's marks, or which items they need.
 18. The chair is never handed to a disabled account.
+19. A merge never changes how long the meeting takes, or the order of the items that remain.
+20. A refused merge changes nothing.
+21. After a merge, you need the kept item just if you needed either of the two, until you mark it again.
 
 ## Other rules
 - Marks stand from week to week, until their owner changes them. Pressing a chosen mark again clears it.
@@ -40,6 +45,10 @@ What's never broken:
 - An item can only be made to come after one that's now earlier, in any part. A removed item gets the same refusal as a later one. Adding or dropping such a rule moves nothing, and repeating either is harmless.
 - A change of part, a reordering or an Undo that would break a rule is refused. The message names the first item that would be too early, and the first after it that it has to follow. Dragging never changes an item's part.
 - Placement rules last through renaming, new minutes, adopting and handing over. When an item is removed, each that was labeled as after it takes over its “After” rules, but not its part.
+- The chair can merge an item into any other on its agenda, with no Undo. The kept item has its own name, part and place, and the minutes and “After” rules of both. Whatever came after the merged item comes after the kept one, and a rule between the two goes. The merged item's name is free again.
+- A merge is refused if it's of an item with itself, if the two come to over 240 minutes, or if either has been removed, renamed or given new minutes since the chair was asked. Respelling a name or changing a rule meanwhile doesn't stop it.
+- A merge moves nothing, so it's refused if the rules that it passes on wouldn't fit the current order. The message names the pair, as for a reordering.
+- The kept item's marks carry on. But “Nice to hear” or “Useless” stops counting for someone who needed the merged item or hadn't marked it, even if they had left the meeting. Your marks tells them why, and they can keep the mark. A mark that's given after a merge is for all that the item covers, and one from a screen that hadn't shown the merge counts as given before it.
 - The rules' price is how much later people would leave in all under the suggestion than under the one that the current order would get with no rules. It only shows if it's above zero.
 - Someone who needs nothing is told that they can skip the meeting.
 - Totals are in person-minutes a week: ten minutes that three people don't need count as thirty.
@@ -53,7 +62,7 @@ What's never broken:
 - The chair can adopt only the suggestion that they were shown. If it or a placement rule has changed since, they're told.
 - Times are on the meeting's own clock, and aren't converted between time zones. One that's past midnight says so.
 - An agenda has up to 50 items, each of 1 to 240 minutes. Names of meetings and items have up to 80 characters, and no two items in a meeting can be given the same one. Case, spacing and invisible characters don't make a name different, but splitting a word or joining two does.
-- A name that shows as nothing gets the message that an empty one does. One that's already saved stays, but editing that item or meeting, even just its minutes or time, takes a proper name. Changing such an item's placement rules doesn't.
+- A name that shows as nothing gets the message that an empty one does. One that's already saved stays, but editing that item or meeting, even just its minutes or time, takes a proper name, and so does merging another item into it. Changing such an item's placement rules doesn't, and nor does merging it into another.
 
 Settled by the owner:
 - The brief's order is always suggested, with a warning when it costs time.
