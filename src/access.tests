@@ -3,7 +3,9 @@ import server/access_test { Customer }
 import server/scenarios { TestClient, anonymous }
 import server/two_worlds
 import ./account { joined, signed_in }
-import ./helpers { add_item, admitted, adopting, create_meeting, id_of, items_of, mark_all }
+import ./helpers {
+  add_item, admitted, adopting, create_meeting, id_of, items_of, mark_all, merge_into,
+}
 import ./main { play }
 import ./people { invited }
 import ./attendees
@@ -101,8 +103,11 @@ fn set_up_meeting(name: Str) -> Customer {
   }
 }
 
-// The test can't make up an edit, an order or a rule that would be accepted, so this shows it some.
+// The test can't make up a merge, an edit, an order or a rule that would be accepted, so this shows
+// it some.
 fn change_agenda(chair: TestClient, id: Str, name: Str) {
+  add_item(chair, id, "{name} pay", 5)
+  merge_into(chair, id, "{name} pay", "{name} hiring")
   order = items_of(chair, id).map(item => item.id)
   chair.send(Server.agenda.reorder(id, order, order))
   chair.send(Server.agenda.add_rule(id, order[1], order[0]))

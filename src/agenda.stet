@@ -3,6 +3,7 @@ import calls { Edit, Seen }
 import server/backend { Tx, User }
 import ../share/details { Title }
 import ../share/items { Item, Minutes, Part, without_rules }
+import ../share/visible { is_visible }
 import ./access { Viewer }
 import ./naming
 import ./placement { inserted, is_as_late_as_allowed, is_bridged, keeps_rules, only_rule_differs }
@@ -100,6 +101,51 @@ export mutation remove(user: User, edit db: State, meeting_id: Text, seen: Seen<
   // The chair decides on its name and minutes, and not on its rules.
   seen.check_unchanged(Item { ..seen.value, title: removed.title, minutes: removed.minutes })
   save(edit db, viewer, placement.bridged(items, removed))
+}
+
+// What the chair was told of an item when they were asked about a merge.
+pub data SeenItem { id: Text, title: Title, minutes: Minutes }
+
+export mutation merge(
+  user: User,
+  edit db: State,
+  meeting_id: Text,
+  seen_merged: SeenItem,
+  seen_kept: SeenItem,
+) {
+  viewer = access.chair(db, user, meeting_id)
+  if seen_merged.id == seen_kept.id { fail calls.invalid("An item can't be merged into itself.") }
+  var items = copy viewer.meeting.items
+  merged = items.remove(position_if_unchanged(items, seen_merged))
+  at = position_if_unchanged(items, seen_kept)
+  if not is_visible(items[at].title) {
+    fail calls.invalid("Give that item a name before you merge another into it.")
+  }
+
+  items[at].minutes = Minutes.of(items[at].minutes + merged.minutes)
+    else fail calls.invalid("Together they'd take more than 240 minutes.")
+  order = placement.redirected(items, merged, seen_kept.id)
+  if placement.broken_pair(order) is some((item, other)) {
+    fail calls.invalid(
+      "If they're merged, “{item.title}” has to come after “{other.title}”. Change the order or the rules first."
+    )
+  }
+
+  save(edit db, viewer, order)
+}
+
+fn position_if_unchanged(items: [Item], seen: SeenItem) -> Int {
+  at = items.find_where(item => item.id == seen.id)
+    else fail calls.not_found("“{seen.title}” has been taken off the agenda, so nothing was merged.")
+  if not naming.is_same(items[at].title, seen.title) {
+    fail calls.invalid("“{seen.title}” is now called “{items[at].title}”, so nothing was merged.")
+  }
+
+  if items[at].minutes != seen.minutes {
+    fail calls.invalid("“{seen.title}” now takes {items[at].minutes} min, so nothing was merged.")
+  }
+
+  at
 }
 
 // Both orders are lists of ids. `seen` is the one that the chair began from.

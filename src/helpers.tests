@@ -5,7 +5,7 @@ import server/scenarios { TestClient }
 import ../share/details { Details, Title }
 import ../share/items { Item, Mark, Minutes, Part }
 import ./account { joined }
-import ./agenda { Topic }
+import ./agenda { SeenItem, Topic }
 import ./attendees
 import ./feedback { Proposal }
 import ./marks
@@ -65,6 +65,19 @@ pub fn put_after(chair: TestClient, meeting_id: Str, title: Str, earlier_title: 
 pub fn renaming(meeting_id: Str, item: Item, title: Title) -> ExportCall<Topic> {
   seen = Topic { title: item.title, minutes: item.minutes }
   Server.agenda.update(meeting_id, item.id, Edit.of(seen, Topic { ..seen, title }))
+}
+
+pub fn merging(meeting_id: Str, merged: Item, kept: Item) -> ExportCall<()> {
+  Server.agenda.merge(meeting_id, as_seen(merged), as_seen(kept))
+}
+
+fn as_seen(item: Item) -> SeenItem {
+  SeenItem { id: item.id, title: item.title, minutes: item.minutes }
+}
+
+pub fn merge_into(chair: TestClient, meeting_id: Str, title: Str, kept_title: Str) {
+  (item, kept) = (item_called(chair, meeting_id, title), item_called(chair, meeting_id, kept_title))
+  chair.send(merging(meeting_id, item, kept))
 }
 
 pub fn marking(meeting_id: Str, item: Item, mark: Mark?) -> ExportCall<()> {
@@ -157,4 +170,27 @@ pub fn sales_team() -> Team {
   }
 
   Team { id, ann, bo, cy, di }
+}
+
+pub fn suggested(asker: TestClient, meeting_id: Str) -> Text {
+  asker.send(Server.feedback.results(meeting_id)).suggested.map(it => Text(it.title)).join(" ")
+}
+
+pub fn sales_in_parts() -> Team {
+  team = sales_team()
+  put_in(team.ann, team.id, "Actions", :opening)
+  put_in(team.ann, team.id, "Other business", :closing)
+  put_in(team.ann, team.id, "Wrap-up", :closing)
+  team
+}
+
+pub fn sales_with_rules() -> Team {
+  team = sales_in_parts()
+  put_after(team.ann, team.id, "Discounts", "Figures")
+  team
+}
+
+pub fn waits_for(asker: TestClient, meeting_id: Str, title: Str) -> List<Text> {
+  ids = item_called(asker, meeting_id, title).comes_after
+  items_of(asker, meeting_id).filter(it => ids.has(it.id)).map(it => Text(it.title))
 }

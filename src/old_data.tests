@@ -9,8 +9,8 @@ import ./account { mailed_code, signed_in }
 import ./agenda
 import ./attendees
 import ./helpers {
-  add_item, adopting, create_meeting, id_of, items_of, leaves_at, marking, mondays_at_ten,
-  put_after, put_in, titles,
+  add_item, adopting, create_meeting, id_of, items_of, leaves_at, marking, merge_into,
+  mondays_at_ten, put_after, put_in, titles,
 }
 import ./main { play_with_files }
 import ./meetings { too_many_meetings }
@@ -93,6 +93,17 @@ test "old items are in the main part, and one whose name shows as nothing can be
     ann.send(Server.agenda.remove(id, Seen.of(items_of(ann, id)[1])))
     items = items_of(ann, id)
     expect titles(ann, id) == "parking \u{200e}" and items[1].comes_after == [items[0].id]
+  })
+}
+
+test "an item whose name shows as nothing can be merged into another, but can't be the one kept" {
+  play_on_old_store(() => {
+    ann = returning("ann")
+    id = ann.send(Server.meetings.mine())[0].id
+    expect merge_into(ann, id, "parking", "\u{200e}") fails e
+      and e.message == "Give that item a name before you merge another into it."
+    merge_into(ann, id, "\u{200e}", "parking")
+    expect items_of(ann, id).map(it => (it.title, it.minutes)) == [("parking", 15)]
   })
 }
 

@@ -8,7 +8,7 @@ import ./agenda { Topic }
 import ./attendees
 import ./feedback
 import ./helpers {
-  Team, adopting, id_of, items_of, marked_team, marking, mondays_at_ten, release_then_parking,
+  Team, adopting, id_of, items_of, marked_team, marking, merging, mondays_at_ten, release_then_parking,
 }
 import ./main { play }
 import ./marks
@@ -28,6 +28,7 @@ fn try_as_chair(caller: TestClient, team: Team) -> List<Reply> {
     caller.post_call(Server.agenda.add(id, lunch)),
     caller.post_call(Server.agenda.update(id, order[0], Edit.of(metrics, lunch))),
     caller.post_call(Server.agenda.remove(id, Seen.of(items[0]))),
+    caller.post_call(merging(id, items[0], items[1])),
     caller.post_call(Server.agenda.reorder(id, order, order.reversed())),
     caller.post_call(Server.agenda.set_part(id, order[0], :opening)),
     caller.post_call(Server.agenda.add_rule(id, order[1], order[0])),

@@ -47,6 +47,22 @@ pub fn bridged(others: [Item], removed: Item) -> List<Item> {
   })
 }
 
+// The kept item takes the merged one's place in each "after" rule, and a rule between them goes.
+pub fn redirected(others: [Item], merged: Item, kept_id: Str) -> List<Item> {
+  others.map(item => {
+    own = item.comes_after.filter(id => id != merged.id)
+    gained: List<Text> = if item.id == kept_id {
+      merged.comes_after.filter(id => id != kept_id)
+    } else if item.comes_after.has(merged.id) {
+      [kept_id]
+    } else {
+      []
+    }
+
+    Item { ..item, comes_after: own + gained.filter(id => not own.has(id)) }
+  })
+}
+
 // ## What the claims mean. None of this runs.
 
 pub spec fn has_to_follow(item: Item, other: Item) -> Bool {

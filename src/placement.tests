@@ -9,7 +9,7 @@ import ./attendees
 import ./feedback
 import ./helpers {
   Team, add_item, admitted, adopting, create_meeting, id_of, item_called, items_of, leaves_at,
-  mark_all, renaming, put_after, put_in, sales_team, titles,
+  mark_all, renaming, put_after, put_in, sales_in_parts, sales_team, sales_with_rules, suggested, titles, waits_for,
 }
 import ./main { play }
 import ./people { set_account_disabled }
@@ -18,24 +18,12 @@ with scenarios
 
 const first_order = "Actions Hiring Figures Discounts Other business Wrap-up"
 
-fn suggested(asker: TestClient, meeting_id: Str) -> Text {
-  asker.send(Server.feedback.results(meeting_id)).suggested.map(it => Text(it.title)).join(" ")
-}
-
 fn move_to(chair: TestClient, meeting_id: Str, title: Str, position: Int) {
   seen = items_of(chair, meeting_id).map(item => item.id)
   moved = item_called(chair, meeting_id, title).id
   var order = seen.filter(id => id != moved)
   order.insert(position, moved)
   chair.send(Server.agenda.reorder(meeting_id, seen, order))
-}
-
-fn sales_in_parts() -> Team {
-  team = sales_team()
-  put_in(team.ann, team.id, "Actions", :opening)
-  put_in(team.ann, team.id, "Other business", :closing)
-  put_in(team.ann, team.id, "Wrap-up", :closing)
-  team
 }
 
 test "an item that changes part goes to its end, and one that's already there stays put" {
@@ -79,19 +67,8 @@ test "an item can be moved within its part, but not out of it" {
   })
 }
 
-fn sales_with_rules() -> Team {
-  team = sales_in_parts()
-  put_after(team.ann, team.id, "Discounts", "Figures")
-  team
-}
-
 const discounts_too_early = "“Discounts” has to come after “Figures”."
 const not_earlier = "Choose an item that's earlier on the agenda."
-
-fn waits_for(asker: TestClient, meeting_id: Str, title: Str) -> List<Text> {
-  ids = item_called(asker, meeting_id, title).comes_after
-  items_of(asker, meeting_id).filter(it => ids.has(it.id)).map(it => Text(it.title))
-}
 
 test "adding or dropping a rule moves nothing, and repeating either is harmless" {
   play(() => {
