@@ -10,13 +10,19 @@ pub table Part | label: Str {
   closing      | "Closing"
 }
 
+// What a mark is given for: an item, under one name.
+pub data Subject { id: Text, title: Title }
+
 // `part` and `comes_after` are its placement rules. The second holds the ids of earlier items.
+// `absorbed` has those that were merged into it, directly or through others, as they were then
+// called. It's only ever added to, at its end.
 pub data Item {
   key id: Text,
   title: Title,
   minutes: Minutes,
   part: Part = :main,
   comes_after: List<Text> = [],
+  absorbed: List<Subject> = [],
 }
 
 pub table Mark | label: Str {
@@ -26,6 +32,11 @@ pub table Mark | label: Str {
 }
 
 pub fn length(order: [Item]) -> Int { order.sum(item => item.minutes) }
+
+// All that an item's slot covers.
+pub fn subjects_of(item: Item) -> List<Subject> {
+  [Subject { id: item.id, title: item.title }] + item.absorbed
+}
 
 pub fn has_rules(item: Item) -> Bool { item.part is not :main or not item.comes_after.is_empty() }
 

@@ -2,7 +2,7 @@
 import calls { Edit, Seen }
 import server/backend { Tx, User }
 import ../share/details { Title }
-import ../share/items { Item, Minutes, Part, without_rules }
+import ../share/items { Item, Minutes, Part, subjects_of }
 import ../share/visible { is_visible }
 import ./access { Viewer }
 import ./naming
@@ -88,7 +88,8 @@ export mutation remove(user: User, edit db: State, meeting_id: Text, seen: Seen<
   claim if succeeds { only_agenda_differs(old db, db, meeting_id) }
   claim if succeeds {
     any i in 0..before.size {
-      without_rules(before[i]) == without_rules(seen.value)
+      before[i].id == seen.value.id
+        and is_about(before[i], Topic { title: seen.value.title, minutes: seen.value.minutes })
         and is_bridged(saved_agenda(db, meeting_id), before.without(i), before[i])
     }
   }
@@ -124,6 +125,9 @@ export mutation merge(
 
   items[at].minutes = Minutes.of(items[at].minutes + merged.minutes)
     else fail calls.invalid("Together they'd take more than 240 minutes.")
+
+  // Nobody's marks are rewritten, so this is how a need for the merged item is still found.
+  items[at].absorbed += subjects_of(merged)
   order = placement.redirected(items, merged, seen_kept.id)
   if placement.broken_pair(order) is some((item, other)) {
     fail calls.invalid(

@@ -81,7 +81,7 @@ pub fn merge_into(chair: TestClient, meeting_id: Str, title: Str, kept_title: St
 }
 
 pub fn marking(meeting_id: Str, item: Item, mark: Mark?) -> ExportCall<()> {
-  Server.marks.set(item.id, meeting_id, item.title, mark)
+  Server.marks.set(item.id, meeting_id, item.title, mark, item.absorbed.size)
 }
 
 // Marks the agenda's items in their current order.

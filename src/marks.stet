@@ -2,12 +2,12 @@
 import calls
 import server/backend { User }
 import server/private_rows { Private }
-import ../share/items { Item, Mark }
+import ../share/items { Item, Mark, subjects_of }
 import ./access
 import ./agenda
 import ./naming
 import ./promises { attends, saved_agenda, saved_marks }
-import ./schedule { Marking, given_mark }
+import ./schedule { Marking, Marks, given_mark }
 import ./state { State }
 
 // `former_title` is what the item was called when it was marked, if it has been renamed since. Such
@@ -46,7 +46,8 @@ fn shown(item: Item, marking: Marking) -> OwnMark {
 }
 
 // A `mark` of none clears it. `seen_title` keeps someone from waiving an item that has become
-// something else since their screen was drawn.
+// something else since their screen was drawn. `seen_absorbed` is how many items had been merged
+// into it by then, and the mark is for those too, but not for any since.
 export mutation set(
   user: User,
   edit db: State,
@@ -54,6 +55,7 @@ export mutation set(
   meeting_id: Text,
   seen_title: Text,
   mark: Mark?,
+  seen_absorbed: Size = 0,
 ) {
   spec listed = saved_agenda(old db, meeting_id)
   spec before = saved_marks(old db, meeting_id, user.id)
@@ -88,10 +90,21 @@ export mutation set(
   var marks = viewer.own_marks(db)
 
   // Only their owner can change marks, so this is where those for removed items are dropped.
-  marks.retain((id, _) => id != item_id and items.any(it => it.id == id))
-  if mark is some(chosen) {
-    marks[item_id] = Marking { mark: chosen, item_title: item.title }
+  covered = Set.of(items.flat_map(it => subjects_of(it)).map(it => it.id))
+  marks.retain((id, _) => covered.has(id))
+  for i, subject in item.absorbed {
+    if i < seen_absorbed { put(edit marks, subject.id, subject.title, mark) }
   }
 
+  put(edit marks, item.id, item.title, mark)
+
   db.marks.put(viewer.seat(), Private(meeting_id, marks))
+}
+
+fn put(edit marks: Marks, id: Str, item_title: Str, mark: Mark?) {
+  if mark is some(chosen) {
+    marks[id] = Marking { mark: chosen, item_title }
+  } else {
+    _ = marks.swap_remove(id)
+  }
 }

@@ -1,14 +1,17 @@
 // Merging one item into another. helpers.tests has the items and marks that the figures come from.
 import calls { Edit, ExportCall, Seen }
 import tasks
-import server/scenarios { TestClient }
-import ../share/items { Item, Minutes, length }
+import server/scenarios { TestClient, kill, start }
+import ../share/details { Title }
+import ../share/items { Item, Mark, Minutes, length }
 import ./account { joined }
 import ./agenda { Topic }
+import ./attendees
 import ./feedback
 import ./helpers {
-  Team, add_item, create_meeting, item_called, items_of, merge_into, merging, put_after, renaming,
-  sales_with_rules, suggested, titles, waits_for,
+  Team, add_item, admitted, code_of, create_meeting, leaves_at, mark_all, marking, item_called,
+  items_of, merge_into, merging, put_after, renaming, sales_with_rules, suggested, titles,
+  waits_for,
 }
 import ./main { play }
 
@@ -160,5 +163,97 @@ test "of merges that share an item and are sent at once, just one is saved" {
     })
 
     expect items_of(ann, id).size == 5 and length(items_of(ann, id)) == 40
+  })
+}
+
+// ## Marks
+
+// Gives the names of the items that count as unmarked for them.
+fn to_mark(person: TestClient, meeting_id: Str) -> List<Text> {
+  report = person.send(Server.feedback.results(meeting_id))
+  you = report.people.first_where(it => it.is_you) else panic("they attend")
+  report.current.filter(item => you.unmarked.has(item.id)).map(item => Text(item.title))
+}
+
+test "the kept item's mark carries on, unless it would send someone out before what they need" {
+  play(() => {
+    Team { id, ann, .. } = sales_with_rules()
+    choices: List<Mark?> = [none, :needed, :nice, :useless]
+    for i, for_figures in choices {
+      for j, for_discounts in choices {
+        person = admitted(ann, id, "Guest{i}{j}")
+        mark_all(person, id, [:nice, :nice, for_figures, for_discounts, :nice, :nice])
+      }
+    }
+
+    merge_into(ann, id, "Figures", "Discounts")
+    report = ann.send(Server.feedback.results(id))
+    guests = report.people.filter(it => it.name.starts_with("Guest")).sorted_by(it => it.name[..])
+
+    // Each row is a mark for Figures, and each column is one for Discounts.
+    expect guests.map(it => (it.current.leaves_at, it.unmarked.size)) == [
+      (35, 1), (35, 0), (35, 1), (35, 1),
+      (35, 1), (35, 0), (35, 1), (35, 1),
+      (35, 1), (35, 0), (0, 0), (0, 0),
+      (35, 1), (35, 0), (0, 0), (0, 0),
+    ]
+
+    // Di's is the third that's useless.
+    expect (report.tallies[2].nice, report.tallies[2].useless) == (2, 3)
+  })
+}
+
+test "a need lasts through further merges, an absence and a restart, until it's waived" {
+  play(() => {
+    Team { id, ann, di, .. } = sales_with_rules()
+    di.send(Server.attendees.leave(id))
+    merge_into(ann, id, "Hiring", "Discounts")
+    merge_into(ann, id, "Discounts", "Other business")
+    add_item(ann, id, "Hiring", 1)
+    kill()
+    start([])
+    _ = di.send(Server.attendees.join(code_of(ann, id)))
+    di.send(marking(id, item_called(di, id, "Hiring"), :useless))
+    expect leaves_at(di, id) == 39 and to_mark(di, id) == ["Other business"]
+
+    di.send(marking(id, item_called(di, id, "Other business"), :useless))
+    expect leaves_at(di, id) == 5 and to_mark(di, id).is_empty()
+    merge_into(ann, id, "Other business", "Wrap-up")
+    expect leaves_at(di, id) == 5 and to_mark(di, id).is_empty()
+  })
+}
+
+test "a mark that has carried on still does once another item is marked" {
+  play(() => {
+    Team { id, ann, di, .. } = sales_with_rules()
+    merge_into(ann, id, "Figures", "Discounts")
+    di.send(marking(id, item_called(di, id, "Hiring"), :nice))
+    expect leaves_at(di, id) == 5 and to_mark(di, id).is_empty()
+  })
+}
+
+test "a merged item was needed if a rename had stopped its mark from counting" {
+  play(() => {
+    Team { id, ann, di, .. } = sales_with_rules()
+    (title, leaving) = each(("FIGURES", 15), ("Pay", 35))
+    _ = ann.send(renaming(id, item_called(ann, id, "Figures"), Title.of(title) else never))
+    merge_into(ann, id, title, "Discounts")
+    expect leaves_at(di, id) == leaving
+  })
+}
+
+test "a mark from a screen that hadn't shown the merge doesn't waive the merged item" {
+  play(() => {
+    Team { id, ann, bo, cy, .. } = sales_with_rules()
+    items = items_of(ann, id)
+    waiver = marking(id, items[3], :useless)
+    calls = [(copy ann, merging(id, items[2], items[3])), (copy bo, copy waiver)]
+    simulate(only: [], () => {
+      expect tasks.map(calls, ((person, call)) => person.post_call(call).status()) == [200, 200]
+    })
+
+    expect leaves_at(bo, id) == 35
+    for person in [copy bo, copy cy] { person.send(waiver) }
+    expect leaves_at(bo, id) == 35 and leaves_at(cy, id) == 0
   })
 }

@@ -1,6 +1,6 @@
 // What everyone in a meeting is shown of its marks. It says who needs each item, but "nice to hear"
 // and "useless" appear only as counts.
-import ../share/items { Item, Mark, has_rules }
+import ../share/items { Item, Mark, has_rules, subjects_of }
 import ./naming { KeyCache }
 import ./placement { is_free_of_rules }
 import ./schedule { Marks, Stay, given_mark, is_order_without_rules, leaving_time, minutes_waiting }
@@ -89,11 +89,12 @@ fn price_of_rules(current: [Item], suggested: [Item], everyone: [Marks], names: 
 // Once an item's name is edited, everyone's mark for it is compared with the new one.
 fn changed_names(items: [Item], sheets: [Sheet]) -> KeyCache {
   var names = KeyCache()
+  subjects = items.flat_map(item => subjects_of(item))
   for sheet in sheets {
-    for item in items {
-      if sheet.marks.get(item.id) is some(marking) and marking.item_title != item.title {
+    for subject in subjects {
+      if sheet.marks.get(subject.id) is some(marking) and marking.item_title != subject.title {
         names.add(marking.item_title)
-        names.add(item.title)
+        names.add(subject.title)
       }
     }
   }

@@ -5,7 +5,7 @@ import server/private_rows { Private }
 import server/saved_state
 import server/store
 import ../share/details { Details }
-import ../share/items { Item, without_rules }
+import ../share/items { Item, subjects_of, without_rules }
 import ../share/visible { is_visible }
 import ./placement
 import ./roles { Role }
@@ -183,6 +183,9 @@ pub State is saved_state.Stored {
       meetings.all_new_values(before.meetings, it => it.items, it => has_distinct_ids(it))
     checks.guard_rule("no two items in an agenda share an id", ids_differ)
 
+    covered_once = meetings.all_new_values(before.meetings, it => it.items, it => covers_once(it))
+    checks.guard_rule("an agenda covers a merged item just once", covered_once)
+
     // The suggestion only keeps the placement rules if the current order does.
     rules_are_kept = meetings.all_new_values(
       before.meetings,
@@ -222,6 +225,11 @@ fn has_distinct_ids(items: [Item]) -> Bool {
   }
 
   true
+}
+
+fn covers_once(items: [Item]) -> Bool {
+  ids = items.flat_map(item => subjects_of(item)).map(subject => subject.id)
+  Set.of(ids).size == ids.size
 }
 
 fn State.has_its_chair(self, meeting_id: Str) -> Bool {

@@ -1,7 +1,7 @@
 // These tests break each rule on purpose. The mutations never do, so nothing else would notice if a
 // rule were weakened or removed.
 import time
-import ../share/items { Mark, Part }
+import ../share/items { Mark, Part, Subject }
 import ./schedule { Marking }
 
 fn chaired_by(chair_id: Str) -> Meeting {
@@ -116,6 +116,25 @@ test "no two items in an agenda share an id" {
   expect broken_rule("ann", db => set_agenda(edit db, ["a", "b", "c"])) is none
   expect broken_rule("ann", db => set_agenda(edit db, ["a", "a"])) == rule
   expect broken_rule("ann", db => set_agenda(edit db, ["a", "b", "a"])) == rule
+}
+
+// Saves the items "a" and "b", and says that these have been merged into the second.
+fn set_absorbed(edit db: State, ids: [Text]) {
+  absorbed = ids.map(id => Subject { id, title: "Merged" })
+  items: List<Item> = [
+    Item { id: "a", title: "A", minutes: 5 },
+    Item { id: "b", title: "B", minutes: 5, absorbed },
+  ]
+  db.meetings.put("sync", Meeting { ..chaired_by("ann"), items })
+}
+
+test "an agenda covers a merged item just once" {
+  expect broken_rule("ann", db => set_absorbed(edit db, ["c", "d"])) is none
+  repeats: List<List<Text>> = [["a"], ["b"], ["c", "c"]]
+  for ids in repeats {
+    expect broken_rule("ann", db => set_absorbed(edit db, ids))
+      == "an agenda covers a merged item just once"
+  }
 }
 
 // Saves the items "a" and "b" in that order, each with its part and what it comes after.

@@ -101,7 +101,7 @@ view MarkRow(meeting_id: Text, item: Item, starts: Text, saved: OwnMark?) {
     none
   }
 
-  fn choose(mark: Mark?) { Server.marks.set(item.id, meeting_id, item.title, mark) }
+  fn choose(mark: Mark?) { Server.marks.set(item.id, meeting_id, item.title, mark, item.absorbed.size) }
 
   <li class="slot">
     <time>{starts}</time>
