@@ -7,12 +7,13 @@ import ./access
 import ./agenda
 import ./naming
 import ./promises { attends, saved_agenda, saved_marks }
-import ./schedule { Marking, Marks, given_mark }
+import ./schedule { Marking, Marks, given_mark, needs_subject }
 import ./state { State }
 
-// `former_title` is what the item was called when it was marked, if it has been renamed since. Such
-// a mark doesn't count until it's set again.
-pub data OwnMark { item_id: Text, mark: Mark, former_title: Text? }
+// `former_title` is what the item was called when it was marked, if it has been renamed since.
+// `still_needed` names the items that were merged into it, and that this mark would wrongly waive.
+// With either, the mark doesn't count until it's set again.
+pub data OwnMark { item_id: Text, mark: Mark, former_title: Text?, still_needed: List<Text> }
 
 export query mine(user: User, db: State, meeting_id: Text) -> List<OwnMark> {
   spec saved = saved_marks(db, meeting_id, user.id)
@@ -26,23 +27,26 @@ export query mine(user: User, db: State, meeting_id: Text) -> List<OwnMark> {
 
   // They're asked to confirm just the marks that aren't counting.
   claim if succeeds {
-    result.map(own => own.former_title is none)
+    result.map(own => own.former_title is none and own.still_needed.is_empty())
       == marked.map(item => given_mark(item, saved) is not none)
   }
 
   viewer = access.attendee(db, user, meeting_id)
   marks = viewer.own_marks(db)
-  viewer.meeting.items.filter_map(item => some(shown(item, try marks.get(item.id))))
+  viewer.meeting.items.filter_map(item => some(shown(item, try marks.get(item.id), marks)))
 }
 
-fn shown(item: Item, marking: Marking) -> OwnMark {
+fn shown(item: Item, marking: Marking, marks: Marks) -> OwnMark {
   former_title: Text? = if naming.is_same(marking.item_title, item.title) {
     none
   } else {
     marking.item_title
   }
 
-  OwnMark { item_id: item.id, mark: marking.mark, former_title }
+  still_needed = item.absorbed
+    .filter(it => marking.mark is not :needed and needs_subject(marks, it, naming.KeyCache()))
+    .map(it => Text(it.title))
+  OwnMark { item_id: item.id, mark: marking.mark, former_title, still_needed }
 }
 
 // A `mark` of none clears it. `seen_title` keeps someone from waiving an item that has become

@@ -1,7 +1,8 @@
 // Merging one item into another. helpers.tests has the items and marks that the figures come from.
 import calls { Edit, ExportCall, Seen }
 import tasks
-import server/scenarios { TestClient, kill, start }
+import test_tabs { BrowserTab, css }
+import server/scenarios { TestClient, becomes_true, kill, start }
 import ../share/details { Title }
 import ../share/items { Item, Mark, Minutes, length }
 import ./account { joined }
@@ -255,5 +256,28 @@ test "a mark from a screen that hadn't shown the merge doesn't waive the merged 
     expect leaves_at(bo, id) == 35
     for person in [copy bo, copy cy] { person.send(waiver) }
     expect leaves_at(bo, id) == 35 and leaves_at(cy, id) == 0
+  })
+}
+
+fn pressed(tab: BrowserTab) -> List<Text> { tab.texts(css(".marks [aria-pressed=true]")) }
+
+test "someone whose mark is held back is told why, and can keep it" with test_tabs {
+  play(() => {
+    Team { id, ann, di, .. } = sales_with_rules()
+    tab = di.open_tab("/meetings/{id}")
+    for title in ["Actions", "Figures", "Hiring"] { merge_into(ann, id, title, "Discounts") }
+    expect becomes_true(2s, () => pressed(tab) == ["Useless", "Useless"])
+    reason = "It now also covers “Actions” and “Hiring”, which you needed or hadn't marked."
+    expect tab.texts(css(".slot .warning")) == ["You marked this “Useless”. {reason}"]
+    expect tab.texts(css(".own-stay strong")) == ["10:35 AM", "10:35 AM"]
+    expect di.open_tab("/").texts(css(".meeting :is(strong, .badge)"))
+      == ["10:35 AM", "1 item to mark"]
+
+    _ = ann.send(renaming(id, item_called(ann, id, "Discounts"), "Business"))
+    renamed = "This was “Discounts” when you marked it “Useless”. {reason}"
+    expect becomes_true(2s, () => tab.texts(css(".slot .warning")) == [renamed])
+    tab.click("Keep my mark for Business")
+    expect pressed(tab).size == 3 and tab.count(css(".slot .warning")) == 0
+    expect tab.texts(css(".own-stay strong")) == ["Can skip it", "Can skip it"]
   })
 }

@@ -83,7 +83,7 @@ fn saved_mark(marks: Marks, id: Str, title: Str, names: KeyCache) -> Mark? {
   marking.mark
 }
 
-fn needs_subject(marks: Marks, subject: Subject, names: KeyCache) -> Bool {
+pub fn needs_subject(marks: Marks, subject: Subject, names: KeyCache) -> Bool {
   (saved_mark(marks, subject.id, subject.title, names) else :needed) is :needed
 }
 

@@ -1,4 +1,5 @@
 // Where an attendee marks each item, and sees when that lets them leave.
+import locale
 import time
 import ../../share/items { Item, Mark, length }
 import ../../src/marks { OwnMark }
@@ -91,12 +92,16 @@ view OwnStay(label: Str, starts: time.TimeOfDay, order: List<Item>, me: Person, 
   </div>
 }
 
+fn is_waiting(own: OwnMark) -> Bool {
+  own.former_title is not none or not own.still_needed.is_empty()
+}
+
 view MarkRow(meeting_id: Text, item: Item, starts: Text, saved: OwnMark?) {
   // A mark shows at once, and goes back if it can't be saved.
   live chosen = if Server.marks.set.pending_for(item.id) is some(call) {
     call.mark
-  } else if saved?.former_title is none {
-    saved?.mark
+  } else if saved is some(own) and not is_waiting(own) {
+    own.mark
   } else {
     none
   }
@@ -111,10 +116,17 @@ view MarkRow(meeting_id: Text, item: Item, starts: Text, saved: OwnMark?) {
         {wording.minutes(item.minutes)}
         if @chosen is none { " · Not marked, so needed" }
       </small>
-      if saved is some(earlier) and earlier.former_title is some(former) {
+      if saved is some(earlier) and is_waiting(earlier) {
         <small>
           <span class="warning">
-            "This was “{former}” when you marked it “{earlier.mark.label}”. "
+            if earlier.former_title is some(former) {
+              "This was “{former}” when you marked it “{earlier.mark.label}”. "
+            } else {
+              "You marked this “{earlier.mark.label}”. "
+            }
+            if not earlier.still_needed.is_empty() {
+              "It now also covers {locale.list(earlier.still_needed.map(it => "“{it}”"))}, which you needed or hadn't marked. "
+            }
           </span>
           <button
             class="link"
