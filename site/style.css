@@ -37,7 +37,10 @@ h1, h2, h3, hgroup p, .attendee-name { overflow-wrap: anywhere }
 }
 
 .agenda-item { display: flex; flex: 1; align-items: center; gap: 0.5rem; min-width: 0 }
-.agenda-item > div { flex: 1; overflow-wrap: anywhere }
+.agenda-item > :first-child { flex: 1; overflow-wrap: anywhere }
+.item-buttons { display: flex; align-items: center; gap: 0.5rem }
+.merge-menu { max-width: min(24rem, 100vw - 1rem) }
+.merge-menu [role=menuitem] { height: auto; white-space: normal; overflow-wrap: anywhere }
 .rule-labels { display: flex; flex-wrap: wrap; gap: 0.25rem; margin-top: 0.15rem }
 .rule-labels > .badge { max-width: 100%; height: auto; white-space: normal }
 .rules-editor .segmented { display: flex; width: 100% }
@@ -58,8 +61,9 @@ h1, h2, h3, hgroup p, .attendee-name { overflow-wrap: anywhere }
 .slot time { width: 4.5rem; color: var(--muted-foreground); font-variant-numeric: tabular-nums }
 .slot time + div { display: grid; flex: 1 1 9rem; overflow-wrap: anywhere }
 @media (max-width: 40rem) {
-  .agenda-item { flex-wrap: wrap; justify-content: end; gap: 0 }
-  .agenda-item > div { flex-basis: 7rem; padding-inline-end: 0.5rem }
+  .agenda-item { flex-wrap: wrap; align-items: baseline; gap: 0 0.5rem }
+  .agenda-item > .number { padding-inline-end: 0.5rem }
+  .item-buttons { flex-basis: 100%; flex-wrap: wrap; justify-content: end; gap: 0 }
   .marks { display: flex; width: 100% }
   .marks > button { flex: 1 }
 

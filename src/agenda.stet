@@ -139,8 +139,9 @@ export mutation merge(
 }
 
 fn position_if_unchanged(items: [Item], seen: SeenItem) -> Int {
-  at = items.find_where(item => item.id == seen.id)
-    else fail calls.not_found("“{seen.title}” has been taken off the agenda, so nothing was merged.")
+  at = items.find_where(item => item.id == seen.id) else fail calls.not_found(
+    "“{seen.title}” has been taken off the agenda, so nothing was merged."
+  )
   if not naming.is_same(items[at].title, seen.title) {
     fail calls.invalid("“{seen.title}” is now called “{items[at].title}”, so nothing was merged.")
   }

@@ -1,18 +1,18 @@
 // Merging one item into another. helpers.tests has the items and marks that the figures come from.
 import calls { Edit, ExportCall, Seen }
 import tasks
-import test_tabs { BrowserTab, css }
-import server/scenarios { TestClient, becomes_true, kill, start }
+import test_tabs { BrowserTab, css, role }
+import server/scenarios { TestClient, becomes_true, kill, start, wait }
 import ../share/details { Title }
 import ../share/items { Item, Mark, Minutes, length }
-import ./account { joined }
+import ./account { joined, signed_in }
 import ./agenda { Topic }
 import ./attendees
 import ./feedback
 import ./helpers {
   Team, add_item, admitted, code_of, create_meeting, leaves_at, mark_all, marking, item_called,
-  items_of, merge_into, merging, put_after, renaming, sales_with_rules, suggested, titles,
-  waits_for,
+  items_of, merge_into, merging, put_after, release_then_parking, renaming, sales_with_rules,
+  suggested, titles, waits_for,
 }
 import ./main { play }
 
@@ -279,5 +279,162 @@ test "someone whose mark is held back is told why, and can keep it" with test_ta
     tab.click("Keep my mark for Business")
     expect pressed(tab).size == 3 and tab.count(css(".slot .warning")) == 0
     expect tab.texts(css(".own-stay strong")) == ["Can skip it", "Can skip it"]
+  })
+}
+
+// ## Under Edit agenda
+
+fn agenda_tab(chair: TestClient, meeting_id: Str) -> BrowserTab {
+  chair.open_tab("/meetings/{meeting_id}?section=agenda")
+}
+
+fn ask(tab: BrowserTab, title: Str, kept_title: Str) {
+  tab.click("Merge into, for {title}")
+  tab.click(role(:menuitem, kept_title))
+}
+
+fn question(tab: BrowserTab) -> Text { tab.texts(css("dialog :is(h2, p)")).join(" ") }
+
+// Gives each item's name, its labels and its minutes.
+fn rows(tab: BrowserTab) -> Text {
+  tab.texts(css(".agenda-item :is(strong, .badge, .number)")).join(", ")
+}
+
+test "the chair cancels a merge on a phone, and then confirms it" with test_tabs {
+  play(() => {
+    Team { id, ann, .. } = sales_with_rules()
+    (items, leaving) = (items_of(ann, id), leaving_minutes(ann, id))
+    tab = agenda_tab(ann, id)
+    tab.resize(390, 800)
+    ask(tab, "Other business", "Wrap-up")
+    expect question(tab) == "Merge Other business into Wrap-up? It will cover both, in 5 min."
+    tab.click("Cancel")
+    expect items_of(ann, id) == items
+
+    ask(tab, "Other business", "Wrap-up")
+    tab.click("Merge")
+    expect tab.count(css(".agenda-item")) == 5
+    expect rows(tab).ends_with("Discounts, After Figures, 5 min, Wrap-up, Closing, 5 min")
+    expect tab.is_visible("40 min in all, ending at 10:40 AM.")
+    expect leaving_minutes(ann, id) == leaving
+    tab.click("Leaving times")
+    expect tab.is_visible("Placement rules cost 40 min of people's time a week")
+  })
+}
+
+test "the chair merges by keyboard, nobody has to mark anything, and the name is free again"
+    with test_tabs {
+  play(() => {
+    Team { id, ann, bo, cy, di } = sales_with_rules()
+    (tab, first_screen) = (agenda_tab(ann, id), bo.open_tab("/"))
+    tab.focus("Rules for Figures")
+    for key in ["tab", "space"] { tab.press(key) }
+    expect tab.texts(role(:menuitem))
+      == ["Actions", "Hiring", "Discounts", "Other business", "Wrap-up"]
+    for key in ["down", "down", "enter", "tab", "enter"] { tab.press(key) }
+    expect rows(tab).contains("Hiring, 10 min, Discounts, 20 min, Other business")
+    expect tab.is_focused("Rules for Discounts")
+    expect titles(ann, id) == "Actions Hiring Discounts Other business Wrap-up"
+    expect suggested(ann, id) == titles(ann, id)
+    expect leaving_minutes(ann, id) == [(40, 40), (35, 35), (35, 35), (15, 15), (35, 35)]
+    expect becomes_true(2s, () => not first_screen.is_visible("Suggested order: 10:25 AM"))
+    expect first_screen.texts(css(".meeting :is(strong, .badge)")) == ["10:35 AM"]
+    for person in [copy bo, copy cy, copy di, signed_in("Ed")] {
+      marks_tab = person.open_tab("/meetings/{id}")
+      expect pressed(marks_tab).size == 5 and marks_tab.count(css(".slot .warning")) == 0
+      expect to_mark(person, id).is_empty()
+    }
+
+    add_item(ann, id, "Figures", 15)
+    added = item_called(ann, id, "Figures")
+    expect ann.send(Server.feedback.results(id)).people.all(it => it.unmarked.has(added.id))
+  })
+}
+
+test "no label shows twice after a merge, or after a restart" with test_tabs {
+  play(() => {
+    Team { id, ann, .. } = sales_with_rules()
+    put_after(ann, id, "Figures", "Hiring")
+    for title in ["Figures", "Discounts"] { put_after(ann, id, "Wrap-up", title) }
+    tab = agenda_tab(ann, id)
+    ask(tab, "Figures", "Discounts")
+    tab.click("Merge")
+    expected = "Actions, Opening, 5 min, Hiring, 10 min, Discounts, After Hiring, 20 min, "
+      + "Other business, Closing, 3 min, Wrap-up, Closing, After Discounts, 2 min"
+    expect rows(tab) == expected
+    kill()
+    start([])
+    expect rows(agenda_tab(ann, id)) == expected
+  })
+}
+
+test "the chair is refused if an item changes while they're being asked, and can start again"
+    with test_tabs {
+  play(() => {
+    Team { id, ann, .. } = sales_with_rules()
+    tab = agenda_tab(ann, id)
+    ask(tab, "Figures", "Discounts")
+    _ = ann.send(lengthening(id, item_called(ann, id, "Discounts"), 10))
+    wait(2s)
+    expect question(tab) == "Merge Figures into Discounts? It will cover both, in 20 min."
+    tab.click("Merge")
+    expect tab.is_visible("“Discounts” now takes 10 min, so nothing was merged.")
+    expect rows(tab).contains("Figures, 15 min, Discounts, After Figures, 10 min")
+
+    ask(tab, "Figures", "Discounts")
+    expect question(tab) == "Merge Figures into Discounts? It will cover both, in 25 min."
+    tab.set_network(each(:ok, :lost_reply(1), :repeat(5s)))
+    tab.click("Merge")
+    wait(45s)
+    expect rows(tab).contains("Hiring, 10 min, Discounts, 25 min")
+    expect not tab.has_text(css("body"), "taken off")
+  })
+}
+
+test "the chair is told if either item was removed while they were being asked" with test_tabs {
+  play(() => {
+    Team { id, ann, .. } = sales_with_rules()
+    tab = agenda_tab(ann, id)
+    ask(tab, "Figures", "Discounts")
+    title = each("Figures", "Discounts")
+    ann.send(Server.agenda.remove(id, Seen.of(item_called(ann, id, title))))
+    wait(2s)
+    tab.click("Merge")
+    expect tab.is_visible("“{title}” has been taken off the agenda, so nothing was merged.")
+  })
+}
+
+test "merging isn't offered for an only item, which can be removed straight after a merge"
+    with test_tabs {
+  play(() => {
+    (ann, _, id) = release_then_parking()
+    tab = agenda_tab(ann, id)
+    ask(tab, "parking", "Release")
+    tab.click("Merge")
+    expect rows(tab) == "Release, 15 min" and not tab.has_text(css("main"), "Merge")
+    tab.click("Remove Release")
+    tab.click("Remove it")
+    expect items_of(ann, id).is_empty()
+  })
+}
+
+test "on a small phone, the buttons are under an item's name, and a long name fits the menu"
+    with test_tabs {
+  play(() => {
+    Team { id, ann, .. } = sales_with_rules()
+    add_item(ann, id, Title.of("W".repeat(80)) else never, 240)
+    tab = agenda_tab(ann, id)
+    tab.resize(320, 640)
+    name = tab.bounding_box(css(".agenda-item strong", text: "Hiring"))
+    expect tab.bounding_box("Merge into, for Hiring").y >= name.y + name.height
+    expect not tab.overflows_horizontally(css("main"))
+
+    tab.click("Merge into, for Hiring")
+    menu = tab.bounding_box(role(:menu))
+    expect menu.x >= 0.0 and menu.x + menu.width <= 320.0
+    expect not tab.overflows_horizontally(role(:menu))
+    tab.click(role(:menuitem, "W".repeat(80)))
+    tab.click("Merge")
+    expect tab.is_visible("Together they'd take more than 240 minutes.")
   })
 }

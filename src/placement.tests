@@ -9,7 +9,8 @@ import ./attendees
 import ./feedback
 import ./helpers {
   Team, add_item, admitted, adopting, create_meeting, id_of, item_called, items_of, leaves_at,
-  mark_all, renaming, put_after, put_in, sales_in_parts, sales_team, sales_with_rules, suggested, titles, waits_for,
+  mark_all, renaming, put_after, put_in, sales_in_parts, sales_team, sales_with_rules, suggested,
+  titles, waits_for,
 }
 import ./main { play }
 import ./people { set_account_disabled }

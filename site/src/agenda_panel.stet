@@ -3,8 +3,9 @@ import calls
 import icons { Icon }
 import extra/sortable { Sortable }
 import widgets/dialog
+import widgets/menus
 import ../../share/items { Item, length, without_rules }
-import ../../src/agenda
+import ../../src/agenda { SeenItem }
 import ../../src/meetings { Overview }
 import ./item_forms { ItemEditor, NewItemForm }
 import ./meeting_forms { DeleteMeetingButton, MeetingSettings }
@@ -50,6 +51,20 @@ view SortableItems(meeting: Overview) {
     Server.agenda.reorder(meeting.id, @order, moved)
   }
 
+  // The question keeps the items as they were when it was asked. It isn't asked from the item's row,
+  // which would take it away unanswered if the item were removed.
+  fn merge(merged: Item, kept: Item) {
+    if await dialog.confirm(
+      "Merge {merged.title} into {kept.title}?",
+      detail: "It will cover both, in {wording.minutes(merged.minutes + kept.minutes)}.",
+      accept: "Merge",
+      is_destructive: true,
+    ) {
+      await Server.agenda.merge(meeting.id, as_seen(merged), as_seen(kept))
+      Window.focus("rules-{kept.id}")
+    }
+  }
+
   <Sortable
     items={@shown}
     id={item => item.id}
@@ -64,6 +79,7 @@ view SortableItems(meeting: Overview) {
         item={item}
         items={meeting.items}
         on.place={@placing_id = item.id}
+        on.merge={await merge(item, value)}
       />
     }
   </Sortable>
@@ -74,7 +90,11 @@ view SortableItems(meeting: Overview) {
   }
 }
 
-view ItemRow(meeting_id: Text, item: Item, items: List<Item>, on.place) {
+fn as_seen(item: Item) -> SeenItem {
+  SeenItem { id: item.id, title: item.title, minutes: item.minutes }
+}
+
+view ItemRow(meeting_id: Text, item: Item, items: List<Item>, on.place, on.merge: Item) {
   // Removing another item can change this one's rules, which mustn't pass for someone else's edit.
   live decision = calls.deciding_on(without_rules(item))
   var is_editing = false
@@ -82,29 +102,39 @@ view ItemRow(meeting_id: Text, item: Item, items: List<Item>, on.place) {
   <div class="agenda-item">
     <div><strong>{item.title}</strong><RuleLabels item={item} agenda={items}/></div>
     <span class="muted number">{wording.minutes(item.minutes)}</span>
-    <button class="ghost small" aria-label="Rules for {item.title}" on.click={on.place()}>
-      "Rules"
-    </button>
-    <button class="ghost icon" aria-label="Edit {item.title}" on.click={@is_editing = true}>
-      <Icon name={icons.pencil}/>
-    </button>
-    <button
-      class="ghost icon"
-      aria-label="Remove {item.title}"
-      on.click={
-        detail = "If you add it again, everyone will have to mark it afresh."
-        if await dialog.confirm(
-          "Remove {item.title}?",
-          detail: detail,
-          accept: "Remove it",
-          is_destructive: true,
-        ) {
-          await Server.agenda.remove(meeting_id, @decision.seen)
-        }
+    <div class="item-buttons">
+      <button id="rules-{item.id}" class="ghost small" aria-label="Rules for {item.title}" on.click={on.place()}>
+        "Rules"
+      </button>
+      if items.size > 1 {
+        <menus.Menu class="ghost small" aria-label="Merge into, for {item.title}" popup_class="merge-menu">
+          view label() { "Merge into" }
+          for other in items if other.id != item.id {
+            <menus.MenuItem on.click={on.merge(other)}>{other.title}</menus.MenuItem>
+          }
+        </menus.Menu>
       }
-    >
-      <Icon name={icons.trash_2}/>
-    </button>
+      <button class="ghost icon" aria-label="Edit {item.title}" on.click={@is_editing = true}>
+        <Icon name={icons.pencil}/>
+      </button>
+      <button
+        class="ghost icon"
+        aria-label="Remove {item.title}"
+        on.click={
+          detail = "If you add it again, everyone will have to mark it afresh."
+          if await dialog.confirm(
+            "Remove {item.title}?",
+            detail: detail,
+            accept: "Remove it",
+            is_destructive: true,
+          ) {
+            await Server.agenda.remove(meeting_id, @decision.seen)
+          }
+        }
+      >
+        <Icon name={icons.trash_2}/>
+      </button>
+    </div>
   </div>
   if @is_editing {
     <ItemEditor meeting_id={meeting_id} item={item} on.close={@is_editing = false}/>
