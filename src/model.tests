@@ -8,7 +8,9 @@ import ./account { joined, signed_in }
 import ./agenda { Topic }
 import ./attendees
 import ./feedback
-import ./helpers { add_item, adopting, code_of, create_meeting, id_of, items_of, marking, renaming }
+import ./helpers {
+  add_item, adopting, code_of, create_meeting, id_of, items_of, marking, merging, renaming,
+}
 import ./main { play }
 import ./marks
 import ./meetings
@@ -140,6 +142,7 @@ type Step =
   | edit_item(Place, Length, is_renamed: Bool)
   | respell_item(Place)
   | remove_item(Place)
+  | merge(Place, kept: Place)
   | move_to_top(Place)
   | set_part(Place, Part)
   | add_rule(Place, earlier: Place)
@@ -172,7 +175,7 @@ fn Trial.take_step(edit self, step: Step) {
   match step {
     :mark(_, _, _) | :edit_item(_, _, _) | :respell_item(_) | :remove_item(_) | :move_to_top(_)
       if items.is_empty() => {}
-    :set_part(_, _) | :add_rule(_, _) | :drop_rule(_, _) if items.is_empty() => {}
+    :set_part(_, _) | :add_rule(_, _) | :drop_rule(_, _) | :merge(_, _) if items.is_empty() => {}
     :mark(who, place, mark) => @mark(who, place % items.size, mark)
     :add_item(minutes, choices) => {
       add_item(chair, id, title, minutes)
@@ -210,6 +213,10 @@ fn Trial.take_step(edit self, step: Step) {
       for edit slot in @model.slots {
         if slot.waits_for.has(gone.number) { slot.waits_for += gone.waits_for }
       }
+    }
+    :merge(place, kept_place) => {
+      (at, kept_at) = (place % items.size, kept_place % items.size)
+      @model.merge(at, kept_at, chair.post_call(merging(id, items[at], items[kept_at])))
     }
     :move_to_top(place) => {
       seen = items.map(item => item.id)
@@ -289,6 +296,35 @@ fn Model.set_part(edit self, at: Int, part: Part, reply: Reply) {
   )
 }
 
+fn Model.merge(edit self, at: Int, kept_at: Int, reply: Reply) {
+  if at == kept_at {
+    return expect_answer(reply, ["An item can't be merged into itself."])
+  }
+
+  (gone, kept_number) = (copy @slots[at], @slots[kept_at].number)
+  var slots = copy @slots
+  edit kept = slots[kept_at]
+  kept.minutes = Minutes.of(kept.minutes + gone.minutes) else panic("a history is short")
+  kept.waits_for += gone.waits_for
+  for who in 0..3 {
+    if gone.is_needed_by(who) and not kept.is_needed_by(who) { kept.marks[who] = none }
+  }
+
+  for edit slot in slots {
+    slot.waits_for = slot.waits_for
+      .map(number => if number == gone.number { kept_number } else { number })
+      .filter(number => number != slot.number)
+  }
+
+  _ = slots.remove(at)
+  reasons = complaints(slots)
+  expect_answer(
+    reply,
+    reasons.map(it => "If they're merged, {it} Change the order or the rules first."),
+  )
+  if reasons.is_empty() { @slots = slots }
+}
+
 fn moved_to_top<T: Copy + Owned>(all: [T], at: Int) -> List<T> {
   all[at..at + 1] + all[..at] + all[at + 1..]
 }
@@ -341,7 +377,8 @@ fn Trial.compare(self) {
     @model.compare(report)
     own_rows = report.people.filter(it => it.is_you)
     expect own_rows.map(it => it.name) == [names[who]] and listed.map(it => it.you) == own_rows
-    standing = person.send(Server.marks.mine(@id)).filter(it => it.former_title is none)
+    standing = person.send(Server.marks.mine(@id))
+      .filter(it => it.former_title is none and it.still_needed.is_empty())
     expect standing.map(it => it.mark) == @model.slots.filter_map(slot => slot.marks[who])
   }
 }
@@ -438,6 +475,28 @@ test "the server agrees with the model on an agenda with many rules" (
 
     for (_, place, _, _) in rounds[..3] {
       trial.take_step(:remove_item(place))
+      trial.compare()
+    }
+  })
+}
+
+// Most of these merges are of neighbors, so that few are refused and they pile up.
+test "the server agrees with the model as items are merged again and again" (
+  opening: FullOpening,
+  rules: [(Place, Place); 3],
+  rounds: [(Place, Bool, Who, Mark?, Step); 5],
+) {
+  set_time_limit(5m)
+  play(() => {
+    var trial = new_trial(names.map(name => joined(name)))
+    for (minutes, choices) in opening { trial.take_step(:add_item(minutes, choices)) }
+    for (a, b) in rules { trial.take_step(:add_rule(max(a, b), min(a, b))) }
+    for (place, is_first_kept, who, mark, step) in rounds {
+      next = (place + 1) % 6
+      trial.take_step(if is_first_kept { :merge(next, place) } else { :merge(place, next) })
+      trial.compare()
+      trial.take_step(:mark(who, place, mark))
+      trial.take_step(step)
       trial.compare()
     }
   })
