@@ -2,9 +2,9 @@
 import calls { Edit, Seen }
 import server/backend { Tx, User }
 import ../share/details { Title }
-import ../share/items { Item, Minutes, Part, subjects_of }
-import ../share/visible { is_visible }
+import ../share/items { Item, Minutes, Part }
 import ./access { Viewer }
+import ./merging { SeenItem, edits_only_named_items, is_merged, keeps_every_need, may_merge }
 import ./naming
 import ./placement { inserted, is_as_late_as_allowed, is_bridged, keeps_rules, only_rule_differs }
 import ./promises { chairs, only_agenda_differs, only_placement_differs, saved_agenda }
@@ -61,8 +61,8 @@ export mutation update(
   }
 
   claim if succeeds {
-    saved_agenda(db, meeting_id).map(it => (it.part, it.comes_after))
-      == before.map(it => (it.part, it.comes_after))
+    saved_agenda(db, meeting_id).map(it => (it.part, it.comes_after, it.absorbed))
+      == before.map(it => (it.part, it.comes_after, it.absorbed))
   }
 
   claim if succeeds and before.all_distinct(it => it.id) {
@@ -104,9 +104,6 @@ export mutation remove(user: User, edit db: State, meeting_id: Text, seen: Seen<
   save(edit db, viewer, placement.bridged(items, removed))
 }
 
-// What the chair was told of an item when they were asked about a merge.
-pub data SeenItem { id: Text, title: Title, minutes: Minutes }
-
 export mutation merge(
   user: User,
   edit db: State,
@@ -114,43 +111,29 @@ export mutation merge(
   seen_merged: SeenItem,
   seen_kept: SeenItem,
 ) {
+  spec before = saved_agenda(old db, meeting_id)
+  claim if fails { identical(db, old db) } else { only_agenda_differs(old db, db, meeting_id) }
+  claim if succeeds {
+    saved_agenda(db, meeting_id).sum(item => item.minutes) == before.sum(item => item.minutes)
+  }
+
+  claim if succeeds {
+    is_merged(saved_agenda(db, meeting_id), before, seen_merged.id, seen_kept.id)
+  }
+
+  claim if keeps_rules(before) {
+    succeeds == (chairs(old db, meeting_id, user.id) and may_merge(before, seen_merged, seen_kept))
+  }
+
+  claim if succeeds { edits_only_named_items(saved_agenda(db, meeting_id), before) }
+
+  // Whatever someone's marks are, they need the kept item just if they needed either.
+  claim if succeeds {
+    keeps_every_need(saved_agenda(db, meeting_id), before, seen_merged.id, seen_kept.id)
+  }
+
   viewer = access.chair(db, user, meeting_id)
-  if seen_merged.id == seen_kept.id { fail calls.invalid("An item can't be merged into itself.") }
-  var items = copy viewer.meeting.items
-  merged = items.remove(position_if_unchanged(items, seen_merged))
-  at = position_if_unchanged(items, seen_kept)
-  if not is_visible(items[at].title) {
-    fail calls.invalid("Give that item a name before you merge another into it.")
-  }
-
-  items[at].minutes = Minutes.of(items[at].minutes + merged.minutes)
-    else fail calls.invalid("Together they'd take more than 240 minutes.")
-
-  // Nobody's marks are rewritten, so this is how a need for the merged item is still found.
-  items[at].absorbed += subjects_of(merged)
-  order = placement.redirected(items, merged, seen_kept.id)
-  if placement.broken_pair(order) is some((item, other)) {
-    fail calls.invalid(
-      "If they're merged, “{item.title}” has to come after “{other.title}”. Change the order or the rules first."
-    )
-  }
-
-  save(edit db, viewer, order)
-}
-
-fn position_if_unchanged(items: [Item], seen: SeenItem) -> Int {
-  at = items.find_where(item => item.id == seen.id) else fail calls.not_found(
-    "“{seen.title}” has been taken off the agenda, so nothing was merged."
-  )
-  if not naming.is_same(items[at].title, seen.title) {
-    fail calls.invalid("“{seen.title}” is now called “{items[at].title}”, so nothing was merged.")
-  }
-
-  if items[at].minutes != seen.minutes {
-    fail calls.invalid("“{seen.title}” now takes {items[at].minutes} min, so nothing was merged.")
-  }
-
-  at
+  save(edit db, viewer, merging.merged_agenda(viewer.meeting.items, seen_merged, seen_kept))
 }
 
 // Both orders are lists of ids. `seen` is the one that the chair began from.

@@ -5,11 +5,12 @@ import server/scenarios { TestClient }
 import ../share/details { Details, Title }
 import ../share/items { Item, Mark, Minutes, Part }
 import ./account { joined }
-import ./agenda { SeenItem, Topic }
+import ./agenda { Topic }
 import ./attendees
 import ./feedback { Proposal }
 import ./marks
 import ./meetings
+import ./merging { SeenItem }
 import ./report { Report }
 
 pub fn mondays_at_ten(title: Title) -> Details {

@@ -7,7 +7,7 @@ import ./access
 import ./agenda
 import ./naming
 import ./promises { attends, saved_agenda, saved_marks }
-import ./schedule { Marking, Marks, given_mark, needs_subject }
+import ./schedule { Marking, Marks, given_mark, mark_under, needs_subject }
 import ./state { State }
 
 // `former_title` is what the item was called when it was marked, if it has been renamed since.
@@ -31,12 +31,22 @@ export query mine(user: User, db: State, meeting_id: Text) -> List<OwnMark> {
       == marked.map(item => given_mark(item, saved) is not none)
   }
 
+  claim if succeeds {
+    result.map(own => own.former_title is none)
+      == marked.map(item => mark_under(item.id, item.title, saved) is not none)
+  }
+
   viewer = access.attendee(db, user, meeting_id)
   marks = viewer.own_marks(db)
   viewer.meeting.items.filter_map(item => some(shown(item, try marks.get(item.id), marks)))
 }
 
 fn shown(item: Item, marking: Marking, marks: Marks) -> OwnMark {
+  proved require marks.get(item.id) == marking
+  claim (result.former_title is none) == (mark_under(item.id, item.title, marks) is not none)
+  claim (result.former_title is none and result.still_needed.is_empty())
+    == (given_mark(item, marks) is not none)
+
   former_title: Text? = if naming.is_same(marking.item_title, item.title) {
     none
   } else {
@@ -75,10 +85,20 @@ export mutation set(
       == mark.map(it => Marking { mark: it, item_title: marked.title })
   }
 
-  // Their marks for the other items are as they were, and so is every other row.
+  // If their screen had shown each merge into the item, the mark then counts.
+  claim if succeeds
+      and found is some(marked)
+      and seen_absorbed >= marked.absorbed.size
+      and has_distinct_subjects(marked) {
+    given_mark(marked, saved_marks(db, meeting_id, user.id)) == mark
+  }
+
+  // Their marks for all else that the agenda covers are as they were, and so is every other row.
   claim every other in listed {
-    other.id == item_id
-      or saved_marks(db, meeting_id, user.id).get(other.id) == before.get(other.id)
+    every subject in subjects_of(other) {
+      (found is some(marked) and was_seen_in(marked, seen_absorbed, subject.id))
+        or saved_marks(db, meeting_id, user.id).get(subject.id) == before.get(subject.id)
+    }
   }
 
   claim db.marks.differs_only_at(old db.marks, (meeting_id, user.id))
@@ -94,18 +114,60 @@ export mutation set(
   var marks = viewer.own_marks(db)
 
   // Only their owner can change marks, so this is where those for removed items are dropped.
+  drop_strays(edit marks, items)
+  mark_item(edit marks, item, seen_absorbed, mark)
+  db.marks.put(viewer.seat(), Private(meeting_id, marks))
+}
+
+fn drop_strays(edit marks: Marks, items: [Item]) {
+  claim every item in items {
+    every subject in subjects_of(item) { marks.get(subject.id) == (old marks).get(subject.id) }
+  }
+
   covered = Set.of(items.flat_map(it => subjects_of(it)).map(it => it.id))
   marks.retain((id, _) => covered.has(id))
+}
+
+fn mark_item(edit marks: Marks, item: Item, seen_absorbed: Size, mark: Mark?) {
+  claim marks.get(item.id) == mark.map(it => Marking { mark: it, item_title: item.title })
+  claim every id: Text {
+    was_seen_in(item, seen_absorbed, id) or marks.get(id) == (old marks).get(id)
+  }
+
+  claim if seen_absorbed >= item.absorbed.size and has_distinct_subjects(item) {
+    given_mark(item, marks) == mark
+  }
+
   for i, subject in item.absorbed {
+    invariant every id: Text {
+      was_seen_in(item, seen_absorbed, id) or marks.get(id) == (old marks).get(id)
+    }
+
+    invariant if seen_absorbed >= item.absorbed.size and has_distinct_subjects(item) {
+      every done in 0..i {
+        mark_under(item.absorbed[done].id, item.absorbed[done].title, marks) == mark
+      }
+    }
+
     if i < seen_absorbed { put(edit marks, subject.id, subject.title, mark) }
   }
 
   put(edit marks, item.id, item.title, mark)
+}
 
-  db.marks.put(viewer.seat(), Private(meeting_id, marks))
+spec fn has_distinct_subjects(item: Item) -> Bool {
+  item.absorbed.all_distinct(it => it.id) and item.absorbed.all(it => it.id != item.id)
+}
+
+spec fn was_seen_in(item: Item, seen_absorbed: Int, id: Str) -> Bool {
+  id == item.id or any i, subject in item.absorbed { i < seen_absorbed and subject.id == id }
 }
 
 fn put(edit marks: Marks, id: Str, item_title: Str, mark: Mark?) {
+  claim marks.get(id) == mark.map(it => Marking { mark: it, item_title })
+    and mark_under(id, item_title, marks) == mark
+  claim every other: Text { other == id or marks.get(other) == (old marks).get(other) }
+
   if mark is some(chosen) {
     marks[id] = Marking { mark: chosen, item_title }
   } else {

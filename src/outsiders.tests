@@ -8,7 +8,8 @@ import ./agenda { Topic }
 import ./attendees
 import ./feedback
 import ./helpers {
-  Team, adopting, id_of, items_of, marked_team, marking, merging, mondays_at_ten, release_then_parking,
+  Team, adopting, id_of, items_of, marked_team, marking, merging, mondays_at_ten,
+  release_then_parking,
 }
 import ./main { play }
 import ./marks

@@ -49,10 +49,12 @@ pub fn bridged(others: [Item], removed: Item) -> List<Item> {
 
 // The kept item takes the merged one's place in each "after" rule, and a rule between them goes.
 pub fn redirected(others: [Item], merged: Item, kept_id: Str) -> List<Item> {
+  claim if kept_id != merged.id { is_redirected(result, others, merged, kept_id) }
+
   others.map(item => {
     own = item.comes_after.filter(id => id != merged.id)
     gained: List<Text> = if item.id == kept_id {
-      merged.comes_after.filter(id => id != kept_id)
+      merged.comes_after.filter(id => id != kept_id and id != merged.id)
     } else if item.comes_after.has(merged.id) {
       [kept_id]
     } else {
@@ -114,6 +116,32 @@ pub spec fn is_bridged(order: [Item], others: [Item], removed: Item) -> Bool {
       )
     } else {
       order[i] == was
+    }
+  }
+}
+
+// Whether an item is to come after the one with this id, once `merged` is part of the kept item.
+pub spec fn follows_once_merged(item: Item, id: Str, merged: Item, kept_id: Str) -> Bool {
+  if id == merged.id { return false }
+  if item.comes_after.has(id) { return true }
+  if item.id == kept_id {
+    id != kept_id and merged.comes_after.has(id)
+  } else {
+    id == kept_id and item.comes_after.has(merged.id)
+  }
+}
+
+pub spec fn is_redirected(order: [Item], others: [Item], merged: Item, kept_id: Str) -> Bool {
+  order.size == others.size and every i, was in others {
+    comes_after_just(order[i], was, id => follows_once_merged(was, id, merged, kept_id))
+  }
+}
+
+// No item would be ahead of one that it then had to come after.
+pub spec fn fits_once_merged(others: [Item], merged: Item, kept_id: Str) -> Bool {
+  every j in 0..others.size {
+    every i in 0..j {
+      not follows_once_merged(others[i], others[j].id, merged, kept_id)
     }
   }
 }

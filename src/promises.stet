@@ -41,8 +41,8 @@ pub spec fn only_agenda_differs(before: State, after: State, meeting_id: Str) ->
 pub spec fn only_placement_differs(before: State, after: State, meeting_id: Str) -> Bool {
   only_agenda_differs(before, after, meeting_id)
     and is_permutation(
-      saved_agenda(after, meeting_id).map(it => (it.id, it.title, it.minutes)),
-      saved_agenda(before, meeting_id).map(it => (it.id, it.title, it.minutes)),
+      saved_agenda(after, meeting_id).map(it => (it.id, it.title, it.minutes, it.absorbed)),
+      saved_agenda(before, meeting_id).map(it => (it.id, it.title, it.minutes, it.absorbed)),
     )
 }
 

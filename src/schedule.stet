@@ -71,7 +71,10 @@ pub fn mark_for(marks: Marks, item: Item, names: KeyCache) -> Mark? {
   claim result == given_mark(item, marks)
 
   mark = try saved_mark(marks, item.id, item.title, names)
-  if mark is not :needed and item.absorbed.any(it => needs_subject(marks, it, names)) { return none }
+  if mark is not :needed and item.absorbed.any(it => needs_subject(marks, it, names)) {
+    return none
+  }
+
   mark
 }
 

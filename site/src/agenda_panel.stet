@@ -5,8 +5,9 @@ import extra/sortable { Sortable }
 import widgets/dialog
 import widgets/menus
 import ../../share/items { Item, length, without_rules }
-import ../../src/agenda { SeenItem }
+import ../../src/agenda
 import ../../src/meetings { Overview }
+import ../../src/merging { SeenItem }
 import ./item_forms { ItemEditor, NewItemForm }
 import ./meeting_forms { DeleteMeetingButton, MeetingSettings }
 import ./rule_labels { RuleLabels }
@@ -51,8 +52,8 @@ view SortableItems(meeting: Overview) {
     Server.agenda.reorder(meeting.id, @order, moved)
   }
 
-  // The question keeps the items as they were when it was asked. It isn't asked from the item's row,
-  // which would take it away unanswered if the item were removed.
+  // The question keeps the items as they were when it was asked. It isn't asked from the item's
+  // row, which would take it away unanswered if the item were removed.
   fn merge(merged: Item, kept: Item) {
     if await dialog.confirm(
       "Merge {merged.title} into {kept.title}?",
@@ -103,11 +104,20 @@ view ItemRow(meeting_id: Text, item: Item, items: List<Item>, on.place, on.merge
     <div><strong>{item.title}</strong><RuleLabels item={item} agenda={items}/></div>
     <span class="muted number">{wording.minutes(item.minutes)}</span>
     <div class="item-buttons">
-      <button id="rules-{item.id}" class="ghost small" aria-label="Rules for {item.title}" on.click={on.place()}>
+      <button
+        id="rules-{item.id}"
+        class="ghost small"
+        aria-label="Rules for {item.title}"
+        on.click={on.place()}
+      >
         "Rules"
       </button>
       if items.size > 1 {
-        <menus.Menu class="ghost small" aria-label="Merge into, for {item.title}" popup_class="merge-menu">
+        <menus.Menu
+          class="ghost small"
+          aria-label="Merge into, for {item.title}"
+          popup_class="merge-menu"
+        >
           view label() { "Merge into" }
           for other in items if other.id != item.id {
             <menus.MenuItem on.click={on.merge(other)}>{other.title}</menus.MenuItem>

@@ -96,7 +96,7 @@ fn is_waiting(own: OwnMark) -> Bool {
   own.former_title is not none or not own.still_needed.is_empty()
 }
 
-view MarkRow(meeting_id: Text, item: Item, starts: Text, saved: OwnMark?) {
+view MarkRow(meeting_id: Text, item: Item, starts: Text, saved: read OwnMark?) {
   // A mark shows at once, and goes back if it can't be saved.
   live chosen = if Server.marks.set.pending_for(item.id) is some(call) {
     call.mark
@@ -106,7 +106,9 @@ view MarkRow(meeting_id: Text, item: Item, starts: Text, saved: OwnMark?) {
     none
   }
 
-  fn choose(mark: Mark?) { Server.marks.set(item.id, meeting_id, item.title, mark, item.absorbed.size) }
+  fn choose(mark: Mark?) {
+    Server.marks.set(item.id, meeting_id, item.title, mark, item.absorbed.size)
+  }
 
   <li class="slot">
     <time>{starts}</time>
