@@ -4,6 +4,8 @@ Feedback on a weekly meeting, item by item. A chair lists the standing items and
 
 The chair can also give items placement rules, with the Rules button under Edit agenda. An item is in the opening, the main part or the closing, and can have to come after others. The suggestion keeps those rules, and Leaving times says what they cost.
 
+Merge into, on the same rows, makes one item of two. The kept item takes the minutes and “After” rules of both, and its marks carry on. Anyone who needed the merged item counts as needing the kept one, until they say otherwise.
+
 NOTES.md has the rules.
 
 ## Starting it
@@ -21,12 +23,13 @@ Anyone can create an account, unless share/joining.stet says otherwise. Staff ca
 - A name is refused if it has nothing but spacing and invisible characters. A character that's drawn but looks empty, such as U+2800, still passes.
 - A person can be in up to 100 meetings. There's no limit on accounts, or on a meeting's attendees, so enough accounts could still fill the server. For a public site, make joining by invitation only, by setting `anyone_may_join` to false in share/joining.stet.
 - Neither staff nor admins can name a new chair, so a chair should hand over before their account is disabled. Otherwise nobody can change or join their meeting until it's enabled again.
-- Once placement rules have been saved, a release from before them won't start on that data unless it's told to drop them (`stet doc STORE-MIGRATIONS.back`).
+- An item remembers the ids and names of all that were merged into it, until it's removed. There's no limit on those, and they make replies larger and slower. With 101 attendees, a report takes about 5 ms after 49 merges, and 270 ms after 2,400.
+- Once placement rules or merges have been saved, a release from before them won't start on that data unless it's told to drop them (`stet doc STORE-MIGRATIONS.back`).
 
 ## What's proved
 These are proved of the queries that the page calls, against the saved agenda and marks:
 - **Who is listed.** A meeting's report is refused to outsiders and to nobody else. It has one row for each attendee and no others, and only your own is marked as you.
-- **Leaving times.** In either order, each person leaves just as the last item ends that they marked as needed or haven't marked, or at the start if there's none. Here and in the figures below, a mark counts only while its item has the name that it was given for, and respelling that name doesn't stop it. Which spellings make the same name is only tested.
+- **Leaving times.** In either order, each person leaves just as the last item ends that they marked as needed or haven't marked, or at the start if there's none. Here and in the figures below, a mark counts only while its item has the name that it was given for, and respelling that name doesn't stop it. “Nice to hear” and “useless” also count only if the person has given one of those to each item that was merged into it. Which spellings make the same name is only tested.
 - **The suggestion** has each of the agenda's items once, and leaves the opening's and the closing's in their current order. It keeps every placement rule, given that the current order does, which is checked below. With no rules, it has the most needed per minute first, going by the current attendees' marks, and items that tie keep their order. With rules, which of the main part's allowed orders it picks is only tested.
 - **The price of the rules** is just how much later people would leave in all than under the suggestion without rules. With no rules it's zero.
 - **The totals** add up, over the attendees, the minutes that each marked as nice to hear, those marked as useless, and those of both kinds that they sit through before leaving in each order. What the suggestion saves is just how much sooner people would leave in all. Each item's counts of marks are right, and so are each person's needed and unmarked items.
@@ -35,10 +38,12 @@ These are proved of the queries that the page calls, against the saved agenda an
 - **Outsiders.** A meeting's marks, agenda and placement rules make no difference to what any of the seven queries about meetings sends someone who isn't in it, even in a refusal (src/privacy.stet).
 
 These are proved of particular changes:
-- **Setting a mark** is accepted just when you attend and the item is on the agenda under the name that you saw, however that's now spelled. It saves or clears that mark, and leaves your marks for the agenda's other items, and everyone else's, as they were. You're shown your marks as they're saved, and which of them a rename has stopped from counting.
+- **Setting a mark** is accepted just when you attend and the item is on the agenda under the name that you saw, however that's now spelled. It saves or clears that mark, which then counts if your screen had shown each merge into the item. It leaves everyone else's marks as they were, and yours for the agenda's other items and for any merged one that your screen hadn't shown. Both of those rest on the ids differing, which is checked below. You're shown your marks as they're saved, and which of them a rename or a merge has stopped from counting.
 - **Adopting** is accepted just when the chair sends the suggestion as it now stands, and **reordering** just when they began from the current order, name each item once and break no placement rule. Both save the order that was asked for, with every item once and its rules unchanged. For reordering, that rests on the items' ids differing, which is checked below.
-- **Adding or editing an item** leaves the other items as they were. For editing, that rests on the ids too. A new item goes at the end of the main part, and never takes an agenda past 50. An edited one keeps its rules. No change to an agenda touches marks, attendees or another meeting.
+- **Adding or editing an item** leaves the other items as they were. For editing, that rests on the ids too. A new item goes at the end of the main part, and never takes an agenda past 50. An edited one keeps its rules, and its record of what was merged into it. No change to an agenda touches marks, attendees or another meeting.
 - **Removing an item** gives its “after” rules to the items that had to come after it, and otherwise leaves the rest as they were.
+- **Merging** never changes how long the meeting takes, or the order, names and parts of the items that remain, and a refused merge changes nothing. The kept item gets the minutes of both, and takes the merged one's place in every “after” rule except one between the two. On an agenda that passes the checks below, it's accepted just when the chair names two different items, both have the names and minutes that the chair saw, the kept one's name is visible, they come to at most 240 minutes, and the resulting rules fit the order.
+- **A merge loses nobody's need.** Whatever someone's marks are, they need the kept item just if they needed either. Their mark for it carries on, unless it would waive a merged item that they needed.
 - **Changing an item's part** puts it in the last place that breaks no rule, with the others in their order. The chair is refused only if there's no such place, or the item has gone.
 - **Adding or dropping an “after” rule** changes only that rule, and moves nothing. On an agenda that passes the checks below, the chair can add one just when the other item is earlier, and can drop one from any item.
 - **No change to a placement rule** alters anyone's marks, or an item's name or minutes, and whether someone needs an item doesn't depend on its rules.
@@ -59,14 +64,14 @@ These are proved of every change, including any that's added later:
 **Where the proofs stop.** They cover calls that return, and not one that panics. They end at the server's reply, so they say nothing of the page, or of how long a reply takes. For the list of disabled accounts they start from the saved rows and accounts, and the lines that fetch those are only tested. They trust Stet's store, and sign-in to say who is calling.
 
 ## What's checked on every change
-A change is refused unless no two items in an agenda share an id, its current order keeps every placement rule, each “after” rule names another of its items, a meeting's chair attends it, and a deleted meeting leaves no attendees or marks. A new release checks those of the rows that it starts with, too. Removing someone has to change the invitation link.
+A change is refused unless no two items in an agenda share an id, counting those that were merged, its current order keeps every placement rule, each “after” rule names another of its items and isn't repeated, a meeting's chair attends it, and a deleted meeting leaves no attendees or marks. A new release checks those of the rows that it starts with, too. Removing someone has to change the invitation link.
 
 ## What's only tested
 - How calls combine, as when marks outlast someone's leaving, and that a new item never gets a removed one's id and marks. src/model.tests compares the server with a plain model, on generated histories of two meetings.
 - That the main part goes group by group, with the best rate first and ties as NOTES.md says. src/groups.tests has cases that were worked out by hand, and the model works out groups in another way.
-- The wording of a refusal, including which pair it names.
+- The wording of a refusal, including which pair it names, and which merged items are named beside a mark that has stopped counting.
 - That marks and agendas last through races and restarts.
-- That valid changes other than setting up, joining, handing over, marking, adopting, reordering and changing a rule are accepted, and that an edit saves what was typed.
+- That valid changes other than setting up, joining, handing over, marking, adopting, reordering, merging and changing a rule are accepted, and that an edit saves what was typed.
 - People's names and the numbering of namesakes, the list on the Attendees tab, the order of the first screen, and that no two items share a name.
 - That names are the same just when they differ only in case, spacing and invisible characters. Letters that look alike in different alphabets count as different.
 - That outsiders can't tell who attends or learn anything from a refused change, and that a reply gives "useless" and "nice to hear" only as counts. Those can still give someone away, as NOTES.md says. The compiler does check that saved marks are only opened on an attendee's behalf.
@@ -75,9 +80,9 @@ A change is refused unless no two items in an agenda share an id, its current or
 The suggested order isn't always the one that saves the most time. The page says when it's worse than the current one.
 
 ## Reading the code
-Start with src/schedule.stet, which has the arithmetic. src/placement.stet has the placement rules, and src/groups.stet orders the main part under them. src/state.stet has the saved data and its rules, and src/access.stet says who may see and do what. The claims stand at the top of each query and mutation, and src/promises.stet defines their terms. The page is in site/src, where meeting_screen.stet leads to most of it.
+Start with src/schedule.stet, which has the arithmetic. src/placement.stet has the placement rules, src/groups.stet orders the main part under them, and src/merging.stet makes one item of two. src/state.stet has the saved data and its rules, and src/access.stet says who may see and do what. The claims stand at the top of each query and mutation, and src/promises.stet defines their terms. The page is in site/src, where meeting_screen.stet leads to most of it.
 
-The page uses Stet's look, data tables, sortable list, multi-select, tabs, dialogs, toasts, tooltips, avatars and icons. The timelines are drawn by hand, since there's no part for charts.
+The page uses Stet's look, data tables, sortable list, multi-select, menus, tabs, dialogs, toasts, tooltips, avatars and icons. The timelines are drawn by hand, since there's no part for charts.
 
 ## Putting it online
 Stet's pages are experimental, and `stet doc KNOWN.pages` lists their known bugs.
