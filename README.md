@@ -29,7 +29,8 @@ Anyone can create an account, unless share/joining.stet says otherwise. Staff ca
 ## What's proved
 These are proved of the queries that the page calls, against the saved agenda and marks:
 - **Who is listed.** A meeting's report is refused to outsiders and to nobody else. It has one row for each attendee and no others, and only your own is marked as you.
-- **Leaving times.** In either order, each person leaves just as the last item ends that they marked as needed or haven't marked, or at the start if there's none. Here and in the figures below, a mark counts only while its item has the name that it was given for, and respelling that name doesn't stop it. “Nice to hear” and “useless” also count only if the person has given one of those to each item that was merged into it. Which spellings make the same name is only tested.
+- **Leaving times.** In either order, each person leaves just as the last item ends that they marked as needed or haven't marked, or at the start if there's none.
+- **Which marks count,** for those times and the figures below. A mark counts only while its item has the name that it was given for, however that's spelled. “Nice to hear” or “useless” also has to have been said of everything that was merged into the item, either before the merge or by marking the item since. Otherwise the item is treated as unmarked. Which spellings make the same name is only tested.
 - **The suggestion** has each of the agenda's items once, and leaves the opening's and the closing's in their current order. It keeps every placement rule, given that the current order does, which is checked below. With no rules, it has the most needed per minute first, going by the current attendees' marks, and items that tie keep their order. With rules, which of the main part's allowed orders it picks is only tested.
 - **The price of the rules** is just how much later people would leave in all than under the suggestion without rules. With no rules it's zero.
 - **The totals** add up, over the attendees, the minutes that each marked as nice to hear, those marked as useless, and those of both kinds that they sit through before leaving in each order. What the suggestion saves is just how much sooner people would leave in all. Each item's counts of marks are right, and so are each person's needed and unmarked items.
@@ -38,16 +39,16 @@ These are proved of the queries that the page calls, against the saved agenda an
 - **Outsiders.** A meeting's marks, agenda and placement rules make no difference to what any of the seven queries about meetings sends someone who isn't in it, even in a refusal (src/privacy.stet).
 
 These are proved of particular changes:
-- **Setting a mark** is accepted just when you attend and the item is on the agenda under the name that you saw, however that's now spelled. It saves or clears that mark, which then counts if your screen had shown each merge into the item. It leaves everyone else's marks as they were, and yours for the agenda's other items and for any merged one that your screen hadn't shown. Both of those rest on the ids differing, which is checked below. You're shown your marks as they're saved, and which of them a rename or a merge has stopped from counting.
-- **Adopting** is accepted just when the chair sends the suggestion as it now stands, and **reordering** just when they began from the current order, name each item once and break no placement rule. Both save the order that was asked for, with every item once and its rules unchanged. For reordering, that rests on the items' ids differing, which is checked below.
-- **Adding or editing an item** leaves the other items as they were. For editing, that rests on the ids too. A new item goes at the end of the main part, and never takes an agenda past 50. An edited one keeps its rules, and its record of what was merged into it. No change to an agenda touches marks, attendees or another meeting.
+- **Setting a mark** is accepted just when you attend and the item is on the agenda under the name that you saw, however that's now spelled. So a mark for an item that has just been merged into another is refused. An accepted mark is saved or cleared as you chose. If your screen was up to date with the item's merges, it then counts, for all that the item covers. If not, what you'd said of the newly merged items stands. Your marks for other items, and everyone else's, stay as they were. You're sent your marks as they're saved, and which of them a rename or a merge has stopped from counting.
+- **Adopting** is accepted just when the chair sends the suggestion as it now stands, and **reordering** just when they began from the current order, name each item once and break no placement rule. Both save the order that was asked for, with every item once and its rules unchanged.
+- **Adding or editing an item** leaves the other items as they were. A new item goes at the end of the main part, and never takes an agenda past 50. An edited one keeps its rules, and its record of what was merged into it. No change to an agenda touches marks, attendees or another meeting.
 - **Removing an item** gives its “after” rules to the items that had to come after it, and otherwise leaves the rest as they were.
-- **Merging** never changes how long the meeting takes, or the order, names and parts of the items that remain, and a refused merge changes nothing. The kept item gets the minutes of both, and takes the merged one's place in every “after” rule except one between the two. On an agenda that passes the checks below, it's accepted just when the chair names two different items, both have the names and minutes that the chair saw, the kept one's name is visible, they come to at most 240 minutes, and the resulting rules fit the order.
-- **A merge loses nobody's need.** Whatever someone's marks are, they need the kept item just if they needed either. Their mark for it carries on, unless it would waive a merged item that they needed.
+- **Merging** never changes how long the meeting takes, or the order, names and parts of the items that remain, and a refused merge changes nothing. The kept item gets the minutes of both, and takes the merged one's place in every “after” rule except one between the two. It's accepted just when the chair names two different items, both have the names and minutes that the chair saw, the kept one's name is visible, they come to at most 240 minutes, and the resulting rules fit the order.
+- **A merge keeps every need that's already saved.** Straight after it, you need the kept item just if you needed, or hadn't marked, either of the two. Your mark for it carries on, unless that would let you miss the merged item when you needed it or hadn't marked it. Your next mark for the kept item is for both, though the page may not have told you of the merge (REVIEWS.md).
 - **Changing an item's part** puts it in the last place that breaks no rule, with the others in their order. The chair is refused only if there's no such place, or the item has gone.
-- **Adding or dropping an “after” rule** changes only that rule, and moves nothing. On an agenda that passes the checks below, the chair can add one just when the other item is earlier, and can drop one from any item.
+- **Adding or dropping an “after” rule** changes only that rule, and moves nothing. The chair can add one just when the other item is earlier, and can drop one from any item.
 - **No change to a placement rule** alters anyone's marks, or an item's name or minutes, and whether someone needs an item doesn't depend on its rules.
-- **Changing a meeting's name or time, renewing its link and handing over** change only that, and leave its agenda, attendees and marks alone. The chair can hand over to just those attendees whose accounts aren't disabled.
+- **Changing a meeting's name or time, renewing its link and handing over** change nothing else, and leave its agenda, attendees and marks alone. That renewing really ends the old link is only tested. The chair can hand over to just those attendees whose accounts aren't disabled.
 - **Leaving and removing** take out just that person, and keep every agenda and mark.
 - **Setting up or deleting a meeting** touches no other. Setting one up is accepted just when its name is visible and you're in fewer than 100.
 - **Joining** is accepted just when you have the meeting's current link, its chair's account isn't disabled, and you're either in it already or in fewer than 100 meetings. Seeing its invitation takes the first two as well. The Attendees tab's query gives that link to the chair alone.
@@ -61,7 +62,13 @@ These are proved of every change, including any that's added later:
 - No item, meeting or person is given a name that's all spacing and invisible characters. Which characters those are is only tested.
 - Marks are saved as private to their own meeting.
 
-**Where the proofs stop.** They cover calls that return, and not one that panics. They end at the server's reply, so they say nothing of the page, or of how long a reply takes. For the list of disabled accounts they start from the saved rows and accounts, and the lines that fetch those are only tested. They trust Stet's store, and sign-in to say who is calling.
+**Where the proofs stop.**
+- Several of them assume that the saved agenda passes the checks in the next section, such as that no two items share an id.
+- “Accepted” means that the change's own code doesn't refuse it. Those checks run afterward and could still refuse it, with “Something went wrong.” That a valid change passes them all is only tested.
+- They cover calls that return, and not one that panics.
+- They end at the server's reply, so they say nothing of the page, or of how long a reply takes.
+- For the list of disabled accounts, the lines that fetch the saved rows and accounts are only tested.
+- They trust Stet's store, and sign-in to say who is calling.
 
 ## What's checked on every change
 A change is refused unless no two items in an agenda share an id, counting those that were merged, its current order keeps every placement rule, each “after” rule names another of its items and isn't repeated, a meeting's chair attends it, and a deleted meeting leaves no attendees or marks. A new release checks those of the rows that it starts with, too. Removing someone has to change the invitation link.
