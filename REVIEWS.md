@@ -1,5 +1,35 @@
 # Reviews
 
+## 2027-01-08, at d7399b3, a second look
+This looked where the review below didn't. It found three more bugs, all narrow and all about names. None loses data or makes the server give a leaving time that's too early. The code hasn't changed, so the bugs and questions below are still open too.
+
+The cases start from the ticket's Sales meeting, without Ed or any placement rules, and were seen on the built server in Chromium.
+
+### What was tried
+- **Open pages:** six tabs followed 518 random changes, and matched freshly loaded ones in all 660 comparisons. Also editing, dragging, removing and deleting while the same thing changed elsewhere, typing ahead on a slow connection, odd minutes and start times, three time zones, and a session that ended with a mark unsent.
+- **Size:** 300 scripted attendees each followed a 50-item meeting and marked every 3 s, and the slowest save took 56 ms. Scrolling the table on a phone reaches all 301 rows. The longest names fit a 320-pixel screen. An agenda of 50 items with 1,176 “after” rules can be adopted and undone.
+- **Accounts:** staff acting on an admin, withdrawn and repeated invitations, a reset link for a disabled account, two admins disabling each other at once, a join replayed after removal, a call from another site, and the open tab of someone who is removed or disabled.
+- **Running it:** upgrading data from 9c1509a and cd47de2 kept everyone's leaving times, and going back after a merge is refused. Plain HTTP under a local name works, and so does a linked data folder. If that folder is replaced while in use, a mark is refused and isn't silently lost.
+
+### Bugs
+1. **An attendee can make their leaving time pass for someone else's own.** It takes a deliberately chosen name.
+   - Input: someone with the link creates an account called “Bo (you)”, joins, and marks every item as useless. Bo opens Leaving times.
+   - Right answer: Bo can tell which row is his, and it says 10:35 and 10:40. README.md says that only your own row is marked as you, and NOTES.md that names which read alike are numbered.
+   - What it did: the table has two rows called “Bo (you)”, with the same style and no numbers. The top one says “Can skip it”, and both running orders begin “Bo (you) can skip the meeting”, though Bo needs Figures and Discounts. His real lines there say only “Bo”. Your marks isn't affected.
+2. **Changing the capitals of a Turkish name counts as renaming it.** This one takes only ordinary typing.
+   - Input: Figures is called “Satış” (sales), and Di has marked it as useless under that name. Ann edits it to “SATIŞ”, and then adds an item called “Satış”. Changing “İşe alım” (hiring) to “işe alım” does the same.
+   - Right answer: Di's mark still counts, so she leaves at 10:15, and the second item is refused. Rule 3 says that case doesn't matter, and the edit form itself says “Changing its capitals or removing extra spaces isn't renaming it.”
+   - What it did: Di's mark stops counting, she's told “This was “Satış” when you marked it “Useless””, and her leaving time becomes 10:30. The agenda then accepts “Satış” beside “SATIŞ”.
+3. **One person's name can turn other people's leaving times backward.** This is minor.
+   - Input: someone joins as “Al” followed by U+202E, the invisible right-to-left override. They need Hiring and call the rest useless, so they leave when Di does.
+   - Right answer: the current order says “Al and Di can leave at 10:15 AM”, since SPEC.md has everyone see when they could leave.
+   - What it did: that line is drawn as “AlMA 51:01 ta evael nac iD dna”, and the suggested order's likewise. The table above is right, and shows a plain “Al”, so nothing says what's wrong.
+
+### For the owner to decide
+1. **Should people be able to change their names?** Once an account is in use, neither its owner nor an admin can. So a typo stays for good, and the chair's only answer to bugs 1 and 3 is to remove the person.
+2. **Should “Maße” (dimensions) and “Masse” (mass) be the same name?** They are now, since both are “MASSE” in capitals. One agenda can't have both, and a “Useless” for one still counts after a rename to the other, with no warning. Telling them apart would make “Straße” to “STRASSE” a rename.
+3. **Does old data with look-alike names matter?** The release at 9c1509a allowed “Other business” beside the same with two spaces. After an upgrade, changing just the first one's minutes gets “There's already an item with that name.” NOTES.md doesn't mention it.
+
 ## 2027-01-08, at 258fb52, after merging was added
 Two bugs were found, and both are narrow. The cases start from the ticket's Sales meeting (`sales_with_rules` in src/helpers.tests).
 
