@@ -282,6 +282,52 @@ test "someone whose mark is held back is told why, and can keep it" with test_ta
   })
 }
 
+// ## What a merged item covers
+
+// Gives each item's name, and after it any label of what else it covers.
+fn covering(tab: BrowserTab, list: Str) -> List<Text> {
+  tab.texts(css("{list} .slot :is(strong, .also-covers)"))
+}
+
+// The labels have to be on Your marks and in both running orders.
+fn check_labels(person: TestClient, meeting_id: Str, current: [Text], in_suggestion: [Text]) {
+  tab = person.open_tab("/meetings/{meeting_id}")
+  expect covering(tab, "main") == current
+  tab.click("Leaving times")
+  expect covering(tab, ".orders > :first-child") == current
+  expect covering(tab, ".orders > :last-child") == in_suggestion
+  tab.close()
+}
+
+fn sales_covering_figures(title: Str) -> List<Text> {
+  ["Actions", "Hiring", title, "Also covers “Figures”", "Other business", "Wrap-up"]
+}
+
+test "everyone sees what a merged item covers, whatever they mark or it's called" with test_tabs {
+  play(() => {
+    Team { id, ann, bo, cy, di } = sales_with_rules()
+    merge_into(ann, id, "Figures", "Discounts")
+    expect leaving_minutes(ann, id) == [(40, 40), (35, 35), (35, 35), (15, 15), (35, 35)]
+    marked: List<TestClient> = [copy bo, copy cy, copy di, signed_in("Ed")]
+    expect marked.all(person => to_mark(person, id).is_empty())
+    labeled = sales_covering_figures("Discounts")
+    for person in marked + [copy ann, admitted(ann, id, "Flo")] {
+      check_labels(person, id, labeled, labeled)
+    }
+
+    tab = bo.open_tab("/meetings/{id}")
+    tab.click("Useless: Discounts")
+    expect tab.is_visible("Can skip it") and covering(tab, "main") == labeled
+
+    _ = ann.send(renaming(id, item_called(ann, id, "Discounts"), "Pricing"))
+    renamed = sales_covering_figures("Pricing")
+    expect becomes_true(2s, () => covering(tab, "main") == renamed)
+    kill()
+    start([])
+    check_labels(bo, id, renamed, renamed)
+  })
+}
+
 // ## Under Edit agenda
 
 fn agenda_tab(chair: TestClient, meeting_id: Str) -> BrowserTab {
