@@ -1,6 +1,7 @@
 // Plays generated histories on the server and on a plain model, and compares what each person is
 // shown after every step. The proofs take one call at a time, so this is for how calls combine.
 import calls { Edit, Seen }
+import test_tabs { BrowserTab, css }
 import server/scenarios { Reply, TestClient, kill, start }
 import ../share/details { Title }
 import ../share/items { Item, Mark, Minutes, Part }
@@ -29,7 +30,8 @@ type Who = Int where 0 <= it <= 2
 type Place = Int where 0 <= it <= 5
 type Length = Int where 1 <= it <= 6
 
-// `number` is the step that added it, and `waits_for` holds other slots' numbers.
+// `number` is the step that added it, and `waits_for` holds other slots' numbers. `covers` has the
+// names of those that were merged into it.
 data Slot {
   number: Int,
   title: Title,
@@ -37,6 +39,7 @@ data Slot {
   marks: [Mark?; 3],
   part: Part = :main,
   waits_for: List<Int> = [],
+  covers: List<Text> = [],
 }
 
 data Model { slots: List<Slot> = [], present: List<Who> = [0, 1, 2], chair: Who = 0 }
@@ -306,6 +309,7 @@ fn Model.merge(edit self, at: Int, kept_at: Int, reply: Reply) {
   edit kept = slots[kept_at]
   kept.minutes = Minutes.of(kept.minutes + gone.minutes) else panic("a history is short")
   kept.waits_for += gone.waits_for
+  kept.covers += [Text(gone.title)] + gone.covers
   for who in 0..3 {
     if gone.is_needed_by(who) and not kept.is_needed_by(who) { kept.marks[who] = none }
   }
@@ -499,6 +503,40 @@ test "the server agrees with the model as items are merged again and again" (
       trial.take_step(step)
       trial.compare()
     }
+  })
+}
+
+// Each row has to name its item, and quote all that was merged into that and nothing else.
+fn compare_rows(tab: BrowserTab, list: Str, slots: [Slot]) {
+  for i, slot in slots {
+    row = "{list} > :nth-child({i + 1} of .slot)"
+    expect tab.texts(css("{row} strong")) == [slot.title]
+    label = tab.texts(css("{row} .also-covers")).join("")
+    expect label.starts_with("Also covers") == not slot.covers.is_empty()
+    expect label.split_text("“").list()[1..].map(it => Text(it.cut_text("”").0)) == slot.covers
+  }
+}
+
+test "each item that can be marked shows all that the mark would cover, and so do both orders" (
+  opening: FullOpening,
+  rounds: [(Place, Place, Step); 4],
+  reader: Who,
+) with test_tabs {
+  set_time_limit(5m)
+  play(() => {
+    var trial = new_trial(names.map(name => joined(name)))
+    for (minutes, choices) in opening { trial.take_step(:add_item(minutes, choices)) }
+    for (place, kept_place, step) in rounds {
+      trial.take_step(:merge(place, kept_place))
+      trial.take_step(step)
+    }
+
+    who = trial.model.present[reader % trial.model.present.size]
+    tab = trial.people[who].open_tab("/meetings/{trial.id}")
+    compare_rows(tab, ".running-order", trial.model.slots)
+    tab.click("Leaving times")
+    compare_rows(tab, ".orders > :first-child > ol", trial.model.slots)
+    compare_rows(tab, ".orders > :last-child > ol", trial.model.suggestion())
   })
 }
 
