@@ -36,6 +36,7 @@ What's never broken:
 19. A merge never changes how long the meeting takes, or the order of the items that remain.
 20. A refused merge changes nothing.
 21. After a merge, you need the kept item just if you needed either of the two, until you mark it again.
+22. Wherever you can mark an item, you can see all that your mark will cover.
 
 ## Other rules
 - Marks stand from week to week, until their owner changes them. Pressing a chosen mark again clears it.
@@ -48,6 +49,7 @@ What's never broken:
 - The chair can merge an item into any other on its agenda, with no Undo. The kept item has its own name, part and place, and the minutes and “After” rules of both. Whatever came after the merged item comes after the kept one, and a rule between the two goes. The merged item's name is free again.
 - A merge is refused if it's of an item with itself, if the two come to over 240 minutes, or if either has been removed, renamed or given new minutes since the chair was asked. Respelling a name or changing a rule meanwhile doesn't stop it.
 - A merge moves nothing, so it's refused if the rules that it passes on wouldn't fit the current order. The message names the pair, as for a reordering.
+- On Your marks and in both running orders, an item says “Also covers” with all that was merged into it, directly or through others, as it was then called. A copied agenda leaves that out, as it does the placement rules.
 - The kept item's marks carry on. But “Nice to hear” or “Useless” stops counting for someone who needed the merged item or hadn't marked it, even if they had left the meeting. Your marks tells them why, and they can keep the mark. A mark that's given after a merge is for all that the item covers, and one from a screen that hadn't shown the merge counts as given before it.
 - The rules' price is how much later people would leave in all under the suggestion than under the one that the current order would get with no rules. It only shows if it's above zero.
 - Someone who needs nothing is told that they can skip the meeting.

@@ -4,7 +4,7 @@ Feedback on a weekly meeting, item by item. A chair lists the standing items and
 
 The chair can also give items placement rules, with the Rules button under Edit agenda. An item is in the opening, the main part or the closing, and can have to come after others. The suggestion keeps those rules, and Leaving times says what they cost.
 
-Merge into, on the same rows, makes one item of two. The kept item takes the minutes and “After” rules of both, and its marks carry on. Anyone who needed the merged item counts as needing the kept one, until they say otherwise.
+Merge into, on the same rows, makes one item of two. The kept item takes the minutes and “After” rules of both, and its marks carry on. It says “Also covers”, with the names of all that were merged into it. Anyone who needed the merged item counts as needing the kept one, until they say otherwise.
 
 NOTES.md has the rules.
 
@@ -44,7 +44,7 @@ These are proved of particular changes:
 - **Adding or editing an item** leaves the other items as they were. A new item goes at the end of the main part, and never takes an agenda past 50. An edited one keeps its rules, and its record of what was merged into it. No change to an agenda touches marks, attendees or another meeting.
 - **Removing an item** gives its “after” rules to the items that had to come after it, and otherwise leaves the rest as they were.
 - **Merging** never changes how long the meeting takes, or the order, names and parts of the items that remain, and a refused merge changes nothing. The kept item gets the minutes of both, and takes the merged one's place in every “after” rule except one between the two. It's accepted just when the chair names two different items, both have the names and minutes that the chair saw, the kept one's name is visible, they come to at most 240 minutes, and the resulting rules fit the order.
-- **A merge keeps every need that's already saved.** Straight after it, you need the kept item just if you needed, or hadn't marked, either of the two. Your mark for it carries on, unless that would let you miss the merged item when you needed it or hadn't marked it. Your next mark for the kept item is for both, though the page may not have told you of the merge (REVIEWS.md).
+- **A merge keeps every need that's already saved.** Straight after it, you need the kept item just if you needed, or hadn't marked, either of the two. Your mark for it carries on, unless that would let you miss the merged item when you needed it or hadn't marked it. Your next mark for the kept item is for both. That the page says so is only tested.
 - **Changing an item's part** puts it in the last place that breaks no rule, with the others in their order. The chair is refused only if there's no such place, or the item has gone.
 - **Adding or dropping an “after” rule** changes only that rule, and moves nothing. The chair can add one just when the other item is earlier, and can drop one from any item.
 - **No change to a placement rule** alters anyone's marks, or an item's name or minutes, and whether someone needs an item doesn't depend on its rules.

@@ -6,6 +6,7 @@ import ../../src/marks { OwnMark }
 import ../../src/meetings { Overview }
 import ../../src/report { Person, Report }
 import ../../src/schedule { Stay }
+import ./covers_label { CoversLabel }
 import ./timeline { ExitSign, Timeline, TimelineKey }
 import ./wording
 
@@ -114,6 +115,7 @@ view MarkRow(meeting_id: Text, item: Item, starts: Text, saved: read OwnMark?) {
     <time>{starts}</time>
     <div>
       <strong>{item.title}</strong>
+      <CoversLabel item={item}/>
       <small class="muted">
         {wording.minutes(item.minutes)}
         if @chosen is none { " · Not marked, so needed" }

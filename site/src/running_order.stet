@@ -5,6 +5,7 @@ import ../../share/details { Details }
 import ../../share/items { Item }
 import ../../src/report { Person, Report }
 import ./copying
+import ./covers_label { CoversLabel }
 import ./rule_labels { RuleLabels }
 import ./timeline { ExitSign }
 import ./wording
@@ -44,7 +45,11 @@ pub view RunningOrder(kind: OrderKind, details: Details, report: Report) {
 view Slot(starts: Text, item: Item, agenda: List<Item>) {
   <li class="slot">
     <time>{starts}</time>
-    <div><strong>{item.title}</strong><RuleLabels item={item} agenda={agenda}/></div>
+    <div>
+      <strong>{item.title}</strong>
+      <CoversLabel item={item}/>
+      <RuleLabels item={item} agenda={agenda}/>
+    </div>
     <span class="muted number">{wording.minutes(item.minutes)}</span>
   </li>
 }
