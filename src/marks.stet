@@ -2,12 +2,13 @@
 import calls
 import server/backend { User }
 import server/private_rows { Private }
+import ../share/details { Title }
 import ../share/items { Item, Mark, subjects_of }
 import ./access
 import ./agenda
 import ./naming
 import ./promises { attends, saved_agenda, saved_marks }
-import ./schedule { Marking, Marks, given_mark, mark_under, needs_subject }
+import ./schedule { Marking, Marks, given_mark, is_waived, is_waiver, mark_under, needs_subject }
 import ./state { State }
 
 // `former_title` is what the item was called when it was marked, if it has been renamed since.
@@ -73,30 +74,38 @@ export mutation set(
 ) {
   spec listed = saved_agenda(old db, meeting_id)
   spec before = saved_marks(old db, meeting_id, user.id)
-  spec found = listed.first_where(it => it.id == item_id)
+  spec found = listed.first_where(it => covers(it, item_id))
+
+  // A merge makes no difference to whether it's accepted.
   claim succeeds
     == (attends(old db, meeting_id, user.id)
-      and found is some(marked)
-      and naming.read_alike(marked.title, seen_title))
+      and found is some(item)
+      and title_in(item, item_id) is some(title)
+      and naming.read_alike(title, seen_title))
 
-  // The mark is saved as it was chosen, with the name that the person saw, as it's now spelled.
-  claim if succeeds and found is some(marked) {
-    saved_marks(db, meeting_id, user.id).get(item_id)
-      == mark.map(it => Marking { mark: it, item_title: marked.title })
+  // Someone who needs an item, or clears their mark for it, stays for whatever now covers it.
+  claim if succeeds and not is_waiver(mark) {
+    every item in listed { not (covers(item, item_id) and is_waived(item, saved_marks(db, meeting_id, user.id))) }
   }
 
-  // If their screen had shown each merge into the item, the mark then counts.
+  // The mark is saved as it was chosen, with the name that the person saw, as it's now spelled.
+  claim if succeeds and found is some(item) and title_in(item, item_id) is some(item_title) {
+    saved_marks(db, meeting_id, user.id).get(item_id) == mark.map(it => Marking { mark: it, item_title })
+  }
+
+  // If their screen had shown each merge into the item, and it's still listed, the mark then counts.
   claim if succeeds
-      and found is some(marked)
-      and seen_absorbed >= marked.absorbed.size
-      and has_distinct_subjects(marked) {
-    given_mark(marked, saved_marks(db, meeting_id, user.id)) == mark
+      and found is some(item)
+      and item.id == item_id
+      and seen_absorbed >= item.absorbed.size
+      and has_distinct_subjects(item) {
+    given_mark(item, saved_marks(db, meeting_id, user.id)) == mark
   }
 
   // Their marks for all else that the agenda covers are as they were, and so is every other row.
   claim every other in listed {
     every subject in subjects_of(other) {
-      (found is some(marked) and was_seen_in(marked, seen_absorbed, subject.id))
+      (found is some(item) and was_seen_with(item, item_id, seen_absorbed, subject.id))
         or saved_marks(db, meeting_id, user.id).get(subject.id) == before.get(subject.id)
     }
   }
@@ -157,6 +166,18 @@ fn mark_item(edit marks: Marks, item: Item, seen_absorbed: Size, mark: Mark?) {
 
 spec fn has_distinct_subjects(item: Item) -> Bool {
   item.absorbed.all_distinct(it => it.id) and item.absorbed.all(it => it.id != item.id)
+}
+
+spec fn covers(item: Item, id: Str) -> Bool { subjects_of(item).any(it => it.id == id) }
+
+spec fn title_in(item: Item, id: Str) -> Title? {
+  subjects_of(item).first_where(it => it.id == id)?.title
+}
+
+// Whether `id` is the marked item, or one of the first few that had been merged into it.
+spec fn was_seen_with(item: Item, marked_id: Str, seen_absorbed: Int, id: Str) -> Bool {
+  at = subjects_of(item).find_where(it => it.id == marked_id) else return false
+  any i, subject in subjects_of(item) { at <= i <= at + seen_absorbed and subject.id == id }
 }
 
 spec fn was_seen_in(item: Item, seen_absorbed: Int, id: Str) -> Bool {

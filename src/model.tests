@@ -141,6 +141,7 @@ fn Model.price(self) -> Int {
 
 type Step =
   | mark(Who, Place, Mark?)
+  | late_mark(Who, Place, Mark?, overtaken_by: [(Place, Place); 2])
   | add_item(Length, [Mark?; 3])
   | edit_item(Place, Length, is_renamed: Bool)
   | respell_item(Place)
@@ -179,7 +180,10 @@ fn Trial.take_step(edit self, step: Step) {
     :mark(_, _, _) | :edit_item(_, _, _) | :respell_item(_) | :remove_item(_) | :move_to_top(_)
       if items.is_empty() => {}
     :set_part(_, _) | :add_rule(_, _) | :drop_rule(_, _) | :merge(_, _) if items.is_empty() => {}
+    :late_mark(_, _, _, _) if items.is_empty() => {}
     :mark(who, place, mark) => @mark(who, place % items.size, mark)
+    :late_mark(who, place, mark, merges) =>
+      @mark(who, place % items.size, mark, overtaken_by: merges)
     :add_item(minutes, choices) => {
       add_item(chair, id, title, minutes)
       at = @model.slots.count(slot => slot.part is not :closing)
@@ -333,11 +337,13 @@ fn moved_to_top<T: Copy + Owned>(all: [T], at: Int) -> List<T> {
   all[at..at + 1] + all[..at] + all[at + 1..]
 }
 
-fn Trial.mark(edit self, who: Who, at: Int, mark: Mark?) {
+// The model gets the mark before these merges, and the server gets it after them.
+fn Trial.mark(edit self, who: Who, at: Int, mark: Mark?, overtaken_by: [(Place, Place)] = []) {
   item = items_of(@people[@model.chair], @id)[at]
+  if @model.present.has(who) { @model.slots[at].marks[who] = mark }
+  for (place, kept_place) in overtaken_by { @take_step(:merge(place, kept_place)) }
   status = @people[who].post_call(marking(@id, item, mark)).status()
   expect status == if @model.present.has(who) { 200 } else { 404 }
-  if status == 200 { @model.slots[at].marks[who] = mark }
 }
 
 fn Trial.unseat(edit self, who: Who, status: Int) {
@@ -501,6 +507,24 @@ test "the server agrees with the model as items are merged again and again" (
       trial.compare()
       trial.take_step(:mark(who, place, mark))
       trial.take_step(step)
+      trial.compare()
+    }
+  })
+}
+
+// The marked item and its neighbor are merged, either way round, and then any two are.
+test "a mark counts the same whether it arrives before or after any merges" (
+  opening: FullOpening,
+  rounds: [(Who, Place, Mark?, Bool, (Place, Place)); 3],
+) {
+  set_time_limit(5m)
+  play(() => {
+    var trial = new_trial(names.map(name => joined(name)))
+    for (minutes, choices) in opening { trial.take_step(:add_item(minutes, choices)) }
+    for (who, place, mark, is_kept, second) in rounds {
+      next = (place + 1) % 6
+      first = if is_kept { (next, place) } else { (place, next) }
+      trial.take_step(:late_mark(who, place, mark, [first, second]))
       trial.compare()
     }
   })
