@@ -37,6 +37,7 @@ What's never broken:
 20. A refused merge changes nothing.
 21. After a merge, you need the kept item just if you needed either of the two, until you mark it again.
 22. Wherever you can mark an item, you can see all that your mark will cover.
+23. If you say that you need an item, a merge doesn't make you miss it, whichever reaches the server first.
 
 ## Other rules
 - Marks stand from week to week, until their owner changes them. Pressing a chosen mark again clears it.
@@ -51,6 +52,7 @@ What's never broken:
 - A merge moves nothing, so it's refused if the rules that it passes on wouldn't fit the current order. The message names the pair, as for a reordering.
 - On Your marks and in both running orders, an item says “Also covers” with all that was merged into it, directly or through others, as it was then called. A copied agenda leaves that out, as it does the placement rules.
 - The kept item's marks carry on. But “Nice to hear” or “Useless” stops counting for someone who needed the merged item or hadn't marked it, even if they had left the meeting. Your marks tells them why, and they can keep the mark. A mark that's given after a merge is for all that the item covers, and one from a screen that hadn't shown the merge counts as given before it.
+- A mark or a clearing that arrives for a merged item counts as if it had arrived just before the merge, even after further merges. It's refused if the item had been renamed by then, if the item that covers it has been removed, or if its sender doesn't attend when it arrives. A late “Needed” or clearing holds back a “Nice to hear” or “Useless” that the kept item was given meanwhile, until that's confirmed.
 - The rules' price is how much later people would leave in all under the suggestion than under the one that the current order would get with no rules. It only shows if it's above zero.
 - Someone who needs nothing is told that they can skip the meeting.
 - Totals are in person-minutes a week: ten minutes that three people don't need count as thirty.

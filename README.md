@@ -39,7 +39,7 @@ These are proved of the queries that the page calls, against the saved agenda an
 - **Outsiders.** A meeting's marks, agenda and placement rules make no difference to what any of the seven queries about meetings sends someone who isn't in it, even in a refusal (src/privacy.stet).
 
 These are proved of particular changes:
-- **Setting a mark** is accepted just when you attend and the item is on the agenda under the name that you saw, however that's now spelled. So a mark for an item that has just been merged into another is refused. An accepted mark is saved or cleared as you chose. If your screen was up to date with the item's merges, it then counts, for all that the item covers. If not, what you'd said of the newly merged items stands. Your marks for other items, and everyone else's, stay as they were. You're sent your marks as they're saved, and which of them a rename or a merge has stopped from counting.
+- **Setting a mark** is accepted just when you attend and the item is on the agenda, or was merged into one that is, under the name that you saw, however that's spelled. An accepted mark is saved or cleared as you chose. After “Needed” or a clearing, you need whichever item now covers it. If the item is still listed and your screen was up to date with its merges, the mark then counts, for all that the item covers. If your screen wasn't, what you'd said of the newly merged items stands. For an item that has itself been merged, that the mark reaches just what it had covered on your screen is only tested. Your marks for other items, and everyone else's, stay as they were. You're sent your marks as they're saved, and which of them a rename or a merge has stopped from counting.
 - **Adopting** is accepted just when the chair sends the suggestion as it now stands, and **reordering** just when they began from the current order, name each item once and break no placement rule. Both save the order that was asked for, with every item once and its rules unchanged.
 - **Adding or editing an item** leaves the other items as they were. A new item goes at the end of the main part, and never takes an agenda past 50. An edited one keeps its rules, and its record of what was merged into it. No change to an agenda touches marks, attendees or another meeting.
 - **Removing an item** gives its “after” rules to the items that had to come after it, and otherwise leaves the rest as they were.
@@ -75,6 +75,7 @@ A change is refused unless no two items in an agenda share an id, counting those
 
 ## What's only tested
 - How calls combine, as when marks outlast someone's leaving, and that a new item never gets a removed one's id and marks. src/model.tests compares the server with a plain model, on generated histories of two meetings.
+- That a mark gives the same result whether it arrives before or after any merges. The model takes the mark first, and the server takes it last.
 - That the main part goes group by group, with the best rate first and ties as NOTES.md says. src/groups.tests has cases that were worked out by hand, and the model works out groups in another way.
 - The wording of a refusal, including which pair it names, and which merged items are named beside a mark that has stopped counting.
 - That marks and agendas last through races and restarts.

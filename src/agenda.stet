@@ -12,6 +12,8 @@ import ./state { Meeting, State }
 
 const max_items = 50
 
+pub const taken_off = "That item has been taken off the agenda."
+
 // The part of an item that the chair types.
 pub data Topic { title: Title, minutes: Minutes }
 
@@ -282,8 +284,7 @@ proof fn same_ids_same_items(reordered: [Item], items: [Item]) {
 spec fn with_id(items: [Item], id: Str) -> Item? { items.first_where(item => item.id == id) }
 
 pub fn position_of(items: [Item], id: Str) -> Int {
-  items.find_where(item => item.id == id)
-    else fail calls.not_found("That item has been taken off the agenda.")
+  items.find_where(item => item.id == id) else fail calls.not_found(taken_off)
 }
 
 // People mark items by name, so two that look alike would get each other's marks.

@@ -37,10 +37,9 @@ test "“Needed” or a clearing isn't lost if its item is merged on a poor conn
     tab = di.open_tab("/meetings/{id}")
     tab.set_network(each(:offline, :late_request(5s)))
     tab.click(each("Needed: Figures", "Useless: Figures"))
-    wait(2s)
     merge_into(ann, id, "Figures", "Discounts")
     wait(1s)
-    expect own_times(tab) == ["Updating…", "Updating…"]
+    expect to_confirm(di, id).is_empty() and own_times(tab) == ["Updating…", "Updating…"]
     tab.set_network(:ok)
     wait(8s)
     expect not tab.is_visible(removed)

@@ -62,7 +62,8 @@ fn shown(item: Item, marking: Marking, marks: Marks) -> OwnMark {
 
 // A `mark` of none clears it. `seen_title` keeps someone from waiving an item that has become
 // something else since their screen was drawn. `seen_absorbed` is how many items had been merged
-// into it by then, and the mark is for those too, but not for any since.
+// into it by then, and the mark is for those too, but not for any since. If the item has itself
+// been merged into another, the mark is saved just as it would have been before that.
 export mutation set(
   user: User,
   edit db: State,
@@ -85,15 +86,19 @@ export mutation set(
 
   // Someone who needs an item, or clears their mark for it, stays for whatever now covers it.
   claim if succeeds and not is_waiver(mark) {
-    every item in listed { not (covers(item, item_id) and is_waived(item, saved_marks(db, meeting_id, user.id))) }
+    every item in listed {
+      not (covers(item, item_id) and is_waived(item, saved_marks(db, meeting_id, user.id)))
+    }
   }
 
   // The mark is saved as it was chosen, with the name that the person saw, as it's now spelled.
   claim if succeeds and found is some(item) and title_in(item, item_id) is some(item_title) {
-    saved_marks(db, meeting_id, user.id).get(item_id) == mark.map(it => Marking { mark: it, item_title })
+    saved_marks(db, meeting_id, user.id).get(item_id)
+      == mark.map(it => Marking { mark: it, item_title })
   }
 
-  // If their screen had shown each merge into the item, and it's still listed, the mark then counts.
+  // If their screen had shown each merge into the item, and it's still listed, the mark then
+  // counts.
   claim if succeeds
       and found is some(item)
       and item.id == item_id
@@ -105,7 +110,9 @@ export mutation set(
   // Their marks for all else that the agenda covers are as they were, and so is every other row.
   claim every other in listed {
     every subject in subjects_of(other) {
-      (found is some(item) and was_seen_with(item, item_id, seen_absorbed, subject.id))
+      (found is some(item)
+          and subjects_of(item).find_where(it => it.id == item_id) is some(at)
+          and was_seen_in(item, at, seen_absorbed, subject.id))
         or saved_marks(db, meeting_id, user.id).get(subject.id) == before.get(subject.id)
     }
   }
@@ -115,16 +122,17 @@ export mutation set(
 
   viewer = access.attendee(db, user, meeting_id)
   items = viewer.meeting.items
-  item = items[agenda.position_of(items, item_id)]
-  if not naming.is_same(item.title, seen_title) {
-    fail calls.invalid("That item is now called “{item.title}”. Please mark it again.")
+  (item, at) = find_subject(items, item_id)
+  title = subjects_of(item)[at].title
+  if not naming.is_same(title, seen_title) {
+    fail calls.invalid("That item is now called “{title}”. Please mark it again.")
   }
 
   var marks = viewer.own_marks(db)
 
   // Only their owner can change marks, so this is where those for removed items are dropped.
   drop_strays(edit marks, items)
-  mark_item(edit marks, item, seen_absorbed, mark)
+  mark_subject(edit marks, item, at, seen_absorbed, mark)
   db.marks.put(viewer.seat(), Private(meeting_id, marks))
 }
 
@@ -137,31 +145,51 @@ fn drop_strays(edit marks: Marks, items: [Item]) {
   marks.retain((id, _) => covered.has(id))
 }
 
-fn mark_item(edit marks: Marks, item: Item, seen_absorbed: Size, mark: Mark?) {
-  claim marks.get(item.id) == mark.map(it => Marking { mark: it, item_title: item.title })
-  claim every id: Text {
-    was_seen_in(item, seen_absorbed, id) or marks.get(id) == (old marks).get(id)
+// Gives the item that has this id or has absorbed it, and where it is among that item's subjects.
+fn find_subject(items: [Item], id: Str) -> (Item, Int) {
+  claim succeeds == items.any(it => covers(it, id))
+  claim if succeeds {
+    items.first_where(it => covers(it, id)) == result.0
+      and subjects_of(result.0).find_where(it => it.id == id) == result.1
   }
 
-  claim if seen_absorbed >= item.absorbed.size and has_distinct_subjects(item) {
+  for item in items {
+    if subjects_of(item).find_where(it => it.id == id) is some(at) { return (item, at) }
+  }
+
+  fail calls.not_found(agenda.taken_off)
+}
+
+// A merge keeps an item's subjects together, so those that the one at `at` had absorbed still come
+// straight after it.
+fn mark_subject(edit marks: Marks, item: Item, at: Int, seen_absorbed: Size, mark: Mark?) {
+  spec all = subjects_of(item)
+  proved require 0 <= at < all.size
+  claim marks.get(all[at].id) == mark.map(it => Marking { mark: it, item_title: all[at].title })
+  claim every id: Text {
+    was_seen_in(item, at, seen_absorbed, id) or marks.get(id) == (old marks).get(id)
+  }
+
+  claim if at == 0 and seen_absorbed >= item.absorbed.size and has_distinct_subjects(item) {
     given_mark(item, marks) == mark
   }
 
   for i, subject in item.absorbed {
     invariant every id: Text {
-      was_seen_in(item, seen_absorbed, id) or marks.get(id) == (old marks).get(id)
+      was_seen_in(item, at, seen_absorbed, id) or marks.get(id) == (old marks).get(id)
     }
 
-    invariant if seen_absorbed >= item.absorbed.size and has_distinct_subjects(item) {
+    invariant if at == 0 and seen_absorbed >= item.absorbed.size and has_distinct_subjects(item) {
       every done in 0..i {
         mark_under(item.absorbed[done].id, item.absorbed[done].title, marks) == mark
       }
     }
 
-    if i < seen_absorbed { put(edit marks, subject.id, subject.title, mark) }
+    if at <= i < at + seen_absorbed { put(edit marks, subject.id, subject.title, mark) }
   }
 
-  put(edit marks, item.id, item.title, mark)
+  marked = subjects_of(item)[at]
+  put(edit marks, marked.id, marked.title, mark)
 }
 
 spec fn has_distinct_subjects(item: Item) -> Bool {
@@ -174,14 +202,9 @@ spec fn title_in(item: Item, id: Str) -> Title? {
   subjects_of(item).first_where(it => it.id == id)?.title
 }
 
-// Whether `id` is the marked item, or one of the first few that had been merged into it.
-spec fn was_seen_with(item: Item, marked_id: Str, seen_absorbed: Int, id: Str) -> Bool {
-  at = subjects_of(item).find_where(it => it.id == marked_id) else return false
+// Whether `id` is the subject at `at`, or one of the first few that had been merged into it.
+spec fn was_seen_in(item: Item, at: Int, seen_absorbed: Int, id: Str) -> Bool {
   any i, subject in subjects_of(item) { at <= i <= at + seen_absorbed and subject.id == id }
-}
-
-spec fn was_seen_in(item: Item, seen_absorbed: Int, id: Str) -> Bool {
-  id == item.id or any i, subject in item.absorbed { i < seen_absorbed and subject.id == id }
 }
 
 fn put(edit marks: Marks, id: Str, item_title: Str, mark: Mark?) {
