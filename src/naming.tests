@@ -2,11 +2,16 @@ import calls { Edit, ExportCall }
 import json
 import test_tabs { BrowserTab, css, open_tab }
 import server/scenarios { TestClient, anonymous, checkpoint, consistently }
+import ../share/details { Title }
 import ../share/visible { is_visible }
 import ./account { signed_in }
 import ./agenda { Topic }
-import ./helpers { add_item, items_of, mondays_at_ten, release_then_parking, renaming, titles }
+import ./helpers {
+  Team, add_item, item_called, items_of, leaves_at, marking, mondays_at_ten, release_then_parking,
+  renaming, sales_with_rules, titles,
+}
 import ./main { play }
+import ./marks
 import ./meetings
 import ./people
 
@@ -94,4 +99,30 @@ fn check_form_refuses(tab: BrowserTab, field: Str, button: Str, limit: Int) {
   tab.click(button)
   expect tab.attribute(field, "aria-invalid") == "true"
   expect tab.has_text(css("body"), "Enter a name of up to {limit} characters.")
+}
+
+// ## Turkish capitals
+
+test "changing a Turkish name's capitals isn't renaming it, but dropping an accent is"
+    with scenarios {
+  play(() => {
+    Team { id, ann, di, .. } = sales_with_rules()
+    spellings: List<(Title, Title)> = [
+      ("Satış", "SATIŞ"), ("İşe alım", "işe alım"), ("İşe alım", "İŞE ALIM"),
+    ]
+    for (marked, edited) in spellings {
+      _ = ann.send(renaming(id, items_of(ann, id)[2], marked))
+      di.send(marking(id, item_called(di, id, marked), :useless))
+      _ = ann.send(renaming(id, items_of(ann, id)[2], edited))
+      expect leaves_at(di, id) == 15
+      expect di.send(Server.marks.mine(id)).all(it => it.former_title is none)
+      expect add_item(ann, id, marked, 5) fails e
+        and e.message == "There's already an item with that name."
+    }
+
+    _ = ann.send(renaming(id, items_of(ann, id)[2], "Satış"))
+    di.send(marking(id, items_of(di, id)[2], :useless))
+    _ = ann.send(renaming(id, items_of(ann, id)[2], "Satis"))
+    expect leaves_at(di, id) == 30
+  })
 }
