@@ -1,6 +1,7 @@
 import calls { Edit, ExportCall }
 import json
 import test_tabs { BrowserTab, css, open_tab }
+import unicode
 import server/scenarios { TestClient, anonymous, checkpoint, consistently }
 import ../share/details { Title }
 import ../share/visible { is_visible }
@@ -126,3 +127,45 @@ test "changing a Turkish name's capitals isn't renaming it, but dropping an acce
     expect leaves_at(di, id) == 30
   })
 }
+
+test "a name is the same in capitals and in small letters, by Turkish rules or any other's" (
+  parts: List<(Text, Bool)>,
+) {
+  name = parts.map(((text, is_dotted)) => text + if is_dotted { "iİ" } else { "ıI" }).join("")
+  for changed in [
+    unicode.upper(name),
+    unicode.lower(name),
+    unicode.upper(name.replace("i", "İ")),
+    unicode.lower(name.replace("I", "ı").replace("İ", "i")),
+  ] {
+    expect is_same(name, changed)
+  }
+}
+
+// Each row is one letter, in the ways that it can be typed.
+const letters: List<List<Text>> = [
+  ["i", "I", "İ", "ı", "I\u{307}", "i\u{307}", "ı\u{307}"],
+  ["í", "Í", "İ\u{301}", "ı\u{301}"],
+  ["î", "Î", "İ\u{302}", "ı\u{302}"],
+  ["ị", "Ị", "İ\u{323}", "ı\u{323}", "Ị\u{307}"],
+  ["ï", "Ï"],
+  ["l", "L"],
+  ["s", "S"],
+  ["ş", "Ş", "s\u{327}"],
+  ["z", "Z"],
+  ["ż", "Ż", "z\u{307}"],
+]
+
+test "I, i, İ and ı are one letter, and every other accent still makes a difference" {
+  var typed = List<(Int, Text)>()
+  for letter, spellings in letters { typed += spellings.map(it => (letter, it)) }
+  for (a, first) in typed {
+    for (b, second) in typed {
+      expect is_same(first, second) == (a == b)
+      expect is_same("i{first}z", "I{second}Z") == (a == b)
+    }
+  }
+}
+
+expect is_same("Sınır", "Sinir") and is_same("Maße", "Masse")
+expect told_apart(["Işık", "IŞIK", "Isik"]) == ["Işık 1", "IŞIK 2", "Isik"]
