@@ -21,6 +21,7 @@ Anyone can create an account, unless share/joining.stet says otherwise. Staff ca
 
 ## Limits
 - A name is refused if it has nothing but spacing and invisible characters. A character that's drawn but looks empty, such as U+2800, still passes.
+- A name's language can't be known, so I, i, İ and ı are one letter. The price is that “Sınır” and “Sinir” are one name, as “Maße” and “Masse” are. An agenda can't be given both, and changing one to the other isn't a rename.
 - A person can be in up to 100 meetings. There's no limit on accounts, or on a meeting's attendees, so enough accounts could still fill the server. For a public site, make joining by invitation only, by setting `anyone_may_join` to false in share/joining.stet.
 - Neither staff nor admins can name a new chair, so a chair should hand over before their account is disabled. Otherwise nobody can change or join their meeting until it's enabled again.
 - An item remembers the ids and names of all that were merged into it, until it's removed. There's no limit on those, and they make replies larger and slower. With 101 attendees, a report takes about 5 ms after 49 merges, and 270 ms after 2,400.
@@ -81,7 +82,7 @@ A change is refused unless no two items in an agenda share an id, counting those
 - That marks and agendas last through races and restarts.
 - That valid changes other than setting up, joining, handing over, marking, adopting, reordering, merging and changing a rule are accepted, and that an edit saves what was typed.
 - People's names and the numbering of namesakes, the list on the Attendees tab, the order of the first screen, and that no two items share a name.
-- That names are the same just when they differ only in case, spacing and invisible characters. Letters that look alike in different alphabets count as different.
+- That names are the same just when they differ only in case, spacing, invisible characters and the dot of an i. Letters that look alike in different alphabets count as different.
 - That outsiders can't tell who attends or learn anything from a refused change, and that a reply gives "useless" and "nice to hear" only as counts. Those can still give someone away, as NOTES.md says. The compiler does check that saved marks are only opened on an attendee's behalf.
 - Accounts, and everything on the page, including turning minutes into clock times.
 

@@ -13,7 +13,23 @@ pub fn check_title_is_visible(title: Str) {
 // Names have the same key if they differ only in case, spacing or characters that aren't drawn.
 pub fn key_of(name: Str) -> Text {
   drawn = unicode.split_where(name, unicode.is_default_ignorable).join("")
-  unicode.name_key(unicode.words(drawn).join(" "))
+  with_plain_i(unicode.name_key(unicode.words(drawn).join(" ")))
+}
+
+const dot_above = '\u{307}'
+
+// Turkish pairs I with ı and İ with i, and a name's language can't be known, so all four are one
+// letter. In a key, İ is an i with a dot above, which may follow the letter's other accents.
+fn with_plain_i(key: Str) -> Text {
+  var plain = "", is_on_i = false
+  for c in unicode.nfd(key).chars {
+    if unicode.mark_category(c) is none { is_on_i = c is 'i' | 'ı' }
+    if not (is_on_i and c == dot_above) {
+      plain.push_char(if c == 'ı' { 'i' } else { c })
+    }
+  }
+
+  plain
 }
 
 // What the claims mean by "the same name". The prover can't tell that `key_of` always returns.

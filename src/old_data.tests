@@ -1,18 +1,21 @@
-// Starts the server on a store that an earlier release wrote, with rows that today's would refuse.
+// Starts the server on stores that earlier releases wrote, with rows that today's would refuse. In
+// fixtures/old_store:
 // - Ann, her meeting and its first item are each called just U+200E. That item takes 10 minutes,
 //   and "parking" then takes 5. Bo needs the first, and has marked the second as useless.
 // - Di chairs 101 meetings.
-import calls { Seen }
+import calls { Edit, Seen }
 import test_tabs { css }
 import server/scenarios { TestClient, anonymous, checkpoint }
+import ../share/items { Mark }
 import ./account { mailed_code, signed_in }
-import ./agenda
+import ./agenda { Topic }
 import ./attendees
 import ./helpers {
   add_item, adopting, create_meeting, id_of, items_of, leaves_at, marking, merge_into,
-  mondays_at_ten, put_after, put_in, titles,
+  mondays_at_ten, put_after, put_in, renaming, titles,
 }
 import ./main { play_with_files }
+import ./marks
 import ./meetings { too_many_meetings }
 import ./reset
 
@@ -117,5 +120,47 @@ test "someone in 101 meetings keeps them, and can add one once they're in 99" wi
     }
 
     expect create_meeting(di) succeeds
+  })
+}
+
+// This store has `sales_with_rules`, and then “Satış” and “SATIŞ”, of 5 minutes each. Di has marked
+// the first as useless and the second as needed.
+const turkish_0: [u8] = embed "../fixtures/turkish_store/state.0"
+const turkish_1: [u8] = embed "../fixtures/turkish_store/state.1"
+const turkish_end: [u8] = embed "../fixtures/turkish_store/state.end"
+const turkish_repeats: [u8] = embed "../fixtures/turkish_store/state.repeats"
+
+test "two saved names that now count as the same both stay, until one is renamed or merged" {
+  files: [(Str, [u8])] = [
+    ("data/state.0", turkish_0),
+    ("data/state.1", turkish_1),
+    ("data/state.end", turkish_end),
+    ("data/state.repeats", turkish_repeats),
+  ]
+
+  play_with_files(files, () => {
+    (ann, di) = (returning("ann"), returning("di"))
+    id = di.send(Server.meetings.mine())[0].id
+    twins = items_of(di, id)[4..6]
+    expect twins.map(it => it.title) == ["Satış", "SATIŞ"]
+    expect di.send(Server.marks.mine(id))[4..6].map(it => it.mark) == [Mark.useless, :needed]
+    expect leaves_at(di, id) == 45
+
+    for twin in twins {
+      seen = Topic { title: twin.title, minutes: 5 }
+      lengthening = Server.agenda.update(id, twin.id, Edit.of(seen, Topic { ..seen, minutes: 6 }))
+      expect ann.send(lengthening) fails e
+        and e.message == "There's already an item with that name."
+    }
+
+    if each(true, false) {
+      _ = ann.send(renaming(id, twins[0], "Budget"))
+      expect titles(di, id).contains("Discounts Budget SATIŞ Other")
+    } else {
+      merge_into(ann, id, "Satış", "SATIŞ")
+      expect titles(di, id).contains("Discounts SATIŞ Other")
+    }
+
+    expect leaves_at(di, id) == 45
   })
 }
