@@ -3,7 +3,7 @@ import test_tabs { BrowserTab, css }
 import server/scenarios { TestClient }
 import ./account { joined }
 import ./attendees
-import ./helpers { Team, code_of, mark_all, sales_with_rules }
+import ./helpers { Team, code_of, id_of, mark_all, sales_with_rules }
 import ./main { play }
 
 with scenarios, test_tabs
@@ -41,5 +41,50 @@ test "someone called “Bo (you)” doesn't pass for Bo" {
 
     tab.click("Attendees")
     expect with_badge(tab, ".attendee-name") == ["Bo you"]
+  })
+}
+
+type Reader = Int where 0 <= it <= 2
+type Affix = Int where 0 <= it <= 3
+
+const affixes: List<Text> = ["", " (you)", ", *", " <span class=\"badge you\">you</span>"]
+
+// The impostors take their names from the page, so this holds however the reader's own is worded.
+test "only the reader has the badge, even beside people who are called just what the page shows" (
+  reader: Reader,
+  affix: Affix,
+) {
+  set_time_limit(5m)
+  play(() => {
+    team = sales_with_rules()
+    (person, name) = [(copy team.bo, "Bo"), (copy team.cy, "Cy"), (copy team.di, "Di")][reader]
+    times: List<Text> = if name == "Di" {
+      ["10:15 AM", "10:35 AM"]
+    } else {
+      ["10:35 AM", "10:25 AM"]
+    }
+
+    tab = person.open_tab("/meetings/{team.id}?section=attendees")
+    shown = tab.texts(css(".attendee-name", showing: name))[0]
+    for i, taken in [shown + affixes[affix], affixes[affix] + shown + "."] {
+      _ = admit_skipper(team, "other{i}", taken)
+    }
+
+    tab.reload()
+    expect with_badge(tab, ".attendee-name") == [shown] and tab.count(css(".you")) == 1
+    tab.click("Leaving times")
+    expect tab.texts(css("tbody tr:has(.you) .departure > span")) == times
+    expect with_badge(tab, ".exit-sign").map(it => Text(it.cut_text(" at ").1 else "")) == times
+    expect with_badge(tab, ".person") == [shown, shown, shown] and tab.count(css(".you")) == 3
+  })
+}
+
+test "a chair called “you” doesn't pass for the reader on the first screen" {
+  play(() => {
+    team = sales_with_rules()
+    chair = admit_skipper(team, "other", "you")
+    team.ann.send(Server.attendees.hand_over(team.id, id_of(team.ann, team.id, "you")))
+    expect with_badge(chair.open_tab("/"), ".meeting p") == ["Mondays at 10:00 AM · Chaired by you"]
+    expect with_badge(team.bo.open_tab("/"), ".meeting p").is_empty()
   })
 }
