@@ -38,6 +38,7 @@ What's never broken:
 21. After a merge, you need the kept item just if you needed either of the two, until you mark it again.
 22. Wherever you can mark an item, you can see all that your mark will cover.
 23. If you say that you need an item, a merge doesn't make you miss it, whichever reaches the server first.
+24. No name can pass for yours.
 
 ## Other rules
 - Marks stand from week to week, until their owner changes them. Pressing a chosen mark again clears it.
@@ -59,6 +60,7 @@ What's never broken:
 - When an item is renamed, each mark for it stops counting until its owner confirms it or the old name is put back. Mending a typo is a rename. Changing only its minutes isn't, and nor is a change between two names that one agenda would refuse as the same. A mark that's sent for a name that the item no longer has is refused, and one for another spelling of its name is accepted.
 - The marks of someone who leaves or is removed stop counting, and count again if they rejoin.
 - Attendees whose names read alike are numbered, as “Bo 1” and “Bo 2”, in the order that they made their accounts. The numbers can change when one of them joins or leaves.
+- Your own name has a “you” badge in the table of leaving times, in both running orders and on the Attendees tab. The first screen uses it for a meeting that you chair. No name is refused for looking like it, and a copied agenda marks nobody.
 - Removing someone renews the invitation link, so the old one stops working for everyone.
 - While a chair's account is disabled, their meeting's link gets the same answer as an old one, even for someone who attends. It works again if the account is enabled. Attendees can still mark, read and leave, and the meeting's screen tells them that it can't be changed or joined.
 - The Attendees tab says “Account disabled” beside each such person. They count in the figures until the chair removes them. Handing over to them is refused with “That person's account is disabled.”

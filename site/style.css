@@ -27,6 +27,10 @@ fieldset[name=code] { display: contents }
 /* Names are whatever people type, so a long one has to wrap. */
 h1, h2, h3, hgroup p, .attendee-name { overflow-wrap: anywhere }
 
+/* This is unlike the other badges, so that the reader can find themselves at a glance. */
+.you { display: inline-flex; align-items: center; gap: 0.2em; padding: 0 0.55em 0 0.4em; border: 1px solid transparent; border-radius: 1em; background: var(--primary); color: var(--primary-foreground); font-size: 0.75rem; font-weight: 600; line-height: 1.4; white-space: nowrap; vertical-align: middle; print-color-adjust: exact }
+.you > svg { width: 1em; height: 1em }
+
 .attendee { display: flex; align-items: center; gap: 0.6rem; padding-block: 0.5rem }
 .attendee > div { display: flex; flex: 1; flex-wrap: wrap; align-items: center; gap: 0.2rem 0.6rem }
 

@@ -193,7 +193,7 @@ test "a newcomer follows the chair's link, makes an account and joins" with test
     expect tab.is_visible("Mondays at 10:00 AM · Chaired by Ann · 1 attendee")
     tab.click("Join this meeting")
     expect tab.address() == "/meetings/{id}"
-    expect becomes_true(2s, () => office.texts(css(".attendee-name")) == ["Ann (you)", "Bo"])
+    expect becomes_true(2s, () => office.texts(css(".attendee-name")) == ["Ann you", "Bo"])
   })
 }
 
@@ -211,7 +211,7 @@ test "the chair renews the link, removes someone and hands over" with test_tabs 
     tab.click("Remove them")
     tab.click("Make Bo the chair")
     tab.click("Hand over")
-    expect tab.texts(css(".attendee-name")) == ["Bo", "Ann (you)"]
+    expect tab.texts(css(".attendee-name")) == ["Bo", "Ann you"]
     expect not tab.is_visible("Copy link") and not tab.is_visible("Remove Bo")
 
     tab.click("Leave this meeting")
@@ -227,9 +227,9 @@ test "Bo isn't told to skip the meeting because another Bo can" with test_tabs {
     _ = namesake.send(Server.attendees.join(code_of(ann, id)))
     mark_all(namesake, id, [:nice, :nice, :nice, :nice])
     tab = bo.open_tab("/meetings/{id}?section=leaving")
-    expect tab.is_visible("Bo 1 (you)")
+    expect tab.texts(css("tbody .person:has(.you)")) == ["Bo 1 you"]
     expect tab.texts(css(".orders > :first-child .exit-sign"))
-      == ["Bo 2 and Di can skip the meeting", "Ann, Bo 1, and Cy can leave at 10:48 AM"]
+      == ["Bo 2 and Di can skip the meeting", "Ann, Bo 1 you, and Cy can leave at 10:48 AM"]
 
     office = ann.open_tab("/meetings/{id}?section=attendees")
     office.click("Remove Bo 2")
@@ -257,11 +257,11 @@ test "attendees are told that their chair is disabled, and carry on until they'r
     tab.click("Needed: parking")
     expect tab.texts(css(".own-stay strong"))[0] == "10:15 AM"
     tab.click("Attendees")
-    expect names_and_labels(tab) == ["Ann", "Account disabled", "Bo (you)"]
+    expect names_and_labels(tab) == ["Ann", "Account disabled", "Bo you"]
 
     set_account_disabled("Ann", false)
     expect becomes_true(5s, () => not tab.is_visible(chair_notice))
-    expect names_and_labels(tab) == ["Ann", "Bo (you)"]
+    expect names_and_labels(tab) == ["Ann", "Bo you"]
     newcomer.reload()
     newcomer.click("Join this meeting")
     expect newcomer.address() == "/meetings/{id}"
@@ -273,7 +273,7 @@ test "a disabled attendee is labeled, and counts until the chair removes them" w
     (ann, _, id) = release_then_parking()
     set_account_disabled("Bo", true)
     tab = ann.open_tab("/meetings/{id}?section=attendees")
-    expect names_and_labels(tab) == ["Ann (you)", "Bo", "Account disabled"]
+    expect names_and_labels(tab) == ["Ann you", "Bo", "Account disabled"]
     expect not tab.is_visible(chair_notice)
     expect joined("Cy").open_tab("/join/{code_of(ann, id)}").is_visible("Join this meeting")
     expect ann.send(Server.feedback.results(id)).totals.useless == 5

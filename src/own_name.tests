@@ -47,7 +47,7 @@ test "someone called “Bo (you)” doesn't pass for Bo" {
 type Reader = Int where 0 <= it <= 2
 type Affix = Int where 0 <= it <= 3
 
-const affixes: List<Text> = ["", " (you)", ", *", " <span class=\"badge you\">you</span>"]
+const affixes: List<Text> = ["", " (you)", ", *", " <span class=\"you\">you</span>"]
 
 // The impostors take their names from the page, so this holds however the reader's own is worded.
 test "only the reader has the badge, even beside people who are called just what the page shows" (

@@ -225,7 +225,7 @@ test "times, totals and the first screen follow the rules, which make nothing ne
     tab = leaving_tab(cy, id)
     expect verdict_and_price(tab) == [saves(10), costs(35)]
     expect tab.texts(css(".orders > :last-child .exit-sign")) == [
-      "Bo, Cy, and Ed can leave at 10:25 AM",
+      "Bo, Cy you, and Ed can leave at 10:25 AM",
       "Di can leave at 10:35 AM",
       "Ann can leave at 10:40 AM",
     ]

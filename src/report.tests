@@ -160,7 +160,7 @@ test "everyone's leaving times are listed and drawn for both orders" {
     tab = team.bo.open_tab("/meetings/{team.id}?section=leaving")
     expect tab.texts(css("tbody strong, .departure > span, tbody .badge")) == [
       "Di", "Can skip it", "Can skip it", "Same",
-      "Bo (you)", "10:48 AM", "10:10 AM", "38 min sooner",
+      "Bo you", "10:48 AM", "10:10 AM", "38 min sooner",
       "Cy", "10:48 AM", "10:25 AM", "23 min sooner",
       "Ann", "10:48 AM", "10:45 AM", "3 min sooner",
     ]
@@ -187,7 +187,7 @@ test "each running order says who can leave after which item, and can be copied"
       "Parking",
       "10:38 AM",
       "Release",
-      "Ann, Bo, and Cy can leave at 10:48 AM",
+      "Ann, Bo you, and Cy can leave at 10:48 AM",
     ]
 
     tab.click("Copy the suggested order")

@@ -7,7 +7,7 @@ import widgets/dialog
 import ../../src/attendees { Attendee, Roster }
 import ../../src/meetings { Overview }
 import ./copying
-import ./wording
+import ./person_name { PersonName }
 
 pub view AttendeesPanel(meeting: Overview, roster: Roster, disabled_ids: List<Text>) {
   <div class="with-aside">
@@ -62,7 +62,7 @@ view AttendeeRow(meeting: Overview, attendee: Attendee, is_disabled: Bool) {
   <li class="attendee">
     <Avatar name={attendee.name}/>
     <div>
-      <span class="attendee-name">{wording.person(attendee.name, attendee.is_you)}</span>
+      <span class="attendee-name"><PersonName name={attendee.name} is_you={attendee.is_you}/></span>
       if is_disabled { <span class="badge warning">"Account disabled"</span> }
     </div>
     if attendee.is_chair {

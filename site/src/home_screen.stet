@@ -4,6 +4,7 @@ import ../../src/meetings { Overview }
 import ../../src/report { Person }
 import ./layout { Shell }
 import ./meeting_forms { NewMeetingDialog }
+import ./person_name { YouBadge }
 import ./timeline { Timeline }
 import ./wording
 
@@ -41,7 +42,8 @@ view MeetingCard(meeting: Overview, you: Person) {
     <hgroup>
       <h2><a href="/meetings/{meeting.id}">{meeting.details.title}</a></h2>
       <p>
-        "{wording.schedule(meeting.details)} · Chaired by {if meeting.is_chair { "you" } else { meeting.chair }}"
+        "{wording.schedule(meeting.details)} · Chaired by "
+        if meeting.is_chair { <YouBadge/> } else { {meeting.chair} }
       </p>
     </hgroup>
     if meeting.items.is_empty() {

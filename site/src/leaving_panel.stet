@@ -6,6 +6,7 @@ import extra/data_table
 import ../../share/items { Item }
 import ../../src/meetings { Overview }
 import ../../src/report { Person, Report }
+import ./person_name { PersonName }
 import ./running_order { RunningOrder }
 import ./suggestion { Suggestion }
 import ./timeline { Timeline, TimelineKey }
@@ -31,7 +32,7 @@ LeavingRow is fields.Fields
 view LeavingTable(starts: time.TimeOfDay, report: Report) {
   live rows = report.people.map(person => LeavingRow {
     id: person.id,
-    name: wording.person(person.name, person.is_you),
+    name: person.name,
     current: person.current.leaves_at,
     suggested: person.suggested.leaves_at,
     saved: person.current.leaves_at - person.suggested.leaves_at,
@@ -50,7 +51,10 @@ view LeavingTable(starts: time.TimeOfDay, report: Report) {
     view cell(row, field) {
       person = report.people.first_where(it => it.id == row.id) else return
       match field {
-        "name" => <span class="who"><Avatar name={person.name}/><strong>{row.name}</strong></span>
+        "name" => <span class="who">
+          <Avatar name={person.name}/>
+          <strong><PersonName name={person.name} is_you={person.is_you}/></strong>
+        </span>
         "current" => <Departure
           starts={starts}
           order={report.current}

@@ -6,6 +6,7 @@ import ../../share/items { Item }
 import ../../src/report { Person, Report }
 import ./copying
 import ./covers_label { CoversLabel }
+import ./person_name { PersonNames }
 import ./rule_labels { RuleLabels }
 import ./timeline { ExitSign }
 import ./wording
@@ -15,7 +16,7 @@ pub table OrderKind | label: Str {
   suggested         | "Suggested order"
 }
 
-type Line = slot(starts: Text, item: Item) | exit(Text)
+type Line = slot(starts: Text, item: Item) | exit(List<Person>, predicate: Text)
 
 pub view RunningOrder(kind: OrderKind, details: Details, report: Report) {
   live lines = lines_of(kind, details, report)
@@ -35,7 +36,7 @@ pub view RunningOrder(kind: OrderKind, details: Details, report: Report) {
       for i, line in @lines key i {
         match line {
           :slot(starts, item) => <Slot starts={starts} item={item} agenda={report.current}/>
-          :exit(sentence) => <ExitSign>{sentence}</ExitSign>
+          :exit(people, predicate) => <ExitSign><PersonNames people={people}/>" {predicate}"</ExitSign>
         }
       }
     </ol>
@@ -56,41 +57,41 @@ view Slot(starts: Text, item: Item, agenda: List<Item>) {
 
 fn lines_of(kind: OrderKind, details: Details, report: Report) -> List<Line> {
   var lines = List<Line>(), minute = 0
-  if leavers(kind, report.people, minute) is some(names) {
-    lines.push(:exit("{names} can skip the meeting"))
+  if leavers(kind, report.people, minute) is some(people) {
+    lines.push(:exit(people, "can skip the meeting"))
   }
 
   order = if kind is :current { report.current } else { report.suggested }
   for item in order {
     lines.push(:slot(wording.clock(details.starts, minute), item))
     minute += item.minutes
-    if leavers(kind, report.people, minute) is some(names) {
-      lines.push(:exit("{names} can leave at {wording.clock(details.starts, minute)}"))
+    if leavers(kind, report.people, minute) is some(people) {
+      lines.push(:exit(people, "can leave at {wording.clock(details.starts, minute)}"))
     }
   }
 
   lines
 }
 
-// Names the people who can leave at this minute, if there are any.
-fn leavers(kind: OrderKind, people: [Person], minute: Int) -> Text? {
-  var names = List<Text>()
+// Gives the people who can leave at this minute, if there are any.
+fn leavers(kind: OrderKind, people: [Person], minute: Int) -> List<Person>? {
+  var found = List<Person>()
   for person in people {
     stay = if kind is :current { person.current } else { person.suggested }
-    if stay.leaves_at == minute { names.push(person.name) }
+    if stay.leaves_at == minute { found.push(person) }
   }
 
-  locale.sort_by(edit names, name => name)
-  if names.is_empty() { none } else { locale.list(names) }
+  locale.sort_by(edit found, person => person.name)
+  if found.is_empty() { none } else { found }
 }
 
-// For pasting into a calendar event or a chat.
+// For pasting into a calendar event or a chat. Others will read it, so it marks nobody as the reader.
 fn as_text(details: Details, lines: [Line]) -> Text {
   var text = "{details.title}, {wording.schedule(details)}\n"
   for line in lines {
     text.add(match line {
       :slot(starts, item) => "{starts}  {item.title} ({wording.minutes(item.minutes)})\n"
-      :exit(sentence) => "  → {sentence}\n"
+      :exit(people, predicate) => "  → {locale.list(people.map(it => it.name))} {predicate}\n"
     })
   }
 

@@ -1,4 +1,4 @@
-// How the page words times, lengths and names.
+// How the page words times and lengths.
 import locale
 import time
 import ../../share/details { Details }
@@ -22,7 +22,3 @@ pub fn leaving(starts: time.TimeOfDay, minute: Int) -> Text {
 }
 
 pub fn minutes(count: Int) -> Text { "{count.with_commas()} min" }
-
-pub fn person(name: Str, is_you: Bool) -> Text {
-  if is_you { "{name} (you)" } else { name }
-}
