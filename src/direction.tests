@@ -1,9 +1,15 @@
 // Names that could turn the words around them. helpers.tests has the meeting.
-import test_tabs { css, role }
+import test_tabs { BrowserTab, css, role }
 import server/scenarios
-import ./account { joined }
+import ../share/details { Title }
+import ../share/items { Item }
+import ./account { joined, signed_in }
+import ./agenda
 import ./attendees
-import ./helpers { Team, code_of, item_called, mark_all, renaming, sales_with_rules }
+import ./helpers {
+  Team, add_item, code_of, create_meeting, item_called, items_of, mark_all, marking, merging,
+  renaming, sales_with_rules,
+}
 import ./main { play }
 
 with scenarios, test_tabs
@@ -47,4 +53,124 @@ test "Chromium draws Hebrew names in the order that they're listed" {
     expect lefts.size == 4 and lefts == lefts.sorted()
     expect tab.texts(names)[1].contains("דנה")
   })
+}
+
+// ## Every place that a name is shown
+
+// Each of these can reorder the text beyond it. The first five are letters, a digit and a mark that
+// run from right to left, and the rest are controls.
+const turners: List<Char> = [
+  'ד', 'ع', '٣', '\u{1e900}', '\u{200f}', '\u{61c}', '\u{202a}', '\u{202b}', '\u{202c}', '\u{202d}',
+  '\u{202e}', '\u{2066}', '\u{2067}', '\u{2068}', '\u{2069}',
+]
+
+const breaks: List<Text> = ["", "\n", "\r", "\u{1c}", "\u{85}", "\u{2028}", "\u{2029}"]
+
+type Turner = Int where 0 <= it <= 14
+type Break = Int where 0 <= it <= 6
+
+// Unicode's algorithm keeps whatever is between U+2068 and its U+2069 from affecting the rest of
+// the line. So those have to pair up, with every such letter between them, and no other control.
+fn check_line(line: Str) {
+  var is_inside = false
+  for c in line.chars {
+    if c == (if is_inside { '\u{2069}' } else { '\u{2068}' }) {
+      is_inside = not is_inside
+    } else if breaks.has("{c}") or (turners.has(c) and not (is_inside and turners[..4].has(c))) {
+      expect line == "a line with no loose U+{Int(c).hex(4)}"
+    }
+  }
+
+  expect not is_inside
+}
+
+fn check_page(tab: BrowserTab) {
+  for text in tab.texts(css("body, dialog, [role=menu]")) + [tab.title()] { check_line(text) }
+}
+
+fn check_question(tab: BrowserTab, button: Str) {
+  tab.click(button)
+  check_page(tab)
+  tab.click("Cancel")
+}
+
+test "no name of a person, an item or a meeting can turn the words around it" (
+  first: Turner,
+  second: Turner,
+  line_break: Break,
+) {
+  set_time_limit(5m)
+  play(() => {
+    tail = "{turners[first]}{turners[second]}{breaks[line_break]}z"
+    names = ["A", "B", "C", "D", "E", "F", "G"].map(it => Title.of(it + tail) else never)
+    (ann, bo) = (joined("ann", called: names[0]), joined("bo", called: names[1]))
+    id = create_meeting(ann, names[2])
+    tab = bo.open_tab("/join/{code_of(ann, id)}")
+    check_page(tab)
+    tab.click("Join this meeting")
+    check_page(tab)
+
+    for title in names[3..6] { add_item(ann, id, title, 5) }
+    items = items_of(ann, id)
+    ann.send(Server.agenda.add_rule(id, items[1].id, items[0].id))
+    bo.send(marking(id, items[1], :useless))
+    ann.send(merging(id, items[2], items[1]))
+    _ = ann.send(renaming(id, items_of(ann, id)[1], names[6]))
+    check_attendee_screens(tab)
+    check_chair_screens(ann.open_tab("/meetings/{id}?section=agenda"))
+    check_page(signed_in("admin").open_tab("/people"))
+
+    now = items_of(ann, id)
+    order = now.map(it => it.id)
+    add_item(ann, id, names[4], 5)
+    ann.send(Server.agenda.add_rule(id, items_of(ann, id)[2].id, order[1]))
+    for refused in [
+      marking(id, items[1], :needed),
+      Server.agenda.set_part(id, order[1], :opening),
+      merging(id, items[2], now[0]),
+      merging(id, items[1], now[0]),
+      merging(id, Item { ..now[1], minutes: 1 }, now[0]),
+      merging(id, items_of(ann, id)[2], now[0]),
+    ] {
+      message = ann.post_call(refused).text_at("message")
+      expect message.contains("z")
+      check_line(message)
+    }
+  })
+}
+
+fn check_attendee_screens(tab: BrowserTab) {
+  tab.reload()
+  check_page(tab)
+  check_line(tab.attribute(css("h2 + .own-stay .bar > :first-child"), "data-tip") else "")
+  for section in ["Feedback", "Leaving times"] {
+    tab.click(section)
+    check_page(tab)
+  }
+
+  // It has the meeting, two items, and the two people who leave after them.
+  tab.click("Copy the current order")
+  lines = (tab.copied() else "").lines()
+  expect lines.size == 4
+  for line in lines { check_line(line) }
+
+  tab.click("Attendees")
+  check_question(tab, "Leave this meeting")
+  tab.click("Meetings")
+  check_page(tab)
+}
+
+fn check_chair_screens(tab: BrowserTab) {
+  second_row = "li:nth-child(2) .item-buttons"
+  check_question(tab, css("{second_row} > :last-child"))
+  check_question(tab, "Delete this meeting")
+  tab.click(css("{second_row} [aria-haspopup]"))
+  check_page(tab)
+  check_question(tab, role(:menuitem))
+  tab.click(css("{second_row} > :first-child"))
+  check_page(tab)
+  tab.click("Done")
+
+  tab.click("Attendees")
+  for text in ["Make chair", "Remove"] { check_question(tab, css("button", text: text)) }
 }
