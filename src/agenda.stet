@@ -2,6 +2,7 @@
 import calls { Edit, Seen }
 import server/backend { Tx, User }
 import ../share/details { Title }
+import ../share/isolating { quoted }
 import ../share/items { Item, Minutes, Part }
 import ./access { Viewer }
 import ./merging { SeenItem, edits_only_named_items, is_merged, keeps_every_need, may_merge }
@@ -297,7 +298,7 @@ fn check_title_is_free(items: [Item], item: Item) {
 
 fn save(edit db: State, viewer: Viewer, take items: List<Item>) {
   if placement.broken_pair(items) is some((item, other)) {
-    fail calls.invalid("“{item.title}” has to come after “{other.title}”.")
+    fail calls.invalid("{quoted(item.title)} has to come after {quoted(other.title)}.")
   }
 
   db.meetings.put(viewer.meeting_id, Meeting { ..viewer.meeting, items })

@@ -1,7 +1,9 @@
 // Names that could turn the words around them. helpers.tests has the meeting.
 import test_tabs { BrowserTab, css, role }
+import unicode
 import server/scenarios
 import ../share/details { Title }
+import ../share/isolating { isolated }
 import ../share/items { Item }
 import ./account { joined, signed_in }
 import ./agenda
@@ -82,6 +84,18 @@ fn check_line(line: Str) {
   }
 
   expect not is_inside
+}
+
+test "whatever is in a name, it's isolated and keeps its letters" (
+  parts: List<(Text, Turner, Break)>,
+) {
+  name = parts.map(((text, turner, gap)) => "{text}{turners[turner]}{breaks[gap]}").join("")
+  check_line(isolated(name))
+  expect letters_of(isolated(name)) == letters_of(name)
+}
+
+fn letters_of(text: Str) -> Text {
+  unicode.split_where(text, c => not unicode.is_letter(c)).join("")
 }
 
 fn check_page(tab: BrowserTab) {

@@ -3,6 +3,7 @@ import calls
 import server/backend { User }
 import server/private_rows { Private }
 import ../share/details { Title }
+import ../share/isolating { quoted }
 import ../share/items { Item, Mark, subjects_of }
 import ./access
 import ./agenda
@@ -125,7 +126,7 @@ export mutation set(
   (item, at) = find_subject(items, item_id)
   title = subjects_of(item)[at].title
   if not naming.is_same(title, seen_title) {
-    fail calls.invalid("That item is now called “{title}”. Please mark it again.")
+    fail calls.invalid("That item is now called {quoted(title)}. Please mark it again.")
   }
 
   var marks = viewer.own_marks(db)

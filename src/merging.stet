@@ -1,6 +1,7 @@
 // What merging one item into another makes of an agenda, and when that's refused.
 import calls
 import ../share/details { Title }
+import ../share/isolating { quoted }
 import ../share/items { Item, Minutes, subjects_of, without_rules }
 import ../share/visible { is_visible }
 import ./naming
@@ -44,7 +45,7 @@ pub fn merged_agenda(items: [Item], seen_merged: SeenItem, seen_kept: SeenItem) 
 
   if placement.broken_pair(order) is some((item, other)) {
     fail calls.invalid(
-      "If they're merged, “{item.title}” has to come after “{other.title}”. Change the order or the rules first."
+      "If they're merged, {quoted(item.title)} has to come after {quoted(other.title)}. Change the order or the rules first."
     )
   }
 
@@ -67,14 +68,18 @@ fn covering_both(kept: Item, merged: Item) -> Item {
 
 fn position_if_unchanged(items: [Item], seen: SeenItem) -> Int {
   at = items.find_where(item => item.id == seen.id) else fail calls.not_found(
-    "“{seen.title}” has been taken off the agenda, so nothing was merged."
+    "{quoted(seen.title)} has been taken off the agenda, so nothing was merged."
   )
   if not naming.is_same(items[at].title, seen.title) {
-    fail calls.invalid("“{seen.title}” is now called “{items[at].title}”, so nothing was merged.")
+    fail calls.invalid(
+      "{quoted(seen.title)} is now called {quoted(items[at].title)}, so nothing was merged."
+    )
   }
 
   if items[at].minutes != seen.minutes {
-    fail calls.invalid("“{seen.title}” now takes {items[at].minutes} min, so nothing was merged.")
+    fail calls.invalid(
+      "{quoted(seen.title)} now takes {items[at].minutes} min, so nothing was merged."
+    )
   }
 
   at

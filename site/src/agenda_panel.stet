@@ -4,6 +4,7 @@ import icons { Icon }
 import extra/sortable { Sortable }
 import widgets/dialog
 import widgets/menus
+import ../../share/isolating { isolated }
 import ../../share/items { Item, length, without_rules }
 import ../../src/agenda
 import ../../src/meetings { Overview }
@@ -56,7 +57,7 @@ view SortableItems(meeting: Overview) {
   // row, which would take it away unanswered if the item were removed.
   fn merge(merged: Item, kept: Item) {
     if await dialog.confirm(
-      "Merge {merged.title} into {kept.title}?",
+      "Merge {isolated(merged.title)} into {isolated(kept.title)}?",
       detail: "It will cover both, in {wording.minutes(merged.minutes + kept.minutes)}.",
       accept: "Merge",
       is_destructive: true,
@@ -69,7 +70,7 @@ view SortableItems(meeting: Overview) {
   <Sortable
     items={@shown}
     id={item => item.id}
-    name={item => item.title}
+    name={item => isolated(item.title)}
     label="Standing items"
     by_handle_only
     on.move={move_item(value)}
@@ -101,13 +102,13 @@ view ItemRow(meeting_id: Text, item: Item, items: List<Item>, on.place, on.merge
   var is_editing = false
 
   <div class="agenda-item">
-    <div><strong>{item.title}</strong><RuleLabels item={item} agenda={items}/></div>
+    <div><strong>{isolated(item.title)}</strong><RuleLabels item={item} agenda={items}/></div>
     <span class="muted number">{wording.minutes(item.minutes)}</span>
     <div class="item-buttons">
       <button
         id="rules-{item.id}"
         class="ghost small"
-        aria-label="Rules for {item.title}"
+        aria-label="Rules for {isolated(item.title)}"
         on.click={on.place()}
       >
         "Rules"
@@ -115,25 +116,29 @@ view ItemRow(meeting_id: Text, item: Item, items: List<Item>, on.place, on.merge
       if items.size > 1 {
         <menus.Menu
           class="ghost small"
-          aria-label="Merge into, for {item.title}"
+          aria-label="Merge into, for {isolated(item.title)}"
           popup_class="merge-menu"
         >
           view label() { "Merge into" }
           for other in items if other.id != item.id {
-            <menus.MenuItem on.click={on.merge(other)}>{other.title}</menus.MenuItem>
+            <menus.MenuItem on.click={on.merge(other)}>{isolated(other.title)}</menus.MenuItem>
           }
         </menus.Menu>
       }
-      <button class="ghost icon" aria-label="Edit {item.title}" on.click={@is_editing = true}>
+      <button
+        class="ghost icon"
+        aria-label="Edit {isolated(item.title)}"
+        on.click={@is_editing = true}
+      >
         <Icon name={icons.pencil}/>
       </button>
       <button
         class="ghost icon"
-        aria-label="Remove {item.title}"
+        aria-label="Remove {isolated(item.title)}"
         on.click={
           detail = "If you add it again, everyone will have to mark it afresh."
           if await dialog.confirm(
-            "Remove {item.title}?",
+            "Remove {isolated(item.title)}?",
             detail: detail,
             accept: "Remove it",
             is_destructive: true,

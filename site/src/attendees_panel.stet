@@ -4,6 +4,7 @@ import browser
 import icons { Icon }
 import router
 import widgets/dialog
+import ../../share/isolating { isolated }
 import ../../src/attendees { Attendee, Roster }
 import ../../src/meetings { Overview }
 import ./copying
@@ -37,7 +38,7 @@ view AttendeeRow(meeting: Overview, attendee: Attendee, is_disabled: Bool) {
 
     detail = "You'll stay as an attendee, and only they will be able to change the meeting."
     if await dialog.confirm(
-      "Make {attendee.name} the chair?",
+      "Make {isolated(attendee.name)} the chair?",
       detail: detail,
       accept: "Hand over",
     ) {
@@ -50,7 +51,7 @@ view AttendeeRow(meeting: Overview, attendee: Attendee, is_disabled: Bool) {
 
     detail = "Their marks will stop counting, and the invitation link will change."
     if await dialog.confirm(
-      "Remove {attendee.name}?",
+      "Remove {isolated(attendee.name)}?",
       detail: detail,
       accept: "Remove them",
       is_destructive: true,
@@ -70,12 +71,12 @@ view AttendeeRow(meeting: Overview, attendee: Attendee, is_disabled: Bool) {
     } else if meeting.is_chair {
       <button
         class="ghost small"
-        aria-label="Make {attendee.name} the chair"
+        aria-label="Make {isolated(attendee.name)} the chair"
         on.click={hand_over()}
       >
         "Make chair"
       </button>
-      <button class="ghost small" aria-label="Remove {attendee.name}" on.click={remove()}>
+      <button class="ghost small" aria-label="Remove {isolated(attendee.name)}" on.click={remove()}>
         "Remove"
       </button>
     }
@@ -119,8 +120,12 @@ view LeavingCard(meeting: Overview) {
     <p class="muted">"If you leave, your marks stop counting toward the totals and the order."</p>
     <button
       on.click={
-        detail = "To come back, you'll need the invitation link from {meeting.chair}."
-        if await dialog.confirm("Leave {meeting.details.title}?", detail: detail, accept: "Leave") {
+        detail = "To come back, you'll need the invitation link from {isolated(meeting.chair)}."
+        if await dialog.confirm(
+          "Leave {isolated(meeting.details.title)}?",
+          detail: detail,
+          accept: "Leave",
+        ) {
           await Server.attendees.leave(meeting.id)
           router.replace("/")
         }

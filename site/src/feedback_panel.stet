@@ -2,6 +2,7 @@
 import fields
 import locale
 import extra/data_table
+import ../../share/isolating { isolated }
 import ../../share/items { length }
 import ../../src/report { Report, Tally, Totals }
 import ./wording
@@ -86,7 +87,7 @@ view TallyTable(tallies: List<Tally>) {
   <data_table.Table table={@table} label="Feedback on each item" class="tally-table">
     view cell(row, field) {
       match field {
-        "title" => <strong>{row.title}</strong>
+        "title" => <strong>{isolated(row.title)}</strong>
         "minutes" => "{wording.minutes(row.minutes)}"
         "needed_by" => "{row.needed_by.with_noun("person", "people")}"
         "unneeded" => "{wording.minutes(row.unneeded)}"

@@ -1,5 +1,6 @@
 // The first screen: the user's meetings, in the order of the week.
 import icons { Icon }
+import ../../share/isolating { isolated }
 import ../../src/meetings { Overview }
 import ../../src/report { Person }
 import ./layout { Shell }
@@ -40,10 +41,10 @@ view MeetingCard(meeting: Overview, you: Person) {
 
   <article class="meeting card stack">
     <hgroup>
-      <h2><a href="/meetings/{meeting.id}">{meeting.details.title}</a></h2>
+      <h2><a href="/meetings/{meeting.id}">{isolated(meeting.details.title)}</a></h2>
       <p>
         "{wording.schedule(meeting.details)} · Chaired by "
-        if meeting.is_chair { <YouBadge/> } else { {meeting.chair} }
+        if meeting.is_chair { <YouBadge/> } else { {isolated(meeting.chair)} }
       </p>
     </hgroup>
     if meeting.items.is_empty() {

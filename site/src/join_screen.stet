@@ -1,5 +1,6 @@
 // What an invitation link opens.
 import router
+import ../../share/isolating { isolated }
 import ../../src/attendees
 import ./layout { Shell }
 import ./wording
@@ -8,11 +9,13 @@ view JoinScreen(code: Text) at "/join/{code}" in Shell {
   live invitation = await Server.attendees.invitation(code)
   live size = @invitation.attendee_count.with_noun("attendee", "attendees")
 
-  <title>"Join {@invitation.details.title}"</title>
+  <title>"Join {isolated(@invitation.details.title)}"</title>
   <div class="card stack invitation">
     <hgroup>
-      <h1>{@invitation.details.title}</h1>
-      <p>"{wording.schedule(@invitation.details)} · Chaired by {@invitation.chair} · {@size}"</p>
+      <h1>{isolated(@invitation.details.title)}</h1>
+      <p>
+        "{wording.schedule(@invitation.details)} · Chaired by {isolated(@invitation.chair)} · {@size}"
+      </p>
     </hgroup>
     <p>"Say which of this meeting's items you need, and see when you could leave it."</p>
     <button

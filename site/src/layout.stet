@@ -5,6 +5,7 @@ import router
 import widgets/dialog
 import widgets/toasts
 import widgets/tooltips
+import ../../share/isolating { isolated }
 import ../../src/account
 import ./sign_in { SignInAgain }
 
@@ -49,7 +50,7 @@ pub view Shell(children: view()) in Layout {
       </nav>
       <div class="row">
         <Avatar name={@name} class="wide-only"/>
-        <span class="wide-only">{@name}</span>
+        <span class="wide-only">{isolated(@name)}</span>
         <button class="ghost small" on.click={Server.sign_out("/")}>"Sign out"</button>
       </div>
     </header>

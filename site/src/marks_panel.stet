@@ -1,6 +1,7 @@
 // Where an attendee marks each item, and sees when that lets them leave.
 import locale
 import time
+import ../../share/isolating { isolated, quoted }
 import ../../share/items { Item, Mark, length }
 import ../../src/marks { OwnMark }
 import ../../src/meetings { Overview }
@@ -114,7 +115,7 @@ view MarkRow(meeting_id: Text, item: Item, starts: Text, saved: read OwnMark?) {
   <li class="slot">
     <time>{starts}</time>
     <div>
-      <strong>{item.title}</strong>
+      <strong>{isolated(item.title)}</strong>
       <CoversLabel item={item}/>
       <small class="muted">
         {wording.minutes(item.minutes)}
@@ -124,17 +125,17 @@ view MarkRow(meeting_id: Text, item: Item, starts: Text, saved: read OwnMark?) {
         <small>
           <span class="warning">
             if earlier.former_title is some(former) {
-              "This was “{former}” when you marked it “{earlier.mark.label}”. "
+              "This was {quoted(former)} when you marked it “{earlier.mark.label}”. "
             } else {
               "You marked this “{earlier.mark.label}”. "
             }
             if not earlier.still_needed.is_empty() {
-              "It now also covers {locale.list(earlier.still_needed.map(it => "“{it}”"))}, which you needed or hadn't marked. "
+              "It now also covers {locale.list(earlier.still_needed.map(it => quoted(it)))}, which you needed or hadn't marked. "
             }
           </span>
           <button
             class="link"
-            aria-label="Keep my mark for {item.title}"
+            aria-label="Keep my mark for {isolated(item.title)}"
             on.click={choose(earlier.mark)}
           >
             "Keep my mark"
@@ -142,11 +143,11 @@ view MarkRow(meeting_id: Text, item: Item, starts: Text, saved: read OwnMark?) {
         </small>
       }
     </div>
-    <div class="segmented marks" role="group" aria-label="Your mark for {item.title}">
+    <div class="segmented marks" role="group" aria-label="Your mark for {isolated(item.title)}">
       for mark in Mark.all {
         <button
           class="mark-{mark.name}"
-          aria-label="{mark.label}: {item.title}"
+          aria-label="{mark.label}: {isolated(item.title)}"
           aria-pressed={@chosen == mark}
           on.click={choose(if @chosen == mark { none } else { mark })}
         >

@@ -5,6 +5,7 @@ import router
 import widgets/dialog
 import widgets/toasts
 import ../../share/details { Details, Weekday }
+import ../../share/isolating { isolated }
 import ../../src/meetings { Overview }
 import ./layout { Field }
 
@@ -56,7 +57,7 @@ pub view DeleteMeetingButton(meeting: Overview) {
     on.click={
       detail = "Its agenda and everyone's marks will be gone for good."
       if await dialog.confirm(
-        "Delete {meeting.details.title}?",
+        "Delete {isolated(meeting.details.title)}?",
         detail: detail,
         accept: "Delete",
         is_destructive: true,

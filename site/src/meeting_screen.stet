@@ -1,6 +1,7 @@
 // One meeting, with a tab for each part of it.
 import icons { Icon }
 import widgets/tabs
+import ../../share/isolating { isolated }
 import ../../src/attendees
 import ../../src/feedback
 import ../../src/marks
@@ -30,11 +31,11 @@ view MeetingScreen(id: Text, edit section: Section = :marks) at "/meetings/{id}"
   live offered = Section.all.filter(it => it is not :agenda or @meeting.is_chair)
   live shown = if @offered.has(@section) { @section } else { :marks }
 
-  <title>{@meeting.details.title}</title>
+  <title>{isolated(@meeting.details.title)}</title>
   <header>
     <hgroup>
-      <h1>{@meeting.details.title}</h1>
-      <p>"{wording.schedule(@meeting.details)} · Chaired by {@meeting.chair}"</p>
+      <h1>{isolated(@meeting.details.title)}</h1>
+      <p>"{wording.schedule(@meeting.details)} · Chaired by {isolated(@meeting.chair)}"</p>
     </hgroup>
   </header>
   if @roster.attendees.any(it => it.is_chair and @disabled_ids.has(it.id)) {
@@ -82,7 +83,7 @@ view NoItems(meeting: Overview) {
     if meeting.is_chair {
       <a href="/meetings/{meeting.id}?section=agenda">"List the standing items"</a>
     } else {
-      <p>"You can mark the items once {meeting.chair} has listed them."</p>
+      <p>"You can mark the items once {isolated(meeting.chair)} has listed them."</p>
     }
   </div>
 }

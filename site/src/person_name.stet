@@ -1,6 +1,7 @@
 // People's names, and the badge that says which is the reader's.
 import icons { Icon }
 import locale
+import ../../share/isolating { isolated }
 import ../../src/report { Person }
 
 // Any words could be part of someone's name, so this is a picture, to a screen reader too.
@@ -10,7 +11,7 @@ pub view YouBadge() {
 
 pub view PersonName(name: Str, is_you: Bool) {
   <span class="person">
-    {name}
+    {isolated(name)}
     if is_you { " " <YouBadge/> }
   </span>
 }
@@ -19,6 +20,7 @@ pub view PersonName(name: Str, is_you: Bool) {
 pub view PersonNames(people: [Person]) {
   // These are the words that go before each name.
   joins = locale.list(people.map(_ => Text("*"))).split('*').list()
+
   for i, person in people {
     {joins[i]}
     <PersonName name={person.name} is_you={person.is_you}/>

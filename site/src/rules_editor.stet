@@ -2,6 +2,7 @@
 import text_search
 import widgets/combobox { Option }
 import widgets/dialog
+import ../../share/isolating { isolated }
 import ../../share/items { Item, Part }
 import ../../src/agenda
 import ../../src/meetings { Overview }
@@ -10,7 +11,7 @@ pub view RulesEditor(meeting: Overview, item: Item, on.close) {
   <dialog.Dialog aria-label="Placement rules" class="rules-editor" on.close={on.close()}>
     <div class="stack">
       <hgroup>
-        <h2>"Where {item.title} comes"</h2>
+        <h2>"Where {isolated(item.title)} comes"</h2>
         <p>"Each change is saved as you make it."</p>
       </hgroup>
       <div class="segmented" role="group" aria-label="Part of the meeting">
@@ -33,7 +34,8 @@ pub view RulesEditor(meeting: Overview, item: Item, on.close) {
 view EarlierItems(meeting: Overview, item: Item) {
   var search = ""
   live position = meeting.items.find_where(it => it.id == item.id) else 0
-  live earlier = meeting.items[..@position].map(it => Option { value: it.id, label: it.title })
+  live earlier =
+    meeting.items[..@position].map(it => Option { value: it.id, label: isolated(it.title) })
   live adding =
     Server.agenda.add_rule.pending.filter(it => it.args.id == item.id).map(it => it.args.earlier_id)
   live dropping = Server.agenda.drop_rule.pending

@@ -2,6 +2,7 @@
 import icons { Icon }
 import locale
 import ../../share/details { Details }
+import ../../share/isolating { isolated }
 import ../../share/items { Item }
 import ../../src/report { Person, Report }
 import ./copying
@@ -36,7 +37,9 @@ pub view RunningOrder(kind: OrderKind, details: Details, report: Report) {
       for i, line in @lines key i {
         match line {
           :slot(starts, item) => <Slot starts={starts} item={item} agenda={report.current}/>
-          :exit(people, predicate) => <ExitSign><PersonNames people={people}/>" {predicate}"</ExitSign>
+          :exit(people, predicate) => <ExitSign>
+            <PersonNames people={people}/>" {predicate}"
+          </ExitSign>
         }
       }
     </ol>
@@ -47,7 +50,7 @@ view Slot(starts: Text, item: Item, agenda: List<Item>) {
   <li class="slot">
     <time>{starts}</time>
     <div>
-      <strong>{item.title}</strong>
+      <strong>{isolated(item.title)}</strong>
       <CoversLabel item={item}/>
       <RuleLabels item={item} agenda={agenda}/>
     </div>
@@ -85,13 +88,15 @@ fn leavers(kind: OrderKind, people: [Person], minute: Int) -> List<Person>? {
   if found.is_empty() { none } else { found }
 }
 
-// For pasting into a calendar event or a chat. Others will read it, so it marks nobody as the reader.
+// For pasting into a calendar event or a chat. Others will read it, so it marks nobody as the
+// reader.
 fn as_text(details: Details, lines: [Line]) -> Text {
-  var text = "{details.title}, {wording.schedule(details)}\n"
+  var text = "{isolated(details.title)}, {wording.schedule(details)}\n"
   for line in lines {
     text.add(match line {
-      :slot(starts, item) => "{starts}  {item.title} ({wording.minutes(item.minutes)})\n"
-      :exit(people, predicate) => "  → {locale.list(people.map(it => it.name))} {predicate}\n"
+      :slot(starts, item) => "{starts}  {isolated(item.title)} ({wording.minutes(item.minutes)})\n"
+      :exit(people, predicate) =>
+        "  → {locale.list(people.map(it => isolated(it.name)))} {predicate}\n"
     })
   }
 

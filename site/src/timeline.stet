@@ -1,5 +1,6 @@
 // Drawings of one person's way through a meeting.
 import icons { Icon }
+import ../../share/isolating { isolated }
 import ../../share/items { Item, length }
 import ../../src/report { Person }
 
@@ -31,7 +32,7 @@ pub view Timeline(order: List<Item>, person: Person, leaves_at: Int) {
         class="mark-{stretch.name}"
         class.last={ends_at == leaves_at}
         style.flex-grow="{item.minutes}"
-        data-tip="{item.title}: {stretch.label}"
+        data-tip="{isolated(item.title)}: {stretch.label}"
       ></span>
     }
   </div>
