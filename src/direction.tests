@@ -1,7 +1,7 @@
 // Names that could turn the words around them. helpers.tests has the meeting.
 import test_tabs { BrowserTab, css, role }
 import unicode
-import server/scenarios
+import server/scenarios { wait }
 import ../share/details { Title }
 import ../share/isolating { isolated }
 import ../share/items { Item }
@@ -13,6 +13,7 @@ import ./helpers {
   renaming, sales_with_rules,
 }
 import ./main { play }
+import ./meetings
 
 with scenarios, test_tabs
 
@@ -187,4 +188,35 @@ fn check_chair_screens(tab: BrowserTab) {
 
   tab.click("Attendees")
   for text in ["Make chair", "Remove"] { check_question(tab, css("button", text: text)) }
+}
+
+test "a name that's changed under an open form doesn't turn the form's notice backward" {
+  play(() => {
+    Team { id, ann, .. } = sales_with_rules()
+    (tab, other) =
+      (ann.open_tab("/meetings/{id}?section=agenda"), ann.open_tab("/meetings/{id}?section=agenda"))
+    (field, button) = each(("Item name", "Save item"), ("Meeting name", "Save meeting"))
+    for (editor, name) in [(tab, "Mine"), (other, "Theirs\u{202e}")] {
+      if field == "Item name" { editor.click("Edit Hiring") }
+      editor.type(field, name)
+    }
+
+    other.click(button)
+    wait(2s)
+    tab.click(button)
+    expect tab.has_text(css("body"), "This changed to “Theirs” while you were editing.")
+
+    // Either form can still save over that name.
+    if each(true, false) {
+      tab.click("Keep mine")
+      tab.click(button)
+    } else {
+      if field == "Item name" { other.click("Edit Theirs") }
+      other.type(field, "Mine")
+      other.click(button)
+    }
+
+    saved = ann.send(Server.meetings.overview(id))
+    expect (if field == "Item name" { saved.items[1].title } else { saved.details.title }) == "Mine"
+  })
 }
