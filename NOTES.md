@@ -71,7 +71,7 @@ What's never broken:
 - An agenda has up to 50 items, each of 1 to 240 minutes. Names of meetings and items have up to 80 characters, and no two items in a meeting can be given the same one. Case, spacing and invisible characters don't make a name different, but splitting a word or joining two does.
 - I, i, İ and ı are the same letter whenever names are compared. Other accents make a difference.
 - A saved agenda with two names that now count as the same keeps both, with their marks. Editing either, even just its minutes, takes a distinct name. One can still be merged into the other.
-- A name is saved as it was typed, and shown on one line, without any characters that force a direction. One in a script such as Hebrew still runs from right to left, and has an invisible character on each side of it in a copied agenda.
+- A name is saved as it was typed, and shown on one line, without any characters that force a direction. An edit form leaves those out too, so saving it drops them. A name in a script such as Hebrew still runs from right to left, and has an invisible character on each side of it in a copied agenda.
 - A name that shows as nothing gets the message that an empty one does. One that's already saved stays, but editing that item or meeting, even just its minutes or time, takes a proper name, and so does merging another item into it. Changing such an item's placement rules doesn't, and nor does merging it into another.
 
 Settled by the owner:

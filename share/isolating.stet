@@ -1,18 +1,25 @@
 // Showing a name so that it can't change how the words around it read. Names are saved as they were
 // typed, so each goes through here on its way to the page, a refusal or a copied agenda.
+import unicode
+import ./details { Title }
 
 // A name that runs from right to left is put between U+2068 and U+2069, which keep its direction to
 // itself, even in plain text. Others are left bare, so that a copy has nothing hidden in it.
 pub fn isolated(name: Str) -> Text {
   var shown = ""
-  for c in name.chars {
-    if not is_direction_control(c) { shown.push_char(on_one_line(c)) }
-  }
-
+  for c in without_direction_controls(name).chars { shown.push_char(on_one_line(c)) }
   if shown.chars.any(is_right_to_left) { "\u{2068}{shown}\u{2069}" } else { shown }
 }
 
 pub fn quoted(name: Str) -> Text { "“{isolated(name)}”" }
+
+// What a form starts from. If the name changes while the form is open, Stet quotes this in a
+// sentence of its own. It's the same name, so saving it isn't a rename.
+pub fn editable(title: Title) -> Title { Title.of(without_direction_controls(title)) else title }
+
+fn without_direction_controls(name: Str) -> Text {
+  unicode.split_where(name, is_direction_control).join("")
+}
 
 // Isolating these wouldn't do. Some end the isolation, and others can draw "oB" as "Bo". U+200E is
 // harmless, since it only acts as a Latin letter does.

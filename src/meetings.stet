@@ -2,6 +2,7 @@
 import calls { Edit, Seen }
 import server/backend { Tx, User }
 import ../share/details { Details }
+import ../share/isolating { editable }
 import ../share/items { Item }
 import ../share/visible { is_visible }
 import ./access { Viewer }
@@ -111,7 +112,13 @@ export mutation update(user: User, edit db: State, id: Text, change: Edit<Detail
   claim identical(db.attendees, old db.attendees)
 
   viewer = access.chair(db, user, id)
-  details = change.over(viewer.meeting.details)
+  saved = viewer.meeting.details
+
+  // The form may have begun from either spelling.
+  details = change.over(saved) catch _ {
+    change.over(Details { ..saved, title: editable(saved.title) })
+  }
+
   naming.check_title_is_visible(details.title)
   db.meetings.put(id, Meeting { ..viewer.meeting, details })
   details

@@ -1,6 +1,7 @@
 // The forms that add an item to an agenda and edit one.
 import editing { Draft }
 import widgets/dialog
+import ../../share/isolating { editable }
 import ../../share/items { Item }
 import ../../src/agenda { Topic }
 import ./layout { Field }
@@ -21,7 +22,7 @@ pub view NewItemForm(meeting_id: Text) {
 }
 
 pub view ItemEditor(meeting_id: Text, item: Item, on.close) {
-  var draft = Draft.of(Topic { title: item.title, minutes: item.minutes })
+  var draft = Draft.of(Topic { title: editable(item.title), minutes: item.minutes })
 
   <dialog.Dialog aria-label="Edit item" on.close={on.close()}>
     <form

@@ -5,7 +5,7 @@ import router
 import widgets/dialog
 import widgets/toasts
 import ../../share/details { Details, Weekday }
-import ../../share/isolating { isolated }
+import ../../share/isolating { editable, isolated }
 import ../../src/meetings { Overview }
 import ./layout { Field }
 
@@ -32,7 +32,7 @@ pub view NewMeetingDialog(on.close) {
 }
 
 pub view MeetingSettings(meeting: Overview) {
-  var draft = Draft.of(meeting.details)
+  var draft = Draft.of(Details { ..meeting.details, title: editable(meeting.details.title) })
 
   <form
     class="card"
