@@ -1,7 +1,7 @@
 # Notes
 
 ## Open questions
-- **Should a mark carry on through a merge for someone who needs the merged item?** The ticket says that the kept item's marks carry on. But if Di needs Hiring and has called Discounts useless, merging Hiring into Discounts would then tell her to leave before Hiring is covered, against SPEC.md and rule 2. So for just those people, the mark waits to be confirmed, as after a rename (rules 3 and 21). Everyone else's carries on.
+- **Should a late clearing hold back a newer mark, as a late “Needed” does?** Say that Di clears Figures, Ann merges it into Discounts, and Di calls Discounts useless before the clearing arrives. The ticket only says what a late “Needed” does then. An unmarked item is needed (rule 3), so for now she has to confirm her “Useless” again.
 
 Those that the owner has settled are at the end.
 
@@ -80,3 +80,6 @@ Settled by the owner:
 - “Nice to hear” isn't needed, so it keeps nobody in the room. The chair marks like anyone else.
 - Attendees don't see each other's email addresses, and namesakes are numbered.
 - Leaving a meeting doesn't renew its link. To keep out someone who has already left, the chair has to renew it.
+- A mark doesn't carry on through a merge for someone who needed the merged item or hadn't marked it (rule 21). The other rules about merging stand too.
+- Merges are unlimited, nobody replaces a disabled chair, and people can't change their names.
+- Names that only look blank or alike are accepted, and names that differ only by England's or Scotland's flag are the same.

@@ -20,7 +20,9 @@ NOTES.md has the rules.
 Anyone can create an account, unless share/joining.stet says otherwise. Staff can invite members and disable them. Admins also give roles, and can demote or disable each other. Neither role opens a meeting.
 
 ## Limits
-- A name is refused if it has nothing but spacing and invisible characters. A character that's drawn but looks empty, such as U+2800, still passes.
+- A name is refused if it has nothing but spacing and invisible characters. One that only looks blank, such as U+2800 or U+FFFC, is accepted.
+- Names that only look alike, such as “Bo” with a Latin o and with a Cyrillic one, count as different. So both are accepted, and such people aren't numbered. Names that differ only by England's or Scotland's flag count as the same.
+- People can't change their names. A name can have any words in it, such as “(you)”, so go by the badge to find your own.
 - A name's language can't be known, so I, i, İ and ı are one letter. The price is that “Sınır” and “Sinir” are one name, as “Maße” and “Masse” are. An agenda can't be given both, and changing one to the other isn't a rename.
 - A person can be in up to 100 meetings. There's no limit on accounts, or on a meeting's attendees, so enough accounts could still fill the server. For a public site, make joining by invitation only, by setting `anyone_may_join` to false in share/joining.stet.
 - Neither staff nor admins can name a new chair, so a chair should hand over before their account is disabled. Otherwise nobody can change or join their meeting until it's enabled again.
@@ -40,7 +42,7 @@ These are proved of the queries that the page calls, against the saved agenda an
 - **Outsiders.** A meeting's marks, agenda and placement rules make no difference to what any of the seven queries about meetings sends someone who isn't in it, even in a refusal (src/privacy.stet).
 
 These are proved of particular changes:
-- **Setting a mark** is accepted just when you attend and the item is on the agenda, or was merged into one that is, under the name that you saw, however that's spelled. An accepted mark is saved or cleared as you chose. After “Needed” or a clearing, you need whichever item now covers it. If the item is still listed and your screen was up to date with its merges, the mark then counts, for all that the item covers. If your screen wasn't, what you'd said of the newly merged items stands. For an item that has itself been merged, that the mark reaches just what it had covered on your screen is only tested. Your marks for other items, and everyone else's, stay as they were. You're sent your marks as they're saved, and which of them a rename or a merge has stopped from counting.
+- **Setting a mark** is accepted just when you attend and the item is on the agenda, or was merged into one that is, under the name that you saw, however that's spelled. An accepted mark is saved or cleared as you chose. After “Needed” or a clearing, you need whichever item now covers it. If the item is still listed and your screen was up to date with its merges, the mark then counts, for all that the item covers. If your screen wasn't, what you'd said of the newly merged items stands. For an item that has itself been merged, that the mark reaches just what it had covered on your screen is only tested, and the server takes the page's word for how many items that was. Your marks for other items, and everyone else's, stay as they were. You're sent your marks as they're saved, and which of them a rename or a merge has stopped from counting.
 - **Adopting** is accepted just when the chair sends the suggestion as it now stands, and **reordering** just when they began from the current order, name each item once and break no placement rule. Both save the order that was asked for, with every item once and its rules unchanged.
 - **Adding or editing an item** leaves the other items as they were. A new item goes at the end of the main part, and never takes an agenda past 50. An edited one keeps its rules, and its record of what was merged into it. No change to an agenda touches marks, attendees or another meeting.
 - **Removing an item** gives its “after” rules to the items that had to come after it, and otherwise leaves the rest as they were.
@@ -84,7 +86,8 @@ A change is refused unless no two items in an agenda share an id, counting those
 - People's names and the numbering of namesakes, the list on the Attendees tab, the order of the first screen, and that no two items share a name.
 - That names are the same just when they differ only in case, spacing, invisible characters and the dot of an i. Letters that look alike in different alphabets count as different.
 - That outsiders can't tell who attends or learn anything from a refused change, and that a reply gives "useless" and "nice to hear" only as counts. Those can still give someone away, as NOTES.md says. The compiler does check that saved marks are only opened on an attendee's behalf.
-- Accounts, and everything on the page, including turning minutes into clock times.
+- That no name turns the words around it, on the page, in a refusal or in a copied agenda. src/direction.tests opens the screens with drawn names.
+- Accounts, and everything on the page, including the “Also covers” labels, the reader's badge and turning minutes into clock times.
 
 The suggested order isn't always the one that saves the most time. The page says when it's worse than the current one.
 

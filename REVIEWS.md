@@ -1,5 +1,7 @@
 # Reviews
 
+Each bug and question below has since been fixed, or settled by the owner (NOTES.md).
+
 ## 2027-01-08, at d7399b3, a second look
 This looked where the review below didn't. It found three more bugs, all narrow and all about names. None loses data or makes the server give a leaving time that's too early. The code hasn't changed, so the bugs and questions below are still open too.
 
