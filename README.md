@@ -86,7 +86,7 @@ A change is refused unless no two items in an agenda share an id, counting those
 - People's names and the numbering of namesakes, the list on the Attendees tab, the order of the first screen, and that no two items share a name.
 - That names are the same just when they differ only in case, spacing, invisible characters and the dot of an i. Letters that look alike in different alphabets count as different.
 - That outsiders can't tell who attends or learn anything from a refused change, and that a reply gives "useless" and "nice to hear" only as counts. Those can still give someone away, as NOTES.md says. The compiler does check that saved marks are only opened on an attendee's behalf.
-- That no name turns the words around it, on the page, in a refusal or in a copied agenda. src/direction.tests opens the screens with drawn names.
+- That no name turns the words around it, on the page, in a refusal or in a copied agenda. src/direction.tests opens the screens with names that try to.
 - Accounts, and everything on the page, including the “Also covers” labels, the reader's badge and turning minutes into clock times.
 
 The suggested order isn't always the one that saves the most time. The page says when it's worse than the current one.

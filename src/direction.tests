@@ -100,7 +100,11 @@ fn letters_of(text: Str) -> Text {
 }
 
 fn check_page(tab: BrowserTab) {
-  for text in tab.texts(css("body, dialog, [role=menu]")) + [tab.title()] { check_line(text) }
+  var text = (tab.texts(css("body, dialog, [role=menu]")) + [tab.title()]).join(" ")
+
+  // An avatar's initials are in a box of their own, with no words around them.
+  for initials in tab.texts(css(".avatar")) { text = text.replace(" {initials} ", " ") }
+  check_line(text)
 }
 
 fn check_question(tab: BrowserTab, button: Str) {
@@ -109,14 +113,13 @@ fn check_question(tab: BrowserTab, button: Str) {
   tab.click("Cancel")
 }
 
-test "no name of a person, an item or a meeting can turn the words around it" (
-  first: Turner,
-  second: Turner,
-  line_break: Break,
-) {
+test "no name of a person, an item or a meeting can turn the words around it" {
   set_time_limit(5m)
+
+  // Each name has every one of them, in one order or the other.
+  awkward = turners.map(it => "{it}") + breaks
+  tail = each(awkward.join(""), awkward.reversed().join("")) + "z"
   play(() => {
-    tail = "{turners[first]}{turners[second]}{breaks[line_break]}z"
     names = ["A", "B", "C", "D", "E", "F", "G"].map(it => Title.of(it + tail) else never)
     (ann, bo) = (joined("ann", called: names[0]), joined("bo", called: names[1]))
     id = create_meeting(ann, names[2])
