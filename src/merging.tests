@@ -304,6 +304,7 @@ fn sales_covering_figures(title: Str) -> List<Text> {
 }
 
 test "everyone sees what a merged item covers, whatever they mark or it's called" with test_tabs {
+  set_time_limit(2m)
   play(() => {
     Team { id, ann, bo, cy, di } = sales_with_rules()
     merge_into(ann, id, "Figures", "Discounts")

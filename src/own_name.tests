@@ -1,9 +1,9 @@
 // How the page shows which person is the reader. helpers.tests has the meeting.
 import test_tabs { BrowserTab, css }
-import server/scenarios { TestClient }
+import server/scenarios { TestClient, becomes_true }
 import ./account { joined }
 import ./attendees
-import ./helpers { Team, code_of, id_of, mark_all, sales_with_rules }
+import ./helpers { Team, code_of, id_of, item_called, mark_all, marking, sales_with_rules }
 import ./main { play }
 
 with scenarios, test_tabs
@@ -86,5 +86,20 @@ test "a chair called “you” doesn't pass for the reader on the first screen" 
     team.ann.send(Server.attendees.hand_over(team.id, id_of(team.ann, team.id, "you")))
     expect with_badge(chair.open_tab("/"), ".meeting p") == ["Mondays at 10:00 AM · Chaired by you"]
     expect with_badge(team.bo.open_tab("/"), ".meeting p").is_empty()
+  })
+}
+
+test "the badge follows the reader as an open running order changes" {
+  play(() => {
+    Team { id, bo, cy, .. } = sales_with_rules()
+    tab = cy.open_tab("/meetings/{id}?section=leaving")
+    signs = ".orders > :first-child .exit-sign"
+    bo.send(marking(id, item_called(bo, id, "Discounts"), :useless))
+    expect becomes_true(2s, () => with_badge(tab, signs) == ["Cy you and Ed can leave at 10:35 AM"])
+    cy.send(marking(id, item_called(cy, id, "Wrap-up"), :needed))
+    expect becomes_true(
+      2s,
+      () => with_badge(tab, signs) == ["Ann and Cy you can leave at 10:40 AM"],
+    )
   })
 }
