@@ -1,10 +1,5 @@
 # Notes
 
-## Open questions
-- **Should a late clearing hold back a newer mark, as a late “Needed” does?** Say that Di clears Figures, Ann merges it into Discounts, and Di calls Discounts useless before the clearing arrives. The ticket only says what a late “Needed” does then. An unmarked item is needed (rule 3), so for now she has to confirm her “Useless” again.
-
-Those that the owner has settled are at the end.
-
 ## Rules that always hold
 Who may see and do what:
 - A visitor can only sign in, create an account or reset a password.
