@@ -5,6 +5,7 @@ import ./account { join_by_form, joined, signed_in }
 import ./feedback
 import ./helpers {
   admitted, code_of, create_meeting, id_of, mark_all, marked_team, Team, release_then_parking,
+  sales_with_rules,
 }
 import ./main { play }
 import ./meetings
@@ -217,6 +218,24 @@ test "the chair renews the link, removes someone and hands over" with test_tabs 
     tab.click("Leave this meeting")
     tab.click("Leave")
     expect tab.is_visible("No meetings yet") and names_in(bo, id) == ["Bo"]
+  })
+}
+
+test "Edit agenda goes from a chair who hands over elsewhere, and its address shows Your marks"
+    with test_tabs {
+  play(() => {
+    Team { id, ann, cy, .. } = sales_with_rules()
+    tab = ann.open_tab("/meetings/{id}?section=agenda")
+    expect tab.texts(css("[role=tab][aria-selected=true]")) == ["Edit agenda"]
+    ann.send(Server.attendees.hand_over(id, id_of(ann, id, "Bo")))
+    expect becomes_true(2s, () => tab.is_visible("Mondays at 10:00 AM · Chaired by Bo"))
+
+    for shown in [tab, cy.open_tab("/meetings/{id}?section=agenda")] {
+      expect shown.texts(css("[role=tab]"))
+        == ["Your marks", "Feedback", "Leaving times", "Attendees"]
+      expect shown.texts(css("[role=tab][aria-selected=true]")) == ["Your marks"]
+      expect shown.is_visible("Which items do you need?")
+    }
   })
 }
 

@@ -223,3 +223,21 @@ test "a name that's changed under an open form doesn't turn the form's notice ba
     expect (if field == "Item name" { saved.items[1].title } else { saved.details.title }) == "Mine"
   })
 }
+
+test "saving just an item's minutes drops its name's direction controls, and isn't a rename" {
+  play(() => {
+    Team { id, ann, bo, di, .. } = sales_with_rules()
+    _ = ann.send(renaming(id, item_called(ann, id, "Figures"), "Figures\u{202e}"))
+    tab = ann.open_tab("/meetings/{id}?section=agenda")
+    tab.click("Edit Figures")
+    tab.type("Length in minutes", "20")
+    tab.click("Save item")
+    expect item_called(ann, id, "Figures").minutes == 20
+
+    for (person, time) in [(copy di, "10:15 AM"), (copy bo, "10:40 AM")] {
+      marks_tab = person.open_tab("/meetings/{id}")
+      expect marks_tab.count(css(".slot .warning")) == 0
+      expect marks_tab.texts(css(".own-stay strong"))[0] == time
+    }
+  })
+}

@@ -6,7 +6,7 @@ import ./account { joined, signed_in }
 import ./agenda { Disguise, Topic }
 import ./helpers {
   add_item, admitted, create_meeting, items_of, mark_all, marking, release_then_parking, renaming,
-  leaves_at,
+  leaves_at, Team, sales_with_rules,
 }
 import ./main { play }
 import ./feedback
@@ -71,6 +71,38 @@ test "someone who has just said that they need an item isn't told to leave befor
     expect pressed(tab) == ["Needed", "Needed"]
     expect not tab.is_visible("You could leave at 10:10 AM")
     expect not tab.has_text(css(".your-times"), "10:10 AM")
+  })
+}
+
+test "the exit sign waits while a new need is on its way, and then moves" with test_tabs {
+  play(() => {
+    Team { id, di, .. } = sales_with_rules()
+    tab = di.open_tab("/meetings/{id}")
+    items_and_signs = css(".running-order :is(.slot strong, .exit-sign)")
+    tab.set_network(:offline)
+    tab.click("Needed: Discounts")
+    expect tab.texts(items_and_signs) == [
+      "Actions",
+      "Hiring",
+      "Updating your leaving time…",
+      "Figures",
+      "Discounts",
+      "Other business",
+      "Wrap-up",
+    ]
+
+    tab.set_network(:ok)
+    wait(8s)
+    expect tab.texts(items_and_signs) == [
+      "Actions",
+      "Hiring",
+      "Figures",
+      "Discounts",
+      "You could leave at 10:35 AM",
+      "Other business",
+      "Wrap-up",
+    ]
+    expect tab.texts(css(".own-stay strong")) == ["10:35 AM", "10:35 AM"]
   })
 }
 

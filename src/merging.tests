@@ -282,6 +282,33 @@ test "someone whose mark is held back is told why, and can keep it" with test_ta
   })
 }
 
+test "Feedback counts a mark that's held back as not marked" with test_tabs {
+  play(() => {
+    Team { id, ann, .. } = sales_with_rules()
+    merge_into(ann, id, "Hiring", "Figures")
+    tab = ann.open_tab("/meetings/{id}?section=feedback")
+    expect tab.is_visible("45% of people's time here goes on items they don't need")
+    expect tab.has_text(css("main"), " 2 attendees have items still to mark.")
+    expect tab.texts(css(".stats dt + dd")) == ["90 min", "65 min", "65 min"]
+    expect tab.texts(css("tbody tr:has(strong) > *"))[..5]
+      == ["Figures", "25 min", "3 people", "1 needed · 2 not marked · 2 useless", "50 min"]
+  })
+}
+
+test "a merge makes room in a full agenda for one more item, which can take the merged one's name"
+    with test_tabs {
+  set_time_limit(2m)
+  play(() => {
+    Team { id, ann, di, .. } = sales_with_rules()
+    for number in 7..=50 { add_item(ann, id, "Item {number}", 1) }
+    merge_into(ann, id, "Figures", "Discounts")
+    add_item(ann, id, "Figures", 1)
+    expect add_item(ann, id, "One more", 1) fails e
+      and e.message == "An agenda can have up to 50 items. Remove one first."
+    expect di.open_tab("/meetings/{id}").texts(css(".own-stay strong"))[0] == "11:20 AM"
+  })
+}
+
 // ## What a merged item covers
 
 // Gives each item's name, and after it any label of what else it covers.
@@ -326,6 +353,27 @@ test "everyone sees what a merged item covers, whatever they mark or it's called
     kill()
     start([])
     check_labels(bo, id, renamed, renamed)
+  })
+}
+
+test "a copied agenda leaves out what an item also covers, and the placement rules" with test_tabs {
+  play(() => {
+    Team { id, ann, di, .. } = sales_with_rules()
+    merge_into(ann, id, "Hiring", "Figures")
+    tab = di.open_tab("/meetings/{id}?section=leaving")
+    tab.click("Copy the suggested order")
+    expect tab.copied() == """
+      Sales, Mondays at 10:00 AM
+      10:00 AM  Actions (5 min)
+      10:05 AM  Figures (25 min)
+        → Di can leave at 10:30 AM
+      10:30 AM  Discounts (5 min)
+        → Bo, Cy, and Ed can leave at 10:35 AM
+      10:35 AM  Other business (3 min)
+      10:38 AM  Wrap-up (2 min)
+        → Ann can leave at 10:40 AM
+
+      """
   })
 }
 
@@ -448,6 +496,18 @@ test "the chair is told if either item was removed while they were being asked" 
     wait(2s)
     tab.click("Merge")
     expect tab.is_visible("“{title}” has been taken off the agenda, so nothing was merged.")
+  })
+}
+
+test "an Undo is refused if two items have been merged since the order was adopted" with test_tabs {
+  play(() => {
+    Team { id, ann, .. } = sales_with_rules()
+    tab = ann.open_tab("/meetings/{id}?section=leaving")
+    tab.click("Use the suggested order")
+    merge_into(ann, id, "Other business", "Wrap-up")
+    tab.click("Undo")
+    expect tab.is_visible("The agenda has changed since you saw it, so its order was left alone.")
+    expect titles(ann, id) == "Actions Figures Discounts Hiring Wrap-up"
   })
 }
 

@@ -107,6 +107,29 @@ test "an empty agenda has no times, and says who will fill it" {
   })
 }
 
+test "a chair who is alone is led from an empty agenda to one that everyone has marked" {
+  play(() => {
+    flo = joined("Flo")
+    _ = create_meeting(flo)
+    tab = flo.open_tab("/")
+    expect tab.is_visible("Nothing on the agenda yet.")
+    tab.click("Sync")
+    expect tab.has_text(css("main"), "You're the only attendee so far.")
+    tab.click("List the standing items")
+    tab.type("New item", "Plans")
+    tab.type("Minutes", "10")
+    tab.click("Add item")
+
+    tab.click("Feedback")
+    expect tab.is_visible("So far, every item counts as needed by everyone")
+    expect tab.has_text(css("main"), " 1 attendee has items still to mark.")
+    expect tab.texts(css(".stats dd + dd"))[1..] == ["Nobody has to wait", "Nobody has to wait"]
+
+    for button in ["Your marks", "Needed: Plans", "Feedback"] { tab.click(button) }
+    expect tab.has_text(css("main"), " Everyone has marked every item.")
+  })
+}
+
 fn totals(tab: BrowserTab) -> List<Text> { tab.texts(css(".stats dt + dd")) }
 
 test "the minutes on unneeded items are totaled, for the meeting and for each item" {
