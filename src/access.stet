@@ -5,13 +5,14 @@ import server/backend { User }
 import server/members { Members }
 import server/private_rows { Reader }
 import ./account
+import ./counting { Marks }
 import ./naming
 import ./promises {
   agree_outside, attends, everyones_marks, figures_are_true, leaves_on_time, lists_everyone_once,
   saved_marks,
 }
 import ./report { Report, Sheet, saving_is_real }
-import ./schedule { Marks, is_sound_suggestion }
+import ./schedule { is_sound_suggestion }
 import ./state { Meeting, Seat, State, max_meetings }
 
 // A user, in a meeting that they attend. Only this module can make one.

@@ -7,9 +7,9 @@ import ../share/isolating { quoted }
 import ../share/items { Item, Mark, subjects_of }
 import ./access
 import ./agenda
+import ./counting { Marking, Marks, given_mark, is_waived, is_waiver, mark_under, needs_subject }
 import ./naming
 import ./promises { attends, saved_agenda, saved_marks }
-import ./schedule { Marking, Marks, given_mark, is_waived, is_waiver, mark_under, needs_subject }
 import ./state { State }
 
 // `former_title` is what the item was called when it was marked, if it has been renamed since.

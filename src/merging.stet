@@ -4,9 +4,9 @@ import ../share/details { Title }
 import ../share/isolating { quoted }
 import ../share/items { Item, Minutes, subjects_of, without_rules }
 import ../share/visible { is_visible }
+import ./counting { Marks, given_mark, is_waived }
 import ./naming
 import ./placement { comes_after_just, fits_once_merged, follows_once_merged, keeps_rules }
-import ./schedule { Marks, given_mark, is_waived }
 
 // What the chair was told of an item when they were asked about a merge.
 pub data SeenItem { id: Text, title: Title, minutes: Minutes }

@@ -8,6 +8,7 @@ import ../share/items { Item, Mark, Minutes, Part }
 import ./account { joined, signed_in }
 import ./agenda { Topic }
 import ./attendees
+import ./counting { Marking }
 import ./feedback
 import ./helpers {
   add_item, adopting, code_of, create_meeting, id_of, items_of, marking, merging, renaming,
@@ -17,7 +18,7 @@ import ./marks
 import ./meetings
 import ./people { set_account_disabled }
 import ./report { Report, Sheet, Totals, build }
-import ./schedule { Marking, Stay }
+import ./schedule { Stay }
 
 with scenarios
 

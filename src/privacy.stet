@@ -6,10 +6,10 @@ import server/private_rows { Private }
 import ../share/items { Item }
 import ./access { Viewer }
 import ./attendees
+import ./counting { Marks }
 import ./feedback
 import ./marks
 import ./meetings
-import ./schedule { Marks }
 import ./state { Meeting, State }
 
 pub type Change = marks(person_id: Text, marks: Marks) | agenda(List<Item>)

@@ -2,8 +2,9 @@
 // definitions, which never run, and call none of the code that they judge.
 import server/private_rows
 import ../share/items { Item }
+import ./counting { Marks }
 import ./report { Person, Report, counts_every_mark, is_true_price, is_true_row, totals_add_up }
-import ./schedule { Marks, is_leaving_time, is_sound_suggestion }
+import ./schedule { is_leaving_time, is_sound_suggestion }
 import ./state { Meeting, Seat, State }
 
 pub spec fn attends(db: State, meeting_id: Str, person_id: Str) -> Bool {

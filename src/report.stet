@@ -1,9 +1,10 @@
 // What everyone in a meeting is shown of its marks. It says who needs each item, but "nice to hear"
 // and "useless" appear only as counts.
 import ../share/items { Item, Mark, has_rules, subjects_of }
+import ./counting { Marks, given_mark }
 import ./naming { KeyCache }
 import ./placement { is_free_of_rules }
-import ./schedule { Marks, Stay, given_mark, is_order_without_rules, leaving_time, minutes_waiting }
+import ./schedule { Stay, is_order_without_rules, leaving_time, minutes_waiting }
 
 // One attendee's marks. These go into a report, and are never sent to the page.
 pub data Sheet { person_id: Text, name: Text, is_you: Bool, marks: Marks }
@@ -130,7 +131,7 @@ fn tally(item: Item, sheets: [Sheet], names: KeyCache) -> Tally {
 }
 
 fn Sheet.mark_for(self, item: Item, names: KeyCache) -> Mark? {
-  schedule.mark_for(@marks, item, names)
+  counting.mark_for(@marks, item, names)
 }
 
 // ## What the claims mean. None of this runs.

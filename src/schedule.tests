@@ -1,4 +1,5 @@
-import ../share/items { Minutes }
+import ../share/items { Mark, Minutes }
+import ./counting { Marking }
 
 // Makes items whose ids are their positions.
 fn agenda(lengths: [Minutes]) -> List<Item> {

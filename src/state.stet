@@ -7,9 +7,9 @@ import server/store
 import ../share/details { Details }
 import ../share/items { Item, subjects_of, without_rules }
 import ../share/visible { is_visible }
+import ./counting { Marks }
 import ./placement
 import ./roles { Role }
-import ./schedule { Marks }
 
 // A form shows the message that follows each `where`.
 pub type UserName = Text

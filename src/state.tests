@@ -2,7 +2,7 @@
 // rule were weakened or removed.
 import time
 import ../share/items { Mark, Part, Subject }
-import ./schedule { Marking }
+import ./counting { Marking }
 
 fn chaired_by(chair_id: Str) -> Meeting {
   starts = time.TimeOfDay.from_ms_since_midnight(0)
