@@ -1,6 +1,6 @@
 // Which of a person's saved marks count. A rename or a merge never rewrites anyone's marks, so this
 // is worked out whenever they're read.
-import ../share/items { Item, Mark, Subject }
+import ../share/items { Item, Mark, OwnMark, Subject }
 import ./naming { KeyCache }
 
 // A mark, and what its item was called when it was given.
@@ -9,36 +9,55 @@ pub data Marking { mark: Mark, item_title: Text }
 // One person's marks in one meeting, by item id.
 pub type Marks = Map<Text, Marking>
 
-// A new name may be a new subject, so a renamed item is unmarked until the person says otherwise.
-// So is one that they waived, once it covers something that they need.
+// The mark that counts, if any. Two things stop one from counting, until it's given again: its item
+// has been renamed, or something that was merged into the item holds it back.
 pub fn mark_for(marks: Marks, item: Item, names: KeyCache) -> Mark? {
   claim result == given_mark(item, marks)
 
-  mark = try saved_mark(marks, item.id, item.title, names)
-  if mark is not :needed and item.absorbed.any(it => needs_subject(marks, it, names)) {
-    return none
-  }
-
-  mark
+  mark = try unless_renamed(marks, item.id, item.title, names)
+  if item.absorbed.any(it => holds_back(it, mark, marks, names)) { none } else { mark }
 }
 
-fn saved_mark(marks: Marks, id: Str, title: Str, names: KeyCache) -> Mark? {
-  claim result == mark_under(id, title, marks)
-
-  marking = try marks.get(id)
-  if not names.is_same(marking.item_title, title) { return none }
-  marking.mark
-}
-
-pub fn needs_subject(marks: Marks, subject: Subject, names: KeyCache) -> Bool {
-  (saved_mark(marks, subject.id, subject.title, names) else :needed) is :needed
-}
-
-// An item that hasn't been marked is needed.
+// An item that has no mark that counts is needed.
 pub fn needs(marks: Marks, item: Item, names: KeyCache) -> Bool {
   claim result == not is_waived(item, marks)
 
   (mark_for(marks, item, names) else :needed) is :needed
+}
+
+// The saved mark, if there is one, with whichever of those two things stops it from counting.
+pub fn explained(marks: Marks, item: Item, names: KeyCache) -> OwnMark? {
+  claim result?.mark == marks.get(item.id)?.mark
+  claim if result is some(own) {
+    own.item_id == item.id
+      and own.counts() == (given_mark(item, marks) is not none)
+      and (own.former_title is none) == (mark_under(item.id, item.title, marks) is not none)
+  }
+
+  Marking { mark, item_title } = try marks.get(item.id)
+  is_renamed = unless_renamed(marks, item.id, item.title, names) is none
+  OwnMark {
+    item_id: item.id,
+    mark,
+    former_title: if is_renamed { item_title } else { none },
+    still_needed: item.absorbed
+      .filter(it => holds_back(it, mark, marks, names))
+      .map(it => Text(it.title)),
+  }
+}
+
+// A new name may mean a new topic, so a mark is only for the name that it was given under.
+fn unless_renamed(marks: Marks, id: Str, title: Str, names: KeyCache) -> Mark? {
+  claim result == mark_under(id, title, marks)
+
+  marking = try marks.get(id)
+  if names.is_same(marking.item_title, title) { marking.mark } else { none }
+}
+
+// "Nice to hear" or "useless" mustn't let someone miss an absorbed item that they need.
+fn holds_back(absorbed: Subject, mark: Mark, marks: Marks, names: KeyCache) -> Bool {
+  mark is not :needed
+    and (unless_renamed(marks, absorbed.id, absorbed.title, names) else :needed) is :needed
 }
 
 // ## What the claims mean. None of this runs.

@@ -4,18 +4,13 @@ import server/backend { User }
 import server/private_rows { Private }
 import ../share/details { Title }
 import ../share/isolating { quoted }
-import ../share/items { Item, Mark, subjects_of }
+import ../share/items { Item, Mark, OwnMark, subjects_of }
 import ./access
 import ./agenda
-import ./counting { Marking, Marks, given_mark, is_waived, is_waiver, mark_under, needs_subject }
+import ./counting { Marking, Marks, given_mark, is_waived, is_waiver, mark_under }
 import ./naming
 import ./promises { attends, saved_agenda, saved_marks }
 import ./state { State }
-
-// `former_title` is what the item was called when it was marked, if it has been renamed since.
-// `still_needed` names the items that were merged into it, and that this mark would wrongly waive.
-// With either, the mark doesn't count until it's set again.
-pub data OwnMark { item_id: Text, mark: Mark, former_title: Text?, still_needed: List<Text> }
 
 export query mine(user: User, db: State, meeting_id: Text) -> List<OwnMark> {
   spec saved = saved_marks(db, meeting_id, user.id)
@@ -29,8 +24,7 @@ export query mine(user: User, db: State, meeting_id: Text) -> List<OwnMark> {
 
   // They're asked to confirm just the marks that aren't counting.
   claim if succeeds {
-    result.map(own => own.former_title is none and own.still_needed.is_empty())
-      == marked.map(item => given_mark(item, saved) is not none)
+    result.map(own => own.counts()) == marked.map(item => given_mark(item, saved) is not none)
   }
 
   claim if succeeds {
@@ -40,25 +34,7 @@ export query mine(user: User, db: State, meeting_id: Text) -> List<OwnMark> {
 
   viewer = access.attendee(db, user, meeting_id)
   marks = viewer.own_marks(db)
-  viewer.meeting.items.filter_map(item => some(shown(item, try marks.get(item.id), marks)))
-}
-
-fn shown(item: Item, marking: Marking, marks: Marks) -> OwnMark {
-  proved require marks.get(item.id) == marking
-  claim (result.former_title is none) == (mark_under(item.id, item.title, marks) is not none)
-  claim (result.former_title is none and result.still_needed.is_empty())
-    == (given_mark(item, marks) is not none)
-
-  former_title: Text? = if naming.is_same(marking.item_title, item.title) {
-    none
-  } else {
-    marking.item_title
-  }
-
-  still_needed = item.absorbed
-    .filter(it => marking.mark is not :needed and needs_subject(marks, it, naming.KeyCache()))
-    .map(it => Text(it.title))
-  OwnMark { item_id: item.id, mark: marking.mark, former_title, still_needed }
+  viewer.meeting.items.filter_map(item => counting.explained(marks, item, naming.KeyCache()))
 }
 
 // A `mark` of none clears it. `seen_title` keeps someone from waiving an item that has become

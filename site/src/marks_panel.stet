@@ -2,8 +2,8 @@
 import locale
 import time
 import ../../share/isolating { isolated, quoted }
-import ../../share/items { Item, Mark, length }
-import ../../src/marks { OwnMark }
+import ../../share/items { Item, Mark, OwnMark, length }
+import ../../src/marks
 import ../../src/meetings { Overview }
 import ../../src/report { Person, Report }
 import ../../src/schedule { Stay }
@@ -94,15 +94,11 @@ view OwnStay(label: Str, starts: time.TimeOfDay, order: List<Item>, me: Person, 
   </div>
 }
 
-fn is_waiting(own: OwnMark) -> Bool {
-  own.former_title is not none or not own.still_needed.is_empty()
-}
-
 view MarkRow(meeting_id: Text, item: Item, starts: Text, saved: read OwnMark?) {
   // A mark shows at once, and goes back if it can't be saved.
   live chosen = if Server.marks.set.pending_for(item.id) is some(call) {
     call.mark
-  } else if saved is some(own) and not is_waiting(own) {
+  } else if saved is some(own) and own.counts() {
     own.mark
   } else {
     none
@@ -121,7 +117,7 @@ view MarkRow(meeting_id: Text, item: Item, starts: Text, saved: read OwnMark?) {
         {wording.minutes(item.minutes)}
         if @chosen is none { " · Not marked, so needed" }
       </small>
-      if saved is some(earlier) and is_waiting(earlier) {
+      if saved is some(earlier) and not earlier.counts() {
         <small>
           <span class="warning">
             if earlier.former_title is some(former) {
