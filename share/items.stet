@@ -35,7 +35,7 @@ pub table Mark | label: Str {
 // marked, if it has been renamed since. `still_needed` names the absorbed items that hold it back.
 pub data OwnMark { item_id: Text, mark: Mark, former_title: Text?, still_needed: List<Text> }
 
-// `counting.explained` claims that this agrees with the leaving times.
+// `CountedMarks.explained` claims that this agrees with the leaving times.
 pub fn OwnMark.counts(self) -> Bool { @former_title is none and @still_needed.is_empty() }
 
 pub fn length(order: [Item]) -> Int { order.sum(item => item.minutes) }

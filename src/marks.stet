@@ -7,7 +7,7 @@ import ../share/isolating { quoted }
 import ../share/items { Item, Mark, OwnMark, subjects_of }
 import ./access
 import ./agenda
-import ./counting { Marking, Marks, given_mark, is_waived, is_waiver, mark_under }
+import ./counting { CountedMarks, Marking, Marks, given_mark, is_waived, is_waiver, mark_under }
 import ./naming
 import ./promises { attends, saved_agenda, saved_marks }
 import ./state { State }
@@ -33,8 +33,8 @@ export query mine(user: User, db: State, meeting_id: Text) -> List<OwnMark> {
   }
 
   viewer = access.attendee(db, user, meeting_id)
-  marks = viewer.own_marks(db)
-  viewer.meeting.items.filter_map(item => counting.explained(marks, item, naming.KeyCache()))
+  marks = CountedMarks(viewer.own_marks(db))
+  viewer.meeting.items.filter_map(item => marks.explained(item))
 }
 
 // A `mark` of none clears it. `seen_title` keeps someone from waiving an item that has become

@@ -1,8 +1,7 @@
 // What everyone in a meeting is shown of its marks. It says who needs each item, but "nice to hear"
 // and "useless" appear only as counts.
-import ../share/items { Item, Mark, has_rules, subjects_of }
-import ./counting { Marks, given_mark }
-import ./naming { KeyCache }
+import ../share/items { Item, Mark, has_rules }
+import ./counting { CountedMarks, Marks, given_mark, saved_of }
 import ./placement { is_free_of_rules }
 import ./schedule { Stay, is_order_without_rules, leaving_time, minutes_waiting }
 
@@ -51,12 +50,11 @@ pub fn build(current: [Item], sheets: [Sheet]) -> Report {
     result.people[i].id == sheets[i].person_id and result.people[i].is_you == sheets[i].is_you
   }
 
-  names = changed_names(current, sheets)
-  all_marks = sheets.map(sheet => sheet.marks)
-  suggested = schedule.suggested_order(current, all_marks, names)
-  price = price_of_rules(current, suggested, all_marks, names)
-  people = sheets.map(sheet => person(sheet, current, suggested, names))
-  tallies = current.map(item => tally(item, sheets, names))
+  counted = counting.for_everyone(current, sheets.map(sheet => sheet.marks))
+  suggested = schedule.suggested_order(current, counted)
+  price = price_of_rules(current, suggested, counted)
+  people = List.filled_by(sheets.size, i => person(sheets[i], counted[i], current, suggested))
+  tallies = current.map(item => tally(item, counted))
   totals = Totals {
     nice: tallies.sum(it => it.nice * it.item.minutes),
     useless: tallies.sum(it => it.useless * it.item.minutes),
@@ -73,54 +71,39 @@ pub fn build(current: [Item], sheets: [Sheet]) -> Report {
   Report { current, suggested, people, tallies, totals, price }
 }
 
-fn price_of_rules(current: [Item], suggested: [Item], everyone: [Marks], names: KeyCache) -> Int {
-  claim is_true_price(result, current, suggested, everyone)
+fn price_of_rules(current: [Item], suggested: [Item], everyone: [CountedMarks]) -> Int {
+  spec saved = saved_of(everyone)
+  claim is_true_price(result, current, suggested, saved)
 
   if not current.any(has_rules) { return 0 }
-  plain = schedule.order_without_rules(current, everyone, names)
+  plain = schedule.order_without_rules(current, everyone)
   price = everyone.sum(marks => {
-    schedule.leaving_minute(suggested, marks, names) - schedule.leaving_minute(plain, marks, names)
+    schedule.leaving_minute(suggested, marks) - schedule.leaving_minute(plain, marks)
   })
 
-  prove is_order_without_rules(plain, current, everyone)
-  prove price == everyone.sum(marks => leaving_time(suggested, marks) - leaving_time(plain, marks))
+  prove is_order_without_rules(plain, current, saved)
+  prove price == saved.sum(marks => leaving_time(suggested, marks) - leaving_time(plain, marks))
   price
 }
 
-// Once an item's name is edited, everyone's mark for it is compared with the new one.
-fn changed_names(items: [Item], sheets: [Sheet]) -> KeyCache {
-  var names = KeyCache()
-  subjects = items.flat_map(item => subjects_of(item))
-  for sheet in sheets {
-    for subject in subjects {
-      if sheet.marks.get(subject.id) is some(marking) and marking.item_title != subject.title {
-        names.add(marking.item_title)
-        names.add(subject.title)
-      }
-    }
-  }
-
-  names
-}
-
-fn person(sheet: Sheet, current: [Item], suggested: [Item], names: KeyCache) -> Person {
-  claim is_true_row(current, suggested, result, sheet.marks)
+fn person(sheet: Sheet, marks: CountedMarks, current: [Item], suggested: [Item]) -> Person {
+  claim is_true_row(current, suggested, result, marks.saved)
 
   Person {
     id: sheet.person_id,
     name: sheet.name,
     is_you: sheet.is_you,
-    needed: current.filter(item => sheet.mark_for(item, names) == :needed).map(item => item.id),
-    unmarked: current.filter(item => sheet.mark_for(item, names) is none).map(item => item.id),
-    current: schedule.stay(current, sheet.marks, names),
-    suggested: schedule.stay(suggested, sheet.marks, names),
+    needed: current.filter(item => marks.mark_for(item) == :needed).map(item => item.id),
+    unmarked: current.filter(item => marks.mark_for(item) is none).map(item => item.id),
+    current: schedule.stay(current, marks),
+    suggested: schedule.stay(suggested, marks),
   }
 }
 
-fn tally(item: Item, sheets: [Sheet], names: KeyCache) -> Tally {
-  claim result.item == item and is_true_count(result, sheets.map(sheet => sheet.marks))
+fn tally(item: Item, everyone: [CountedMarks]) -> Tally {
+  claim result.item == item and is_true_count(result, saved_of(everyone))
 
-  given = sheets.map(sheet => sheet.mark_for(item, names))
+  given = everyone.map(marks => marks.mark_for(item))
   Tally {
     item,
     needed: given.count(mark => mark == :needed),
@@ -128,10 +111,6 @@ fn tally(item: Item, sheets: [Sheet], names: KeyCache) -> Tally {
     nice: given.count(mark => mark == :nice),
     useless: given.count(mark => mark == :useless),
   }
-}
-
-fn Sheet.mark_for(self, item: Item, names: KeyCache) -> Mark? {
-  counting.mark_for(@marks, item, names)
 }
 
 // ## What the claims mean. None of this runs.

@@ -1,9 +1,8 @@
 // The arithmetic of an agenda: when someone can leave, and which order to suggest. Times are in
 // minutes from the start of the meeting.
 import ../share/items { Item, has_rules }
-import ./counting { Marks, is_waived, needs }
+import ./counting { CountedMarks, Marks, is_waived, saved_of }
 import ./groups
-import ./naming { KeyCache }
 import ./placement { is_free_of_rules, items_in, keeps_rules }
 
 pub spec fn end_of(order: [Item], position: Int) -> Int {
@@ -34,14 +33,14 @@ pub spec fn leaving_time(order: [Item], marks: Marks) -> Int {
   end_of(order, last)
 }
 
-pub fn leaving_minute(order: [Item], marks: Marks, names: KeyCache) -> Int {
-  claim is_leaving_time(order, marks, result)
-  claim result == leaving_time(order, marks)
+pub fn leaving_minute(order: [Item], marks: CountedMarks) -> Int {
+  claim is_leaving_time(order, marks.saved, result)
+  claim result == leaving_time(order, marks.saved)
 
   var elapsed = 0, leaving = 0
   for item in order {
     elapsed += item.minutes
-    if needs(marks, item, names) { leaving = elapsed }
+    if marks.needs(item) { leaving = elapsed }
   }
 
   leaving
@@ -75,15 +74,15 @@ proof fn stay_adds_up(order: [Item], marks: Marks, minute: Int) {
   stay_adds_up(earlier, marks, minute)
 }
 
-pub fn stay(order: [Item], marks: Marks, names: KeyCache) -> Stay {
-  claim is_leaving_time(order, marks, result.leaves_at)
-  claim result.unneeded == minutes_waiting(order, marks, result.leaves_at)
-  claim result.leaves_at == result.unneeded + minutes_needed(order, marks)
+pub fn stay(order: [Item], marks: CountedMarks) -> Stay {
+  claim is_leaving_time(order, marks.saved, result.leaves_at)
+  claim result.unneeded == minutes_waiting(order, marks.saved, result.leaves_at)
+  claim result.leaves_at == result.unneeded + minutes_needed(order, marks.saved)
 
-  leaves_at = leaving_minute(order, marks, names)
-  proof stay_adds_up(order, marks, leaves_at)
-  needed = order.sum(item => if needs(marks, item, names) { item.minutes } else { 0 })
-  prove needed == minutes_needed(order, marks)
+  leaves_at = leaving_minute(order, marks)
+  proof stay_adds_up(order, marks.saved, leaves_at)
+  needed = order.sum(item => if marks.needs(item) { item.minutes } else { 0 })
+  prove needed == minutes_needed(order, marks.saved)
   Stay { leaves_at, unneeded: leaves_at - needed }
 }
 
@@ -136,16 +135,16 @@ pub spec fn is_sound_suggestion(suggested: [Item], current: [Item], everyone: [M
     and (if is_free_of_rules(current) { is_order_without_rules(suggested, current, everyone) })
 }
 
-pub fn suggested_order(order: [Item], everyone: [Marks], names: KeyCache) -> List<Item> {
+pub fn suggested_order(order: [Item], everyone: [CountedMarks]) -> List<Item> {
   claim is_permutation(result, order)
-  claim is_sound_suggestion(result, order, everyone)
+  claim is_sound_suggestion(result, order, saved_of(everyone))
 
   // Each group would be one item, so a sort gives the same order sooner.
-  if not order.any(has_rules) { return order_without_rules(order, everyone, names) }
+  if not order.any(has_rules) { return order_without_rules(order, everyone) }
 
   main_part = groups.best_first(
     order.filter(item => item.part == :main),
-    item => everyone.count(marks => needs(marks, item, names)),
+    item => everyone.count(marks => marks.needs(item)),
   )
 
   proof placement.filter_keeps_rules(order, item => item.part == :main)
@@ -156,13 +155,13 @@ pub fn suggested_order(order: [Item], everyone: [Marks], names: KeyCache) -> Lis
 }
 
 // Items that tie keep their order, so that nothing is moved for no reason.
-pub fn order_without_rules(order: [Item], everyone: [Marks], names: KeyCache) -> List<Item> {
+pub fn order_without_rules(order: [Item], everyone: [CountedMarks]) -> List<Item> {
   claim is_permutation(result, order)
-  claim is_most_needed_first(result, everyone)
-  claim leaves_ties_alone(result, order, everyone)
+  claim is_most_needed_first(result, saved_of(everyone))
+  claim leaves_ties_alone(result, order, saved_of(everyone))
 
   var demands =
-    order.map(item => Demand { item, people: everyone.count(marks => needs(marks, item, names)) })
+    order.map(item => Demand { item, people: everyone.count(marks => marks.needs(item)) })
   prove every a in demands {
     every b in demands {
       every c in demands { not a.outranks(c) or a.outranks(b) or b.outranks(c) }
@@ -175,11 +174,11 @@ pub fn order_without_rules(order: [Item], everyone: [Marks], names: KeyCache) ->
   spec unsorted = demands
   demands.sort_with((a, b) => a.outranks(b))
   prove every demand in demands {
-    demand.people == everyone.count(marks => not is_waived(demand.item, marks))
+    demand.people == saved_of(everyone).count(marks => not is_waived(demand.item, marks))
   }
 
   prove every i in 1..demands.size { not demands[i].outranks(demands[i - 1]) }
-  proof sorting_leaves_ties(demands, unsorted, order, everyone)
+  proof sorting_leaves_ties(demands, unsorted, order, saved_of(everyone))
   demands.map(demand => demand.item)
 }
 

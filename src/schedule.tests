@@ -6,33 +6,31 @@ fn agenda(lengths: [Minutes]) -> List<Item> {
   List.filled_by(lengths.size, i => Item { id: "{i}", title: "Item", minutes: lengths[i] })
 }
 
-fn marked(choices: [Mark?]) -> Marks {
+fn marked(choices: [Mark?]) -> CountedMarks {
   var marks = Marks()
   for i, choice in choices {
     if choice is some(mark) { marks["{i}"] = Marking { mark, item_title: "Item" } }
   }
 
-  marks
+  CountedMarks(marks)
 }
 
-fn suggested_ids(lengths: [Minutes], everyone: [Marks]) -> Text {
-  suggested_order(agenda(lengths), everyone, KeyCache()).map(item => item.id).join(" ")
+fn suggested_ids(lengths: [Minutes], everyone: [CountedMarks]) -> Text {
+  suggested_order(agenda(lengths), everyone).map(item => item.id).join(" ")
 }
 
 test "someone stays to the end of their last needed item, through any that come before it" {
-  found = stay(agenda([5, 10, 20, 40]), marked([:needed, :useless, :needed, :nice]), KeyCache())
+  found = stay(agenda([5, 10, 20, 40]), marked([:needed, :useless, :needed, :nice]))
   expect found == Stay { leaves_at: 35, unneeded: 10 }
 }
 
 test "an item that isn't marked keeps them there" {
-  expect stay(agenda([5, 10]), marked([:nice, none]), KeyCache())
-    == Stay { leaves_at: 15, unneeded: 5 }
+  expect stay(agenda([5, 10]), marked([:nice, none])) == Stay { leaves_at: 15, unneeded: 5 }
 }
 
 test "someone who needs nothing needn't come" {
-  expect stay(agenda([5, 10]), marked([:nice, :useless]), KeyCache())
-    == Stay { leaves_at: 0, unneeded: 0 }
-  expect stay([], marked([:needed]), KeyCache()) == Stay { leaves_at: 0, unneeded: 0 }
+  expect stay(agenda([5, 10]), marked([:nice, :useless])) == Stay { leaves_at: 0, unneeded: 0 }
+  expect stay([], marked([:needed])) == Stay { leaves_at: 0, unneeded: 0 }
 }
 
 test "a short item that one person needs comes before a long one that two need" {
@@ -50,8 +48,8 @@ test "once a suggestion is adopted, it's suggested again" (
   choices: List<List<Mark?>>,
 ) {
   everyone = choices.map(it => marked(it))
-  adopted = suggested_order(agenda(lengths), everyone, KeyCache())
-  expect suggested_order(adopted, everyone, KeyCache()) == adopted
+  adopted = suggested_order(agenda(lengths), everyone)
+  expect suggested_order(adopted, everyone) == adopted
 }
 
 test "a stay agrees with going through the meeting a minute at a time" (
@@ -61,7 +59,7 @@ test "a stay agrees with going through the meeting a minute at a time" (
   for (minutes, mark) in rows { is_needed.grow_by(minutes, mark is none or mark == :needed) }
   while is_needed.last() == false { _ = is_needed.pop() }
 
-  found = stay(agenda(rows.map(row => row.0)), marked(rows.map(row => row.1)), KeyCache())
+  found = stay(agenda(rows.map(row => row.0)), marked(rows.map(row => row.1)))
   expect found == Stay { leaves_at: is_needed.size, unneeded: is_needed.count(it => not it) }
 }
 
@@ -69,8 +67,7 @@ test "opening and closing items keep their order, however much they're needed" {
   var items = agenda([9, 8, 7, 6, 5, 4])
   for i in [0, 1] { items[i].part = :opening }
   for i in [4, 5] { items[i].part = :closing }
-  expect suggested_order(items, [marked([])], KeyCache()).map(it => it.id).join(" ")
-    == "0 1 3 2 4 5"
+  expect suggested_order(items, [marked([])]).map(it => it.id).join(" ") == "0 1 3 2 4 5"
 }
 
 type ShortLength = Minutes where it <= 4
@@ -80,6 +77,6 @@ test "with no rules, going group by group gives the same order as sorting" (
   choices: List<List<Mark?>>,
 ) {
   (items, everyone) = (agenda(lengths.map(it => Minutes(it))), choices.map(it => marked(it)))
-  expect groups.best_first(items, item => everyone.count(it => needs(it, item, KeyCache())))
-    == suggested_order(items, everyone, KeyCache())
+  expect groups.best_first(items, item => everyone.count(it => it.needs(item)))
+    == suggested_order(items, everyone)
 }
