@@ -10,12 +10,12 @@ pub table Part | label: Str {
   closing      | "Closing"
 }
 
-// What a mark is given for: an item, under one name.
+// What a mark is saved for: an item's id, under one name.
 pub data Subject { id: Text, title: Title }
 
 // `part` and `comes_after` are its placement rules. The second holds the ids of earlier items.
-// `absorbed` has those that were merged into it, directly or through others, as they were then
-// called. It's only ever added to, at its end.
+// When one item is merged into another, the kept one *absorbs* all of its subjects, as they're then
+// called. They go at the end of `absorbed`, in their order, and that list never changes otherwise.
 pub data Item {
   key id: Text,
   title: Title,
@@ -40,7 +40,7 @@ pub fn OwnMark.counts(self) -> Bool { @former_title is none and @still_needed.is
 
 pub fn length(order: [Item]) -> Int { order.sum(item => item.minutes) }
 
-// All that an item's slot covers.
+// The item itself, and then those that it has absorbed.
 pub fn subjects_of(item: Item) -> List<Subject> {
   [Subject { id: item.id, title: item.title }] + item.absorbed
 }

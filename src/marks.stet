@@ -1,4 +1,8 @@
 // An attendee's own marks. Neither export takes a person's id, so neither can reach anyone else's.
+//
+// Marks are saved by *subject*. An item's subjects are itself, and then those that it has
+// *absorbed* in merges, which the page lists under "Also covers". A place, such as `at`, is always
+// one in `subjects_of(item)`.
 import calls
 import server/backend { User }
 import server/private_rows { Private }
@@ -38,9 +42,9 @@ export query mine(user: User, db: State, meeting_id: Text) -> List<OwnMark> {
 }
 
 // A `mark` of none clears it. `seen_title` keeps someone from waiving an item that has become
-// something else since their screen was drawn. `seen_absorbed` is how many items had been merged
-// into it by then, and the mark is for those too, but not for any since. If the item has itself
-// been merged into another, the mark is saved just as it would have been before that.
+// something else since their screen was drawn. `seen_absorbed` is how many subjects it had absorbed
+// by then, and the mark is for those too, but not for any since. If the item has itself been
+// absorbed, the mark is saved just as it would have been before that.
 export mutation set(
   user: User,
   edit db: State,
@@ -52,7 +56,7 @@ export mutation set(
 ) {
   spec listed = saved_agenda(old db, meeting_id)
   spec before = saved_marks(old db, meeting_id, user.id)
-  spec found = listed.first_where(it => covers(it, item_id))
+  spec found = listed.first_where(it => has_subject(it, item_id))
 
   // A merge makes no difference to whether it's accepted.
   claim succeeds
@@ -61,10 +65,11 @@ export mutation set(
       and title_in(item, item_id) is some(title)
       and naming.read_alike(title, seen_title))
 
-  // Someone who needs an item, or clears their mark for it, stays for whatever now covers it.
+  // Someone who needs an item, or clears their mark for it, stays for whichever item now has it
+  // as a subject.
   claim if succeeds and not is_waiver(mark) {
     every item in listed {
-      not (covers(item, item_id) and is_waived(item, saved_marks(db, meeting_id, user.id)))
+      not (has_subject(item, item_id) and is_waived(item, saved_marks(db, meeting_id, user.id)))
     }
   }
 
@@ -74,7 +79,7 @@ export mutation set(
       == mark.map(it => Marking { mark: it, item_title })
   }
 
-  // If their screen had shown each merge into the item, and it's still listed, the mark then
+  // If the item is still listed, and their screen had shown all that it has absorbed, the mark then
   // counts.
   claim if succeeds
       and found is some(item)
@@ -84,7 +89,7 @@ export mutation set(
     given_mark(item, saved_marks(db, meeting_id, user.id)) == mark
   }
 
-  // Their marks for all else that the agenda covers are as they were, and so is every other row.
+  // Their marks for the agenda's other subjects are as they were, and so is every other row.
   claim every other in listed {
     every subject in subjects_of(other) {
       (found is some(item)
@@ -118,15 +123,15 @@ fn drop_strays(edit marks: Marks, items: [Item]) {
     every subject in subjects_of(item) { marks.get(subject.id) == (old marks).get(subject.id) }
   }
 
-  covered = Set.of(items.flat_map(it => subjects_of(it)).map(it => it.id))
-  marks.retain((id, _) => covered.has(id))
+  subject_ids = Set.of(items.flat_map(it => subjects_of(it)).map(it => it.id))
+  marks.retain((id, _) => subject_ids.has(id))
 }
 
-// Gives the item that has this id or has absorbed it, and where it is among that item's subjects.
+// Gives the item that has this subject, and the subject's place in it.
 fn find_subject(items: [Item], id: Str) -> (Item, Int) {
-  claim succeeds == items.any(it => covers(it, id))
+  claim succeeds == items.any(it => has_subject(it, id))
   claim if succeeds {
-    items.first_where(it => covers(it, id)) == result.0
+    items.first_where(it => has_subject(it, id)) == result.0
       and subjects_of(result.0).find_where(it => it.id == id) == result.1
   }
 
@@ -137,8 +142,8 @@ fn find_subject(items: [Item], id: Str) -> (Item, Int) {
   fail calls.not_found(agenda.taken_off)
 }
 
-// A merge keeps an item's subjects together, so those that the one at `at` had absorbed still come
-// straight after it.
+// Marks the subject at `at`, and the first `seen_absorbed` that it had absorbed. A merge keeps an
+// item's subjects together, so those still come straight after it.
 fn mark_subject(edit marks: Marks, item: Item, at: Int, seen_absorbed: Size, mark: Mark?) {
   spec all = subjects_of(item)
   proved require 0 <= at < all.size
@@ -151,35 +156,35 @@ fn mark_subject(edit marks: Marks, item: Item, at: Int, seen_absorbed: Size, mar
     given_mark(item, marks) == mark
   }
 
-  for i, subject in item.absorbed {
+  // This ends with the one at `at`, so the first claim holds without assuming that ids differ.
+  for i, subject in reverse subjects_of(item) {
     invariant every id: Text {
       was_seen_in(item, at, seen_absorbed, id) or marks.get(id) == (old marks).get(id)
     }
 
-    invariant if at == 0 and seen_absorbed >= item.absorbed.size and has_distinct_subjects(item) {
-      every done in 0..i {
-        mark_under(item.absorbed[done].id, item.absorbed[done].title, marks) == mark
-      }
+    invariant if i <= at {
+      marks.get(all[at].id) == mark.map(it => Marking { mark: it, item_title: all[at].title })
     }
 
-    if at <= i < at + seen_absorbed { put(edit marks, subject.id, subject.title, mark) }
-  }
+    invariant if at == 0 and seen_absorbed >= item.absorbed.size and has_distinct_subjects(item) {
+      every done in i..all.size { mark_under(all[done].id, all[done].title, marks) == mark }
+    }
 
-  marked = subjects_of(item)[at]
-  put(edit marks, marked.id, marked.title, mark)
+    if at <= i <= at + seen_absorbed { put(edit marks, subject.id, subject.title, mark) }
+  }
 }
 
 spec fn has_distinct_subjects(item: Item) -> Bool {
   item.absorbed.all_distinct(it => it.id) and item.absorbed.all(it => it.id != item.id)
 }
 
-spec fn covers(item: Item, id: Str) -> Bool { subjects_of(item).any(it => it.id == id) }
+spec fn has_subject(item: Item, id: Str) -> Bool { subjects_of(item).any(it => it.id == id) }
 
 spec fn title_in(item: Item, id: Str) -> Title? {
   subjects_of(item).first_where(it => it.id == id)?.title
 }
 
-// Whether `id` is the subject at `at`, or one of the first few that had been merged into it.
+// Whether `id` is the subject at `at`, or one of the first few that it had absorbed.
 spec fn was_seen_in(item: Item, at: Int, seen_absorbed: Int, id: Str) -> Bool {
   any i, subject in subjects_of(item) { at <= i <= at + seen_absorbed and subject.id == id }
 }
