@@ -6,10 +6,11 @@ import ../share/joining { anyone_may_join }
 import ../share/visible { is_visible }
 import ./account_mail
 import ./roles { Role }
-import ./state { database, State }
+import ./state { database, SavedName, State }
 
-// A name as it's entered. One that was saved by an older release may show as nothing.
-pub type UserName = state.UserName where is_visible(it), "Enter a name of up to 100 characters."
+// A name that someone can be given now. A form shows the message for any other.
+pub type EnteredName = Text
+  where SavedName.of(it) is not none and is_visible(it), "Enter a name of up to 100 characters."
 
 pub fn name_of(db: State, user_id: Str) -> Text { db.names.get(user_id) else "" }
 
@@ -28,7 +29,7 @@ export query is_admin(user: User) -> Bool { user.role >= Role.admin.rank() }
 // save rows.
 export mutation join(
   edit session: Session,
-  name: UserName,
+  name: EnteredName,
   email: Text,
   password: Password,
   code: Text?,

@@ -2,7 +2,7 @@
 import calls { Edit, Seen }
 import server/backend { Tx, User }
 import ../share/details { Title }
-import ../share/isolating { editable, quoted }
+import ../share/isolating { quoted }
 import ../share/items { Item, Minutes, Part }
 import ./access { Viewer }
 import ./merging { SeenItem, edits_only_named_items, is_merged, keeps_every_need, may_merge }
@@ -77,13 +77,8 @@ export mutation update(
   viewer = access.chair(db, user, meeting_id)
   var items = viewer.meeting.items
   at = position_of(items, id)
-  saved = Topic { title: items[at].title, minutes: items[at].minutes }
-
-  // The form may have begun from either spelling.
-  topic = change.over(saved) catch _ {
-    change.over(Topic { ..saved, title: editable(saved.title) })
-  }
-
+  saved = items[at]
+  topic = naming.typed_over(change, saved.title, title => Topic { title, minutes: saved.minutes })
   naming.check_title_is_visible(topic.title)
   items[at].title = topic.title
   items[at].minutes = topic.minutes

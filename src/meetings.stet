@@ -2,7 +2,6 @@
 import calls { Edit, Seen }
 import server/backend { Tx, User }
 import ../share/details { Details }
-import ../share/isolating { editable }
 import ../share/items { Item }
 import ../share/visible { is_visible }
 import ./access { Viewer }
@@ -113,12 +112,7 @@ export mutation update(user: User, edit db: State, id: Text, change: Edit<Detail
 
   viewer = access.chair(db, user, id)
   saved = viewer.meeting.details
-
-  // The form may have begun from either spelling.
-  details = change.over(saved) catch _ {
-    change.over(Details { ..saved, title: editable(saved.title) })
-  }
-
+  details = naming.typed_over(change, saved.title, title => Details { ..saved, title })
   naming.check_title_is_visible(details.title)
   db.meetings.put(id, Meeting { ..viewer.meeting, details })
   details

@@ -1,13 +1,35 @@
-// Telling names apart, as someone who reads them would.
-import calls
+// Taking in names that people type, and telling names apart as someone who reads them would.
+import calls { Edit }
+import json
 import unicode
+import ../share/details { Title }
+import ../share/isolating { editable }
 import ../share/visible { is_visible }
 
-// `Title` can't say this, since older rows have titles that show as nothing.
+// `Title` can't say this, since older rows have titles that show as nothing. They're refused in the
+// same words as an empty one.
 pub fn check_title_is_visible(title: Str) {
-  if not is_visible(title) {
-    fail calls.invalid("Enter a name of up to 80 characters.", field: "title")
-  }
+  if not is_visible(title) { fail calls.invalid(empty_title_message, field: "title") }
+}
+
+const empty_title_message: Text = message_for_empty_title()
+
+// A `where` can't take its message from a constant, so the constant is taken from `Title`'s.
+fn message_for_empty_title() -> Text {
+  _ = json.decode<Title>(`""`) catch refusal { return "{refusal.reason}" }
+  panic("a Title can't be empty")
+}
+
+// Gives what was typed in an edit form, and fails if the record has changed since the form began.
+// `saved_with` gives the saved record under a title. A form may have begun from either of two:
+// - the title without its direction controls, which is what a form opens with (see `editable`)
+// - the title just as it's saved, which is what a form goes on from once it has saved it
+pub fn typed_over<T: Owned + Copy + Equal>(
+  change: Edit<T>,
+  saved_title: Title,
+  saved_with: fn(Title) -> T,
+) -> T {
+  change.over(saved_with(saved_title)) catch _ { change.over(saved_with(editable(saved_title))) }
 }
 
 // Names have the same key if they differ only in case, spacing or characters that aren't drawn.

@@ -1,10 +1,6 @@
-import calls { Edit, ExportCall }
-import json
+import calls { ExportCall }
 import test_tabs { BrowserTab, css, open_tab }
-import unicode
 import server/scenarios { TestClient, anonymous, checkpoint, consistently }
-import ../share/details { Title }
-import ../share/visible { is_visible }
 import ./account { signed_in }
 import ./agenda { Topic }
 import ./helpers {
@@ -52,7 +48,7 @@ test "an item or a meeting can't be given a name that shows as nothing" with sce
 test "nobody can join or be invited under a name that shows as nothing" with scenarios {
   play(() => {
     (admin, since) = (signed_in("admin"), checkpoint())
-    for name in ["", unseen_name] {
+    for name in ["", " ", unseen_name, "x".repeat(101)] {
       joining = json.fill(`{"name": ?, "email": "cy@example.com", "password": "a-password"}`, name)
       inviting = json.fill(`{"name": ?, "email": "cy@example.com", "role": "member"}`, name)
       for reply in [

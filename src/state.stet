@@ -11,9 +11,9 @@ import ./counting { Marks }
 import ./placement
 import ./roles { Role }
 
-// A form shows the message that follows each `where`.
-pub type UserName = Text
-  where not it.is_blank() and it.char_count() <= 100, "Enter a name of up to 100 characters."
+// A person's name. One that an older release saved may show as nothing, so a new one has to be an
+// `account.EnteredName`.
+pub type SavedName = Text where not it.is_blank() and it.char_count() <= 100
 
 // Whoever has the `invitation` code can join. The `items` are in their current order.
 pub data Meeting { details: Details, chair_id: Text, invitation: Text, items: List<Item> = [] }
@@ -42,7 +42,7 @@ pub AttendanceIndexes is store.Indexes<Seat, Attendance> {
 
 pub type State {
   // By user id. Show these to others, and not email addresses.
-  pub names: store.Table<Text, UserName> = store.Table(),
+  pub names: store.Table<Text, SavedName> = store.Table(),
   pub meetings: store.Table<Text, Meeting, store.InMemory, MeetingIndexes> = store.Table(),
   pub attendees: store.Table<Seat, Attendance, store.InMemory, AttendanceIndexes> = store.Table(),
 

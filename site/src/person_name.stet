@@ -18,11 +18,17 @@ pub view PersonName(name: Str, is_you: Bool) {
 
 // As in "Ann, Bo, and Cy".
 pub view PersonNames(people: [Person]) {
-  // These are the words that go before each name.
-  joins = locale.list(people.map(_ => Text("*"))).split('*').list()
+  joins = words_before_each(people.size)
 
   for i, person in people {
     {joins[i]}
     <PersonName name={person.name} is_you={person.is_you}/>
   }
+}
+
+// Gives the words that go before each name in a list, such as "", ", " and ", and ". `locale.list`
+// knows those, but only makes plain text, which can't hold a badge. So it's given an asterisk for
+// each name, and cut up there. The names themselves won't do, since one may contain ", and ".
+fn words_before_each(count: Size) -> List<Text> {
+  locale.list(List.filled(count, Text("*"))).split('*').map(words => Text(words))
 }
