@@ -5,7 +5,7 @@ import ../share/details { Title }
 import ../share/isolating { quoted }
 import ../share/items { Item, Minutes, Part }
 import ./access { Viewer }
-import ./merging { SeenItem, edits_only_named_items, is_merged, keeps_every_need, may_merge }
+import ./merging { SeenItem, edited_names_are_visible, is_merged, keeps_every_need, may_merge }
 import ./naming
 import ./placement { inserted, is_as_late_as_allowed, is_bridged, keeps_rules, only_rule_differs }
 import ./promises { chairs, only_agenda_differs, only_placement_differs, saved_agenda }
@@ -129,7 +129,9 @@ export mutation merge(
     succeeds == (chairs(old db, meeting_id, user.id) and may_merge(before, seen_merged, seen_kept))
   }
 
-  claim if succeeds { edits_only_named_items(saved_agenda(db, meeting_id), before) }
+  claim if succeeds {
+    edited_names_are_visible(saved_agenda(db, meeting_id), before)
+  }
 
   // Whatever someone's marks are, they need the kept item just if they needed either.
   claim if succeeds {
@@ -285,7 +287,7 @@ proof fn same_ids_same_items(reordered: [Item], items: [Item]) {
 
 spec fn with_id(items: [Item], id: Str) -> Item? { items.first_where(item => item.id == id) }
 
-pub fn position_of(items: [Item], id: Str) -> Int {
+fn position_of(items: [Item], id: Str) -> Int {
   items.find_where(item => item.id == id) else fail calls.not_found(taken_off)
 }
 

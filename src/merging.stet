@@ -14,7 +14,7 @@ pub data SeenItem { id: Text, title: Title, minutes: Minutes }
 pub fn merged_agenda(items: [Item], seen_merged: SeenItem, seen_kept: SeenItem) -> List<Item> {
   claim if keeps_rules(items) { succeeds == may_merge(items, seen_merged, seen_kept) }
   claim if succeeds {
-    keeps_rules(result) and edits_only_named_items(result, items)
+    keeps_rules(result) and edited_names_are_visible(result, items)
   }
 
   claim if succeeds {
@@ -115,8 +115,9 @@ pub spec fn may_merge(before: [Item], seen_merged: SeenItem, seen_kept: SeenItem
     and fits_once_merged(others, merged, kept.id)
 }
 
-// `State.rules` asks this of every change.
-pub spec fn edits_only_named_items(after: [Item], before: [Item]) -> Bool {
+// An item whose name shows as nothing is as it was, apart from its placement rules. `State.rules`
+// asks this of every change.
+pub spec fn edited_names_are_visible(after: [Item], before: [Item]) -> Bool {
   every item in after {
     is_visible(item.title) or before.any(was => without_rules(item) == without_rules(was))
   }

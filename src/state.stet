@@ -178,13 +178,10 @@ pub State is saved_state.Stored {
       and marks.all_changes(before.marks, (seat, _, _) => after.has_no_strays(seat.0))
     checks.guard_rule("nothing outlasts its meeting", nothing_is_left)
 
-    // Marks go by an item's id, so two items that shared one would share their marks.
+    // Marks go by id, so two items that shared one would share their marks, even once merged.
     ids_differ =
       meetings.all_new_values(before.meetings, it => it.items, it => has_distinct_ids(it))
-    checks.guard_rule("no two items in an agenda share an id", ids_differ)
-
-    covered_once = meetings.all_new_values(before.meetings, it => it.items, it => covers_once(it))
-    checks.guard_rule("an agenda covers a merged item just once", covered_once)
+    checks.guard_rule("no two items in an agenda share an id, even merged ones", ids_differ)
 
     // The suggestion only keeps the placement rules if the current order does.
     rules_are_kept = meetings.all_new_values(
@@ -218,18 +215,31 @@ fn has_tidy_rules(items: [Item]) -> Bool {
 }
 
 fn has_distinct_ids(items: [Item]) -> Bool {
-  claim result == items.all_distinct(item => item.id)
+  claim result == items.flat_map(item => subjects_of(item)).all_distinct(subject => subject.id)
 
-  for i, item in items {
-    if items[..i].any(earlier => earlier.id == item.id) { return false }
-  }
+  // This is what other claims assume of a saved agenda.
+  claim if result { items.all_distinct(item => item.id) }
 
-  true
+  ids = items.flat_map(item => subjects_of(item)).map(subject => subject.id)
+  proof items_are_subjects(items)
+  Set.of(ids).size == ids.size
 }
 
-fn covers_once(items: [Item]) -> Bool {
-  ids = items.flat_map(item => subjects_of(item)).map(subject => subject.id)
-  Set.of(ids).size == ids.size
+// Each item is its own first subject, so if the subjects' ids differ, the items' do.
+proof fn items_are_subjects(items: [Item]) {
+  spec subjects = items.flat_map(item => subjects_of(item))
+
+  require every item in items { subjects_of(item) returns _ }
+
+  claim every item in items { subjects.any(subject => subject.id == item.id) }
+  claim if subjects.all_distinct(subject => subject.id) { items.all_distinct(item => item.id) }
+
+  last = items.last() else return
+  earlier = items[..items.size - 1]
+  items_are_subjects(earlier)
+  front = earlier.flat_map(item => subjects_of(item))
+  prove subjects == front + subjects_of(last)
+  prove subjects[front.size].id == last.id
 }
 
 fn State.has_its_chair(self, meeting_id: Str) -> Bool {

@@ -111,11 +111,12 @@ fn set_agenda(edit db: State, ids: [Str]) {
   db.meetings.put("sync", Meeting { ..chaired_by("ann"), items })
 }
 
+const ids_differ = "no two items in an agenda share an id, even merged ones"
+
 test "no two items in an agenda share an id" {
-  rule = "no two items in an agenda share an id"
   expect broken_rule("ann", db => set_agenda(edit db, ["a", "b", "c"])) is none
-  expect broken_rule("ann", db => set_agenda(edit db, ["a", "a"])) == rule
-  expect broken_rule("ann", db => set_agenda(edit db, ["a", "b", "a"])) == rule
+  expect broken_rule("ann", db => set_agenda(edit db, ["a", "a"])) == ids_differ
+  expect broken_rule("ann", db => set_agenda(edit db, ["a", "b", "a"])) == ids_differ
 }
 
 // Saves the items "a" and "b", and says that these have been merged into the second.
@@ -132,8 +133,7 @@ test "an agenda covers a merged item just once" {
   expect broken_rule("ann", db => set_absorbed(edit db, ["c", "d"])) is none
   repeats: List<List<Text>> = [["a"], ["b"], ["c", "c"]]
   for ids in repeats {
-    expect broken_rule("ann", db => set_absorbed(edit db, ids))
-      == "an agenda covers a merged item just once"
+    expect broken_rule("ann", db => set_absorbed(edit db, ids)) == ids_differ
   }
 }
 
