@@ -3,7 +3,7 @@ import test_tabs { BrowserTab, css }
 import unicode
 import server/scenarios { TestClient, wait }
 import ./account { joined }
-import ./helpers { add_item, adopting, create_meeting, items_of, titles }
+import ./helpers { add_item, adopting, agenda_tab, create_meeting, items_of, titles }
 import ./main { play }
 
 with scenarios
@@ -28,7 +28,7 @@ fn add_by_form(tab: BrowserTab, title: Str, minutes: Str) {
 test "the chair adds, edits, moves and removes items" with test_tabs {
   play(() => {
     (ann, id) = three_items()
-    tab = ann.open_tab("/meetings/{id}?section=agenda")
+    tab = agenda_tab(ann, id)
     add_by_form(tab, "Demos", "40")
     expect tab.is_visible("75 min in all, ending at 11:15 AM.")
 
@@ -52,7 +52,7 @@ test "the chair adds, edits, moves and removes items" with test_tabs {
 test "two quick moves on a slow connection both show at once, and both are saved" with test_tabs {
   play(() => {
     (ann, id) = three_items()
-    tab = ann.open_tab("/meetings/{id}?section=agenda")
+    tab = agenda_tab(ann, id)
     tab.set_network(:late_request(5s))
     tab.focus(css("li:first-child > button"))
     for key in ["space", "down", "space", "space", "down", "space"] { tab.press(key) }
@@ -65,7 +65,7 @@ test "two quick moves on a slow connection both show at once, and both are saved
 test "a mistake in an item is explained, and nothing is saved" with test_tabs {
   play(() => {
     (ann, id) = three_items()
-    tab = ann.open_tab("/meetings/{id}?section=agenda")
+    tab = agenda_tab(ann, id)
     add_by_form(tab, "Demos", each("0", "241"))
     expect tab.is_visible("Enter from 1 to 240 minutes.")
     add_by_form(tab, " budget", "5")
@@ -131,7 +131,7 @@ test "an item's name is refused just when it looks like another's" (
 test "an item is added once, whatever the network does" with test_tabs {
   play(() => {
     (ann, id) = three_items()
-    tab = ann.open_tab("/meetings/{id}?section=agenda")
+    tab = agenda_tab(ann, id)
     tab.set_network(each(:lost_request(1), :lost_reply(1), :repeat(5s)))
     add_by_form(tab, "Demos", "5")
     wait(45s)
@@ -206,7 +206,7 @@ test "no item is lost or brought back when the chair's devices change the agenda
 test "an item's name can have 80 characters, however many bytes they take" with test_tabs {
   play(() => {
     (ann, id) = three_items()
-    tab = ann.open_tab("/meetings/{id}?section=agenda")
+    tab = agenda_tab(ann, id)
     add_by_form(tab, "é".repeat(81), "1")
     expect tab.is_visible("Enter a name of up to 80 characters.")
     add_by_form(tab, "é".repeat(80), "1")

@@ -4,8 +4,8 @@ import server/scenarios { TestClient, becomes_true }
 import ./account { join_by_form, joined, signed_in }
 import ./feedback
 import ./helpers {
-  admitted, code_of, create_meeting, id_of, mark_all, marked_team, Team, release_then_parking,
-  sales_with_rules,
+  Team, admitted, agenda_tab, code_of, create_meeting, id_of, leaving_tab, mark_all, marked_team,
+  own_times, release_then_parking, sales_with_rules,
 }
 import ./main { play }
 import ./meetings
@@ -225,12 +225,12 @@ test "Edit agenda goes from a chair who hands over elsewhere, and its address sh
     with test_tabs {
   play(() => {
     Team { id, ann, cy, .. } = sales_with_rules()
-    tab = ann.open_tab("/meetings/{id}?section=agenda")
+    tab = agenda_tab(ann, id)
     expect tab.texts(css("[role=tab][aria-selected=true]")) == ["Edit agenda"]
     ann.send(Server.attendees.hand_over(id, id_of(ann, id, "Bo")))
     expect becomes_true(2s, () => tab.is_visible("Mondays at 10:00 AM · Chaired by Bo"))
 
-    for shown in [tab, cy.open_tab("/meetings/{id}?section=agenda")] {
+    for shown in [tab, agenda_tab(cy, id)] {
       expect shown.texts(css("[role=tab]"))
         == ["Your marks", "Feedback", "Leaving times", "Attendees"]
       expect shown.texts(css("[role=tab][aria-selected=true]")) == ["Your marks"]
@@ -245,7 +245,7 @@ test "Bo isn't told to skip the meeting because another Bo can" with test_tabs {
     namesake = joined("namesake", called: "Bo")
     _ = namesake.send(Server.attendees.join(code_of(ann, id)))
     mark_all(namesake, id, [:nice, :nice, :nice, :nice])
-    tab = bo.open_tab("/meetings/{id}?section=leaving")
+    tab = leaving_tab(bo, id)
     expect tab.texts(css("tbody .person:has(.you)")) == ["Bo 1 you"]
     expect tab.texts(css(".orders > :first-child .exit-sign"))
       == ["Bo 2 and Di can skip the meeting", "Ann, Bo 1 you, and Cy can leave at 10:48 AM"]
@@ -274,7 +274,7 @@ test "attendees are told that their chair is disabled, and carry on until they'r
     tab = bo.open_tab("/meetings/{id}")
     expect tab.is_visible(chair_notice)
     tab.click("Needed: parking")
-    expect tab.texts(css(".own-stay strong"))[0] == "10:15 AM"
+    expect own_times(tab)[0] == "10:15 AM"
     tab.click("Attendees")
     expect names_and_labels(tab) == ["Ann", "Account disabled", "Bo you"]
 

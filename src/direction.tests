@@ -9,8 +9,8 @@ import ./account { joined, signed_in }
 import ./agenda
 import ./attendees
 import ./helpers {
-  Team, add_item, code_of, create_meeting, item_called, items_of, mark_all, marking, merging,
-  renaming, sales_with_rules,
+  Team, add_item, agenda_tab, code_of, create_meeting, item_called, items_of, leaving_tab, mark_all,
+  marking, merging, own_times, renaming, sales_with_rules, warnings,
 }
 import ./main { play }
 import ./meetings
@@ -29,7 +29,7 @@ test "a name that ends in U+202E doesn't turn a leaving time or a question backw
     team = sales_with_rules()
     Team { id, ann, .. } = team
     admit_for_hiring(team, "al", "Al\u{202e}")
-    tab = ann.open_tab("/meetings/{id}?section=leaving")
+    tab = leaving_tab(ann, id)
     sentence = "Al and Di can leave at 10:15 AM"
     expect tab.texts(css(".exit-sign", showing: "Di")) == [sentence, sentence]
     for kind in ["current", "suggested"] {
@@ -50,7 +50,7 @@ test "Chromium draws Hebrew names in the order that they're listed" {
   play(() => {
     team = sales_with_rules()
     for i, name in ["דנה", "טל", "נועה"] { admit_for_hiring(team, "person{i}", name) }
-    tab = team.ann.open_tab("/meetings/{team.id}?section=leaving")
+    tab = leaving_tab(team.ann, team.id)
     names = css(".orders > :first-child .exit-sign:nth-child(3) .person")
     lefts = tab.bounding_boxes(names).map(it => it.x)
     expect lefts.size == 4 and lefts == lefts.sorted()
@@ -135,7 +135,7 @@ test "no name of a person, an item or a meeting can turn the words around it" {
     ann.send(merging(id, items[2], items[1]))
     _ = ann.send(renaming(id, items_of(ann, id)[1], names[6]))
     check_attendee_screens(tab)
-    check_chair_screens(ann.open_tab("/meetings/{id}?section=agenda"))
+    check_chair_screens(agenda_tab(ann, id))
     check_page(signed_in("admin").open_tab("/people"))
 
     now = items_of(ann, id)
@@ -196,8 +196,7 @@ fn check_chair_screens(tab: BrowserTab) {
 test "a name that's changed under an open form doesn't turn the form's notice backward" {
   play(() => {
     Team { id, ann, .. } = sales_with_rules()
-    (tab, other) =
-      (ann.open_tab("/meetings/{id}?section=agenda"), ann.open_tab("/meetings/{id}?section=agenda"))
+    (tab, other) = (agenda_tab(ann, id), agenda_tab(ann, id))
     (field, button) = each(("Item name", "Save item"), ("Meeting name", "Save meeting"))
     for (editor, name) in [(tab, "Mine"), (other, "Theirs\u{202e}")] {
       if field == "Item name" { editor.click("Edit Hiring") }
@@ -228,7 +227,7 @@ test "saving just an item's minutes drops its name's direction controls, and isn
   play(() => {
     Team { id, ann, bo, di, .. } = sales_with_rules()
     _ = ann.send(renaming(id, item_called(ann, id, "Figures"), "Figures\u{202e}"))
-    tab = ann.open_tab("/meetings/{id}?section=agenda")
+    tab = agenda_tab(ann, id)
     tab.click("Edit Figures")
     tab.type("Length in minutes", "20")
     tab.click("Save item")
@@ -236,8 +235,8 @@ test "saving just an item's minutes drops its name's direction controls, and isn
 
     for (person, time) in [(copy di, "10:15 AM"), (copy bo, "10:40 AM")] {
       marks_tab = person.open_tab("/meetings/{id}")
-      expect marks_tab.count(css(".slot .warning")) == 0
-      expect marks_tab.texts(css(".own-stay strong"))[0] == time
+      expect warnings(marks_tab).is_empty()
+      expect own_times(marks_tab)[0] == time
     }
   })
 }

@@ -1,7 +1,9 @@
 import test_tabs { css }
 import server/scenarios { becomes_true }
 import ./account { joined }
-import ./helpers { Team, add_item, admitted, create_meeting, mark_all, marked_team, titles }
+import ./helpers {
+  Team, add_item, admitted, create_meeting, leaving_tab, mark_all, marked_team, titles,
+}
 import ./main { play }
 
 with scenarios, test_tabs
@@ -9,12 +11,12 @@ with scenarios, test_tabs
 test "the chair adopts the suggestion, an attendee's time follows, and it can be undone" {
   play(() => {
     Team { id, ann, bo, .. } = marked_team()
-    watcher = bo.open_tab("/meetings/{id}?section=leaving")
+    watcher = leaving_tab(bo, id)
     expect not watcher.is_visible("Use the suggested order")
       and not watcher.is_visible("Edit agenda")
     watcher.click("Your marks")
 
-    tab = ann.open_tab("/meetings/{id}?section=leaving")
+    tab = leaving_tab(ann, id)
     tab.click("Use the suggested order")
     expect titles(bo, id) == "Release Hiring Metrics Parking"
     expect tab.is_visible("The agenda is already in the suggested order")
@@ -29,7 +31,7 @@ test "the chair adopts the suggestion, an attendee's time follows, and it can be
 test "the chair can't adopt a suggestion that someone's mark has just changed" {
   play(() => {
     Team { id, ann, di, .. } = marked_team()
-    tab = ann.open_tab("/meetings/{id}?section=leaving")
+    tab = leaving_tab(ann, id)
     tab.set_network(:late_request(2s))
     tab.click("Use the suggested order")
     mark_all(di, id, [none, none, :needed, none])
@@ -45,7 +47,7 @@ test "a suggestion that would keep people longer says so" {
     add_item(ann, id, "Plans", 20)
     add_item(ann, id, "Notices", 4)
     mark_all(admitted(ann, id, "Bo"), id, [:needed, :nice])
-    tab = ann.open_tab("/meetings/{id}?section=leaving")
+    tab = leaving_tab(ann, id)
     expect tab.is_visible("The suggested order would cost 4 min of people's time a week")
     expect tab.is_visible("1 person would have to stay longer.")
     expect tab.texts(css("tbody .badge")) == ["Same", "4 min later"]

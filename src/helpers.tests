@@ -1,5 +1,6 @@
-// Steps that many scenes share.
+// What many scenes share: calls to the server, ways to read the page, and meetings to start from.
 import calls { Edit, ExportCall, Seen }
+import test_tabs { BrowserTab, css }
 import time
 import server/scenarios { TestClient }
 import ../share/details { Details, Title }
@@ -12,6 +13,8 @@ import ./marks
 import ./meetings
 import ./merging { SeenItem }
 import ./report { Report }
+
+// ## Calling the server
 
 pub fn mondays_at_ten(title: Title) -> Details {
   Details { title, weekday: :monday, starts: time.TimeOfDay.of(10, 0, 0) else never }
@@ -47,6 +50,15 @@ pub fn items_of(asker: TestClient, meeting_id: Str) -> List<Item> {
 
 pub fn titles(asker: TestClient, meeting_id: Str) -> Text {
   items_of(asker, meeting_id).map(item => Text(item.title)).join(" ")
+}
+
+pub fn suggested(asker: TestClient, meeting_id: Str) -> Text {
+  asker.send(Server.feedback.results(meeting_id)).suggested.map(it => Text(it.title)).join(" ")
+}
+
+pub fn waits_for(asker: TestClient, meeting_id: Str, title: Str) -> List<Text> {
+  ids = item_called(asker, meeting_id, title).comes_after
+  items_of(asker, meeting_id).filter(it => ids.has(it.id)).map(it => Text(it.title))
 }
 
 pub fn item_called(asker: TestClient, meeting_id: Str, title: Str) -> Item {
@@ -104,6 +116,29 @@ pub fn leaves_at(person: TestClient, meeting_id: Str) -> Int {
   rows = person.send(Server.feedback.results(meeting_id)).people
   rows.first_where(it => it.is_you)?.current.leaves_at else panic("they attend")
 }
+
+// ## Through the page
+
+pub fn agenda_tab(person: TestClient, meeting_id: Str) -> BrowserTab {
+  person.open_tab("/meetings/{meeting_id}?section=agenda")
+}
+
+pub fn leaving_tab(person: TestClient, meeting_id: Str) -> BrowserTab {
+  person.open_tab("/meetings/{meeting_id}?section=leaving")
+}
+
+// The reader's leaving times, in the current order and then the suggested one.
+pub fn own_times(tab: BrowserTab) -> List<Text> { tab.texts(css(".own-stay strong")) }
+
+// The marks that are shown as chosen.
+pub fn pressed(tab: BrowserTab) -> List<Text> { tab.texts(css(".marks [aria-pressed=true]")) }
+
+// Why each mark that has to be confirmed has stopped counting.
+pub fn warnings(tab: BrowserTab) -> List<Text> { tab.texts(css(".slot .warning")) }
+
+pub fn feedback_totals(tab: BrowserTab) -> List<Text> { tab.texts(css(".stats dt + dd")) }
+
+// ## Meetings to start from
 
 // Returns Ann, who chairs the meeting and has marked nothing, Bo, who can leave it at 10:10, and
 // its id.
@@ -173,10 +208,6 @@ pub fn sales_team() -> Team {
   Team { id, ann, bo, cy, di }
 }
 
-pub fn suggested(asker: TestClient, meeting_id: Str) -> Text {
-  asker.send(Server.feedback.results(meeting_id)).suggested.map(it => Text(it.title)).join(" ")
-}
-
 pub fn sales_in_parts() -> Team {
   team = sales_team()
   put_in(team.ann, team.id, "Actions", :opening)
@@ -189,9 +220,4 @@ pub fn sales_with_rules() -> Team {
   team = sales_in_parts()
   put_after(team.ann, team.id, "Discounts", "Figures")
   team
-}
-
-pub fn waits_for(asker: TestClient, meeting_id: Str, title: Str) -> List<Text> {
-  ids = item_called(asker, meeting_id, title).comes_after
-  items_of(asker, meeting_id).filter(it => ids.has(it.id)).map(it => Text(it.title))
 }

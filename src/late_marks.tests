@@ -1,23 +1,21 @@
 // Marks that arrive after their item has been merged into another. helpers.tests has the meeting.
 import calls { Seen }
 import tasks
-import test_tabs { BrowserTab, css }
+import test_tabs { css }
 import server/scenarios { TestClient, wait }
 import ../share/items { Mark }
 import ./account { joined }
 import ./agenda
 import ./feedback
-import ./helpers { Team, item_called, marking, merge_into, merging, renaming, sales_with_rules }
+import ./helpers {
+  Team, item_called, marking, merge_into, merging, own_times, renaming, sales_with_rules, warnings,
+}
 import ./main { play }
 import ./marks
 
 with scenarios
 
 const removed = "That item has been taken off the agenda."
-
-fn own_times(tab: BrowserTab) -> List<Text> { tab.texts(css(".own-stay strong")) }
-
-fn warnings(tab: BrowserTab) -> List<Text> { tab.texts(css(".slot .warning")) }
 
 // The minutes at which someone can leave, in the current and suggested orders.
 fn leaving(person: TestClient, meeting_id: Str) -> (Int, Int) {

@@ -5,8 +5,8 @@ import server/scenarios { TestClient, becomes_true, kill, start, wait }
 import ./account { joined, signed_in }
 import ./agenda { Disguise, Topic }
 import ./helpers {
-  add_item, admitted, create_meeting, items_of, mark_all, marking, release_then_parking, renaming,
-  leaves_at, Team, sales_with_rules,
+  Team, add_item, admitted, create_meeting, items_of, leaves_at, mark_all, marking, own_times,
+  pressed, release_then_parking, renaming, sales_with_rules,
 }
 import ./main { play }
 import ./feedback
@@ -30,8 +30,6 @@ fn rename_parking(chair: TestClient, id: Str) {
 fn own_marks(person: TestClient, id: Str) -> List<Mark> {
   person.send(Server.marks.mine(id)).map(it => it.mark)
 }
-
-fn pressed(tab: BrowserTab) -> List<Text> { tab.texts(css(".marks [aria-pressed=true]")) }
 
 test "an attendee marks, changes and clears, and nobody else's marks move" with test_tabs {
   play(() => {
@@ -102,7 +100,7 @@ test "the exit sign waits while a new need is on its way, and then moves" with t
       "Other business",
       "Wrap-up",
     ]
-    expect tab.texts(css(".own-stay strong")) == ["10:35 AM", "10:35 AM"]
+    expect own_times(tab) == ["10:35 AM", "10:35 AM"]
   })
 }
 
@@ -119,7 +117,7 @@ fn is_shown_as_needed(tab: BrowserTab, title: Str) -> Bool {
 fn check_against_buttons(tab: BrowserTab) -> Text {
   is_needed = ["Budget", "Parking"].map(title => is_shown_as_needed(tab, title))
   stays_for = (is_needed.find_last_where(it => it) else -1) + 1
-  times = tab.texts(css(".own-stay strong"))
+  times = own_times(tab)
   for early in leaving_times[..stays_for] {
     expect times[0] != early and not tab.is_visible("You could leave at {early}")
   }
@@ -147,7 +145,7 @@ test "the leaving times on the screen never contradict the marks beside them" (
     }
 
     wait(20s)
-    expect tab.texts(css(".own-stay strong"))[0] == check_against_buttons(tab)
+    expect own_times(tab)[0] == check_against_buttons(tab)
   })
 }
 

@@ -3,7 +3,7 @@ import test_tabs { BrowserTab, css, open_tab }
 import server/scenarios { TestClient }
 import ./account { join_by_form, joined }
 import ./attendees
-import ./helpers { Team, code_of, create_meeting, id_of, marked_team, mondays_at_ten }
+import ./helpers { Team, agenda_tab, code_of, create_meeting, id_of, marked_team, mondays_at_ten }
 import ./main { play }
 
 fn create_by_form(tab: BrowserTab, title: Str, weekday: Str, starts: Str) {
@@ -65,7 +65,7 @@ test "the chair moves a meeting and then deletes it, while an attendee has it op
   play(() => {
     Team { id, ann, bo, .. } = marked_team()
     watcher = bo.open_tab("/meetings/{id}")
-    tab = ann.open_tab("/meetings/{id}?section=agenda")
+    tab = agenda_tab(ann, id)
     tab.type("Every", "Thursday")
     tab.type("Starts at", "14:30")
     tab.click("Save meeting")

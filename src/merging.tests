@@ -10,9 +10,10 @@ import ./agenda { Topic }
 import ./attendees
 import ./feedback
 import ./helpers {
-  Team, add_item, admitted, code_of, create_meeting, leaves_at, mark_all, marking, item_called,
-  items_of, merge_into, merging, put_after, release_then_parking, renaming, sales_with_rules,
-  suggested, titles, waits_for,
+  Team, add_item, admitted, agenda_tab, code_of, create_meeting, feedback_totals, item_called,
+  items_of, leaves_at, leaving_tab, mark_all, marking, merge_into, merging, own_times, pressed,
+  put_after, release_then_parking, renaming, sales_with_rules, suggested, titles, waits_for,
+  warnings,
 }
 import ./main { play }
 
@@ -259,8 +260,6 @@ test "a mark from a screen that hadn't shown the merge doesn't waive the merged 
   })
 }
 
-fn pressed(tab: BrowserTab) -> List<Text> { tab.texts(css(".marks [aria-pressed=true]")) }
-
 test "someone whose mark is held back is told why, and can keep it" with test_tabs {
   play(() => {
     Team { id, ann, di, .. } = sales_with_rules()
@@ -268,17 +267,17 @@ test "someone whose mark is held back is told why, and can keep it" with test_ta
     for title in ["Actions", "Figures", "Hiring"] { merge_into(ann, id, title, "Discounts") }
     expect becomes_true(2s, () => pressed(tab) == ["Useless", "Useless"])
     reason = "It now also covers “Actions” and “Hiring”, which you needed or hadn't marked."
-    expect tab.texts(css(".slot .warning")) == ["You marked this “Useless”. {reason}"]
-    expect tab.texts(css(".own-stay strong")) == ["10:35 AM", "10:35 AM"]
+    expect warnings(tab) == ["You marked this “Useless”. {reason}"]
+    expect own_times(tab) == ["10:35 AM", "10:35 AM"]
     expect di.open_tab("/").texts(css(".meeting :is(strong, .badge)"))
       == ["10:35 AM", "1 item to mark"]
 
     _ = ann.send(renaming(id, item_called(ann, id, "Discounts"), "Business"))
     renamed = "This was “Discounts” when you marked it “Useless”. {reason}"
-    expect becomes_true(2s, () => tab.texts(css(".slot .warning")) == [renamed])
+    expect becomes_true(2s, () => warnings(tab) == [renamed])
     tab.click("Keep my mark for Business")
-    expect pressed(tab).size == 3 and tab.count(css(".slot .warning")) == 0
-    expect tab.texts(css(".own-stay strong")) == ["Can skip it", "Can skip it"]
+    expect pressed(tab).size == 3 and warnings(tab).is_empty()
+    expect own_times(tab) == ["Can skip it", "Can skip it"]
   })
 }
 
@@ -289,7 +288,7 @@ test "Feedback counts a mark that's held back as not marked" with test_tabs {
     tab = ann.open_tab("/meetings/{id}?section=feedback")
     expect tab.is_visible("45% of people's time here goes on items they don't need")
     expect tab.has_text(css("main"), " 2 attendees have items still to mark.")
-    expect tab.texts(css(".stats dt + dd")) == ["90 min", "65 min", "65 min"]
+    expect feedback_totals(tab) == ["90 min", "65 min", "65 min"]
     expect tab.texts(css("tbody tr:has(strong) > *"))[..5]
       == ["Figures", "25 min", "3 people", "1 needed · 2 not marked · 2 useless", "50 min"]
   })
@@ -305,7 +304,7 @@ test "a merge makes room in a full agenda for one more item, which can take the 
     add_item(ann, id, "Figures", 1)
     expect add_item(ann, id, "One more", 1) fails e
       and e.message == "An agenda can have up to 50 items. Remove one first."
-    expect di.open_tab("/meetings/{id}").texts(css(".own-stay strong"))[0] == "11:20 AM"
+    expect own_times(di.open_tab("/meetings/{id}"))[0] == "11:20 AM"
   })
 }
 
@@ -360,7 +359,7 @@ test "a copied agenda leaves out what an item also covers, and the placement rul
   play(() => {
     Team { id, ann, di, .. } = sales_with_rules()
     merge_into(ann, id, "Hiring", "Figures")
-    tab = di.open_tab("/meetings/{id}?section=leaving")
+    tab = leaving_tab(di, id)
     tab.click("Copy the suggested order")
     expect tab.copied() == """
       Sales, Mondays at 10:00 AM
@@ -378,10 +377,6 @@ test "a copied agenda leaves out what an item also covers, and the placement rul
 }
 
 // ## Under Edit agenda
-
-fn agenda_tab(chair: TestClient, meeting_id: Str) -> BrowserTab {
-  chair.open_tab("/meetings/{meeting_id}?section=agenda")
-}
 
 fn ask(tab: BrowserTab, title: Str, kept_title: Str) {
   tab.click("Merge into, for {title}")
@@ -436,7 +431,7 @@ test "the chair merges by keyboard, nobody has to mark anything, and the name is
     expect first_screen.texts(css(".meeting :is(strong, .badge)")) == ["10:35 AM"]
     for person in [copy bo, copy cy, copy di, signed_in("Ed")] {
       marks_tab = person.open_tab("/meetings/{id}")
-      expect pressed(marks_tab).size == 5 and marks_tab.count(css(".slot .warning")) == 0
+      expect pressed(marks_tab).size == 5 and warnings(marks_tab).is_empty()
       expect to_mark(person, id).is_empty()
     }
 
@@ -502,7 +497,7 @@ test "the chair is told if either item was removed while they were being asked" 
 test "an Undo is refused if two items have been merged since the order was adopted" with test_tabs {
   play(() => {
     Team { id, ann, .. } = sales_with_rules()
-    tab = ann.open_tab("/meetings/{id}?section=leaving")
+    tab = leaving_tab(ann, id)
     tab.click("Use the suggested order")
     merge_into(ann, id, "Other business", "Wrap-up")
     tab.click("Undo")

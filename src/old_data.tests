@@ -11,8 +11,8 @@ import ./account { mailed_code, signed_in }
 import ./agenda { Topic }
 import ./attendees
 import ./helpers {
-  add_item, adopting, create_meeting, id_of, items_of, leaves_at, marking, merge_into,
-  mondays_at_ten, put_after, put_in, renaming, titles,
+  add_item, adopting, agenda_tab, create_meeting, id_of, items_of, leaves_at, marking, merge_into,
+  mondays_at_ten, own_times, put_after, put_in, renaming, titles,
 }
 import ./main { play_with_files }
 import ./marks
@@ -51,9 +51,9 @@ test "a meeting, an item and a person whose names show as nothing still open" wi
     id = bo.send(Server.meetings.mine())[0].id
     expect titles(bo, id) == "\u{200e} parking"
     expect ann.open_tab("/").texts(css(".meeting strong")) == ["10:15 AM"]
-    expect bo.open_tab("/meetings/{id}").texts(css(".own-stay strong")) == ["10:10 AM", "10:10 AM"]
+    expect own_times(bo.open_tab("/meetings/{id}")) == ["10:10 AM", "10:10 AM"]
 
-    tab = ann.open_tab("/meetings/{id}?section=agenda")
+    tab = agenda_tab(ann, id)
     tab.type("Meeting name", "Sync")
     tab.click("Save meeting")
     tab.click("Edit \u{200e}")

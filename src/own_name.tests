@@ -3,7 +3,9 @@ import test_tabs { BrowserTab, css }
 import server/scenarios { TestClient, becomes_true }
 import ./account { joined }
 import ./attendees
-import ./helpers { Team, code_of, id_of, item_called, mark_all, marking, sales_with_rules }
+import ./helpers {
+  Team, code_of, id_of, item_called, leaving_tab, mark_all, marking, sales_with_rules,
+}
 import ./main { play }
 
 with scenarios, test_tabs
@@ -25,7 +27,7 @@ test "someone called “Bo (you)” doesn't pass for Bo" {
   play(() => {
     team = sales_with_rules()
     _ = admit_skipper(team, "other", "Bo (you)")
-    tab = team.bo.open_tab("/meetings/{team.id}?section=leaving")
+    tab = leaving_tab(team.bo, team.id)
     expect tab.count(css("tbody tr", showing: "Bo (you)")) == 1
     expect tab.texts(css("tbody tr:has(.you) .departure > span")) == ["10:35 AM", "10:25 AM"]
     expect tab.count(css(".exit-sign", text: "Bo (you) can skip the meeting")) == 2
@@ -92,7 +94,7 @@ test "a chair called “you” doesn't pass for the reader on the first screen" 
 test "the badge follows the reader as an open running order changes" {
   play(() => {
     Team { id, bo, cy, .. } = sales_with_rules()
-    tab = cy.open_tab("/meetings/{id}?section=leaving")
+    tab = leaving_tab(cy, id)
     signs = ".orders > :first-child .exit-sign"
     bo.send(marking(id, item_called(bo, id, "Discounts"), :useless))
     expect becomes_true(2s, () => with_badge(tab, signs) == ["Cy you and Ed can leave at 10:35 AM"])

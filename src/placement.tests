@@ -8,9 +8,9 @@ import ./agenda { Topic }
 import ./attendees
 import ./feedback
 import ./helpers {
-  Team, add_item, admitted, adopting, create_meeting, id_of, item_called, items_of, leaves_at,
-  mark_all, renaming, put_after, put_in, sales_in_parts, sales_team, sales_with_rules, suggested,
-  titles, waits_for,
+  Team, add_item, admitted, adopting, agenda_tab, create_meeting, feedback_totals, id_of,
+  item_called, items_of, leaves_at, leaving_tab, mark_all, own_times, put_after, put_in, renaming,
+  sales_in_parts, sales_team, sales_with_rules, suggested, titles, waits_for,
 }
 import ./main { play }
 import ./people { set_account_disabled }
@@ -175,10 +175,6 @@ test "50 items that each come after every earlier one are suggested as they stan
 
 // ## Through the page
 
-fn leaving_tab(person: TestClient, meeting_id: Str) -> BrowserTab {
-  person.open_tab("/meetings/{meeting_id}?section=leaving")
-}
-
 fn verdict_and_price(tab: BrowserTab) -> List<Text> { tab.texts(css(".verdict, .price")) }
 
 fn saves(minutes: Int) -> Text {
@@ -231,7 +227,7 @@ test "times, totals and the first screen follow the rules, which make nothing ne
     ]
 
     tab.click("Feedback")
-    expect tab.texts(css(".stats dt + dd")) == ["115 min", "75 min", "65 min"]
+    expect feedback_totals(tab) == ["115 min", "75 min", "65 min"]
     tab.click("Your marks")
     expect tab.texts(css(".slot:has(.mark-needed[aria-pressed=true]) strong")) == ["Discounts"]
     expect tab.texts(css(".own-stay small"))[1] == "You stay 25 min, including 20 you don't need."
@@ -245,7 +241,7 @@ test "a needed wrap-up keeps someone to the end, and that's in the price" with t
     Team { id, ann, cy, .. } = sales_with_rules()
     tab = cy.open_tab("/meetings/{id}")
     tab.click("Needed: Wrap-up")
-    expect tab.texts(css(".own-stay strong")) == ["10:40 AM", "10:40 AM"]
+    expect own_times(tab) == ["10:40 AM", "10:40 AM"]
     expect suggested(ann, id) == "Actions Figures Discounts Hiring Other business Wrap-up"
     tab.click("Leaving times")
     expect verdict_and_price(tab) == ["The suggested order would save no time overall", costs(46)]
@@ -285,7 +281,7 @@ test "rules last through a removal, a rename, a new chair and a restart" with te
   play(() => {
     Team { id, ann, bo, .. } = sales_with_rules()
     put_after(ann, id, "Figures", "Hiring")
-    tab = ann.open_tab("/meetings/{id}?section=agenda")
+    tab = agenda_tab(ann, id)
     tab.click("Remove Figures")
     tab.click("Remove it")
     expect labeled(tab, ".agenda-item")
@@ -329,7 +325,7 @@ test "adopting keeps the rules, and an Undo that would break a newer one is refu
 test "a row that's moved too far is explained, and goes back" with test_tabs {
   play(() => {
     Team { id, ann, .. } = sales_with_rules()
-    tab = ann.open_tab("/meetings/{id}?section=agenda")
+    tab = agenda_tab(ann, id)
     tab.focus(css("li:nth-child(4) > button"))
     for key in ["space", "up", "space"] { tab.press(key) }
     expect tab.has_text(css("body"), discounts_too_early)
@@ -340,7 +336,7 @@ test "a row that's moved too far is explained, and goes back" with test_tabs {
 test "the chair sets and drops rules on a phone, and is told why a part is refused" with test_tabs {
   play(() => {
     Team { id, ann, .. } = sales_team()
-    tab = ann.open_tab("/meetings/{id}?section=agenda")
+    tab = agenda_tab(ann, id)
     tab.resize(390, 800)
     for (title, part) in [
       ("Actions", "Opening"), ("Other business", "Closing"), ("Wrap-up", "Closing"),
@@ -368,7 +364,7 @@ test "the chair sets and drops rules on a phone, and is told why a part is refus
 test "the chair sets rules by keyboard, and keeps their place when the row moves" with test_tabs {
   play(() => {
     Team { id, ann, .. } = sales_team()
-    tab = ann.open_tab("/meetings/{id}?section=agenda")
+    tab = agenda_tab(ann, id)
     tab.focus("Rules for Figures")
     for key in ["enter", "tab", "tab", "space", "tab", "w", "r", "enter"] { tab.press(key) }
     expect waits_for(ann, id, "Figures") == ["Wrap-up"]
@@ -383,7 +379,7 @@ test "quick choices on a slow connection show at once, and are saved after the d
     with test_tabs {
   play(() => {
     Team { id, ann, .. } = sales_with_rules()
-    tab = ann.open_tab("/meetings/{id}?section=agenda")
+    tab = agenda_tab(ann, id)
     tab.click("Rules for Discounts")
     tab.set_network(:late_request(5s))
     tab.click(css(".chip-remove"))
@@ -402,7 +398,7 @@ test "quick choices on a slow connection show at once, and are saved after the d
 test "an item can be removed straight after its rules have been changed" with test_tabs {
   play(() => {
     Team { id, ann, .. } = sales_with_rules()
-    tab = ann.open_tab("/meetings/{id}?section=agenda")
+    tab = agenda_tab(ann, id)
     for title in ["Figures", "Discounts"] {
       tab.click("Remove {title}")
       tab.click("Remove it")

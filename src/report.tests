@@ -6,7 +6,8 @@ import server/scenarios { becomes_true }
 import ../share/details { Details }
 import ./account { joined }
 import ./helpers {
-  Team, add_item, admitted, code_of, create_meeting, id_of, items_of, mark_all, marked_team,
+  Team, add_item, admitted, code_of, create_meeting, feedback_totals, id_of, items_of, leaving_tab,
+  mark_all, marked_team, own_times,
 }
 import ./main { play }
 import ./attendees
@@ -23,8 +24,6 @@ fn blocks(tab: BrowserTab, bar: Str) -> List<Text> {
     "{(tab.attribute(block, "class") else "").replace("mark-", "")} {width.trim()}"
   })
 }
-
-fn own_times(tab: BrowserTab) -> List<Text> { tab.texts(css(".own-stay strong")) }
 
 test "an attendee sees when they could leave in each order, and an unmarked item keeps them" {
   play(() => {
@@ -93,7 +92,7 @@ test "the longest agenda that's allowed has its times and its totals" {
     tab = ann.open_tab("/meetings/{id}")
     expect own_times(tab) == ["6:00 PM +8 days", "10:00 PM +7 days"]
     tab.click("Feedback")
-    expect totals(tab) == ["1,200 min", "1,200 min", "0 min"]
+    expect feedback_totals(tab) == ["1,200 min", "1,200 min", "0 min"]
   })
 }
 
@@ -130,13 +129,11 @@ test "a chair who is alone is led from an empty agenda to one that everyone has 
   })
 }
 
-fn totals(tab: BrowserTab) -> List<Text> { tab.texts(css(".stats dt + dd")) }
-
 test "the minutes on unneeded items are totaled, for the meeting and for each item" {
   play(() => {
     team = marked_team()
     tab = team.bo.open_tab("/meetings/{team.id}?section=feedback")
-    expect totals(tab) == ["127 min", "79 min", "15 min"]
+    expect feedback_totals(tab) == ["127 min", "79 min", "15 min"]
     expect tab.texts(css(".stats dd + dd"))
       == ["63 nice to hear, 64 useless", "About 68 hours a year", "About 13 hours a year"]
     expect tab.is_visible("66% of people's time here goes on items they don't need")
@@ -162,9 +159,9 @@ test "someone who is removed stops counting, and has the same marks if they rejo
     Team { id, ann, bo, .. } = marked_team()
     tab = ann.open_tab("/meetings/{id}?section=feedback")
     ann.send(Server.attendees.remove(id, id_of(ann, id, "Bo")))
-    expect becomes_true(2s, () => totals(tab) == ["89 min", "41 min", "15 min"])
+    expect becomes_true(2s, () => feedback_totals(tab) == ["89 min", "41 min", "15 min"])
     _ = bo.send(Server.attendees.join(code_of(ann, id)))
-    expect becomes_true(2s, () => totals(tab) == ["127 min", "79 min", "15 min"])
+    expect becomes_true(2s, () => feedback_totals(tab) == ["127 min", "79 min", "15 min"])
   })
 }
 
@@ -173,14 +170,15 @@ test "an item that's removed and added again starts with no marks" {
     Team { id, ann, .. } = marked_team()
     ann.send(Server.agenda.remove(id, Seen.of(items_of(ann, id)[0])))
     add_item(ann, id, "Metrics", 20)
-    expect totals(ann.open_tab("/meetings/{id}?section=feedback")) == ["67 min", "67 min", "10 min"]
+    expect feedback_totals(ann.open_tab("/meetings/{id}?section=feedback"))
+      == ["67 min", "67 min", "10 min"]
   })
 }
 
 test "everyone's leaving times are listed and drawn for both orders" {
   play(() => {
     team = marked_team()
-    tab = team.bo.open_tab("/meetings/{team.id}?section=leaving")
+    tab = leaving_tab(team.bo, team.id)
     expect tab.texts(css("tbody strong, .departure > span, tbody .badge")) == [
       "Di", "Can skip it", "Can skip it", "Same",
       "Bo you", "10:48 AM", "10:10 AM", "38 min sooner",
@@ -199,7 +197,7 @@ test "everyone's leaving times are listed and drawn for both orders" {
 test "each running order says who can leave after which item, and can be copied" {
   play(() => {
     team = marked_team()
-    tab = team.bo.open_tab("/meetings/{team.id}?section=leaving")
+    tab = leaving_tab(team.bo, team.id)
     expect tab.texts(css(".orders > :first-child :is(time, strong, .exit-sign)")) == [
       "Di can skip the meeting",
       "10:00 AM",
