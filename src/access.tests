@@ -1,15 +1,15 @@
-import calls { Edit }
 import server/access_test { Customer }
 import server/scenarios { TestClient, anonymous }
 import server/two_worlds
 import ./account { joined, signed_in }
 import ./helpers {
-  add_item, admitted, adopting, create_meeting, id_of, items_of, mark_all, merge_into,
+  add_item, admitted, adopting, attendee_id, create_meeting, item_called, items_of, lengthening,
+  mark_all, merge_into,
 }
 import ./main { play }
 import ./people { invited }
 import ./attendees
-import ./agenda { Topic }
+import ./agenda
 
 const meeting_routes =
   "/_calls/agenda/* /_calls/attendees/* /_calls/feedback/* /_calls/marks/* /_calls/meetings/*"
@@ -90,10 +90,10 @@ fn set_up_meeting(name: Str) -> Customer {
   for person in [copy chair, copy attendee, copy removed] { mark_all(person, id, [:nice, :needed]) }
 
   deputy = admitted(chair, id, "deputy-{name}")
-  chair.send(Server.attendees.hand_over(id, id_of(chair, id, "deputy-{name}")))
-  deputy.send(Server.attendees.hand_over(id, id_of(chair, id, name)))
+  chair.send(Server.attendees.hand_over(id, attendee_id(chair, id, "deputy-{name}")))
+  deputy.send(Server.attendees.hand_over(id, attendee_id(chair, id, name)))
 
-  removal = chair.new_call(Server.attendees.remove(id, id_of(chair, id, "removed-{name}")))
+  removal = chair.new_call(Server.attendees.remove(id, attendee_id(chair, id, "removed-{name}")))
   change_agenda(chair, id, name)
   chair.send(adopting(chair, id))
   Customer {
@@ -112,6 +112,5 @@ fn change_agenda(chair: TestClient, id: Str, name: Str) {
   chair.send(Server.agenda.reorder(id, order, order))
   chair.send(Server.agenda.add_rule(id, order[1], order[0]))
   chair.send(Server.agenda.drop_rule(id, order[1], order[0]))
-  topic = Topic { title: "{name} budget", minutes: 10 }
-  _ = chair.send(Server.agenda.update(id, order[0], Edit.of(topic, Topic { ..topic, minutes: 15 })))
+  _ = chair.send(lengthening(id, item_called(chair, id, "{name} budget"), 15))
 }

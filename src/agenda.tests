@@ -3,7 +3,9 @@ import test_tabs { BrowserTab, css }
 import unicode
 import server/scenarios { TestClient, wait }
 import ./account { joined }
-import ./helpers { add_item, adopting, agenda_tab, create_meeting, items_of, titles }
+import ./helpers {
+  add_item, adopting, agenda_tab, create_meeting, items_of, lengthening, renaming, titles,
+}
 import ./main { play }
 
 with scenarios
@@ -117,9 +119,8 @@ test "an item's name is refused just when it looks like another's" (
     (ann, id) = three_items()
     add_item(ann, id, first.apply("Pay résumé"), 5)
     twin = Topic { title: second.apply("Pay résumé"), minutes: 20 }
-    renaming = Edit.of(Topic { title: "Budget", minutes: 20 }, twin)
     expect ann.send(Server.agenda.add(id, twin)) fails e and e.message.contains("already an item")
-    expect ann.send(Server.agenda.update(id, items_of(ann, id)[0].id, renaming)) fails e
+    expect ann.send(renaming(id, items_of(ann, id)[0], twin.title)) fails e
       and e.message.contains("already an item")
 
     for other in ["Pay resume", "Payrésumé", "Pay-résumé"] {
@@ -144,15 +145,10 @@ test "a screen that's out of date can't edit, remove or reorder" {
     (ann, id) = three_items()
     seen = items_of(ann, id)
     order = seen.map(item => item.id)
-    lengthening =
-      Edit.of(Topic { title: "Budget", minutes: 20 }, Topic { title: "Budget", minutes: 30 })
-    renaming =
-      Edit.of(Topic { title: "Budget", minutes: 20 }, Topic { title: "Costs", minutes: 20 })
-    _ = ann.send(Server.agenda.update(id, order[0], renaming))
+    _ = ann.send(renaming(id, seen[0], "Costs"))
     ann.send(Server.agenda.reorder(id, order, order.reversed()))
 
-    expect ann.send(Server.agenda.update(id, order[0], lengthening)) fails e
-      and e.code == "changed_elsewhere"
+    expect ann.send(lengthening(id, seen[0], 30)) fails e and e.code == "changed_elsewhere"
     expect ann.send(Server.agenda.remove(id, Seen.of(seen[0]))) fails e
       and e.code == "changed_elsewhere"
     expect ann.send(Server.agenda.reorder(id, order, order)) fails e

@@ -4,8 +4,8 @@ import server/scenarios { TestClient, becomes_true }
 import ./account { join_by_form, joined, signed_in }
 import ./feedback
 import ./helpers {
-  Team, admitted, agenda_tab, code_of, create_meeting, id_of, leaving_tab, mark_all, marked_team,
-  own_times, release_then_parking, sales_with_rules,
+  Sales, Team, admitted, agenda_tab, attendee_id, code_of, create_meeting, leaving_tab, marked_team,
+  own_row, own_times, release_then_parking, sales_with_rules,
 }
 import ./main { play }
 import ./meetings
@@ -33,7 +33,7 @@ test "someone who was removed can't come back by the link that they had" {
     ann = joined("Ann")
     id = create_meeting(ann)
     (bo, old_code) = (admitted(ann, id, "Bo"), code_of(ann, id))
-    ann.send(Server.attendees.remove(id, id_of(ann, id, "Bo")))
+    ann.send(Server.attendees.remove(id, attendee_id(ann, id, "Bo")))
     expect bo.send(Server.attendees.join(old_code)) fails e
       and e.message.contains("no longer works")
     expect bo.send(Server.attendees.invitation(old_code)) fails e and e.kind is :not_found
@@ -47,11 +47,14 @@ test "the chair can leave only after handing over" {
     ann = joined("Ann")
     id = create_meeting(ann)
     bo = admitted(ann, id, "Bo")
-    for going in [Server.attendees.leave(id), Server.attendees.remove(id, id_of(ann, id, "Ann"))] {
+    for going in [
+      Server.attendees.leave(id),
+      Server.attendees.remove(id, attendee_id(ann, id, "Ann")),
+    ] {
       expect ann.send(going) fails e and e.message.contains("Hand over to someone else first")
     }
 
-    ann.send(Server.attendees.hand_over(id, id_of(ann, id, "Bo")))
+    ann.send(Server.attendees.hand_over(id, attendee_id(ann, id, "Bo")))
     expect ann.send(Server.attendees.renew_link(id)) fails e and e.kind is :forbidden
     ann.send(Server.attendees.leave(id))
     expect names_in(bo, id) == ["Bo"]
@@ -63,7 +66,7 @@ test "someone who has left can't be removed or made chair" {
     ann = joined("Ann")
     id = create_meeting(ann)
     bo = admitted(ann, id, "Bo")
-    (bo_id, code) = (id_of(ann, id, "Bo"), code_of(ann, id))
+    (bo_id, code) = (attendee_id(ann, id, "Bo"), code_of(ann, id))
     bo.send(Server.attendees.leave(id))
     for call in [Server.attendees.remove(id, bo_id), Server.attendees.hand_over(id, bo_id)] {
       expect ann.send(call) fails e and e.message == "That person is no longer in this meeting."
@@ -78,7 +81,7 @@ test "if someone leaves just as they're made chair, only one of the two happens"
     ann = joined("Ann")
     id = create_meeting(ann)
     people = [copy ann, admitted(ann, id, "Bo")]
-    moves = [Server.attendees.hand_over(id, id_of(ann, id, "Bo")), Server.attendees.leave(id)]
+    moves = [Server.attendees.hand_over(id, attendee_id(ann, id, "Bo")), Server.attendees.leave(id)]
     simulate(only: [], () => {
       replies = tasks.map_index(2, i => people[i].post_call(moves[i]))
       expect replies.count(reply => reply.status() == 200) == 1
@@ -120,7 +123,7 @@ test "a link goes on working if its chair hands over before their account is dis
   play(() => {
     (ann, _, id) = release_then_parking()
     code = code_of(ann, id)
-    ann.send(Server.attendees.hand_over(id, id_of(ann, id, "Bo")))
+    ann.send(Server.attendees.hand_over(id, attendee_id(ann, id, "Bo")))
     set_account_disabled("Ann", true)
     expect joined("Cy").send(Server.attendees.join(code)) == id
   })
@@ -130,7 +133,7 @@ test "someone who joins just as the chair is disabled is in only if they're told
   play(() => {
     (ann, bo, id) = release_then_parking()
     (cy, admin) = (joined("Cy"), signed_in("admin"))
-    (code, ann_id) = (code_of(ann, id), id_of(ann, id, "Ann"))
+    (code, ann_id) = (code_of(ann, id), attendee_id(ann, id, "Ann"))
     simulate(only: [], () => {
       (reply, _) = tasks.all(
         () => cy.post_call(Server.attendees.join(code)),
@@ -159,8 +162,7 @@ test "everyone in a meeting has a name of their own, which is the same in each l
     id = create_meeting(ann)
     var people: List<(Text, TestClient)> = [("Ann", copy ann)]
     for i, choice in choices {
-      person = joined("person{i}", called: awkward_names[choice])
-      _ = person.send(Server.attendees.join(code_of(ann, id)))
+      person = admitted(ann, id, "person{i}", called: awkward_names[choice])
       people.push((awkward_names[choice], person))
     }
 
@@ -170,7 +172,7 @@ test "everyone in a meeting has a name of their own, which is the same in each l
       rows = person.send(Server.feedback.results(id)).people
       expect rows.map(it => (it.id, it.name)).sorted() == listed
 
-      shown = rows.first_where(it => it.is_you)?.name else panic("they attend")
+      shown = own_row(person, id).name
       has_namesake = people.count(it => as_read(it.0) == as_read(name)) > 1
       expect shown.starts_with(name) and (shown != name) == has_namesake
     }
@@ -224,10 +226,10 @@ test "the chair renews the link, removes someone and hands over" with test_tabs 
 test "Edit agenda goes from a chair who hands over elsewhere, and its address shows Your marks"
     with test_tabs {
   play(() => {
-    Team { id, ann, cy, .. } = sales_with_rules()
+    Sales { id, ann, cy, .. } = sales_with_rules()
     tab = agenda_tab(ann, id)
     expect tab.texts(css("[role=tab][aria-selected=true]")) == ["Edit agenda"]
-    ann.send(Server.attendees.hand_over(id, id_of(ann, id, "Bo")))
+    ann.send(Server.attendees.hand_over(id, attendee_id(ann, id, "Bo")))
     expect becomes_true(2s, () => tab.is_visible("Mondays at 10:00 AM · Chaired by Bo"))
 
     for shown in [tab, agenda_tab(cy, id)] {
@@ -242,9 +244,7 @@ test "Edit agenda goes from a chair who hands over elsewhere, and its address sh
 test "Bo isn't told to skip the meeting because another Bo can" with test_tabs {
   play(() => {
     Team { id, ann, bo, .. } = marked_team()
-    namesake = joined("namesake", called: "Bo")
-    _ = namesake.send(Server.attendees.join(code_of(ann, id)))
-    mark_all(namesake, id, [:nice, :nice, :nice, :nice])
+    _ = admitted(ann, id, "namesake", called: "Bo", marks: [:nice, :nice, :nice, :nice])
     tab = leaving_tab(bo, id)
     expect tab.texts(css("tbody .person:has(.you)")) == ["Bo 1 you"]
     expect tab.texts(css(".orders > :first-child .exit-sign"))

@@ -4,31 +4,25 @@ import unicode
 import server/scenarios { wait }
 import ../share/details { Title }
 import ../share/isolating { isolated }
-import ../share/items { Item }
+import ../share/items { Item, Mark }
 import ./account { joined, signed_in }
 import ./agenda
-import ./attendees
 import ./helpers {
-  Team, add_item, agenda_tab, code_of, create_meeting, item_called, items_of, leaving_tab, mark_all,
-  marking, merging, own_times, renaming, sales_with_rules, warnings,
+  Sales, add_item, admitted, agenda_tab, code_of, create_meeting, item_called, items_of,
+  leaving_tab, marking, merging, own_times, renaming, sales_with_rules, warnings,
 }
 import ./main { play }
 import ./meetings
 
 with scenarios, test_tabs
 
-// Someone joins under this name, and needs just Hiring, so they leave when Di does.
-fn admit_for_hiring(team: Team, address: Str, name: Str) {
-  person = joined(address, called: name)
-  _ = person.send(Server.attendees.join(code_of(team.ann, team.id)))
-  mark_all(person, team.id, [:useless, :needed, :useless, :useless, :useless, :useless])
-}
+// Someone with these marks leaves when Di does.
+const just_hiring: List<Mark?> = [:useless, :needed, :useless, :useless, :useless, :useless]
 
 test "a name that ends in U+202E doesn't turn a leaving time or a question backward" {
   play(() => {
-    team = sales_with_rules()
-    Team { id, ann, .. } = team
-    admit_for_hiring(team, "al", "Al\u{202e}")
+    Sales { id, ann, .. } = sales_with_rules()
+    _ = admitted(ann, id, "al", called: "Al\u{202e}", marks: just_hiring)
     tab = leaving_tab(ann, id)
     sentence = "Al and Di can leave at 10:15 AM"
     expect tab.texts(css(".exit-sign", showing: "Di")) == [sentence, sentence]
@@ -49,7 +43,10 @@ test "a name that ends in U+202E doesn't turn a leaving time or a question backw
 test "Chromium draws Hebrew names in the order that they're listed" {
   play(() => {
     team = sales_with_rules()
-    for i, name in ["דנה", "טל", "נועה"] { admit_for_hiring(team, "person{i}", name) }
+    for i, name in ["דנה", "טל", "נועה"] {
+      _ = admitted(team.ann, team.id, "person{i}", called: name, marks: just_hiring)
+    }
+
     tab = leaving_tab(team.ann, team.id)
     names = css(".orders > :first-child .exit-sign:nth-child(3) .person")
     lefts = tab.bounding_boxes(names).map(it => it.x)
@@ -195,7 +192,7 @@ fn check_chair_screens(tab: BrowserTab) {
 
 test "a name that's changed under an open form doesn't turn the form's notice backward" {
   play(() => {
-    Team { id, ann, .. } = sales_with_rules()
+    Sales { id, ann, .. } = sales_with_rules()
     (tab, other) = (agenda_tab(ann, id), agenda_tab(ann, id))
     (field, button) = each(("Item name", "Save item"), ("Meeting name", "Save meeting"))
     for (editor, name) in [(tab, "Mine"), (other, "Theirs\u{202e}")] {
@@ -225,7 +222,7 @@ test "a name that's changed under an open form doesn't turn the form's notice ba
 
 test "saving just an item's minutes drops its name's direction controls, and isn't a rename" {
   play(() => {
-    Team { id, ann, bo, di, .. } = sales_with_rules()
+    Sales { id, ann, bo, di, .. } = sales_with_rules()
     _ = ann.send(renaming(id, item_called(ann, id, "Figures"), "Figures\u{202e}"))
     tab = agenda_tab(ann, id)
     tab.click("Edit Figures")

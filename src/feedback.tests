@@ -46,7 +46,7 @@ test "a suggestion that would keep people longer says so" {
     id = create_meeting(ann)
     add_item(ann, id, "Plans", 20)
     add_item(ann, id, "Notices", 4)
-    mark_all(admitted(ann, id, "Bo"), id, [:needed, :nice])
+    _ = admitted(ann, id, "Bo", marks: [:needed, :nice])
     tab = leaving_tab(ann, id)
     expect tab.is_visible("The suggested order would cost 4 min of people's time a week")
     expect tab.is_visible("1 person would have to stay longer.")

@@ -12,7 +12,7 @@ import ./feedback { Proposal }
 import ./marks
 import ./meetings
 import ./merging { SeenItem }
-import ./report { Report }
+import ./report { Person, Report }
 
 // ## Calling the server
 
@@ -28,14 +28,22 @@ pub fn code_of(chair: TestClient, meeting_id: Str) -> Text {
   chair.send(Server.attendees.roster(meeting_id)).invitation_code else panic("not the chair")
 }
 
-// Creates an account, which joins the meeting by its link.
-pub fn admitted(chair: TestClient, meeting_id: Str, name: Str) -> TestClient {
-  newcomer = joined(name)
+// Creates an account, which joins the meeting by its link, and gives any `marks` as `mark_all`
+// does. Others see them by `name`, unless `called` is given.
+pub fn admitted(
+  chair: TestClient,
+  meeting_id: Str,
+  name: Str,
+  called: Str? = none,
+  marks: [Mark?] = [],
+) -> TestClient {
+  newcomer = joined(name, called: called)
   _ = newcomer.send(Server.attendees.join(code_of(chair, meeting_id)))
+  if not marks.is_empty() { mark_all(newcomer, meeting_id, marks) }
   newcomer
 }
 
-pub fn id_of(asker: TestClient, meeting_id: Str, name: Str) -> Text {
+pub fn attendee_id(asker: TestClient, meeting_id: Str, name: Str) -> Text {
   everyone = asker.send(Server.attendees.roster(meeting_id)).attendees
   everyone.first_where(it => it.name == name)?.id else panic("not in the meeting")
 }
@@ -75,9 +83,17 @@ pub fn put_after(chair: TestClient, meeting_id: Str, title: Str, earlier_title: 
   chair.send(Server.agenda.add_rule(meeting_id, item.id, earlier.id))
 }
 
-pub fn renaming(meeting_id: Str, item: Item, title: Title) -> ExportCall<Topic> {
+pub fn editing(meeting_id: Str, item: Item, title: Title, minutes: Minutes) -> ExportCall<Topic> {
   seen = Topic { title: item.title, minutes: item.minutes }
-  Server.agenda.update(meeting_id, item.id, Edit.of(seen, Topic { ..seen, title }))
+  Server.agenda.update(meeting_id, item.id, Edit.of(seen, Topic { title, minutes }))
+}
+
+pub fn renaming(meeting_id: Str, item: Item, title: Title) -> ExportCall<Topic> {
+  editing(meeting_id, item, title, item.minutes)
+}
+
+pub fn lengthening(meeting_id: Str, item: Item, minutes: Minutes) -> ExportCall<Topic> {
+  editing(meeting_id, item, item.title, minutes)
 }
 
 pub fn merging(meeting_id: Str, merged: Item, kept: Item) -> ExportCall<()> {
@@ -111,10 +127,15 @@ pub fn adopting(asker: TestClient, meeting_id: Str) -> ExportCall<()> {
   Server.feedback.adopt(meeting_id, Seen.of(proposal))
 }
 
+// Their own row of the meeting's report.
+pub fn own_row(person: TestClient, meeting_id: Str) -> Person {
+  rows = person.send(Server.feedback.results(meeting_id)).people
+  rows.first_where(it => it.is_you) else panic("they attend")
+}
+
 // The minute at which someone can leave, in the current order.
 pub fn leaves_at(person: TestClient, meeting_id: Str) -> Int {
-  rows = person.send(Server.feedback.results(meeting_id)).people
-  rows.first_where(it => it.is_you)?.current.leaves_at else panic("they attend")
+  own_row(person, meeting_id).current.leaves_at
 }
 
 // ## Through the page
@@ -147,8 +168,7 @@ pub fn release_then_parking() -> (TestClient, TestClient, Text) {
   id = create_meeting(ann)
   add_item(ann, id, "Release", 10)
   add_item(ann, id, "parking", 5)
-  bo = admitted(ann, id, "Bo")
-  mark_all(bo, id, [:needed, :useless])
+  bo = admitted(ann, id, "Bo", marks: [:needed, :useless])
   (ann, bo, id)
 }
 
@@ -178,6 +198,15 @@ pub fn marked_team() -> Team {
   Team { id, ann, bo, cy, di }
 }
 
+pub data Sales {
+  id: Text,
+  ann: TestClient,
+  bo: TestClient,
+  cy: TestClient,
+  di: TestClient,
+  ed: TestClient,
+}
+
 // The meeting that placement rules are tried on, before it has any. Ann chairs it, at 10:00, and
 // has marked nothing. The others have marked what they don't need as useless.
 //
@@ -188,7 +217,7 @@ pub fn marked_team() -> Team {
 //     Discounts         5   Bo, Cy and Ed
 //     Other business    3
 //     Wrap-up           2
-pub fn sales_team() -> Team {
+pub fn sales_team() -> Sales {
   ann = joined("Ann")
   id = create_meeting(ann, "Sales")
   for (title, minutes) in [
@@ -198,17 +227,14 @@ pub fn sales_team() -> Team {
     add_item(ann, id, title, minutes)
   }
 
-  (bo, cy, di) = (admitted(ann, id, "Bo"), admitted(ann, id, "Cy"), admitted(ann, id, "Di"))
-  mark_all(bo, id, [:useless, :useless, :needed, :needed, :useless, :useless])
-  mark_all(di, id, [:needed, :needed, :useless, :useless, :useless, :useless])
-  for person in [copy cy, admitted(ann, id, "Ed")] {
-    mark_all(person, id, [:useless, :useless, :useless, :needed, :useless, :useless])
-  }
-
-  Team { id, ann, bo, cy, di }
+  bo = admitted(ann, id, "Bo", marks: [:useless, :useless, :needed, :needed, :useless, :useless])
+  cy = admitted(ann, id, "Cy", marks: [:useless, :useless, :useless, :needed, :useless, :useless])
+  di = admitted(ann, id, "Di", marks: [:needed, :needed, :useless, :useless, :useless, :useless])
+  ed = admitted(ann, id, "Ed", marks: [:useless, :useless, :useless, :needed, :useless, :useless])
+  Sales { id, ann, bo, cy, di, ed }
 }
 
-pub fn sales_in_parts() -> Team {
+pub fn sales_in_parts() -> Sales {
   team = sales_team()
   put_in(team.ann, team.id, "Actions", :opening)
   put_in(team.ann, team.id, "Other business", :closing)
@@ -216,7 +242,7 @@ pub fn sales_in_parts() -> Team {
   team
 }
 
-pub fn sales_with_rules() -> Team {
+pub fn sales_with_rules() -> Sales {
   team = sales_in_parts()
   put_after(team.ann, team.id, "Discounts", "Figures")
   team

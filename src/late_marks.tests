@@ -6,9 +6,9 @@ import server/scenarios { TestClient, wait }
 import ../share/items { Mark }
 import ./account { joined }
 import ./agenda
-import ./feedback
 import ./helpers {
-  Team, item_called, marking, merge_into, merging, own_times, renaming, sales_with_rules, warnings,
+  Sales, item_called, marking, merge_into, merging, own_row, own_times, renaming, sales_with_rules,
+  warnings,
 }
 import ./main { play }
 import ./marks
@@ -19,8 +19,7 @@ const removed = "That item has been taken off the agenda."
 
 // The minutes at which someone can leave, in the current and suggested orders.
 fn leaving(person: TestClient, meeting_id: Str) -> (Int, Int) {
-  rows = person.send(Server.feedback.results(meeting_id)).people
-  you = rows.first_where(it => it.is_you) else panic("they attend")
+  you = own_row(person, meeting_id)
   (you.current.leaves_at, you.suggested.leaves_at)
 }
 
@@ -31,7 +30,7 @@ fn to_confirm(person: TestClient, meeting_id: Str) -> List<Text> {
 
 test "“Needed” or a clearing isn't lost if its item is merged on a poor connection" with test_tabs {
   play(() => {
-    Team { id, ann, di, .. } = sales_with_rules()
+    Sales { id, ann, di, .. } = sales_with_rules()
     tab = di.open_tab("/meetings/{id}")
     tab.set_network(each(:offline, :late_request(5s)))
     tab.click(each("Needed: Figures", "Useless: Figures"))
@@ -54,7 +53,7 @@ test "“Needed” or a clearing isn't lost if its item is merged on a poor conn
 test "a late mark lasts through further merges, and is only for what its screen had shown"
     with test_tabs {
   play(() => {
-    Team { id, ann, di, .. } = sales_with_rules()
+    Sales { id, ann, di, .. } = sales_with_rules()
     late = marking(id, item_called(di, id, "Figures"), :nice)
     merge_into(ann, id, "Hiring", "Figures")
     merge_into(ann, id, "Figures", "Discounts")
@@ -75,7 +74,7 @@ test "a late mark lasts through further merges, and is only for what its screen 
 
 test "a late “Useless” leaves nothing to confirm, but is refused once the kept item has gone" {
   play(() => {
-    Team { id, ann, di, .. } = sales_with_rules()
+    Sales { id, ann, di, .. } = sales_with_rules()
     late = marking(id, item_called(di, id, "Hiring"), :useless)
     merge_into(ann, id, "Hiring", "Discounts")
     expect joined("Mal").send(late) fails e
@@ -91,7 +90,7 @@ test "a late “Useless” leaves nothing to confirm, but is refused once the ke
 
 test "a late mark is refused if its item was renamed before the merge, but not if respelled" {
   play(() => {
-    Team { id, ann, di, .. } = sales_with_rules()
+    Sales { id, ann, di, .. } = sales_with_rules()
     (hiring, figures) = (item_called(di, id, "Hiring"), item_called(di, id, "Figures"))
     _ = ann.send(renaming(id, hiring, "Pay"))
     _ = ann.send(renaming(id, figures, "FIGURES"))
@@ -106,7 +105,7 @@ test "a late mark is refused if its item was renamed before the merge, but not i
 
 test "a late “Needed” or clearing holds back a mark that the kept item was given meanwhile" {
   play(() => {
-    Team { id, ann, di, .. } = sales_with_rules()
+    Sales { id, ann, di, .. } = sales_with_rules()
     late = marking(id, item_called(di, id, "Figures"), each(some(Mark.needed), none))
     merge_into(ann, id, "Figures", "Discounts")
     meanwhile = marking(id, item_called(di, id, "Discounts"), each(Mark.useless, :nice))
@@ -120,7 +119,7 @@ test "a late “Needed” or clearing holds back a mark that the kept item was g
 
 test "a late “Useless” doesn't undo a “Needed” that the kept item was given meanwhile" {
   play(() => {
-    Team { id, ann, di, .. } = sales_with_rules()
+    Sales { id, ann, di, .. } = sales_with_rules()
     late = marking(id, item_called(di, id, "Figures"), :useless)
     merge_into(ann, id, "Figures", "Discounts")
     di.send(marking(id, item_called(di, id, "Discounts"), :needed))
@@ -131,7 +130,7 @@ test "a late “Useless” doesn't undo a “Needed” that the kept item was gi
 
 test "people who say that they need an item just as it's merged all stay for it" {
   play(() => {
-    Team { id, ann, cy, di, .. } = sales_with_rules()
+    Sales { id, ann, cy, di, .. } = sales_with_rules()
     (figures, discounts) = (item_called(ann, id, "Figures"), item_called(ann, id, "Discounts"))
     cy.send(marking(id, discounts, :nice))
     calls = [

@@ -1,12 +1,12 @@
-import calls { Edit, Seen }
+import calls { Seen }
 import tasks
 import test_tabs { BrowserTab, css }
 import server/scenarios { TestClient, becomes_true, kill, start, wait }
 import ./account { joined, signed_in }
-import ./agenda { Disguise, Topic }
+import ./agenda { Disguise }
 import ./helpers {
-  Team, add_item, admitted, create_meeting, items_of, leaves_at, mark_all, marking, own_times,
-  pressed, release_then_parking, renaming, sales_with_rules,
+  Sales, add_item, admitted, create_meeting, item_called, items_of, leaves_at, mark_all, marking,
+  own_times, pressed, release_then_parking, renaming, sales_with_rules,
 }
 import ./main { play }
 import ./feedback
@@ -20,11 +20,6 @@ fn two_items() -> (TestClient, TestClient, Text) {
   for title in ["Budget", "Parking"] { add_item(ann, id, title, 10) }
   bo = admitted(ann, id, "Bo")
   (ann, bo, id)
-}
-
-fn rename_parking(chair: TestClient, id: Str) {
-  change = Edit.of(Topic { title: "Parking", minutes: 10 }, Topic { title: "Pay", minutes: 10 })
-  _ = chair.send(Server.agenda.update(id, items_of(chair, id)[1].id, change))
 }
 
 fn own_marks(person: TestClient, id: Str) -> List<Mark> {
@@ -74,7 +69,7 @@ test "someone who has just said that they need an item isn't told to leave befor
 
 test "the exit sign waits while a new need is on its way, and then moves" with test_tabs {
   play(() => {
-    Team { id, di, .. } = sales_with_rules()
+    Sales { id, di, .. } = sales_with_rules()
     tab = di.open_tab("/meetings/{id}")
     items_and_signs = css(".running-order :is(.slot strong, .exit-sign)")
     tab.set_network(:offline)
@@ -153,7 +148,7 @@ test "a mark stays when its item is renamed, and its owner is asked to check it"
   play(() => {
     (ann, bo, id) = two_items()
     mark_all(bo, id, [:needed, :useless])
-    rename_parking(ann, id)
+    _ = ann.send(renaming(id, item_called(ann, id, "Parking"), "Pay"))
     tab = bo.open_tab("/meetings/{id}")
     expect tab.has_text(css("main"), "This was “Parking” when you marked it “Useless”.")
     tab.click("Keep my mark for Pay")
@@ -165,7 +160,7 @@ test "nobody is told that they can miss Pay because they called Parking useless"
   play(() => {
     (ann, bo, id) = two_items()
     mark_all(bo, id, [:needed, :useless])
-    rename_parking(ann, id)
+    _ = ann.send(renaming(id, item_called(ann, id, "Parking"), "Pay"))
     tab = bo.open_tab("/")
     expect tab.texts(css(".meeting :is(strong, .badge)")) == ["10:20 AM", "1 item to mark"]
 
@@ -182,7 +177,7 @@ test "a mark that arrives after its item was renamed is refused" with test_tabs 
     tab = bo.open_tab("/meetings/{id}")
     tab.set_network(:late_request(2s))
     tab.click("Useless: Parking")
-    rename_parking(ann, id)
+    _ = ann.send(renaming(id, item_called(ann, id, "Parking"), "Pay"))
     expect becomes_true(5s, () => tab.has_text(css("body"), "That item is now called “Pay”."))
     expect own_marks(bo, id).is_empty()
   })

@@ -3,7 +3,9 @@ import test_tabs { BrowserTab, css, open_tab }
 import server/scenarios { TestClient }
 import ./account { join_by_form, joined }
 import ./attendees
-import ./helpers { Team, agenda_tab, code_of, create_meeting, id_of, marked_team, mondays_at_ten }
+import ./helpers {
+  Team, agenda_tab, attendee_id, code_of, create_meeting, marked_team, mondays_at_ten,
+}
 import ./main { play }
 
 fn create_by_form(tab: BrowserTab, title: Str, weekday: Str, starts: Str) {
@@ -136,7 +138,7 @@ test "someone in 100 meetings can use them all, but can't add one until they lea
     tab.visit("/join/{code_of(ann, hundredth)}")
     tab.click("Open this meeting")
     expect tab.address() == "/meetings/{hundredth}"
-    ann.send(Server.attendees.hand_over(hundredth, id_of(ann, hundredth, "Cy")))
+    ann.send(Server.attendees.hand_over(hundredth, attendee_id(ann, hundredth, "Cy")))
     listed = cy.send(Server.meetings.mine())
     attended = listed.filter(it => not it.overview.is_chair)
     expect (listed.size, attended.size) == (100, 39)

@@ -1,28 +1,23 @@
 // Merging one item into another. helpers.tests has the items and marks that the figures come from.
-import calls { Edit, ExportCall, Seen }
+import calls { Seen }
 import tasks
 import test_tabs { BrowserTab, css, role }
 import server/scenarios { TestClient, becomes_true, kill, start, wait }
 import ../share/details { Title }
-import ../share/items { Item, Mark, Minutes, length }
-import ./account { joined, signed_in }
-import ./agenda { Topic }
+import ../share/items { Item, Mark, length }
+import ./account { joined }
+import ./agenda
 import ./attendees
 import ./feedback
 import ./helpers {
-  Team, add_item, admitted, agenda_tab, code_of, create_meeting, feedback_totals, item_called,
-  items_of, leaves_at, leaving_tab, mark_all, marking, merge_into, merging, own_times, pressed,
-  put_after, release_then_parking, renaming, sales_with_rules, suggested, titles, waits_for,
-  warnings,
+  Sales, add_item, admitted, agenda_tab, code_of, create_meeting, feedback_totals, item_called,
+  items_of, leaves_at, leaving_tab, lengthening, marking, merge_into, merging, own_row, own_times,
+  pressed, put_after, release_then_parking, renaming, sales_with_rules, suggested, titles,
+  waits_for, warnings,
 }
 import ./main { play }
 
 with scenarios
-
-fn lengthening(meeting_id: Str, item: Item, minutes: Minutes) -> ExportCall<Topic> {
-  seen = Topic { title: item.title, minutes: item.minutes }
-  Server.agenda.update(meeting_id, item.id, Edit.of(seen, Topic { ..seen, minutes }))
-}
 
 // Gives the minutes at which Ann, Bo, Cy, Di and Ed leave, in the current and suggested orders.
 fn leaving_minutes(asker: TestClient, meeting_id: Str) -> List<(Int, Int)> {
@@ -32,7 +27,7 @@ fn leaving_minutes(asker: TestClient, meeting_id: Str) -> List<(Int, Int)> {
 
 test "the kept item stays in its own part, and has the minutes of both" {
   play(() => {
-    Team { id, ann, .. } = sales_with_rules()
+    Sales { id, ann, .. } = sales_with_rules()
     hiring = item_called(ann, id, "Hiring")
     merge_into(ann, id, "Actions", "Hiring")
     expect items_of(ann, id)[0].id == hiring.id
@@ -47,7 +42,7 @@ test "the kept item stays in its own part, and has the minutes of both" {
 
 test "a rule between the two goes, and the kept item takes the other's place in the rest" {
   play(() => {
-    Team { id, ann, .. } = sales_with_rules()
+    Sales { id, ann, .. } = sales_with_rules()
     for title in ["Actions", "Hiring"] { put_after(ann, id, "Figures", title) }
     put_after(ann, id, "Discounts", "Actions")
     put_after(ann, id, "Other business", "Figures")
@@ -62,7 +57,7 @@ test "a rule between the two goes, and the kept item takes the other's place in 
 
 test "a merge is refused if the rules that it passes on don't fit the order" {
   play(() => {
-    Team { id, ann, .. } = sales_with_rules()
+    Sales { id, ann, .. } = sales_with_rules()
     put_after(ann, id, "Figures", "Hiring")
     items = items_of(ann, id)
     refusals = [
@@ -83,7 +78,7 @@ test "a merge is refused if the rules that it passes on don't fit the order" {
 
 test "two items can come to 240 minutes, and no more" {
   play(() => {
-    Team { id, ann, .. } = sales_with_rules()
+    Sales { id, ann, .. } = sales_with_rules()
     _ = ann.send(lengthening(id, item_called(ann, id, "Figures"), 236))
     items = items_of(ann, id)
     expect merge_into(ann, id, "Figures", "Discounts") fails e
@@ -98,7 +93,7 @@ test "two items can come to 240 minutes, and no more" {
 
 test "a merge is refused if either item has been renamed, given new minutes or removed" {
   play(() => {
-    Team { id, ann, .. } = sales_with_rules()
+    Sales { id, ann, .. } = sales_with_rules()
     seen = items_of(ann, id)
     _ = ann.send(renaming(id, seen[0], "Tasks"))
     _ = ann.send(lengthening(id, seen[1], 9))
@@ -122,7 +117,7 @@ test "a merge is refused if either item has been renamed, given new minutes or r
 
 test "a respelling or a new rule doesn't stop a merge, and sending it again changes nothing" {
   play(() => {
-    Team { id, ann, .. } = sales_with_rules()
+    Sales { id, ann, .. } = sales_with_rules()
     seen = items_of(ann, id)
     _ = ann.send(renaming(id, seen[3], "DISCOUNTS"))
     put_after(ann, id, "Figures", "Hiring")
@@ -136,7 +131,7 @@ test "a respelling or a new rule doesn't stop a merge, and sending it again chan
 
 test "only the chair can merge, and only two different items of one meeting" {
   play(() => {
-    Team { id, ann, bo, .. } = sales_with_rules()
+    Sales { id, ann, bo, .. } = sales_with_rules()
     other_id = create_meeting(ann, "Support")
     add_item(ann, other_id, "Discounts", 5)
     (items, others) = (items_of(ann, id), items_of(ann, other_id))
@@ -155,7 +150,7 @@ test "only the chair can merge, and only two different items of one meeting" {
 
 test "of merges that share an item and are sent at once, just one is saved" {
   play(() => {
-    Team { id, ann, .. } = sales_with_rules()
+    Sales { id, ann, .. } = sales_with_rules()
     items = items_of(ann, id)
     merges =
       [(2, 3), (2, 3), (3, 2), (4, 3), (3, 5)].map(((a, b)) => merging(id, items[a], items[b]))
@@ -172,19 +167,18 @@ test "of merges that share an item and are sent at once, just one is saved" {
 
 // Gives the names of the items that count as unmarked for them.
 fn to_mark(person: TestClient, meeting_id: Str) -> List<Text> {
-  report = person.send(Server.feedback.results(meeting_id))
-  you = report.people.first_where(it => it.is_you) else panic("they attend")
-  report.current.filter(item => you.unmarked.has(item.id)).map(item => Text(item.title))
+  unmarked = own_row(person, meeting_id).unmarked
+  items_of(person, meeting_id).filter(item => unmarked.has(item.id)).map(item => Text(item.title))
 }
 
 test "the kept item's mark carries on, unless it would send someone out before what they need" {
   play(() => {
-    Team { id, ann, .. } = sales_with_rules()
+    Sales { id, ann, .. } = sales_with_rules()
     choices: List<Mark?> = [none, :needed, :nice, :useless]
     for i, for_figures in choices {
       for j, for_discounts in choices {
-        person = admitted(ann, id, "Guest{i}{j}")
-        mark_all(person, id, [:nice, :nice, for_figures, for_discounts, :nice, :nice])
+        chosen: List<Mark?> = [:nice, :nice, for_figures, for_discounts, :nice, :nice]
+        _ = admitted(ann, id, "Guest{i}{j}", marks: chosen)
       }
     }
 
@@ -207,7 +201,7 @@ test "the kept item's mark carries on, unless it would send someone out before w
 
 test "a need lasts through further merges, an absence and a restart, until it's waived" {
   play(() => {
-    Team { id, ann, di, .. } = sales_with_rules()
+    Sales { id, ann, di, .. } = sales_with_rules()
     di.send(Server.attendees.leave(id))
     merge_into(ann, id, "Hiring", "Discounts")
     merge_into(ann, id, "Discounts", "Other business")
@@ -227,7 +221,7 @@ test "a need lasts through further merges, an absence and a restart, until it's 
 
 test "a mark that has carried on still does once another item is marked" {
   play(() => {
-    Team { id, ann, di, .. } = sales_with_rules()
+    Sales { id, ann, di, .. } = sales_with_rules()
     merge_into(ann, id, "Figures", "Discounts")
     di.send(marking(id, item_called(di, id, "Hiring"), :nice))
     expect leaves_at(di, id) == 5 and to_mark(di, id).is_empty()
@@ -236,7 +230,7 @@ test "a mark that has carried on still does once another item is marked" {
 
 test "a merged item was needed if a rename had stopped its mark from counting" {
   play(() => {
-    Team { id, ann, di, .. } = sales_with_rules()
+    Sales { id, ann, di, .. } = sales_with_rules()
     (title, leaving) = each(("FIGURES", 15), ("Pay", 35))
     _ = ann.send(renaming(id, item_called(ann, id, "Figures"), Title.of(title) else never))
     merge_into(ann, id, title, "Discounts")
@@ -246,7 +240,7 @@ test "a merged item was needed if a rename had stopped its mark from counting" {
 
 test "a mark from a screen that hadn't shown the merge doesn't waive the merged item" {
   play(() => {
-    Team { id, ann, bo, cy, .. } = sales_with_rules()
+    Sales { id, ann, bo, cy, .. } = sales_with_rules()
     items = items_of(ann, id)
     waiver = marking(id, items[3], :useless)
     calls = [(copy ann, merging(id, items[2], items[3])), (copy bo, copy waiver)]
@@ -262,7 +256,7 @@ test "a mark from a screen that hadn't shown the merge doesn't waive the merged 
 
 test "someone whose mark is held back is told why, and can keep it" with test_tabs {
   play(() => {
-    Team { id, ann, di, .. } = sales_with_rules()
+    Sales { id, ann, di, .. } = sales_with_rules()
     tab = di.open_tab("/meetings/{id}")
     for title in ["Actions", "Figures", "Hiring"] { merge_into(ann, id, title, "Discounts") }
     expect becomes_true(2s, () => pressed(tab) == ["Useless", "Useless"])
@@ -283,7 +277,7 @@ test "someone whose mark is held back is told why, and can keep it" with test_ta
 
 test "Feedback counts a mark that's held back as not marked" with test_tabs {
   play(() => {
-    Team { id, ann, .. } = sales_with_rules()
+    Sales { id, ann, .. } = sales_with_rules()
     merge_into(ann, id, "Hiring", "Figures")
     tab = ann.open_tab("/meetings/{id}?section=feedback")
     expect tab.is_visible("45% of people's time here goes on items they don't need")
@@ -298,7 +292,7 @@ test "a merge makes room in a full agenda for one more item, which can take the 
     with test_tabs {
   set_time_limit(2m)
   play(() => {
-    Team { id, ann, di, .. } = sales_with_rules()
+    Sales { id, ann, di, .. } = sales_with_rules()
     for number in 7..=50 { add_item(ann, id, "Item {number}", 1) }
     merge_into(ann, id, "Figures", "Discounts")
     add_item(ann, id, "Figures", 1)
@@ -332,10 +326,10 @@ fn sales_covering_figures(title: Str) -> List<Text> {
 test "everyone sees what a merged item covers, whatever they mark or it's called" with test_tabs {
   set_time_limit(2m)
   play(() => {
-    Team { id, ann, bo, cy, di } = sales_with_rules()
+    Sales { id, ann, bo, cy, di, ed } = sales_with_rules()
     merge_into(ann, id, "Figures", "Discounts")
     expect leaving_minutes(ann, id) == [(40, 40), (35, 35), (35, 35), (15, 15), (35, 35)]
-    marked: List<TestClient> = [copy bo, copy cy, copy di, signed_in("Ed")]
+    marked: List<TestClient> = [copy bo, copy cy, copy di, copy ed]
     expect marked.all(person => to_mark(person, id).is_empty())
     labeled = sales_covering_figures("Discounts")
     for person in marked + [copy ann, admitted(ann, id, "Flo")] {
@@ -357,7 +351,7 @@ test "everyone sees what a merged item covers, whatever they mark or it's called
 
 test "a copied agenda leaves out what an item also covers, and the placement rules" with test_tabs {
   play(() => {
-    Team { id, ann, di, .. } = sales_with_rules()
+    Sales { id, ann, di, .. } = sales_with_rules()
     merge_into(ann, id, "Hiring", "Figures")
     tab = leaving_tab(di, id)
     tab.click("Copy the suggested order")
@@ -392,7 +386,7 @@ fn rows(tab: BrowserTab) -> Text {
 
 test "the chair cancels a merge on a phone, and then confirms it" with test_tabs {
   play(() => {
-    Team { id, ann, .. } = sales_with_rules()
+    Sales { id, ann, .. } = sales_with_rules()
     (items, leaving) = (items_of(ann, id), leaving_minutes(ann, id))
     tab = agenda_tab(ann, id)
     tab.resize(390, 800)
@@ -415,7 +409,7 @@ test "the chair cancels a merge on a phone, and then confirms it" with test_tabs
 test "the chair merges by keyboard, nobody has to mark anything, and the name is free again"
     with test_tabs {
   play(() => {
-    Team { id, ann, bo, cy, di } = sales_with_rules()
+    Sales { id, ann, bo, cy, di, ed } = sales_with_rules()
     (tab, first_screen) = (agenda_tab(ann, id), bo.open_tab("/"))
     tab.focus("Rules for Figures")
     for key in ["tab", "space"] { tab.press(key) }
@@ -429,7 +423,7 @@ test "the chair merges by keyboard, nobody has to mark anything, and the name is
     expect leaving_minutes(ann, id) == [(40, 40), (35, 35), (35, 35), (15, 15), (35, 35)]
     expect becomes_true(2s, () => not first_screen.is_visible("Suggested order: 10:25 AM"))
     expect first_screen.texts(css(".meeting :is(strong, .badge)")) == ["10:35 AM"]
-    for person in [copy bo, copy cy, copy di, signed_in("Ed")] {
+    for person in [copy bo, copy cy, copy di, copy ed] {
       marks_tab = person.open_tab("/meetings/{id}")
       expect pressed(marks_tab).size == 5 and warnings(marks_tab).is_empty()
       expect to_mark(person, id).is_empty()
@@ -443,7 +437,7 @@ test "the chair merges by keyboard, nobody has to mark anything, and the name is
 
 test "no label shows twice after a merge, or after a restart" with test_tabs {
   play(() => {
-    Team { id, ann, .. } = sales_with_rules()
+    Sales { id, ann, .. } = sales_with_rules()
     put_after(ann, id, "Figures", "Hiring")
     for title in ["Figures", "Discounts"] { put_after(ann, id, "Wrap-up", title) }
     tab = agenda_tab(ann, id)
@@ -461,7 +455,7 @@ test "no label shows twice after a merge, or after a restart" with test_tabs {
 test "the chair is refused if an item changes while they're being asked, and can start again"
     with test_tabs {
   play(() => {
-    Team { id, ann, .. } = sales_with_rules()
+    Sales { id, ann, .. } = sales_with_rules()
     tab = agenda_tab(ann, id)
     ask(tab, "Figures", "Discounts")
     _ = ann.send(lengthening(id, item_called(ann, id, "Discounts"), 10))
@@ -483,7 +477,7 @@ test "the chair is refused if an item changes while they're being asked, and can
 
 test "the chair is told if either item was removed while they were being asked" with test_tabs {
   play(() => {
-    Team { id, ann, .. } = sales_with_rules()
+    Sales { id, ann, .. } = sales_with_rules()
     tab = agenda_tab(ann, id)
     ask(tab, "Figures", "Discounts")
     title = each("Figures", "Discounts")
@@ -496,7 +490,7 @@ test "the chair is told if either item was removed while they were being asked" 
 
 test "an Undo is refused if two items have been merged since the order was adopted" with test_tabs {
   play(() => {
-    Team { id, ann, .. } = sales_with_rules()
+    Sales { id, ann, .. } = sales_with_rules()
     tab = leaving_tab(ann, id)
     tab.click("Use the suggested order")
     merge_into(ann, id, "Other business", "Wrap-up")
@@ -523,7 +517,7 @@ test "merging isn't offered for an only item, which can be removed straight afte
 test "on a small phone, the buttons are under an item's name, and a long name fits the menu"
     with test_tabs {
   play(() => {
-    Team { id, ann, .. } = sales_with_rules()
+    Sales { id, ann, .. } = sales_with_rules()
     add_item(ann, id, Title.of("W".repeat(80)) else never, 240)
     tab = agenda_tab(ann, id)
     tab.resize(320, 640)

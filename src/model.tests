@@ -11,7 +11,7 @@ import ./attendees
 import ./counting { Marking }
 import ./feedback
 import ./helpers {
-  add_item, adopting, code_of, create_meeting, id_of, items_of, marking, merging, renaming,
+  add_item, adopting, attendee_id, code_of, create_meeting, items_of, marking, merging, renaming,
 }
 import ./main { play }
 import ./marks
@@ -263,11 +263,11 @@ fn Trial.take_step(edit self, step: Step) {
     }
     :leave(who) => @unseat(who, @people[who].post_call(Server.attendees.leave(id)).status())
     :remove_person(who) => if @model.present.has(who) {
-      removal = Server.attendees.remove(id, id_of(chair, id, names[who]))
+      removal = Server.attendees.remove(id, attendee_id(chair, id, names[who]))
       @unseat(who, chair.post_call(removal).status())
     }
     :hand_over(who) => if @model.present.has(who) {
-      chair.send(Server.attendees.hand_over(id, id_of(chair, id, names[who])))
+      chair.send(Server.attendees.hand_over(id, attendee_id(chair, id, names[who])))
       @model.chair = who
     }
     :disable_for_a_while(who) => @disable_for_a_while(who)
@@ -357,7 +357,7 @@ fn Trial.unseat(edit self, who: Who, status: Int) {
 fn Trial.disable_for_a_while(edit self, who: Who) {
   chair = copy @people[@model.chair]
   code = code_of(chair, @id)
-  labeled = @model.present.filter(it => it == who).map(it => id_of(chair, @id, names[it]))
+  labeled = @model.present.filter(it => it == who).map(it => attendee_id(chair, @id, names[it]))
   set_account_disabled(names[who], true)
   for other in 0..3 {
     if other == who { continue }

@@ -4,7 +4,7 @@ import server/scenarios { TestClient, anonymous, checkpoint, consistently }
 import ./account { signed_in }
 import ./agenda { Topic }
 import ./helpers {
-  Team, add_item, item_called, items_of, leaves_at, marking, mondays_at_ten, release_then_parking,
+  Sales, add_item, item_called, items_of, leaves_at, marking, mondays_at_ten, release_then_parking,
   renaming, sales_with_rules, titles,
 }
 import ./main { play }
@@ -103,7 +103,7 @@ fn check_form_refuses(tab: BrowserTab, field: Str, button: Str, limit: Int) {
 test "changing a Turkish name's capitals isn't renaming it, but dropping an accent is"
     with scenarios {
   play(() => {
-    Team { id, ann, di, .. } = sales_with_rules()
+    Sales { id, ann, di, .. } = sales_with_rules()
     spellings: List<(Title, Title)> = [
       ("Satış", "SATIŞ"), ("İşe alım", "işe alım"), ("İşe alım", "İŞE ALIM"),
     ]

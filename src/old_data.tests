@@ -8,11 +8,11 @@ import test_tabs { css }
 import server/scenarios { TestClient, anonymous, checkpoint }
 import ../share/items { Mark }
 import ./account { mailed_code, signed_in }
-import ./agenda { Topic }
+import ./agenda
 import ./attendees
 import ./helpers {
-  add_item, adopting, agenda_tab, create_meeting, id_of, items_of, leaves_at, marking, merge_into,
-  mondays_at_ten, own_times, put_after, put_in, renaming, titles,
+  add_item, adopting, agenda_tab, attendee_id, create_meeting, items_of, leaves_at, lengthening,
+  marking, merge_into, mondays_at_ten, own_times, put_after, put_in, renaming, titles,
 }
 import ./main { play_with_files }
 import ./marks
@@ -75,8 +75,8 @@ test "such names don't stand in the way of changes that enter no name" {
     expect leaves_at(bo, id) == 0
     ann.send(Server.agenda.reorder(id, order, order.reversed()))
     ann.send(adopting(ann, id))
-    ann.send(Server.attendees.hand_over(id, id_of(ann, id, "Bo")))
-    bo.send(Server.attendees.remove(id, id_of(bo, id, "\u{200e}")))
+    ann.send(Server.attendees.hand_over(id, attendee_id(ann, id, "Bo")))
+    bo.send(Server.attendees.remove(id, attendee_id(bo, id, "\u{200e}")))
     bo.send(Server.agenda.remove(id, Seen.of(items[0])))
     bo.send(Server.meetings.delete(id, Seen.of(mondays_at_ten("\u{200e}"))))
     expect bo.send(Server.meetings.mine()).is_empty()
@@ -147,9 +147,7 @@ test "two saved names that now count as the same both stay, until one is renamed
     expect leaves_at(di, id) == 45
 
     for twin in twins {
-      seen = Topic { title: twin.title, minutes: 5 }
-      lengthening = Server.agenda.update(id, twin.id, Edit.of(seen, Topic { ..seen, minutes: 6 }))
-      expect ann.send(lengthening) fails e
+      expect ann.send(lengthening(id, twin, 6)) fails e
         and e.message == "There's already an item with that name."
     }
 

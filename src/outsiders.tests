@@ -8,7 +8,7 @@ import ./agenda { Topic }
 import ./attendees
 import ./feedback
 import ./helpers {
-  Team, adopting, id_of, items_of, marked_team, marking, merging, mondays_at_ten,
+  Team, adopting, attendee_id, editing, items_of, marked_team, marking, merging, mondays_at_ten,
   release_then_parking,
 }
 import ./main { play }
@@ -20,14 +20,12 @@ with scenarios
 // Sends every call that's only for the chair, with arguments that would work for them.
 fn try_as_chair(caller: TestClient, team: Team) -> List<Reply> {
   Team { id, ann, .. } = team
-  (items, cy_id, details) = (items_of(ann, id), id_of(ann, id, "Cy"), mondays_at_ten("Sync"))
+  (items, cy_id, details) = (items_of(ann, id), attendee_id(ann, id, "Cy"), mondays_at_ten("Sync"))
   order = items.map(item => item.id)
-  (metrics, lunch) =
-    (Topic { title: "Metrics", minutes: 20 }, Topic { title: "Lunch", minutes: 60 })
   [
     caller.post_call(adopting(ann, id)),
-    caller.post_call(Server.agenda.add(id, lunch)),
-    caller.post_call(Server.agenda.update(id, order[0], Edit.of(metrics, lunch))),
+    caller.post_call(Server.agenda.add(id, Topic { title: "Lunch", minutes: 60 })),
+    caller.post_call(editing(id, items[0], "Lunch", 60)),
     caller.post_call(Server.agenda.remove(id, Seen.of(items[0]))),
     caller.post_call(merging(id, items[0], items[1])),
     caller.post_call(Server.agenda.reorder(id, order, order.reversed())),
@@ -69,7 +67,7 @@ test "an attendee is refused everything that's the chair's" {
 test "a stranger, an admin, a visitor and those who have gone are refused everything" {
   play(() => {
     team = marked_team()
-    team.ann.send(Server.attendees.remove(team.id, id_of(team.ann, team.id, "Bo")))
+    team.ann.send(Server.attendees.remove(team.id, attendee_id(team.ann, team.id, "Bo")))
     team.di.send(Server.attendees.leave(team.id))
     for outsider in [joined("Mal"), signed_in("admin"), copy team.bo, copy team.di] {
       for reply in try_as_chair(outsider, team) + try_as_attendee(outsider, team) {

@@ -1,22 +1,16 @@
 // How the page shows which person is the reader. helpers.tests has the meeting.
 import test_tabs { BrowserTab, css }
-import server/scenarios { TestClient, becomes_true }
-import ./account { joined }
+import server/scenarios { becomes_true }
+import ../share/items { Mark }
 import ./attendees
 import ./helpers {
-  Team, code_of, id_of, item_called, leaving_tab, mark_all, marking, sales_with_rules,
+  Sales, admitted, attendee_id, item_called, leaving_tab, marking, sales_with_rules,
 }
 import ./main { play }
 
 with scenarios, test_tabs
 
-// Someone joins under this name, and calls everything useless.
-fn admit_skipper(team: Team, address: Str, name: Str) -> TestClient {
-  skipper = joined(address, called: name)
-  _ = skipper.send(Server.attendees.join(code_of(team.ann, team.id)))
-  mark_all(skipper, team.id, [:useless, :useless, :useless, :useless, :useless, :useless])
-  skipper
-}
+const all_useless: List<Mark?> = List.filled(6, some(Mark.useless))
 
 // Gives the text of each match that has the reader's badge in it.
 fn with_badge(tab: BrowserTab, selector: Str) -> List<Text> {
@@ -26,7 +20,7 @@ fn with_badge(tab: BrowserTab, selector: Str) -> List<Text> {
 test "someone called “Bo (you)” doesn't pass for Bo" {
   play(() => {
     team = sales_with_rules()
-    _ = admit_skipper(team, "other", "Bo (you)")
+    _ = admitted(team.ann, team.id, "other", called: "Bo (you)", marks: all_useless)
     tab = leaving_tab(team.bo, team.id)
     expect tab.count(css("tbody tr", showing: "Bo (you)")) == 1
     expect tab.texts(css("tbody tr:has(.you) .departure > span")) == ["10:35 AM", "10:25 AM"]
@@ -69,7 +63,7 @@ test "only the reader has the badge, even beside people who are called just what
     tab = person.open_tab("/meetings/{team.id}?section=attendees")
     shown = tab.texts(css(".attendee-name", showing: name))[0]
     for i, taken in [shown + affixes[affix], affixes[affix] + shown + "."] {
-      _ = admit_skipper(team, "other{i}", taken)
+      _ = admitted(team.ann, team.id, "other{i}", called: taken, marks: all_useless)
     }
 
     tab.reload()
@@ -84,8 +78,8 @@ test "only the reader has the badge, even beside people who are called just what
 test "a chair called “you” doesn't pass for the reader on the first screen" {
   play(() => {
     team = sales_with_rules()
-    chair = admit_skipper(team, "other", "you")
-    team.ann.send(Server.attendees.hand_over(team.id, id_of(team.ann, team.id, "you")))
+    chair = admitted(team.ann, team.id, "other", called: "you", marks: all_useless)
+    team.ann.send(Server.attendees.hand_over(team.id, attendee_id(team.ann, team.id, "you")))
     expect with_badge(chair.open_tab("/"), ".meeting p") == ["Mondays at 10:00 AM · Chaired by you"]
     expect with_badge(team.bo.open_tab("/"), ".meeting p").is_empty()
   })
@@ -93,7 +87,7 @@ test "a chair called “you” doesn't pass for the reader on the first screen" 
 
 test "the badge follows the reader as an open running order changes" {
   play(() => {
-    Team { id, bo, cy, .. } = sales_with_rules()
+    Sales { id, bo, cy, .. } = sales_with_rules()
     tab = leaving_tab(cy, id)
     signs = ".orders > :first-child .exit-sign"
     bo.send(marking(id, item_called(bo, id, "Discounts"), :useless))

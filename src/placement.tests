@@ -1,16 +1,16 @@
 // helpers.tests has the items and marks that these scenes' figures come from.
-import calls { Edit, Seen }
+import calls { Seen }
 import tasks
 import test_tabs { BrowserTab, css }
 import server/scenarios { TestClient, becomes_true, kill, start, wait }
 import ./account { joined }
-import ./agenda { Topic }
+import ./agenda
 import ./attendees
 import ./feedback
 import ./helpers {
-  Team, add_item, admitted, adopting, agenda_tab, create_meeting, feedback_totals, id_of,
-  item_called, items_of, leaves_at, leaving_tab, mark_all, own_times, put_after, put_in, renaming,
-  sales_in_parts, sales_team, sales_with_rules, suggested, titles, waits_for,
+  Sales, add_item, admitted, adopting, agenda_tab, attendee_id, create_meeting, feedback_totals,
+  item_called, items_of, leaves_at, leaving_tab, lengthening, own_times, put_after, put_in,
+  renaming, sales_in_parts, sales_team, sales_with_rules, suggested, titles, waits_for,
 }
 import ./main { play }
 import ./people { set_account_disabled }
@@ -29,7 +29,7 @@ fn move_to(chair: TestClient, meeting_id: Str, title: Str, position: Int) {
 
 test "an item that changes part goes to its end, and one that's already there stays put" {
   play(() => {
-    Team { id, ann, .. } = sales_team()
+    Sales { id, ann, .. } = sales_team()
     expect suggested(ann, id) == "Discounts Wrap-up Actions Other business Hiring Figures"
     put_in(ann, id, "Actions", :opening)
     put_in(ann, id, "Other business", :closing)
@@ -49,7 +49,7 @@ test "an item that changes part goes to its end, and one that's already there st
 
 test "a new item goes at the end of the main part" {
   play(() => {
-    Team { id, ann, .. } = sales_in_parts()
+    Sales { id, ann, .. } = sales_in_parts()
     add_item(ann, id, "Parking", 4)
     expect titles(ann, id) == "Actions Hiring Figures Discounts Parking Other business Wrap-up"
   })
@@ -57,7 +57,7 @@ test "a new item goes at the end of the main part" {
 
 test "an item can be moved within its part, but not out of it" {
   play(() => {
-    Team { id, ann, .. } = sales_in_parts()
+    Sales { id, ann, .. } = sales_in_parts()
     expect move_to(ann, id, "Hiring", 0) fails e
       and e.message == "“Hiring” has to come after “Actions”."
     expect move_to(ann, id, "Hiring", 5) fails e
@@ -73,7 +73,7 @@ const not_earlier = "Choose an item that's earlier on the agenda."
 
 test "adding or dropping a rule moves nothing, and repeating either is harmless" {
   play(() => {
-    Team { id, ann, .. } = sales_in_parts()
+    Sales { id, ann, .. } = sales_in_parts()
     items = items_of(ann, id)
     for _ in 0..2 {
       put_after(ann, id, "Discounts", "Figures")
@@ -90,7 +90,7 @@ test "adding or dropping a rule moves nothing, and repeating either is harmless"
 
 test "a change that would break a rule is refused, and so is any by an attendee" {
   play(() => {
-    Team { id, ann, bo, .. } = sales_with_rules()
+    Sales { id, ann, bo, .. } = sales_with_rules()
     items = items_of(ann, id)
     expect move_to(ann, id, "Discounts", 2) fails e and e.message == discounts_too_early
     expect put_in(ann, id, "Discounts", :opening) fails e and e.message == discounts_too_early
@@ -109,7 +109,7 @@ test "a change that would break a rule is refused, and so is any by an attendee"
 
 test "an item that changes part stays ahead of what has to come after it" {
   play(() => {
-    Team { id, ann, .. } = sales_with_rules()
+    Sales { id, ann, .. } = sales_with_rules()
     put_in(ann, id, "Discounts", :closing)
     put_in(ann, id, "Figures", :closing)
     add_item(ann, id, "Parking", 4)
@@ -120,7 +120,7 @@ test "an item that changes part stays ahead of what has to come after it" {
 
 test "what came after a removed item takes over its rules, and it can't be chosen again" {
   play(() => {
-    Team { id, ann, .. } = sales_with_rules()
+    Sales { id, ann, .. } = sales_with_rules()
     items = items_of(ann, id)
     for title in ["Actions", "Hiring"] { put_after(ann, id, "Figures", title) }
     put_after(ann, id, "Discounts", "Actions")
@@ -139,7 +139,7 @@ test "what came after a removed item takes over its rules, and it can't be chose
 
 test "of a rule and the changes that contradict it, sent at once, just one is saved" {
   play(() => {
-    Team { id, ann, .. } = sales_in_parts()
+    Sales { id, ann, .. } = sales_in_parts()
     ids = items_of(ann, id).map(item => item.id)
     var swapped = copy ids
     swapped.swap(2, 3)
@@ -186,7 +186,7 @@ fn costs(minutes: Int) -> Text { "Placement rules cost {minutes} min of people's
 test "rules are mentioned wherever there are some, but priced only if they cost time"
     with test_tabs {
   play(() => {
-    Team { id, ann, cy, .. } = sales_team()
+    Sales { id, ann, cy, .. } = sales_team()
     expect not leaving_tab(cy, id).has_text(css(".suggestion"), "rules")
 
     // The suggestion had them this way round already.
@@ -203,7 +203,7 @@ test "rules that let people leave sooner have no price" with test_tabs {
     id = create_meeting(ann)
     add_item(ann, id, "Plans", 20)
     add_item(ann, id, "Notices", 4)
-    mark_all(admitted(ann, id, "Bo"), id, [:needed, :nice])
+    _ = admitted(ann, id, "Bo", marks: [:needed, :nice])
     put_in(ann, id, "Notices", :closing)
     expect ann.send(Server.feedback.results(id)).price == -4
     expect verdict_and_price(leaving_tab(ann, id))
@@ -214,7 +214,7 @@ test "rules that let people leave sooner have no price" with test_tabs {
 test "times, totals and the first screen follow the rules, which make nothing needed"
     with test_tabs {
   play(() => {
-    Team { id, ann, cy, .. } = sales_in_parts()
+    Sales { id, ann, cy, .. } = sales_in_parts()
     expect verdict_and_price(leaving_tab(cy, id)) == [saves(45)]
 
     put_after(ann, id, "Discounts", "Figures")
@@ -238,7 +238,7 @@ test "times, totals and the first screen follow the rules, which make nothing ne
 
 test "a needed wrap-up keeps someone to the end, and that's in the price" with test_tabs {
   play(() => {
-    Team { id, ann, cy, .. } = sales_with_rules()
+    Sales { id, ann, cy, .. } = sales_with_rules()
     tab = cy.open_tab("/meetings/{id}")
     tab.click("Needed: Wrap-up")
     expect own_times(tab) == ["10:40 AM", "10:40 AM"]
@@ -250,10 +250,8 @@ test "a needed wrap-up keeps someone to the end, and that's in the price" with t
 
 test "a group that ties with an earlier item goes after it" with test_tabs {
   play(() => {
-    Team { id, ann, .. } = sales_with_rules()
-    topic = Topic { title: "Figures", minutes: 15 }
-    lengthening = Edit.of(topic, Topic { ..topic, minutes: 25 })
-    _ = ann.send(Server.agenda.update(id, item_called(ann, id, "Figures").id, lengthening))
+    Sales { id, ann, .. } = sales_with_rules()
+    _ = ann.send(lengthening(id, item_called(ann, id, "Figures"), 25))
     move_to(ann, id, "Figures", 1)
     expect suggested(ann, id) == first_order
     expect verdict_and_price(leaving_tab(ann, id)) == [saves(25), costs(65)]
@@ -267,7 +265,7 @@ fn labeled(tab: BrowserTab, list: Str) -> Text {
 
 test "an attendee sees the labels in both running orders" with test_tabs {
   play(() => {
-    Team { id, cy, .. } = sales_with_rules()
+    Sales { id, cy, .. } = sales_with_rules()
     tab = leaving_tab(cy, id)
     closing = "Other business, Closing, Wrap-up, Closing"
     expect labeled(tab, ".orders > :first-child")
@@ -279,7 +277,7 @@ test "an attendee sees the labels in both running orders" with test_tabs {
 
 test "rules last through a removal, a rename, a new chair and a restart" with test_tabs {
   play(() => {
-    Team { id, ann, bo, .. } = sales_with_rules()
+    Sales { id, ann, bo, .. } = sales_with_rules()
     put_after(ann, id, "Figures", "Hiring")
     tab = agenda_tab(ann, id)
     tab.click("Remove Figures")
@@ -293,9 +291,9 @@ test "rules last through a removal, a rename, a new chair and a restart" with te
 
     items = items_of(ann, id)
     set_account_disabled("Di", true)
-    expect ann.send(Server.attendees.hand_over(id, id_of(ann, id, "Di"))) fails e
+    expect ann.send(Server.attendees.hand_over(id, attendee_id(ann, id, "Di"))) fails e
       and e.message == "That person's account is disabled."
-    ann.send(Server.attendees.hand_over(id, id_of(ann, id, "Bo")))
+    ann.send(Server.attendees.hand_over(id, attendee_id(ann, id, "Bo")))
     kill()
     start([])
     expect items_of(bo, id) == items
@@ -309,7 +307,7 @@ test "rules last through a removal, a rename, a new chair and a restart" with te
 test "adopting keeps the rules, and an Undo that would break a newer one is refused"
     with test_tabs {
   play(() => {
-    Team { id, ann, .. } = sales_with_rules()
+    Sales { id, ann, .. } = sales_with_rules()
     tab = leaving_tab(ann, id)
     tab.click("Use the suggested order")
     expect labeled(tab, ".orders > :first-child")
@@ -324,7 +322,7 @@ test "adopting keeps the rules, and an Undo that would break a newer one is refu
 
 test "a row that's moved too far is explained, and goes back" with test_tabs {
   play(() => {
-    Team { id, ann, .. } = sales_with_rules()
+    Sales { id, ann, .. } = sales_with_rules()
     tab = agenda_tab(ann, id)
     tab.focus(css("li:nth-child(4) > button"))
     for key in ["space", "up", "space"] { tab.press(key) }
@@ -335,7 +333,7 @@ test "a row that's moved too far is explained, and goes back" with test_tabs {
 
 test "the chair sets and drops rules on a phone, and is told why a part is refused" with test_tabs {
   play(() => {
-    Team { id, ann, .. } = sales_team()
+    Sales { id, ann, .. } = sales_team()
     tab = agenda_tab(ann, id)
     tab.resize(390, 800)
     for (title, part) in [
@@ -363,7 +361,7 @@ test "the chair sets and drops rules on a phone, and is told why a part is refus
 
 test "the chair sets rules by keyboard, and keeps their place when the row moves" with test_tabs {
   play(() => {
-    Team { id, ann, .. } = sales_team()
+    Sales { id, ann, .. } = sales_team()
     tab = agenda_tab(ann, id)
     tab.focus("Rules for Figures")
     for key in ["enter", "tab", "tab", "space", "tab", "w", "r", "enter"] { tab.press(key) }
@@ -378,7 +376,7 @@ test "the chair sets rules by keyboard, and keeps their place when the row moves
 test "quick choices on a slow connection show at once, and are saved after the dialog closes"
     with test_tabs {
   play(() => {
-    Team { id, ann, .. } = sales_with_rules()
+    Sales { id, ann, .. } = sales_with_rules()
     tab = agenda_tab(ann, id)
     tab.click("Rules for Discounts")
     tab.set_network(:late_request(5s))
@@ -397,7 +395,7 @@ test "quick choices on a slow connection show at once, and are saved after the d
 
 test "an item can be removed straight after its rules have been changed" with test_tabs {
   play(() => {
-    Team { id, ann, .. } = sales_with_rules()
+    Sales { id, ann, .. } = sales_with_rules()
     tab = agenda_tab(ann, id)
     for title in ["Figures", "Discounts"] {
       tab.click("Remove {title}")

@@ -6,8 +6,8 @@ import server/scenarios { becomes_true }
 import ../share/details { Details }
 import ./account { joined }
 import ./helpers {
-  Team, add_item, admitted, code_of, create_meeting, feedback_totals, id_of, items_of, leaving_tab,
-  mark_all, marked_team, own_times,
+  Team, add_item, admitted, attendee_id, code_of, create_meeting, feedback_totals, items_of,
+  leaving_tab, mark_all, marked_team, own_times,
 }
 import ./main { play }
 import ./attendees
@@ -75,8 +75,7 @@ test "clock times count from the start's own minute, on both sides of midnight" 
     id = ann.send(Server.meetings.create(Details { title: "Late", weekday: :sunday, starts }))
     add_item(ann, id, "Handover", 12)
     add_item(ann, id, "Notices", 1)
-    bo = admitted(ann, id, "Bo")
-    mark_all(bo, id, [:needed, :nice])
+    bo = admitted(ann, id, "Bo", marks: [:needed, :nice])
     expect own_times(bo.open_tab("/meetings/{id}")) == ["11:59 PM", "12:00 AM +1 day"]
     expect bo.open_tab("/").texts(css(".meeting :is(strong, small)"))
       == ["11:59 PM", "Suggested order: 12:00 AM +1 day"]
@@ -158,7 +157,7 @@ test "someone who is removed stops counting, and has the same marks if they rejo
   play(() => {
     Team { id, ann, bo, .. } = marked_team()
     tab = ann.open_tab("/meetings/{id}?section=feedback")
-    ann.send(Server.attendees.remove(id, id_of(ann, id, "Bo")))
+    ann.send(Server.attendees.remove(id, attendee_id(ann, id, "Bo")))
     expect becomes_true(2s, () => feedback_totals(tab) == ["89 min", "41 min", "15 min"])
     _ = bo.send(Server.attendees.join(code_of(ann, id)))
     expect becomes_true(2s, () => feedback_totals(tab) == ["127 min", "79 min", "15 min"])
