@@ -1,8 +1,12 @@
-// Starts the server on stores that earlier releases wrote, with rows that today's would refuse. In
-// fixtures/old_store:
+// Starts the server on two stores that earlier releases wrote, with rows that today's would refuse.
+//
+// In fixtures/old_store:
 // - Ann, her meeting and its first item are each called just U+200E. That item takes 10 minutes,
 //   and "parking" then takes 5. Bo needs the first, and has marked the second as useless.
 // - Di chairs 101 meetings.
+//
+// fixtures/turkish_store has `sales_with_rules`, and then “Satış” and “SATIŞ”, of 5 minutes each.
+// Di has marked the first as useless and the second as needed.
 import calls { Edit, Seen }
 import test_tabs { css }
 import server/scenarios { TestClient, anonymous, checkpoint }
@@ -21,20 +25,12 @@ import ./reset
 
 with scenarios
 
-const state_0: [u8] = embed "../fixtures/old_store/state.0"
-const state_1: [u8] = embed "../fixtures/old_store/state.1"
-const state_end: [u8] = embed "../fixtures/old_store/state.end"
-const state_repeats: [u8] = embed "../fixtures/old_store/state.repeats"
+const old_store = embed "../fixtures/old_store/"
+const turkish_store = embed "../fixtures/turkish_store/"
 
-fn play_on_old_store(scene: fn()) {
-  files: [(Str, [u8])] = [
-    ("data/state.0", state_0),
-    ("data/state.1", state_1),
-    ("data/state.end", state_end),
-    ("data/state.repeats", state_repeats),
-  ]
-
-  play_with_files(files, scene)
+fn play_on(store: [(Str, [u8])], scene: fn()) {
+  paths = store.map(((name, _)) => "data/{name}")
+  play_with_files(List.filled_by(store.size, i => (paths[i][..], store[i].1)), scene)
 }
 
 // No password in a scene matches a real hash, so they choose theirs again.
@@ -46,7 +42,7 @@ fn returning(name: Str) -> TestClient {
 }
 
 test "a meeting, an item and a person whose names show as nothing still open" with test_tabs {
-  play_on_old_store(() => {
+  play_on(old_store, () => {
     (ann, bo) = (returning("ann"), returning("bo"))
     id = bo.send(Server.meetings.mine())[0].id
     expect titles(bo, id) == "\u{200e} parking"
@@ -66,7 +62,7 @@ test "a meeting, an item and a person whose names show as nothing still open" wi
 }
 
 test "such names don't stand in the way of changes that enter no name" {
-  play_on_old_store(() => {
+  play_on(old_store, () => {
     (ann, bo) = (returning("ann"), returning("bo"))
     id = bo.send(Server.meetings.mine())[0].id
     items = items_of(ann, id)
@@ -84,7 +80,7 @@ test "such names don't stand in the way of changes that enter no name" {
 }
 
 test "old items are in the main part, and one whose name shows as nothing can be given rules" {
-  play_on_old_store(() => {
+  play_on(old_store, () => {
     ann = returning("ann")
     id = ann.send(Server.meetings.mine())[0].id
     expect items_of(ann, id).all(item => item.part is :main and item.comes_after.is_empty())
@@ -100,7 +96,7 @@ test "old items are in the main part, and one whose name shows as nothing can be
 }
 
 test "an item whose name shows as nothing can be merged into another, but can't be the one kept" {
-  play_on_old_store(() => {
+  play_on(old_store, () => {
     ann = returning("ann")
     id = ann.send(Server.meetings.mine())[0].id
     expect merge_into(ann, id, "parking", "\u{200e}") fails e
@@ -111,7 +107,7 @@ test "an item whose name shows as nothing can be merged into another, but can't 
 }
 
 test "someone in 101 meetings keeps them, and can add one once they're in 99" with test_tabs {
-  play_on_old_store(() => {
+  play_on(old_store, () => {
     di = returning("di")
     expect di.open_tab("/").count(css(".meeting")) == 101
     for listed in di.send(Server.meetings.mine())[..2] {
@@ -123,22 +119,8 @@ test "someone in 101 meetings keeps them, and can add one once they're in 99" wi
   })
 }
 
-// This store has `sales_with_rules`, and then “Satış” and “SATIŞ”, of 5 minutes each. Di has marked
-// the first as useless and the second as needed.
-const turkish_0: [u8] = embed "../fixtures/turkish_store/state.0"
-const turkish_1: [u8] = embed "../fixtures/turkish_store/state.1"
-const turkish_end: [u8] = embed "../fixtures/turkish_store/state.end"
-const turkish_repeats: [u8] = embed "../fixtures/turkish_store/state.repeats"
-
 test "two saved names that now count as the same both stay, until one is renamed or merged" {
-  files: [(Str, [u8])] = [
-    ("data/state.0", turkish_0),
-    ("data/state.1", turkish_1),
-    ("data/state.end", turkish_end),
-    ("data/state.repeats", turkish_repeats),
-  ]
-
-  play_with_files(files, () => {
+  play_on(turkish_store, () => {
     (ann, di) = (returning("ann"), returning("di"))
     id = di.send(Server.meetings.mine())[0].id
     twins = items_of(di, id)[4..6]
