@@ -1,17 +1,18 @@
 // Plays generated histories on the server and on a plain model, and compares what each person is
 // shown after every step. The proofs take one call at a time, so this is for how calls combine.
-import calls { Edit, Seen }
+import calls { Seen }
 import test_tabs { BrowserTab, css }
 import server/scenarios { Reply, TestClient, kill, start }
 import ../share/details { Title }
 import ../share/items { Item, Mark, Minutes, Part }
 import ./account { joined, signed_in }
-import ./agenda { Topic }
+import ./agenda
 import ./attendees
 import ./counting { Marking }
 import ./feedback
 import ./helpers {
-  add_item, adopting, attendee_id, code_of, create_meeting, items_of, marking, merging, renaming,
+  add_item, adopting, attendee_id, code_of, create_meeting, editing, items_of, marking, merging,
+  renaming,
 }
 import ./main { play }
 import ./marks
@@ -138,6 +139,137 @@ fn Model.price(self) -> Int {
     - @present.sum(who => sit_through(@suggestion_without_rules(), who).leaves_at)
 }
 
+// ## Changing it
+
+// What the server should say to a change. A refusal may give any one of its reasons.
+type Answer = accepted | refused(reasons: List<Text>) | not_found
+
+fn Model.mark(edit self, who: Who, at: Int, mark: Mark?) -> Answer {
+  if not @present.has(who) { return :not_found }
+  @slots[at].marks[who] = mark
+  :accepted
+}
+
+// Returns its position.
+fn Model.add_item(edit self, number: Int, title: Title, minutes: Minutes) -> Int {
+  at = @slots.count(slot => slot.part is not :closing)
+  @slots.insert(at, Slot { number, title, minutes, marks: [none, none, none] })
+  at
+}
+
+// Nobody has said what they think of it under this name.
+fn Model.rename(edit self, at: Int, title: Title) {
+  @slots[at].title = title
+  @slots[at].marks = [none, none, none]
+}
+
+// It's the same name, so its marks stay.
+fn Model.respell(edit self, at: Int) {
+  edit slot = @slots[at]
+  slot.title = Title.of("{slot.title.upper_ascii()} \u{200b}") else panic("a history is short")
+}
+
+fn Model.remove_item(edit self, at: Int) {
+  gone = @slots.remove(at)
+  for edit slot in @slots {
+    if slot.waits_for.has(gone.number) { slot.waits_for += gone.waits_for }
+  }
+}
+
+fn Model.merge(edit self, at: Int, kept_at: Int) -> Answer {
+  if at == kept_at { return :refused(["An item can't be merged into itself."]) }
+
+  (gone, kept_number) = (copy @slots[at], @slots[kept_at].number)
+  var slots = copy @slots
+  edit kept = slots[kept_at]
+  kept.minutes = Minutes.of(kept.minutes + gone.minutes) else panic("a history is short")
+  kept.waits_for += gone.waits_for
+  kept.covers += [Text(gone.title)] + gone.covers
+  for who in 0..3 {
+    if gone.is_needed_by(who) and not kept.is_needed_by(who) { kept.marks[who] = none }
+  }
+
+  for edit slot in slots {
+    slot.waits_for = slot.waits_for
+      .map(number => if number == gone.number { kept_number } else { number })
+      .filter(number => number != slot.number)
+  }
+
+  _ = slots.remove(at)
+  reasons = complaints(slots)
+  if not reasons.is_empty() {
+    return :refused(
+      reasons.map(it => "If they're merged, {it} Change the order or the rules first.")
+    )
+  }
+
+  @slots = slots
+  :accepted
+}
+
+fn moved_to_top<T: Copy + Owned>(all: [T], at: Int) -> List<T> {
+  all[at..at + 1] + all[..at] + all[at + 1..]
+}
+
+fn Model.move_to_top(edit self, at: Int) -> Answer {
+  moved = moved_to_top(@slots, at)
+  reasons = complaints(moved)
+  if not reasons.is_empty() { return :refused(reasons) }
+  @slots = moved
+  :accepted
+}
+
+fn Model.set_part(edit self, at: Int, part: Part) -> Answer {
+  slot = Slot { ..@slots[at], part }
+  others = @slots[..at] + @slots[at + 1..]
+  if placed_last(others, slot) is some(moved) {
+    if @slots[at].part != part { @slots = moved }
+    return :accepted
+  }
+
+  // The refusal names one of the item's own "after" rules, either way round.
+  ahead = others.filter(it => slot.waits_for.has(it.number) and Int(it.part) > Int(part))
+  behind = others.filter(it => it.waits_for.has(slot.number) and Int(it.part) < Int(part))
+  :refused(
+    ahead.map(it => "“{slot.title}” has to come after “{it.title}”.")
+      + behind.map(it => "“{it.title}” has to come after “{slot.title}”.")
+  )
+}
+
+fn Model.add_rule(edit self, at: Int, earlier: Int) -> Answer {
+  if earlier >= at {
+    return :refused(["Choose an item that's earlier on the agenda."])
+  }
+
+  @slots[at].waits_for.push(@slots[earlier].number)
+  :accepted
+}
+
+fn Model.drop_rule(edit self, at: Int, earlier: Int) {
+  dropped = @slots[earlier].number
+  @slots[at].waits_for.retain(number => number != dropped)
+}
+
+fn Model.adopt(edit self) { @slots = @suggestion() }
+
+// `disabled` is anyone whose account is disabled at the time.
+fn Model.join(edit self, who: Who, disabled: Who? = none) -> Answer {
+  if disabled == @chair { return :not_found }
+  if not @present.has(who) { @present.push(who) }
+  :accepted
+}
+
+// They leave, or are removed.
+fn Model.unseat(edit self, who: Who) -> Answer {
+  if who == @chair {
+    return :refused(["A meeting needs its chair. Hand over to someone else first."])
+  }
+
+  if not @present.has(who) { return :not_found }
+  @present.retain(other => other != who)
+  :accepted
+}
+
 // ## Taking a step on both
 
 type Step =
@@ -174,196 +306,144 @@ fn new_trial(people: [TestClient]) -> Trial {
 
 fn Trial.take_step(edit self, step: Step) {
   @steps_taken += 1
-  (id, chair) = (copy @id, copy @people[@model.chair])
-  items = items_of(chair, id)
-  title = Title.of("Item {@steps_taken}") else never
   match step {
-    :mark(_, _, _) | :edit_item(_, _, _) | :respell_item(_) | :remove_item(_) | :move_to_top(_)
-      if items.is_empty() => {}
-    :set_part(_, _) | :add_rule(_, _) | :drop_rule(_, _) | :merge(_, _) if items.is_empty() => {}
-    :late_mark(_, _, _, _) if items.is_empty() => {}
-    :mark(who, place, mark) => @mark(who, place % items.size, mark)
-    :late_mark(who, place, mark, merges) =>
-      @mark(who, place % items.size, mark, overtaken_by: merges)
-    :add_item(minutes, choices) => {
-      add_item(chair, id, title, minutes)
-      at = @model.slots.count(slot => slot.part is not :closing)
-      @model.slots.insert(at, Slot {
-        number: @steps_taken,
-        title,
-        minutes,
-        marks: [none, none, none],
-      })
-
-      for who, mark in choices { @mark(who, at, mark) }
-    }
-    :edit_item(place, minutes, is_renamed) => {
-      edit slot = @model.slots[place % items.size]
-      slot.minutes = minutes
-
-      // Nobody has said what they think of it under this name.
-      if is_renamed { (slot.title, slot.marks) = (title, [none, none, none]) }
-
-      item = items[place % items.size]
-      seen = Topic { title: item.title, minutes: item.minutes }
-      change = Edit.of(seen, Topic { title: slot.title, minutes })
-      _ = chair.send(Server.agenda.update(id, item.id, change))
-    }
-    :respell_item(place) => {
-      // It's the same name, so its marks stay.
-      edit slot = @model.slots[place % items.size]
-      slot.title = Title.of("{slot.title.upper_ascii()} \u{200b}") else panic("a history is short")
-      _ = chair.send(renaming(id, items[place % items.size], slot.title))
-    }
-    :remove_item(place) => {
-      chair.send(Server.agenda.remove(id, Seen.of(items[place % items.size])))
-      gone = @model.slots.remove(place % items.size)
-      for edit slot in @model.slots {
-        if slot.waits_for.has(gone.number) { slot.waits_for += gone.waits_for }
-      }
-    }
-    :merge(place, kept_place) => {
-      (at, kept_at) = (place % items.size, kept_place % items.size)
-      @model.merge(at, kept_at, chair.post_call(merging(id, items[at], items[kept_at])))
-    }
-    :move_to_top(place) => {
-      seen = items.map(item => item.id)
-      reply =
-        chair.post_call(Server.agenda.reorder(id, seen, moved_to_top(seen, place % items.size)))
-      moved = moved_to_top(@model.slots, place % items.size)
-      expect_answer(reply, complaints(moved))
-      if complaints(moved).is_empty() { @model.slots = moved }
-    }
-    :set_part(place, part) => {
-      at = place % items.size
-      @model.set_part(at, part, chair.post_call(Server.agenda.set_part(id, items[at].id, part)))
-    }
-    :add_rule(place, other_place) => {
-      (at, other) = (place % items.size, other_place % items.size)
-      reply = chair.post_call(Server.agenda.add_rule(id, items[at].id, items[other].id))
-      expect_answer(
-        reply,
-        if other < at { [] } else { ["Choose an item that's earlier on the agenda."] },
-      )
-      if other < at { @model.slots[at].waits_for.push(@model.slots[other].number) }
-    }
-    :drop_rule(place, other_place) => {
-      (at, other) = (place % items.size, other_place % items.size)
-      chair.send(Server.agenda.drop_rule(id, items[at].id, items[other].id))
-      dropped = @model.slots[other].number
-      @model.slots[at].waits_for.retain(number => number != dropped)
-    }
-    :adopt => {
-      chair.send(adopting(chair, id))
-      @model.slots = @model.suggestion()
-    }
-    :join(who) => {
-      expect @people[who].send(Server.attendees.join(code_of(chair, id))) == id
-      if not @model.present.has(who) { @model.present.push(who) }
-    }
-    :leave(who) => @unseat(who, @people[who].post_call(Server.attendees.leave(id)).status())
-    :remove_person(who) => if @model.present.has(who) {
-      removal = Server.attendees.remove(id, attendee_id(chair, id, names[who]))
-      @unseat(who, chair.post_call(removal).status())
-    }
-    :hand_over(who) => if @model.present.has(who) {
-      chair.send(Server.attendees.hand_over(id, attendee_id(chair, id, names[who])))
-      @model.chair = who
-    }
+    :add_item(minutes, choices) => @add_item(minutes, choices)
+    :adopt => @adopt()
+    :join(who) => @join(who)
+    :leave(who) => @leave(who)
+    :remove_person(who) => if @model.present.has(who) { @remove_person(who) }
+    :hand_over(who) => if @model.present.has(who) { @hand_over(who) }
     :disable_for_a_while(who) => @disable_for_a_while(who)
     :crash => {
       kill()
       start([])
     }
+
+    // Each of the rest picks an item.
+    _ if @model.slots.is_empty() => {}
+    :mark(who, place, mark) => @mark(who, @at(place), mark)
+    :late_mark(who, place, mark, merges) => @mark(who, @at(place), mark, overtaken_by: merges)
+    :edit_item(place, minutes, is_renamed) => @edit_item(@at(place), minutes, is_renamed)
+    :respell_item(place) => @respell_item(@at(place))
+    :remove_item(place) => @remove_item(@at(place))
+    :merge(place, kept) => @merge(@at(place), @at(kept))
+    :move_to_top(place) => @move_to_top(@at(place))
+    :set_part(place, part) => @set_part(@at(place), part)
+    :add_rule(place, earlier) => @add_rule(@at(place), @at(earlier))
+    :drop_rule(place, earlier) => @drop_rule(@at(place), @at(earlier))
   }
 }
 
-// A change is refused with one of these reasons, or accepted if there are none.
-fn expect_answer(reply: Reply, reasons: List<Text>) {
-  expect reply.status() == if reasons.is_empty() { 200 } else { 400 }
-  expect reasons.is_empty() or reasons.has(reply.text_at("message"))
+fn Trial.at(self, place: Place) -> Int { place % @model.slots.size }
+
+fn Trial.chair(self) -> TestClient { @people[@model.chair] }
+
+fn Trial.items(self) -> List<Item> { items_of(@chair(), @id) }
+
+fn Trial.new_title(self) -> Title { Title.of("Item {@steps_taken}") else never }
+
+fn expect_answer(reply: Reply, answer: Answer) {
+  match answer {
+    :accepted => expect reply.status() == 200
+    :refused(reasons) => expect reply.status() == 400 and reasons.has(reply.text_at("message"))
+    :not_found => expect reply.status() == 404
+  }
 }
 
-fn Model.set_part(edit self, at: Int, part: Part, reply: Reply) {
-  slot = Slot { ..@slots[at], part }
-  others = @slots[..at] + @slots[at + 1..]
-  if placed_last(others, slot) is some(moved) {
-    expect_answer(reply, [])
-    if @slots[at].part != part { @slots = moved }
-    return
-  }
-
-  // The refusal names one of the item's own "after" rules, either way round.
-  ahead = others.filter(it => slot.waits_for.has(it.number) and Int(it.part) > Int(part))
-  behind = others.filter(it => it.waits_for.has(slot.number) and Int(it.part) < Int(part))
-  expect reply.status() == 400
-  expect_answer(
-    reply,
-    ahead.map(it => "“{slot.title}” has to come after “{it.title}”.")
-      + behind.map(it => "“{it.title}” has to come after “{slot.title}”."),
-  )
-}
-
-fn Model.merge(edit self, at: Int, kept_at: Int, reply: Reply) {
-  if at == kept_at {
-    return expect_answer(reply, ["An item can't be merged into itself."])
-  }
-
-  (gone, kept_number) = (copy @slots[at], @slots[kept_at].number)
-  var slots = copy @slots
-  edit kept = slots[kept_at]
-  kept.minutes = Minutes.of(kept.minutes + gone.minutes) else panic("a history is short")
-  kept.waits_for += gone.waits_for
-  kept.covers += [Text(gone.title)] + gone.covers
-  for who in 0..3 {
-    if gone.is_needed_by(who) and not kept.is_needed_by(who) { kept.marks[who] = none }
-  }
-
-  for edit slot in slots {
-    slot.waits_for = slot.waits_for
-      .map(number => if number == gone.number { kept_number } else { number })
-      .filter(number => number != slot.number)
-  }
-
-  _ = slots.remove(at)
-  reasons = complaints(slots)
-  expect_answer(
-    reply,
-    reasons.map(it => "If they're merged, {it} Change the order or the rules first."),
-  )
-  if reasons.is_empty() { @slots = slots }
-}
-
-fn moved_to_top<T: Copy + Owned>(all: [T], at: Int) -> List<T> {
-  all[at..at + 1] + all[..at] + all[at + 1..]
+fn Trial.add_item(edit self, minutes: Length, choices: [Mark?; 3]) {
+  title = @new_title()
+  add_item(@chair(), @id, title, minutes)
+  at = @model.add_item(@steps_taken, title, minutes)
+  for who, mark in choices { @mark(who, at, mark) }
 }
 
 // The model gets the mark before these merges, and the server gets it after them.
 fn Trial.mark(edit self, who: Who, at: Int, mark: Mark?, overtaken_by: [(Place, Place)] = []) {
-  item = items_of(@people[@model.chair], @id)[at]
-  if @model.present.has(who) { @model.slots[at].marks[who] = mark }
-  for (place, kept_place) in overtaken_by { @take_step(:merge(place, kept_place)) }
-  status = @people[who].post_call(marking(@id, item, mark)).status()
-  expect status == if @model.present.has(who) { 200 } else { 404 }
+  call = marking(@id, @items()[at], mark)
+  answer = @model.mark(who, at, mark)
+  for (place, kept) in overtaken_by { @take_step(:merge(place, kept)) }
+  expect_answer(@people[who].post_call(call), answer)
 }
 
-fn Trial.unseat(edit self, who: Who, status: Int) {
-  expect status
-    == if who == @model.chair { 400 } else if @model.present.has(who) { 200 } else { 404 }
-  if status == 200 { @model.present.retain(other => other != who) }
+fn Trial.edit_item(edit self, at: Int, minutes: Length, is_renamed: Bool) {
+  @model.slots[at].minutes = minutes
+  if is_renamed { @model.rename(at, @new_title()) }
+  _ = @chair().send(editing(@id, @items()[at], @model.slots[at].title, minutes))
+}
+
+fn Trial.respell_item(edit self, at: Int) {
+  @model.respell(at)
+  _ = @chair().send(renaming(@id, @items()[at], @model.slots[at].title))
+}
+
+fn Trial.remove_item(edit self, at: Int) {
+  @chair().send(Server.agenda.remove(@id, Seen.of(@items()[at])))
+  @model.remove_item(at)
+}
+
+fn Trial.merge(edit self, at: Int, kept_at: Int) {
+  items = @items()
+  reply = @chair().post_call(merging(@id, items[at], items[kept_at]))
+  expect_answer(reply, @model.merge(at, kept_at))
+}
+
+fn Trial.move_to_top(edit self, at: Int) {
+  seen = @items().map(item => item.id)
+  reply = @chair().post_call(Server.agenda.reorder(@id, seen, moved_to_top(seen, at)))
+  expect_answer(reply, @model.move_to_top(at))
+}
+
+fn Trial.set_part(edit self, at: Int, part: Part) {
+  reply = @chair().post_call(Server.agenda.set_part(@id, @items()[at].id, part))
+  expect_answer(reply, @model.set_part(at, part))
+}
+
+fn Trial.add_rule(edit self, at: Int, earlier: Int) {
+  items = @items()
+  reply = @chair().post_call(Server.agenda.add_rule(@id, items[at].id, items[earlier].id))
+  expect_answer(reply, @model.add_rule(at, earlier))
+}
+
+fn Trial.drop_rule(edit self, at: Int, earlier: Int) {
+  items = @items()
+  @chair().send(Server.agenda.drop_rule(@id, items[at].id, items[earlier].id))
+  @model.drop_rule(at, earlier)
+}
+
+fn Trial.adopt(edit self) {
+  @chair().send(adopting(@chair(), @id))
+  @model.adopt()
+}
+
+fn Trial.join(edit self, who: Who) {
+  expect @people[who].send(Server.attendees.join(code_of(@chair(), @id))) == @id
+  _ = @model.join(who)
+}
+
+fn Trial.leave(edit self, who: Who) {
+  reply = @people[who].post_call(Server.attendees.leave(@id))
+  expect_answer(reply, @model.unseat(who))
+}
+
+fn Trial.remove_person(edit self, who: Who) {
+  reply = @chair().post_call(Server.attendees.remove(@id, attendee_id(@chair(), @id, names[who])))
+  expect_answer(reply, @model.unseat(who))
+}
+
+fn Trial.hand_over(edit self, who: Who) {
+  @chair().send(Server.attendees.hand_over(@id, attendee_id(@chair(), @id, names[who])))
+  @model.chair = who
 }
 
 // Meanwhile each of the others tries the link, and looks at the meeting.
 fn Trial.disable_for_a_while(edit self, who: Who) {
-  chair = copy @people[@model.chair]
-  code = code_of(chair, @id)
-  labeled = @model.present.filter(it => it == who).map(it => attendee_id(chair, @id, names[it]))
+  code = code_of(@chair(), @id)
+  labeled = @model.present.filter(it => it == who).map(it => attendee_id(@chair(), @id, names[it]))
   set_account_disabled(names[who], true)
   for other in 0..3 {
     if other == who { continue }
-    status = @people[other].post_call(Server.attendees.join(code)).status()
-    expect status == if who == @model.chair { 404 } else { 200 }
-    if status == 200 and not @model.present.has(other) { @model.present.push(other) }
+    reply = @people[other].post_call(Server.attendees.join(code))
+    expect_answer(reply, @model.join(other, disabled: who))
     if @model.present.has(other) {
       expect @people[other].send(Server.attendees.disabled(@id)) == labeled
       @model.compare(@people[other].send(Server.feedback.results(@id)))
@@ -388,8 +468,7 @@ fn Trial.compare(self) {
     @model.compare(report)
     own_rows = report.people.filter(it => it.is_you)
     expect own_rows.map(it => it.name) == [names[who]] and listed.map(it => it.you) == own_rows
-    standing = person.send(Server.marks.mine(@id))
-      .filter(it => it.former_title is none and it.still_needed.is_empty())
+    standing = person.send(Server.marks.mine(@id)).filter(it => it.counts())
     expect standing.map(it => it.mark) == @model.slots.filter_map(slot => slot.marks[who])
   }
 }
