@@ -77,7 +77,7 @@ These are proved of every change, including any that's added later:
 A change is refused unless no two items in an agenda share an id, counting those that were merged, its current order keeps every placement rule, each “after” rule names another of its items and isn't repeated, a meeting's chair attends it, and a deleted meeting leaves no attendees or marks. A new release checks those of the rows that it starts with, too. Removing someone has to change the invitation link.
 
 ## What's only tested
-- How calls combine, as when marks outlast someone's leaving, and that a new item never gets a removed one's id and marks. src/model.tests compares the server with a plain model, on generated histories of two meetings.
+- How calls combine, as when marks outlast someone's leaving, and that a new item never gets a removed one's id and marks. src/trials.tests compares the server with a plain model, on generated histories of two meetings.
 - That a mark gives the same result whether it arrives before or after any merges. The model takes the mark first, and the server takes it last.
 - That the main part goes group by group, with the best rate first and ties as NOTES.md says. src/groups.tests has cases that were worked out by hand, and the model works out groups in another way.
 - The wording of a refusal, including which pair it names, and which merged items are named beside a mark that has stopped counting.

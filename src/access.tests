@@ -2,7 +2,10 @@ import server/access_test { Customer }
 import server/scenarios { TestClient, anonymous }
 import server/two_worlds
 import ./account { joined, signed_in }
-import ./helpers { add_item, admitted, adopting, attendee_id, create_meeting, item_called, items_of, lengthening, mark_all, merge_into }
+import ./helpers {
+  add_item, admitted, adopting, attendee_id, create_meeting, item_called, items_of, lengthening,
+  mark_all, merge_into,
+}
 import ./main { play }
 import ./people { invited }
 import ./attendees

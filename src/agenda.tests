@@ -3,7 +3,9 @@ import test_tabs { BrowserTab, css }
 import unicode
 import server/scenarios { TestClient, wait }
 import ./account { joined }
-import ./helpers { add_item, adopting, agenda_tab, create_meeting, items_of, lengthening, renaming, titles }
+import ./helpers {
+  add_item, adopting, agenda_tab, create_meeting, items_of, lengthening, renaming, titles,
+}
 import ./main { play }
 
 with scenarios

@@ -3,7 +3,10 @@ import test_tabs { BrowserTab, css, open_tab }
 import server/scenarios { TestClient, becomes_true }
 import ./account { join_by_form, joined, signed_in }
 import ./feedback
-import ./helpers { Sales, Team, admitted, agenda_tab, attendee_id, code_of, create_meeting, leaving_tab, marked_team, own_row, own_times, release_then_parking, sales_with_rules }
+import ./helpers {
+  Sales, Team, admitted, agenda_tab, attendee_id, code_of, create_meeting, leaving_tab, marked_team,
+  own_row, own_times, release_then_parking, sales_with_rules,
+}
 import ./main { play }
 import ./meetings
 import ./people { set_account_disabled }

@@ -7,7 +7,10 @@ import ../share/isolating { isolated }
 import ../share/items { Item, Mark }
 import ./account { joined, signed_in }
 import ./agenda
-import ./helpers { Sales, add_item, admitted, agenda_tab, code_of, create_meeting, item_called, items_of, leaving_tab, marking, merging, own_times, renaming, sales_with_rules, warnings }
+import ./helpers {
+  Sales, add_item, admitted, agenda_tab, code_of, create_meeting, item_called, items_of,
+  leaving_tab, marking, merging, own_times, renaming, sales_with_rules, warnings,
+}
 import ./main { play }
 import ./meetings
 

@@ -1,7 +1,9 @@
 import test_tabs { css }
 import server/scenarios { becomes_true }
 import ./account { joined }
-import ./helpers { Team, add_item, admitted, create_meeting, leaving_tab, mark_all, marked_team, titles }
+import ./helpers {
+  Team, add_item, admitted, create_meeting, leaving_tab, mark_all, marked_team, titles,
+}
 import ./main { play }
 
 with scenarios, test_tabs

@@ -6,7 +6,10 @@ import server/scenarios { TestClient, wait }
 import ../share/items { Mark }
 import ./account { joined }
 import ./agenda
-import ./helpers { Sales, item_called, marking, merge_into, merging, own_row, own_times, renaming, sales_with_rules, warnings }
+import ./helpers {
+  Sales, item_called, marking, merge_into, merging, own_row, own_times, renaming, sales_with_rules,
+  warnings,
+}
 import ./main { play }
 import ./marks
 

@@ -4,7 +4,10 @@ import test_tabs { BrowserTab, css }
 import server/scenarios { TestClient, becomes_true, kill, start, wait }
 import ./account { joined, signed_in }
 import ./agenda { Disguise }
-import ./helpers { Sales, add_item, admitted, create_meeting, item_called, items_of, leaves_at, mark_all, marking, own_times, pressed, release_then_parking, renaming, sales_with_rules }
+import ./helpers {
+  Sales, add_item, admitted, create_meeting, item_called, items_of, leaves_at, mark_all, marking,
+  own_times, pressed, release_then_parking, renaming, sales_with_rules,
+}
 import ./main { play }
 import ./feedback
 

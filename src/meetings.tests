@@ -3,7 +3,9 @@ import test_tabs { BrowserTab, css, open_tab }
 import server/scenarios { TestClient }
 import ./account { join_by_form, joined }
 import ./attendees
-import ./helpers { Team, agenda_tab, attendee_id, code_of, create_meeting, marked_team, mondays_at_ten }
+import ./helpers {
+  Team, agenda_tab, attendee_id, code_of, create_meeting, marked_team, mondays_at_ten,
+}
 import ./main { play }
 
 fn create_by_form(tab: BrowserTab, title: Str, weekday: Str, starts: Str) {

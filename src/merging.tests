@@ -9,7 +9,12 @@ import ./account { joined }
 import ./agenda
 import ./attendees
 import ./feedback
-import ./helpers { Sales, add_item, admitted, agenda_tab, code_of, create_meeting, feedback_totals, item_called, items_of, leaves_at, leaving_tab, lengthening, marking, merge_into, merging, own_row, own_times, pressed, put_after, release_then_parking, renaming, sales_with_rules, suggested, titles, waits_for, warnings }
+import ./helpers {
+  Sales, add_item, admitted, agenda_tab, code_of, create_meeting, feedback_totals, item_called,
+  items_of, leaves_at, leaving_tab, lengthening, marking, merge_into, merging, own_row, own_times,
+  pressed, put_after, release_then_parking, renaming, sales_with_rules, suggested, titles,
+  waits_for, warnings,
+}
 import ./main { play }
 
 with scenarios

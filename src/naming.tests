@@ -3,7 +3,10 @@ import test_tabs { BrowserTab, css, open_tab }
 import server/scenarios { TestClient, anonymous, checkpoint, consistently }
 import ./account { signed_in }
 import ./agenda { Topic }
-import ./helpers { Sales, add_item, item_called, items_of, leaves_at, marking, mondays_at_ten, release_then_parking, renaming, sales_with_rules, titles }
+import ./helpers {
+  Sales, add_item, item_called, items_of, leaves_at, marking, mondays_at_ten, release_then_parking,
+  renaming, sales_with_rules, titles,
+}
 import ./main { play }
 import ./marks
 import ./meetings

@@ -14,7 +14,10 @@ import ../share/items { Mark }
 import ./account { mailed_code, signed_in }
 import ./agenda
 import ./attendees
-import ./helpers { add_item, adopting, agenda_tab, attendee_id, create_meeting, items_of, leaves_at, lengthening, marking, merge_into, mondays_at_ten, own_times, put_after, put_in, renaming, titles }
+import ./helpers {
+  add_item, adopting, agenda_tab, attendee_id, create_meeting, items_of, leaves_at, lengthening,
+  marking, merge_into, mondays_at_ten, own_times, put_after, put_in, renaming, titles,
+}
 import ./main { play_with_files }
 import ./marks
 import ./meetings { too_many_meetings }

@@ -7,7 +7,10 @@ import ./account { joined, signed_in }
 import ./agenda { Topic }
 import ./attendees
 import ./feedback
-import ./helpers { Team, adopting, attendee_id, editing, items_of, marked_team, marking, merging, mondays_at_ten, release_then_parking }
+import ./helpers {
+  Team, adopting, attendee_id, editing, items_of, marked_team, marking, merging, mondays_at_ten,
+  release_then_parking,
+}
 import ./main { play }
 import ./marks
 import ./meetings

@@ -3,7 +3,9 @@ import test_tabs { BrowserTab, css }
 import server/scenarios { becomes_true }
 import ../share/items { Mark }
 import ./attendees
-import ./helpers { Sales, admitted, attendee_id, item_called, leaving_tab, marking, sales_with_rules }
+import ./helpers {
+  Sales, admitted, attendee_id, item_called, leaving_tab, marking, sales_with_rules,
+}
 import ./main { play }
 
 with scenarios, test_tabs

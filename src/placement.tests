@@ -7,7 +7,11 @@ import ./account { joined }
 import ./agenda
 import ./attendees
 import ./feedback
-import ./helpers { Sales, add_item, admitted, adopting, agenda_tab, attendee_id, create_meeting, feedback_totals, item_called, items_of, leaves_at, leaving_tab, lengthening, own_times, put_after, put_in, renaming, sales_in_parts, sales_team, sales_with_rules, suggested, titles, waits_for }
+import ./helpers {
+  Sales, add_item, admitted, adopting, agenda_tab, attendee_id, create_meeting, feedback_totals,
+  item_called, items_of, leaves_at, leaving_tab, lengthening, own_times, put_after, put_in,
+  renaming, sales_in_parts, sales_team, sales_with_rules, suggested, titles, waits_for,
+}
 import ./main { play }
 import ./people { set_account_disabled }
 

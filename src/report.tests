@@ -5,7 +5,10 @@ import time
 import server/scenarios { becomes_true }
 import ../share/details { Details }
 import ./account { joined }
-import ./helpers { Team, add_item, admitted, attendee_id, code_of, create_meeting, feedback_totals, items_of, leaving_tab, mark_all, marked_team, own_times }
+import ./helpers {
+  Team, add_item, admitted, attendee_id, code_of, create_meeting, feedback_totals, items_of,
+  leaving_tab, mark_all, marked_team, own_times,
+}
 import ./main { play }
 import ./attendees
 import ./agenda
