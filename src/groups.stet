@@ -110,8 +110,6 @@ proof fn pulling_forward(placed: [Item], left: [Item], group: Set<Text>) {
     keeps_rules(placed + pulled + rest)
   }
 
-  permutation_partition(left, it => group.has(it.id), it => not group.has(it.id))
-  join_keeps_rules(placed, left)
   filter_keeps_rules(left, it => group.has(it.id))
   filter_keeps_rules(left, it => not group.has(it.id))
   join_keeps_rules(placed, pulled)

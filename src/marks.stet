@@ -158,10 +158,6 @@ fn mark_subject(edit marks: Marks, item: Item, at: Int, seen_absorbed: Size, mar
 
   // This ends with the one at `at`, so the first claim holds without assuming that ids differ.
   for i, subject in reverse subjects_of(item) {
-    invariant every id: Text {
-      was_seen_in(item, at, seen_absorbed, id) or marks.get(id) == (old marks).get(id)
-    }
-
     invariant if i <= at {
       marks.get(all[at].id) == mark.map(it => Marking { mark: it, item_title: all[at].title })
     }

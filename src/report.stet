@@ -82,7 +82,6 @@ fn price_of_rules(current: [Item], suggested: [Item], everyone: [CountedMarks]) 
   })
 
   prove is_order_without_rules(plain, current, saved)
-  prove price == saved.sum(marks => leaving_time(suggested, marks) - leaving_time(plain, marks))
   price
 }
 

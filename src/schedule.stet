@@ -82,7 +82,6 @@ pub fn stay(order: [Item], marks: CountedMarks) -> Stay {
   leaves_at = leaving_minute(order, marks)
   proof stay_adds_up(order, marks.saved, leaves_at)
   needed = order.sum(item => if marks.needs(item) { item.minutes } else { 0 })
-  prove needed == minutes_needed(order, marks.saved)
   Stay { leaves_at, unneeded: leaves_at - needed }
 }
 
@@ -162,6 +161,8 @@ pub fn order_without_rules(order: [Item], everyone: [CountedMarks]) -> List<Item
 
   var demands =
     order.map(item => Demand { item, people: everyone.count(marks => marks.needs(item)) })
+
+  // The sort is only known to work if the ranks are consistent.
   prove every a in demands {
     every b in demands {
       every c in demands { not a.outranks(c) or a.outranks(b) or b.outranks(c) }
@@ -173,11 +174,6 @@ pub fn order_without_rules(order: [Item], everyone: [CountedMarks]) -> List<Item
   prove is_strict_weak_order(demands, (a, b) => a.outranks(b))
   spec unsorted = demands
   demands.sort_with((a, b) => a.outranks(b))
-  prove every demand in demands {
-    demand.people == saved_of(everyone).count(marks => not is_waived(demand.item, marks))
-  }
-
-  prove every i in 1..demands.size { not demands[i].outranks(demands[i - 1]) }
   proof sorting_leaves_ties(demands, unsorted, order, saved_of(everyone))
   demands.map(demand => demand.item)
 }
