@@ -6,7 +6,7 @@ import ./naming { KeyCache }
 // A mark, and what its item was called when it was given.
 pub data Marking { mark: Mark, item_title: Text }
 
-// One person's marks in one meeting, by item id.
+// One person's marks in one meeting, by the id of each one's subject.
 pub type Marks = Map<Text, Marking>
 
 // One person's marks, ready to be asked which of them count. `title_keys` only saves time.
